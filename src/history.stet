@@ -1,0 +1,133 @@
+// What the old platform recorded, and where each member stood on a proposal when it closed.
+import ./chains { MemberId }
+import ./timeline { Change, in_force, only_the_past_matters, past }
+
+pub type Choice = Text
+
+pub data History {
+  members: List<Member> = [],
+  proposals: List<Proposal> = [],  // Only those that have closed.
+  still_open: List<Text> = [],
+}
+
+pub data Proposal { name: Text, topic: Text? = none, closed_at: Moment, chain_limit: Size? = none }
+
+pub data Period { joined_at: Moment, left_at: Moment? = none }
+
+pub data Member {
+  name: Text,
+  periods: List<Period> = [],
+  votes: Map<Text, List<Change<Choice>>> = Map(),  // By proposal.
+  for_everything: List<Change<MemberId>> = [],
+  for_topics: Map<Text, List<Change<MemberId>>> = Map(),
+  for_proposals: Map<Text, List<Change<MemberId>>> = Map(),
+}
+
+pub type Scope = proposal | topic | everything
+pub data Delegation { scope: Scope, delegate: MemberId }
+pub type Stance = not_a_member | voted(Choice) | delegated(Delegation) | silent
+
+// As with any change, joining or leaving at the very time comes too late to matter.
+pub fn Member.is_eligible(self, time: Moment) -> Bool {
+  claim result == any period in @periods {
+    period.joined_at < time and not (period.left_at is some(left_at) and left_at < time)
+  }
+
+  @periods.any(period => period.joined_at < time <= (period.left_at else time))
+}
+
+pub fn Member.vote_changes(self, proposal: Proposal) -> [Change<Choice>] {
+  @votes.get(proposal.name) else return []
+}
+
+// The changes to the one delegation of this scope that bears on the proposal.
+pub fn Member.delegation_changes(self, proposal: Proposal, scope: Scope) -> [Change<MemberId>] {
+  match scope {
+    :proposal => @for_proposals.get(proposal.name) else return []
+    :topic => @for_topics.get(proposal.topic else return []) else return []
+    :everything => @for_everything
+  }
+}
+
+// The member's own vote at closing.
+pub fn Member.vote(self, proposal: Proposal) -> Choice? {
+  in_force(@vote_changes(proposal), proposal.closed_at)
+}
+
+fn Member.delegate(self, proposal: Proposal, scope: Scope) -> MemberId? {
+  in_force(@delegation_changes(proposal, scope), proposal.closed_at)
+}
+
+spec fn breadth(scope: Scope) -> Int {
+  match scope {
+    :proposal => 1
+    :topic => 2
+    :everything => 3
+  }
+}
+
+// The most specific delegation in force at closing.
+pub fn Member.delegation(self, proposal: Proposal) -> Delegation? {
+  claim if result is some(chosen) { @delegate(proposal, chosen.scope) == chosen.delegate }
+  claim every scope: Scope {
+    if @delegate(proposal, scope) is not none {
+      result is some(chosen) and breadth(chosen.scope) <= breadth(scope)
+    }
+  }
+
+  for scope in [Scope.proposal, :topic, :everything] {
+    if @delegate(proposal, scope) is some(delegate) { return Delegation { scope, delegate } }
+  }
+
+  none
+}
+
+pub fn Member.stance(self, proposal: Proposal) -> Stance {
+  claim (result is :not_a_member) == not @is_eligible(proposal.closed_at)
+  claim match result {
+    :not_a_member => true
+    :voted(choice) => @vote(proposal) == choice
+    :delegated(delegation) => @vote(proposal) is none and @delegation(proposal) == delegation
+    :silent => @vote(proposal) is none and @delegation(proposal) is none
+  }
+
+  if not @is_eligible(proposal.closed_at) { return :not_a_member }
+  if @vote(proposal) is some(choice) { return :voted(choice) }
+  if @delegation(proposal) is some(delegation) { :delegated(delegation) } else { :silent }
+}
+
+// Two records of a member that differ only in what was done at or after closing.
+pub spec fn have_same_past(a: Member, b: Member, proposal: Proposal) -> Bool {
+  time = proposal.closed_at
+  past_periods(a.periods, time) == past_periods(b.periods, time)
+    and past(a.vote_changes(proposal), time) == past(b.vote_changes(proposal), time)
+    and every scope: Scope {
+      past(a.delegation_changes(proposal, scope), time)
+        == past(b.delegation_changes(proposal, scope), time)
+    }
+}
+
+// The periods as they would have been exported at `time`.
+spec fn past_periods(periods: [Period], time: Moment) -> [Period] {
+  periods.filter(period => period.joined_at < time).map(period => {
+    has_left = period.left_at is some(left_at) and left_at < time
+    Period { joined_at: period.joined_at, left_at: if has_left { period.left_at } else { none } }
+  })
+}
+
+pub proof fn later_changes_leave_the_stance(a: Member, b: Member, proposal: Proposal) {
+  require have_same_past(a, b, proposal)
+
+  claim a.stance(proposal) == b.stance(proposal)
+
+  time = proposal.closed_at
+  only_the_past_matters(a.vote_changes(proposal), time)
+  only_the_past_matters(b.vote_changes(proposal), time)
+  prove every scope: Scope { a.delegate(proposal, scope) == b.delegate(proposal, scope) } by {
+    only_the_past_matters(a.delegation_changes(proposal, scope), time)
+    only_the_past_matters(b.delegation_changes(proposal, scope), time)
+  }
+
+  prove a.is_eligible(time) == past_periods(a.periods, time).any(period => period.left_at is none)
+  prove b.is_eligible(time) == past_periods(b.periods, time).any(period => period.left_at is none)
+}
