@@ -8,13 +8,15 @@ pub type End = stops(last: MemberId, steps: Size) | circles
 
 // The member who is exactly `steps` delegations away, or none if the chain stops before that.
 pub spec fn reached(next: [MemberId?], member: Int, steps: Int) -> Int? {
+  claim if result is some(found) { 0 <= found < next.size }
+
   if not 0 <= member < next.size or steps < 0 { return none }
   if steps == 0 { return member }
   delegate = next[member] else return none
   reached(next, delegate, steps - 1)
 }
 
-spec fn is_end_of(next: [MemberId?], member: Int, end: End) -> Bool {
+pub spec fn is_end_of(next: [MemberId?], member: Int, end: End) -> Bool {
   match end {
     :stops(last, steps) =>
       reached(next, member, steps) == last and last < next.size and next[last] is none
@@ -156,4 +158,39 @@ pub fn follow(next: [MemberId?]) -> List<End> {
   }
 
   ends
+}
+
+pub proof fn has_one_end(next: [MemberId?], member: Int, end: End, last: Size, steps: Size) {
+  require is_end_of(next, member, end)
+  claim if reached(next, member, steps) == last and last < next.size and next[last] is none {
+    end is :stops(its_last, its_steps) and its_last == last and its_steps == steps
+  }
+
+  match end {
+    :stops(_, its_steps) => {
+      nothing_is_past_a_stop(next, member, steps, its_steps)
+      nothing_is_past_a_stop(next, member, its_steps, steps)
+    }
+    :circles => nothing_is_past_a_stop(next, member, steps, steps + 1)
+  }
+}
+
+proof fn nothing_is_past_a_stop(next: [MemberId?], member: Int, steps: Int, more: Int) {
+  claim if more > steps and reached(next, member, steps) is some(last) and next[last] is none {
+    reached(next, member, more) is none
+  }
+  decreases max(steps, 0)
+
+  if steps > 0 and 0 <= member < next.size and next[member] is some(delegate) {
+    nothing_is_past_a_stop(next, delegate, steps - 1, more - 1)
+  }
+}
+
+pub proof fn stays_in_group(next: [MemberId?], group: [MemberId], member: MemberId, steps: Size) {
+  require every id in group { id < next.size and next[id] is some(delegate) and group.has(delegate) }
+  require group.has(member)
+  claim any id in group { reached(next, member, steps) == id }
+  decreases steps
+
+  if steps > 0 and next[member] is some(delegate) { stays_in_group(next, group, delegate, steps - 1) }
 }

@@ -1,0 +1,161 @@
+// Turns the members' stances on one proposal into at most one vote each.
+import ./chains { MemberId, reached }
+import ./history { Choice, Member, Proposal, Stance, have_same_past }
+
+pub data DelegatedVote { choice: Choice, cast_by: MemberId, steps: Size }
+
+pub type Outcome =
+  | personal(Choice)
+  | delegated(DelegatedVote)
+  | too_far(voter: MemberId, steps: Size)
+  | dead_end(last: MemberId)  // The chain stops at someone who has no vote.
+  | circle
+  | absent  // They weren't a member, or neither voted nor delegated.
+
+pub fn Outcome.choice(self) -> Str? {
+  match self {
+    :personal(choice) => choice
+    :delegated(vote) => vote.choice
+    :too_far(_, _) | :dead_end(_) | :circle | :absent => none
+  }
+}
+
+// Both lists have an item for each member.
+pub data Count { stances: List<Stance>, outcomes: List<Outcome> }
+
+// Only a member who didn't vote passes their say on.
+pub fn delegates(stances: [Stance]) -> List<MemberId?> {
+  claim result.size == stances.size
+  claim every member, stance in stances {
+    match stance {
+      :delegated(delegation) => result[member] == delegation.delegate
+      :not_a_member | :voted(_) | :silent => result[member] is none
+    }
+  }
+
+  stances.map(stance => if stance is :delegated(delegation) { delegation.delegate } else { none })
+}
+
+// Exactly `steps` delegations lead from the member to someone who voted, and the limit allows that.
+spec fn leads_to_vote(stances: [Stance], limit: Size?, member: Int, vote: DelegatedVote) -> Bool {
+  vote.steps >= 1
+    and (limit is none or (limit is some(most) and vote.steps <= most))
+    and reached(delegates(stances), member, vote.steps) == vote.cast_by
+    and vote.cast_by < stances.size
+    and stances[vote.cast_by] is :voted(choice)
+    and choice == vote.choice
+}
+
+spec fn is_fair(stances: [Stance], limit: Size?, member: Int, outcome: Outcome) -> Bool {
+  0 <= member < stances.size and match stances[member] {
+    :not_a_member | :silent => outcome is :absent
+    :voted(choice) => outcome is :personal(counted) and counted == choice
+    :delegated(_) => match outcome {
+      :personal(_) | :absent => false
+      :delegated(vote) => leads_to_vote(stances, limit, member, vote)
+      :too_far(_, _) | :dead_end(_) | :circle => every vote: DelegatedVote {
+        not leads_to_vote(stances, limit, member, vote)
+      }
+    }
+  }
+}
+
+fn outcome_of(stances: [Stance], limit: Size?, member: MemberId, end: chains.End) -> Outcome {
+  match stances[member] {
+    :not_a_member | :silent => :absent
+    :voted(choice) => :personal(choice)
+    :delegated(_) => {
+      :stops(last, steps) = end else return :circle
+      :voted(choice) = stances[last] else return :dead_end(last)
+      if limit is some(most) and steps > most { return :too_far(last, steps) }
+      :delegated(DelegatedVote { choice, cast_by: last, steps })
+    }
+  }
+}
+
+pub fn resolve(stances: [Stance], limit: Size?) -> List<Outcome> {
+  claim result.size == stances.size
+  claim every member, outcome in result { is_fair(stances, limit, member, outcome) }
+
+  ends = chains.follow(delegates(stances))
+  var outcomes = List<Outcome>()
+  for member, end in ends {
+    invariant outcomes.size == member
+    invariant every done, outcome in outcomes { is_fair(stances, limit, done, outcome) }
+
+    outcome = outcome_of(stances, limit, member, end)
+    prove every vote: DelegatedVote {
+      if leads_to_vote(stances, limit, member, vote) { end == :stops(vote.cast_by, vote.steps) }
+    } by {
+      chains.has_one_end(delegates(stances), member, end, vote.cast_by, vote.steps)
+    }
+
+    outcomes.push(outcome)
+  }
+
+  outcomes
+}
+
+fn stances_on(members: [Member], proposal: Proposal) -> List<Stance> {
+  members.map(member => member.stance(proposal))
+}
+
+pub fn count(members: [Member], proposal: Proposal) -> Count {
+  claim result.stances.size == members.size and result.outcomes.size == members.size
+  claim every id, member in members { result.stances[id] == member.stance(proposal) }
+  claim result.outcomes == resolve(stances_on(members, proposal), proposal.chain_limit)
+  claim every id, outcome in result.outcomes {
+    is_fair(result.stances, proposal.chain_limit, id, outcome)
+  }
+
+  // No outsider gets a say, nobody's own vote is overruled, and no vote comes from nowhere.
+  claim every id, member in members {
+    if not member.is_eligible(proposal.closed_at) {
+      result.outcomes[id].choice() is none
+    } else if member.vote(proposal) is some(choice) {
+      result.outcomes[id] == :personal(choice)
+    }
+  }
+
+  claim every outcome in result.outcomes {
+    if outcome is :delegated(vote) { result.outcomes[vote.cast_by] == :personal(vote.choice) }
+  }
+
+  stances = stances_on(members, proposal)
+  Count { outcomes: resolve(stances, proposal.chain_limit), stances }
+}
+
+// A group whose members all delegate within it has no votes. That covers a circle, with or without
+// those who delegate into it.
+pub proof fn a_circle_yields_no_votes(
+  stances: [Stance],
+  limit: Size?,
+  group: [MemberId],
+  member: MemberId,
+  outcome: Outcome,
+) {
+  require every id in group {
+    id < stances.size and stances[id] is :delegated(delegation) and group.has(delegation.delegate)
+  }
+
+  require group.has(member), is_fair(stances, limit, member, outcome)
+
+  claim outcome.choice() is none
+
+  if outcome is :delegated(vote) {
+    chains.stays_in_group(delegates(stances), group, member, vote.steps)
+  }
+}
+
+pub proof fn later_changes_leave_the_count(a: [Member], b: [Member], proposal: Proposal) {
+  require a.size == b.size, every id in 0..a.size { have_same_past(a[id], b[id], proposal) }
+
+  claim resolve(stances_on(a, proposal), proposal.chain_limit)
+    == resolve(stances_on(b, proposal), proposal.chain_limit)
+
+  prove every id in 0..a.size { a[id].stance(proposal) == b[id].stance(proposal) } by {
+    history.later_changes_leave_the_stance(a[id], b[id], proposal)
+  }
+
+  prove stances_on(a, proposal) == stances_on(b, proposal)
+}
