@@ -1,0 +1,137 @@
+// Reads the old platform's export. A row that can't be understood is refused, and never skipped,
+// since skipping it could change a decision.
+import csv
+import time { Timestamp }
+import ./chains { MemberId }
+import ./history { History, Member, Period, Proposal, Scope }
+import ./timeline { Change }
+
+// The text of each file.
+pub data Export { members: Text, proposals: Text, votes: Text, delegations: Text }
+
+pub data InvalidExport { file: Text, detail: Text }
+type InvalidRow { message: Text }
+
+type Name = Text where not it.is_empty(), "can't be blank"
+
+data MemberRow { member: Name, joined_at: Timestamp, left_at: Timestamp? }
+data ProposalRow { proposal: Name, topic: Text?, closed_at: Timestamp?, chain_limit: Size? }
+data VoteRow { at: Timestamp, member: Name, proposal: Name, choice: Text? }
+data DelegationRow { at: Timestamp, member: Name, scope: Scope, target: Text?, delegate: Text? }
+
+MemberRow is csv.Csv
+ProposalRow is csv.Csv
+VoteRow is csv.Csv
+DelegationRow is csv.Csv
+
+pub fn parse(export: Export) -> History {
+  var loader = Loader {}
+  each_row<MemberRow>("members.csv", export.members, row => loader.add_member(row))
+  each_row<ProposalRow>("proposals.csv", export.proposals, row => loader.add_proposal(row))
+  each_row<VoteRow>("votes.csv", export.votes, row => loader.add_vote(row))
+  each_row<DelegationRow>("delegations.csv", export.delegations, row => loader.add_delegation(row))
+  take loader.history
+}
+
+fn each_row<Row: csv.Csv + Owned>(file: Str, text: Str, add: fn(Row) fails InvalidRow) {
+  {
+    var reader = csv.named_reader(text, ',')
+    reader.rename_columns(name => name.trim())
+
+    // Even a column that may be blank has to be there, or a misspelled one would go unnoticed.
+    for column in csv.column_names<Row>() {
+      if not reader.names.has(column) {
+        fail InvalidExport { file, detail: "the header has no column \"{column}\"" }
+      }
+    }
+
+    while reader.next() {
+      row = reader.decode<Row>(csv.RecordOptions { trim_cells: true })
+      add(row) catch e {
+        fail InvalidExport { file, detail: "{e.message}, on line {reader.line}" }
+      }
+    }
+  } catch e {
+    match e {
+      InvalidExport(invalid) => fail invalid
+      csv.ParseError(reason) => fail InvalidExport { file, detail: "{reason}" }
+      csv.RecordError(reason) => fail InvalidExport { file, detail: "{reason}" }
+    }
+  }
+}
+
+type Loader {
+  history: History = History {},
+  member_ids: Map<Text, MemberId> = Map(),
+  proposal_names: Set<Text> = Set(),
+}
+
+fn Loader.member_id(self, name: Str) -> MemberId {
+  @member_ids.get(name) else fail InvalidRow { message: "\"{name}\" isn't in members.csv" }
+}
+
+fn Loader.check_proposal(self, name: Str) {
+  if not @proposal_names.has(name) {
+    fail InvalidRow { message: "\"{name}\" isn't in proposals.csv" }
+  }
+}
+
+// Someone who left and came back has a row for each period.
+fn Loader.add_member(edit self, row: MemberRow) {
+  if row.left_at is some(left_at) and left_at < row.joined_at {
+    fail InvalidRow { message: "left_at is before joined_at" }
+  }
+
+  if not @member_ids.has(row.member) {
+    @member_ids[row.member] = @history.members.size
+    @history.members.push(Member { name: row.member })
+  }
+
+  period = Period { joined_at: row.joined_at.moment(), left_at: row.left_at?.moment() }
+  @history.members[@member_ids[row.member]].periods.push(period)
+}
+
+fn Loader.add_proposal(edit self, row: ProposalRow) {
+  name = row.proposal
+  if @proposal_names.has(name) { fail InvalidRow { message: "\"{name}\" is listed twice" } }
+  @proposal_names.add(name)
+
+  closed_at = row.closed_at?.moment() else {
+    @history.still_open.push(name)
+    return
+  }
+
+  @history.proposals.push(Proposal {
+    name,
+    topic: row.topic,
+    closed_at,
+    chain_limit: row.chain_limit,
+  })
+}
+
+fn Loader.add_vote(edit self, row: VoteRow) {
+  id = @member_id(row.member)
+  @check_proposal(row.proposal)
+  change = Change { at: row.at.moment(), value: row.choice }
+  @history.members[id].votes.get_or_insert(row.proposal, []).push(change)
+}
+
+fn Loader.add_delegation(edit self, row: DelegationRow) {
+  id = @member_id(row.member)
+  delegate: MemberId? = if row.delegate is some(name) { @member_id(name) } else { none }
+  change = Change { at: row.at.moment(), value: delegate }
+  match (row.scope, row.target) {
+    (:everything, none) => @history.members[id].for_everything.push(change)
+    (:topic, some(topic)) => @history.members[id].for_topics.get_or_insert(topic, []).push(change)
+    (:proposal, some(proposal)) => {
+      @check_proposal(proposal)
+      @history.members[id].for_proposals.get_or_insert(proposal, []).push(change)
+    }
+    (:everything, some(_)) => fail InvalidRow {
+      message: "a delegation for everything has no target",
+    }
+    (:topic | :proposal, none) => fail InvalidRow {
+      message: "a delegation for a {row.scope.name} needs a target",
+    }
+  }
+}

@@ -1,0 +1,102 @@
+import ./history { Delegation }
+
+fn valid() -> Export {
+  Export {
+    members: "member,joined_at,left_at\nann,2024-01-01T00:00:00Z,\nbo,2024-01-01T00:00:00Z,\n",
+    proposals: "proposal,topic,closed_at,chain_limit\npark,green,2024-03-01T12:00:00Z,2\nfees,,,\n",
+    votes: "at,member,proposal,choice\n",
+    delegations: "at,member,scope,target,delegate\n",
+  }
+}
+
+fn refusal(export: Export) -> Text {
+  _ = parse(export) catch e { return "{e.file}: {e.detail}" }
+  "accepted"
+}
+
+fn with_member(row: Str) -> Export { Export { ..valid(), members: valid().members + row } }
+fn with_proposal(row: Str) -> Export { Export { ..valid(), proposals: valid().proposals + row } }
+fn with_vote(row: Str) -> Export { Export { ..valid(), votes: valid().votes + row } }
+
+fn with_delegation(row: Str) -> Export {
+  Export { ..valid(), delegations: valid().delegations + row }
+}
+
+fn ann_on_park(export: Export) -> history.Stance {
+  parsed = parse(export)
+  parsed.members[0].stance(parsed.proposals[0])
+}
+
+test "a proposal with no closing time is set aside" {
+  parsed = parse(valid())
+  expect parsed.proposals.map(proposal => proposal.name) == ["park"]
+  expect parsed.proposals[0].chain_limit == 2 and parsed.still_open == ["fees"]
+}
+
+test "a second row for a member is another period" {
+  parsed = parse(with_member("ann,2020-01-01T00:00:00Z,2021-01-01T00:00:00Z"))
+  expect parsed.members.map(member => member.periods.size) == [2, 1]
+}
+
+test "times are compared across offsets" {
+  expect ann_on_park(with_vote("2024-03-01T12:59:59+01:00,ann,park,yes")) == :voted("yes")
+  expect ann_on_park(with_vote("2024-03-01T07:00:00-05:00,ann,park,yes")) == :silent
+}
+
+test "each scope is read, and a blank delegate revokes" {
+  (scope, target) = each((Scope.everything, ""), (Scope.topic, "green"), (Scope.proposal, "park"))
+  row = "2024-02-01T00:00:00Z,ann,{scope.name},{target},"
+  expect ann_on_park(with_delegation("{row}bo")) == :delegated(Delegation { scope, delegate: 1 })
+  expect ann_on_park(with_delegation("{row}bo\n{row}")) == :silent
+}
+
+test "a spreadsheet's file is read, with its columns in any order" {
+  votes =
+    "\u{feff}choice, member ,note,proposal,at\r\n\"yes, but\", ann ,x,park,2024-02-01T00:00:00Z\r\n"
+  expect ann_on_park(Export { ..valid(), votes }) == :voted("yes, but")
+}
+
+test "a choice of only spaces withdraws the vote" {
+  row = "2024-02-01T00:00:00Z,ann,park,"
+  expect ann_on_park(with_vote("{row}yes\n{row}  ")) == :silent
+}
+
+test "a name that the export doesn't list is refused" {
+  at = "2024-02-01T00:00:00Z"
+  expect refusal(with_vote("{at},cy,park,yes")) == `votes.csv: "cy" isn't in members.csv, on line 2`
+  expect refusal(with_vote("{at},bo,pool,no"))
+    == `votes.csv: "pool" isn't in proposals.csv, on line 2`
+  expect refusal(with_delegation("{at},ann,everything,,cy"))
+    == `delegations.csv: "cy" isn't in members.csv, on line 2`
+  expect refusal(with_delegation("{at},ann,proposal,pool,bo"))
+    == `delegations.csv: "pool" isn't in proposals.csv, on line 2`
+}
+
+test "a row that contradicts itself or another is refused" {
+  at = "2024-02-01T00:00:00Z"
+  expect refusal(with_proposal("fees,,{at},")) == `proposals.csv: "fees" is listed twice, on line 4`
+  expect refusal(with_member("cy,{at},2023-01-01T00:00:00Z"))
+    == "members.csv: left_at is before joined_at, on line 4"
+  expect refusal(with_delegation("{at},ann,everything,park,bo"))
+    == "delegations.csv: a delegation for everything has no target, on line 2"
+  expect refusal(with_delegation("{at},ann,topic,,bo"))
+    == "delegations.csv: a delegation for a topic needs a target, on line 2"
+}
+
+test "a missing column is refused, even with no rows" {
+  expect refusal(Export { ..valid(), votes: "at,member,proposal\n" })
+    == `votes.csv: the header has no column "choice"`
+  expect refusal(Export { ..valid(), votes: "" }) == `votes.csv: the header has no column "at"`
+}
+
+test "a malformed row is refused" {
+  expect refusal(with_vote("2024-02-01 10:00,ann,park,yes"))
+    == "votes.csv: at: must be a date and time, such as 2026-01-02T03:04:05Z, on line 2"
+  expect refusal(with_proposal("pool,,,-1"))
+    == "proposals.csv: chain_limit: must be at least 0, and not too large, on line 4"
+  expect refusal(with_member(",2024-02-01T00:00:00Z,"))
+    == "members.csv: member: can't be blank, on line 4"
+  expect refusal(with_vote("a,b"))
+    == "votes.csv: a row has a different number of cells than the header, on line 2"
+  expect refusal(with_delegation("2024-02-01T00:00:00Z,ann,all,,bo")).contains("scope: must be")
+}
