@@ -179,6 +179,7 @@ proof fn nothing_is_past_a_stop(next: [MemberId?], member: Int, steps: Int, more
   claim if more > steps and reached(next, member, steps) is some(last) and next[last] is none {
     reached(next, member, more) is none
   }
+
   decreases max(steps, 0)
 
   if steps > 0 and 0 <= member < next.size and next[member] is some(delegate) {
@@ -187,10 +188,15 @@ proof fn nothing_is_past_a_stop(next: [MemberId?], member: Int, steps: Int, more
 }
 
 pub proof fn stays_in_group(next: [MemberId?], group: [MemberId], member: MemberId, steps: Size) {
-  require every id in group { id < next.size and next[id] is some(delegate) and group.has(delegate) }
+  require every id in group {
+    id < next.size and next[id] is some(delegate) and group.has(delegate)
+  }
+
   require group.has(member)
   claim any id in group { reached(next, member, steps) == id }
   decreases steps
 
-  if steps > 0 and next[member] is some(delegate) { stays_in_group(next, group, delegate, steps - 1) }
+  if steps > 0 and next[member] is some(delegate) {
+    stays_in_group(next, group, delegate, steps - 1)
+  }
 }

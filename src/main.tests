@@ -1,0 +1,61 @@
+// These tests run the real main on a simulated machine, with the example's files in old/.
+import server/scenarios { CommandResult, check_all_or_nothing, read_file, run_command, write_file }
+
+const example = embed "../example/"
+
+fn with_example(scene: fn()) {
+  scenarios.run(main, autostart: false, () => {
+    for (name, contents) in example { write_file("old/{name}", contents) }
+    scene()
+  })
+}
+
+fn contents_of(path: Str) -> Text { read_file(path) else panic("{path} is missing") }
+
+test "the example's votes" with scenarios {
+  with_example(() => {
+    expect run_command("old new").exit_code == 0
+    expect contents_of("new/votes.csv") == """
+      proposal,member,choice,kind,cast_by,steps,delegate,scope
+      park,ann,yes,personal,ann,0,,
+      park,bo,yes,delegated,ann,1,ann,everything
+      park,cy,yes,delegated,ann,2,bo,everything
+      park,dee,no,delegated,gus,1,gus,topic
+      park,gus,no,personal,gus,0,,
+      buses,ann,no,personal,ann,0,,
+      buses,bo,no,delegated,ann,1,ann,everything
+      buses,cy,no,delegated,ann,2,bo,everything
+      buses,eli,yes,personal,eli,0,,
+      buses,fay,yes,delegated,eli,1,eli,everything
+      fees,ann,abstain,personal,ann,0,,
+      fees,bo,yes,personal,bo,0,,
+      fees,cy,yes,delegated,bo,1,bo,everything
+      fees,dee,yes,delegated,bo,2,cy,everything
+
+      """
+  })
+}
+
+test "a bad export writes nothing" with scenarios {
+  with_example(() => {
+    write_file("old/votes.csv", "at,member,proposal,choice\n2024-02-20T09:00:00Z,zed,park,yes\n")
+    stderr = "direct-votes: votes.csv: \"zed\" isn't in members.csv, on line 2\n"
+    expect run_command("old new") == CommandResult { exit_code: 2, stderr }
+    expect run_command("missing new").exit_code == 2
+    expect run_command("old").exit_code == 2
+    expect read_file("new/votes.csv") is none
+  })
+}
+
+test "a folder that exists is left alone" with scenarios {
+  with_example(() => {
+    before = contents_of("old/votes.csv")
+    stderr = "direct-votes: couldn't create old: it already exists\n"
+    expect run_command("old old") == CommandResult { exit_code: 3, stderr }
+    expect contents_of("old/votes.csv") == before
+  })
+}
+
+test "whatever fails, the archive is whole or absent" with scenarios {
+  with_example(() => check_all_or_nothing("old new"))
+}
