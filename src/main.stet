@@ -5,9 +5,9 @@ import cli
 import file_trees
 import io
 import system
-import ./counting
+import ./counting { Count }
 import ./export { Export, InvalidExport }
-import ./history { History }
+import ./history { History, Member, Proposal }
 import ./records
 
 // Turns a platform's votes and delegations into one direct vote for each member and proposal.
@@ -30,17 +30,28 @@ fn load(folder: Path) -> History {
   })
 }
 
-// The folder appears whole or not at all, and only if its name is free. Rows are written a proposal
-// at a time, since delegation can make them far larger than the export.
+// The folder appears whole or not at all, and only if its name is free.
 fn save(folder: Path, past: History) {
   options = system.TreeOptions { max_total_bytes: Size.largest(), mode: 0o666 }
   file_trees.save_tree_with(folder, options, (edit tree) => {
-    tree.add_file("votes.csv", fill: add => {
-      add(records.votes_header)
-      for proposal in past.proposals {
-        add(records.votes(past.members, proposal, counting.count(past.members, proposal)))
-      }
-    })
+    add_records(edit tree, "votes.csv", records.votes_header, past, records.votes)
+    add_records(edit tree, "uncounted.csv", records.uncounted_header, past, records.uncounted)
+  })
+}
+
+// Rows are written a proposal at a time, since delegation can make them far larger than the export.
+fn add_records(
+  edit tree: file_trees.TreeWriter,
+  name: Str,
+  header: Str,
+  past: History,
+  rows: fn([Member], Proposal, Count) -> Text,
+) {
+  tree.add_file(name, fill: add => {
+    add(header)
+    for proposal in past.proposals {
+      add(rows(past.members, proposal, counting.count(past.members, proposal)))
+    }
   })
 }
 

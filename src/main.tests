@@ -36,6 +36,23 @@ test "the example's votes" with scenarios {
   })
 }
 
+test "the example's uncounted votes and delegations" with scenarios {
+  with_example(() => {
+    expect run_command("old new").exit_code == 0
+    expect contents_of("new/uncounted.csv") == """
+      proposal,member,reason,detail
+      park,eli,circle,the chain runs into a circle in which nobody voted
+      park,fay,circle,the chain runs into a circle in which nobody voted
+      buses,dee,chain_limit,"ann voted, but is 3 steps away"
+      buses,gus,too_late,voted yes at 2024-04-01T18:04:00Z
+      fees,eli,dead_end,"the chain stops at gus, who wasn't a member at closing"
+      fees,fay,dead_end,"the chain stops at gus, who wasn't a member at closing"
+      fees,gus,not_a_member,had voted no
+
+      """
+  })
+}
+
 test "a bad export writes nothing" with scenarios {
   with_example(() => {
     write_file("old/votes.csv", "at,member,proposal,choice\n2024-02-20T09:00:00Z,zed,park,yes\n")

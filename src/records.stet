@@ -1,5 +1,7 @@
 // The archive's CSV files. Each function returns the rows for one proposal.
 import csv
+import time { Timestamp }
+import ./chains { MemberId }
 import ./counting { Count }
 import ./history { Member, Proposal }
 
@@ -33,4 +35,51 @@ pub fn votes(members: [Member], proposal: Proposal, count: Count) -> Text {
   }
 
   rows.take_text()
+}
+
+pub const uncounted_header = "proposal,member,reason,detail\n"
+
+// Answers a member who asks why their vote or their delegation isn't in the archive.
+pub fn uncounted(members: [Member], proposal: Proposal, count: Count) -> Text {
+  var rows = writer()
+  for id, member in members {
+    if loss(members, proposal, count, id) is some((reason, detail)) {
+      rows.write_row([proposal.name, member.name, reason.name, detail])
+    }
+
+    for change in member.vote_changes(proposal) {
+      if change.at < proposal.closed_at { continue }
+      action = if change.value is some(choice) { "voted {choice}" } else { "withdrew their vote" }
+      detail = "{action} at {Timestamp.of(change.at)}"
+      rows.write_row([proposal.name, member.name, Reason.too_late.name, detail])
+    }
+  }
+
+  rows.take_text()
+}
+
+type Reason = circle | chain_limit | dead_end | not_a_member | too_late
+
+// Why the member has no vote, though they had voted or delegated in time.
+fn loss(members: [Member], proposal: Proposal, count: Count, id: MemberId) -> (Reason, Text)? {
+  match count.outcomes[id] {
+    :personal(_) | :delegated(_) => none
+    :circle => (:circle, "the chain runs into a circle in which nobody voted")
+    :too_far(voter, steps) =>
+      (:chain_limit, "{members[voter].name} voted, but is {steps.with_noun("step", "steps")} away")
+    :dead_end(last) => {
+      why = if count.stances[last] is :not_a_member {
+        "wasn't a member"
+      } else {
+        "had no vote or delegate"
+      }
+
+      (:dead_end, "the chain stops at {members[last].name}, who {why} at closing")
+    }
+    :absent => {
+      if members[id].vote(proposal) is some(choice) { return (:not_a_member, "had voted {choice}") }
+      delegation = try members[id].delegation(proposal)
+      (:not_a_member, "had delegated to {members[delegation.delegate].name}")
+    }
+  }
 }
