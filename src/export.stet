@@ -7,7 +7,7 @@ import ./history { History, Member, Period, Proposal, Scope }
 import ./timeline { Change }
 
 // The text of each file.
-pub data Export { members: Text, proposals: Text, votes: Text, delegations: Text }
+pub data Export { members: Text, proposals: Text, votes: Text, delegations: Text, announced: Text }
 
 pub data InvalidExport { file: Text, detail: Text }
 type InvalidRow { message: Text }
@@ -18,11 +18,13 @@ data MemberRow { member: Name, joined_at: Timestamp, left_at: Timestamp? }
 data ProposalRow { proposal: Name, topic: Text?, closed_at: Timestamp?, chain_limit: Size? }
 data VoteRow { at: Timestamp, member: Name, proposal: Name, choice: Text? }
 data DelegationRow { at: Timestamp, member: Name, scope: Scope, target: Text?, delegate: Text? }
+data AnnouncedRow { proposal: Name, choice: Name, votes: Size }
 
 MemberRow is csv.Csv
 ProposalRow is csv.Csv
 VoteRow is csv.Csv
 DelegationRow is csv.Csv
+AnnouncedRow is csv.Csv
 
 pub fn parse(export: Export) -> History {
   var loader = Loader {}
@@ -30,6 +32,7 @@ pub fn parse(export: Export) -> History {
   each_row<ProposalRow>("proposals.csv", export.proposals, row => loader.add_proposal(row))
   each_row<VoteRow>("votes.csv", export.votes, row => loader.add_vote(row))
   each_row<DelegationRow>("delegations.csv", export.delegations, row => loader.add_delegation(row))
+  each_row<AnnouncedRow>("announced.csv", export.announced, row => loader.add_announced(row))
   take loader.history
 }
 
@@ -64,6 +67,7 @@ type Loader {
   history: History = History {},
   member_ids: Map<Text, MemberId> = Map(),
   proposal_names: Set<Text> = Set(),
+  closed_positions: Map<Text, Size> = Map(),
 }
 
 fn Loader.member_id(self, name: Str) -> MemberId {
@@ -101,6 +105,7 @@ fn Loader.add_proposal(edit self, row: ProposalRow) {
     return
   }
 
+  @closed_positions[name] = @history.proposals.size
   @history.proposals.push(Proposal {
     name,
     topic: row.topic,
@@ -134,4 +139,16 @@ fn Loader.add_delegation(edit self, row: DelegationRow) {
       message: "a delegation for a {row.scope.name} needs a target",
     }
   }
+}
+
+fn Loader.add_announced(edit self, row: AnnouncedRow) {
+  @check_proposal(row.proposal)
+  position = @closed_positions.get(row.proposal)
+    else fail InvalidRow { message: "\"{row.proposal}\" has totals, but no closing time" }
+  edit announced = @history.proposals[position].announced
+  if announced.has(row.choice) {
+    fail InvalidRow { message: "\"{row.choice}\" has a second total for \"{row.proposal}\"" }
+  }
+
+  announced[row.choice] = row.votes
 }

@@ -6,6 +6,7 @@ fn valid() -> Export {
     proposals: "proposal,topic,closed_at,chain_limit\npark,green,2024-03-01T12:00:00Z,2\nfees,,,\n",
     votes: "at,member,proposal,choice\n",
     delegations: "at,member,scope,target,delegate\n",
+    announced: "proposal,choice,votes\npark,yes,2\n",
   }
 }
 
@@ -21,6 +22,8 @@ fn with_vote(row: Str) -> Export { Export { ..valid(), votes: valid().votes + ro
 fn with_delegation(row: Str) -> Export {
   Export { ..valid(), delegations: valid().delegations + row }
 }
+
+fn with_total(row: Str) -> Export { Export { ..valid(), announced: valid().announced + row } }
 
 fn ann_on_park(export: Export) -> history.Stance {
   parsed = parse(export)
@@ -99,4 +102,15 @@ test "a malformed row is refused" {
   expect refusal(with_vote("a,b"))
     == "votes.csv: a row has a different number of cells than the header, on line 2"
   expect refusal(with_delegation("2024-02-01T00:00:00Z,ann,all,,bo")).contains("scope: must be")
+}
+
+test "a closed proposal has at most one announced total for each choice" {
+  expect parse(with_total("park,no,0")).proposals[0].announced
+    == Map.of_pairs([("yes", 2), ("no", 0)])
+  expect refusal(with_total("park,yes,2"))
+    == `announced.csv: "yes" has a second total for "park", on line 3`
+  expect refusal(with_total("fees,yes,2"))
+    == `announced.csv: "fees" has totals, but no closing time, on line 3`
+  expect refusal(with_total("pool,yes,2"))
+    == `announced.csv: "pool" isn't in proposals.csv, on line 3`
 }

@@ -10,7 +10,13 @@ pub data History {
   still_open: List<Text> = [],
 }
 
-pub data Proposal { name: Text, topic: Text? = none, closed_at: Moment, chain_limit: Size? = none }
+pub data Proposal {
+  name: Text,
+  topic: Text? = none,
+  closed_at: Moment,
+  chain_limit: Size? = none,
+  announced: Map<Choice, Size> = Map(),  // Empty if no totals were announced.
+}
 
 pub data Period { joined_at: Moment, left_at: Moment? = none }
 

@@ -9,6 +9,7 @@ import ./counting { Count }
 import ./export { Export, InvalidExport }
 import ./history { History, Member, Proposal }
 import ./records
+import ./totals
 
 // Turns a platform's votes and delegations into one direct vote for each member and proposal.
 data Options {
@@ -27,6 +28,7 @@ fn load(folder: Path) -> History {
     proposals: io.read_text("{folder}/proposals.csv"),
     votes: io.read_text("{folder}/votes.csv"),
     delegations: io.read_text("{folder}/delegations.csv"),
+    announced: io.read_text("{folder}/announced.csv"),
   })
 }
 
@@ -34,8 +36,18 @@ fn load(folder: Path) -> History {
 fn save(folder: Path, past: History) {
   options = system.TreeOptions { max_total_bytes: Size.largest(), mode: 0o666 }
   file_trees.save_tree_with(folder, options, (edit tree) => {
-    add_records(edit tree, "votes.csv", records.votes_header, past, records.votes)
-    add_records(edit tree, "uncounted.csv", records.uncounted_header, past, records.uncounted)
+    add_records(edit tree, "votes.csv", records.votes_header, past, records.vote_rows)
+    add_records(edit tree, "uncounted.csv", records.uncounted_header, past, records.uncounted_rows)
+    add_records(
+      edit tree,
+      "totals.csv",
+      records.totals_header,
+      past,
+      (_, proposal, count) => records.total_rows(
+        proposal,
+        totals.add_up(count.outcomes, proposal.announced),
+      ),
+    )
   })
 }
 

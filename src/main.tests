@@ -53,6 +53,31 @@ test "the example's uncounted votes and delegations" with scenarios {
   })
 }
 
+test "the example's totals" with scenarios {
+  with_example(() => {
+    expect run_command("old new").exit_code == 0
+    expect contents_of("new/totals.csv") == """
+      proposal,choice,personal,delegated,total,announced,difference
+      park,yes,1,2,3,3,0
+      park,no,1,1,2,2,0
+      buses,yes,1,1,2,3,1
+      buses,no,1,2,3,3,0
+      fees,yes,1,2,3,3,0
+      fees,no,0,0,0,3,3
+      fees,abstain,1,0,1,1,0
+
+      """
+  })
+}
+
+test "with nothing announced, there's nothing to differ from" with scenarios {
+  with_example(() => {
+    write_file("old/announced.csv", "proposal,choice,votes\n")
+    expect run_command("old new").exit_code == 0
+    expect contents_of("new/totals.csv").lines()[1] == "park,yes,1,2,3,,"
+  })
+}
+
 test "a bad export writes nothing" with scenarios {
   with_example(() => {
     write_file("old/votes.csv", "at,member,proposal,choice\n2024-02-20T09:00:00Z,zed,park,yes\n")

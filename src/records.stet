@@ -4,13 +4,14 @@ import time { Timestamp }
 import ./chains { MemberId }
 import ./counting { Count }
 import ./history { Member, Proposal }
+import ./totals { Totals }
 
 pub const votes_header = "proposal,member,choice,kind,cast_by,steps,delegate,scope\n"
 
 // Names are written exactly as they are, since the new platform has to match them.
 fn writer() -> csv.Writer { csv.Writer.for_programs(',', line_ending: :lf) }
 
-pub fn votes(members: [Member], proposal: Proposal, count: Count) -> Text {
+pub fn vote_rows(members: [Member], proposal: Proposal, count: Count) -> Text {
   var rows = writer()
   for id, member in members {
     name = member.name
@@ -40,7 +41,7 @@ pub fn votes(members: [Member], proposal: Proposal, count: Count) -> Text {
 pub const uncounted_header = "proposal,member,reason,detail\n"
 
 // Answers a member who asks why their vote or their delegation isn't in the archive.
-pub fn uncounted(members: [Member], proposal: Proposal, count: Count) -> Text {
+pub fn uncounted_rows(members: [Member], proposal: Proposal, count: Count) -> Text {
   var rows = writer()
   for id, member in members {
     if loss(members, proposal, count, id) is some((reason, detail)) {
@@ -82,4 +83,25 @@ fn loss(members: [Member], proposal: Proposal, count: Count, id: MemberId) -> (R
       (:not_a_member, "had delegated to {members[delegation.delegate].name}")
     }
   }
+}
+
+pub const totals_header = "proposal,choice,personal,delegated,total,announced,difference\n"
+
+pub fn total_rows(proposal: Proposal, by_choice: Totals) -> Text {
+  var rows = writer()
+  for choice, total in by_choice {
+    rows.write_cell(proposal.name)
+    rows.write_cell(choice)
+    for number in [Int(total.personal), total.delegated, total.counted()] {
+      rows.write_cell("{number}")
+    }
+
+    for number in [Int(total.announced), total.difference()] {
+      rows.write_cell(if proposal.announced.is_empty() { "" } else { "{number}" })
+    }
+
+    rows.end_row()
+  }
+
+  rows.take_text()
 }

@@ -16,7 +16,7 @@ test "a silent member, a former member's delegation and a late withdrawal" {
     Member { name: "dee", for_everything: to_ann },
     Member { name: "eli" },
   ]
-  expect uncounted(members, park(), counting.count(members, park())) == """
+  expect uncounted_rows(members, park(), counting.count(members, park())) == """
     park,bo,dead_end,"the chain stops at ann, who had no vote or delegate at closing"
     park,cy,too_late,withdrew their vote at 1970-01-11T00:00:00Z
     park,dee,not_a_member,had delegated to ann
@@ -27,6 +27,6 @@ test "a silent member, a former member's delegation and a late withdrawal" {
 test "names and choices are written exactly" {
   var voter = member("Ng, \"Al\"")
   voter.votes["park"] = [Change { at: day(1), value: "+1" }]
-  expect votes([voter], park(), counting.count([voter], park()))
+  expect vote_rows([voter], park(), counting.count([voter], park()))
     == `park,"Ng, ""Al""",+1,personal,"Ng, ""Al""",0,,` + "\n"
 }
