@@ -15,7 +15,15 @@ type InvalidRow { message: Text }
 type Name = Text where not it.is_empty(), "can't be blank"
 
 data MemberRow { member: Name, joined_at: Timestamp, left_at: Timestamp? }
-data ProposalRow { proposal: Name, topic: Text?, closed_at: Timestamp?, chain_limit: Size? }
+
+data ProposalRow {
+  proposal: Name,
+  topic: Text?,
+  closed_at: Timestamp?,
+  chain_limit: Size?,
+  announced_at: Timestamp?,
+}
+
 data VoteRow { at: Timestamp, member: Name, proposal: Name, choice: Text? }
 data DelegationRow { at: Timestamp, member: Name, scope: Scope, target: Text?, delegate: Text? }
 data AnnouncedRow { proposal: Name, choice: Name, votes: Size }
@@ -105,12 +113,18 @@ fn Loader.add_proposal(edit self, row: ProposalRow) {
     return
   }
 
+  announced_at = row.announced_at?.moment()
+  if announced_at is some(at) and at < closed_at {
+    fail InvalidRow { message: "announced_at is before closed_at" }
+  }
+
   @closed_positions[name] = @history.proposals.size
   @history.proposals.push(Proposal {
     name,
     topic: row.topic,
     closed_at,
     chain_limit: row.chain_limit,
+    announced_at,
   })
 }
 

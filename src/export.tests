@@ -3,7 +3,12 @@ import ./history { Delegation }
 fn valid() -> Export {
   Export {
     members: "member,joined_at,left_at\nann,2024-01-01T00:00:00Z,\nbo,2024-01-01T00:00:00Z,\n",
-    proposals: "proposal,topic,closed_at,chain_limit\npark,green,2024-03-01T12:00:00Z,2\nfees,,,\n",
+    proposals: """
+      proposal,topic,closed_at,chain_limit,announced_at
+      park,green,2024-03-01T12:00:00Z,2,
+      fees,,,,
+
+      """,
     votes: "at,member,proposal,choice\n",
     delegations: "at,member,scope,target,delegate\n",
     announced: "proposal,choice,votes\npark,yes,2\n",
@@ -77,7 +82,10 @@ test "a name that the export doesn't list is refused" {
 
 test "a row that contradicts itself or another is refused" {
   at = "2024-02-01T00:00:00Z"
-  expect refusal(with_proposal("fees,,{at},")) == `proposals.csv: "fees" is listed twice, on line 4`
+  expect refusal(with_proposal("fees,,{at},,"))
+    == `proposals.csv: "fees" is listed twice, on line 4`
+  expect refusal(with_proposal("pool,,{at},,2023-01-01T00:00:00Z"))
+    == "proposals.csv: announced_at is before closed_at, on line 4"
   expect refusal(with_member("cy,{at},2023-01-01T00:00:00Z"))
     == "members.csv: left_at is before joined_at, on line 4"
   expect refusal(with_delegation("{at},ann,everything,park,bo"))
@@ -95,7 +103,7 @@ test "a missing column is refused, even with no rows" {
 test "a malformed row is refused" {
   expect refusal(with_vote("2024-02-01 10:00,ann,park,yes"))
     == "votes.csv: at: must be a date and time, such as 2026-01-02T03:04:05Z, on line 2"
-  expect refusal(with_proposal("pool,,,-1"))
+  expect refusal(with_proposal("pool,,,-1,"))
     == "proposals.csv: chain_limit: must be at least 0, and not too large, on line 4"
   expect refusal(with_member(",2024-02-01T00:00:00Z,"))
     == "members.csv: member: can't be blank, on line 4"

@@ -15,6 +15,7 @@ pub data Proposal {
   topic: Text? = none,
   closed_at: Moment,
   chain_limit: Size? = none,
+  announced_at: Moment? = none,
   announced: Map<Choice, Size> = Map(),  // Empty if no totals were announced.
 }
 

@@ -1,8 +1,4 @@
-fn day(number: Int) -> Moment { Moment.epoch() + 24h * number }
-
-fn park() -> Proposal {
-  Proposal { name: "park", topic: "green", closed_at: day(10) }
-}
+import ./helpers { day, park }
 
 fn delegated_to(delegate: MemberId) -> List<Change<MemberId>> {
   [Change { at: day(1), value: delegate }]

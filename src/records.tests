@@ -1,19 +1,11 @@
-import ./history { Period }
-import ./timeline { Change }
-
-fn day(number: Int) -> Moment { Moment.epoch() + 24h * number }
-fn park() -> Proposal { Proposal { name: "park", closed_at: day(10) } }
-fn member(name: Str) -> Member { Member { name, periods: [Period { joined_at: day(0) }] } }
+import ./helpers { park, person }
 
 test "a silent member, a former member's delegation and a late withdrawal" {
-  to_ann = [Change<MemberId> { at: day(1), value: 0 }]
-  var cy = member("cy")
-  cy.votes["park"] = [Change { at: day(1), value: "no" }, Change { at: day(10), value: none }]
   members = [
-    member("ann"),
-    Member { ..member("bo"), for_everything: to_ann },
-    cy,
-    Member { name: "dee", for_everything: to_ann },
+    person("ann"),
+    person("bo", delegates: [(1, 0)]),
+    person("cy", votes: [(1, "no"), (10, none)]),
+    Member { ..person("dee", delegates: [(1, 0)]), periods: [] },
     Member { name: "eli" },
   ]
   expect uncounted_rows(members, park(), counting.count(members, park())) == """
@@ -25,8 +17,7 @@ test "a silent member, a former member's delegation and a late withdrawal" {
 }
 
 test "names and choices are written exactly" {
-  var voter = member("Ng, \"Al\"")
-  voter.votes["park"] = [Change { at: day(1), value: "+1" }]
+  voter = person("Ng, \"Al\"", votes: [(1, "+1")])
   expect vote_rows([voter], park(), counting.count([voter], park()))
     == `park,"Ng, ""Al""",+1,personal,"Ng, ""Al""",0,,` + "\n"
 }

@@ -1,0 +1,20 @@
+// Builds small histories for tests. The park closes on day 10.
+import ./chains { MemberId }
+import ./history { Member, Period, Proposal }
+import ./timeline { Change }
+
+pub fn day(number: Int) -> Moment { Moment.epoch() + 24h * number }
+
+pub fn park() -> Proposal {
+  Proposal { name: "park", topic: "green", closed_at: day(10) }
+}
+
+// A member since day 0, with their votes on the park and their delegations for everything, by day.
+pub fn person(name: Str, votes: [(Int, Text?)] = [], delegates: [(Int, MemberId?)] = []) -> Member {
+  Member {
+    name,
+    periods: [Period { joined_at: day(0) }],
+    votes: Map.of_pairs([("park", votes.map(((at, value)) => Change { at: day(at), value }))]),
+    for_everything: delegates.map(((at, value)) => Change { at: day(at), value }),
+  }
+}

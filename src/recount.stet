@@ -1,0 +1,145 @@
+// Counts a proposal again as a faulty platform would have, and says whose votes that changes.
+// A recount only ever explains a difference. None of it reaches the archive's votes.
+import time
+import ./chains { MemberId }
+import ./counting { Count, Outcome }
+import ./history { Choice, Delegation, Member, Proposal, Scope, Stance }
+import ./timeline { Change, in_force }
+
+pub table Mistake     | description: Str {
+  late_votes          | "votes cast, changed or withdrawn after closing were taken in"
+  late_delegations    | "delegations made or revoked after closing were taken in"
+  non_members         | "people who weren't members at closing took part"
+  first_vote          | "a member's first vote stood, though they changed or withdrew it"
+  revocations_ignored | "revoked delegations stayed in force"
+  broadest_first      | "the broadest delegation won, and not the most specific"
+  delegation_first    | "a delegation beat the member's own vote"
+  counted_twice       | "members who voted were also counted through their delegates"
+  no_delegations      | "only personal votes were counted"
+  one_step            | "chains were followed for exactly one step"
+  no_chain_limit      | "the chain limit wasn't applied"
+  limit_too_long      | "the chain limit was one step too long"
+  limit_too_short     | "the chain limit was one step too short"
+}
+
+// How one member's vote differs in a recount. A second vote is added without removing the first.
+pub data Shift { member: MemberId, removed: Choice?, added: Choice? }
+
+// `actual` is the proposal's real count.
+pub fn shifts(
+  members: [Member],
+  proposal: Proposal,
+  actual: Count,
+  mistakes: [Mistake],
+) -> List<Shift> {
+  platform = Platform.new(proposal, mistakes)
+  recounted = counting.resolve(members.map(member => platform.stance(member)), platform.chain_limit)
+
+  var found = List<Shift>()
+  for id, member in members {
+    removed = actual.outcomes[id].choice()
+    added = recounted[id].choice()
+    if removed != added { found.push(Shift { member: id, removed, added }) }
+    if recounted[id] is :personal(_) and platform.second_vote(member, recounted) is some(choice) {
+      found.push(Shift { member: id, removed: none, added: choice })
+    }
+  }
+
+  found
+}
+
+// The rules that a platform with these mistakes would have applied to one proposal.
+type Platform {
+  proposal: read Proposal,
+  mistakes: [Mistake],
+  votes_until: Moment,
+  delegations_until: Moment,
+  chain_limit: Size?,
+}
+
+// Later than any time that an export can hold.
+const end_of_time = Moment.from_ms(time.max_millis + 1)
+
+// Nothing done after the announcement can have been in it. If its time isn't known, any late vote
+// on the proposal is suspect, but no late delegation is, since those go on changing for years.
+fn Platform.new(proposal: Proposal, mistakes: [Mistake]) -> Platform {
+  closed_at = proposal.closed_at
+  after_announcement = proposal.announced_at.map(at => at + 1us)
+  Platform {
+    proposal,
+    mistakes,
+    votes_until: if mistakes.has(:late_votes) {
+      after_announcement else end_of_time
+    } else {
+      closed_at
+    },
+    delegations_until: if mistakes.has(:late_delegations) {
+      after_announcement else closed_at
+    } else {
+      closed_at
+    },
+    chain_limit: mistaken_limit(proposal.chain_limit, mistakes),
+  }
+}
+
+fn mistaken_limit(limit: Size?, mistakes: [Mistake]) -> Size? {
+  if mistakes.has(:no_delegations) { return 0 }
+  if mistakes.has(:one_step) { return 1 }
+  if mistakes.has(:no_chain_limit) { return none }
+  steps = try limit
+
+  // Past the largest size is no limit.
+  if mistakes.has(:limit_too_long) { return Size.of(steps + 1) }
+  if mistakes.has(:limit_too_short) and steps > 0 { steps - 1 } else { steps }
+}
+
+fn Platform.stance(self, member: Member) -> Stance {
+  if not @mistakes.has(:non_members) and not member.is_eligible(@proposal.closed_at) {
+    return :not_a_member
+  }
+
+  vote = @vote(member)
+  if (vote is none or @mistakes.has(:delegation_first))
+      and @delegation(member) is some(delegation) {
+    return :delegated(delegation)
+  }
+
+  :voted(vote else return :silent)
+}
+
+fn Platform.vote(self, member: Member) -> Choice? {
+  changes = member.vote_changes(@proposal)
+  if not @mistakes.has(:first_vote) { return in_force(changes, @votes_until) }
+  cast = without_withdrawals(changes)
+  first = try cast.min_by(change => change.at)
+  if first.at < @votes_until { first.value } else { none }
+}
+
+fn Platform.delegation(self, member: Member) -> Delegation? {
+  var scopes = [Scope.proposal, :topic, :everything]
+  if @mistakes.has(:broadest_first) { scopes.reverse() }
+  for scope in scopes {
+    changes = member.delegation_changes(@proposal, scope)
+    standing = if @mistakes.has(:revocations_ignored) {
+      in_force(without_withdrawals(changes), @delegations_until)
+    } else {
+      in_force(changes, @delegations_until)
+    }
+
+    if standing is some(delegate) { return Delegation { scope, delegate } }
+  }
+
+  none
+}
+
+// The vote that a member who voted is also given through their delegate.
+fn Platform.second_vote(self, member: Member, outcomes: [Outcome]) -> Str? {
+  if not @mistakes.has(:counted_twice) { return none }
+  through = outcomes[(try @delegation(member)).delegate]
+  steps = 1 + if through is :delegated(vote) { vote.steps } else { 0 }
+  if @chain_limit is some(most) and steps > most { none } else { through.choice() }
+}
+
+fn without_withdrawals<T: Copy>(changes: [Change<T>]) -> List<Change<T>> {
+  changes.filter(change => change.value is not none)
+}
