@@ -5,11 +5,12 @@ import cli
 import file_trees
 import io
 import system
+import ./audit { Verdict }
 import ./counting { Count }
 import ./export { Export, InvalidExport }
 import ./history { History, Member, Proposal }
 import ./records
-import ./totals
+import ./report
 
 // Turns a platform's votes and delegations into one direct vote for each member and proposal.
 data Options {
@@ -19,6 +20,7 @@ data Options {
 
 Options is cli.Cli { export as "EXPORT", archive as "ARCHIVE" }
 
+const exit_unexplained: u8 = 1
 const exit_bad_input: u8 = 2
 const exit_not_saved: u8 = 3
 
@@ -32,23 +34,28 @@ fn load(folder: Path) -> History {
   })
 }
 
-// The folder appears whole or not at all, and only if its name is free.
-fn save(folder: Path, past: History) {
+// The folder appears whole or not at all, and only if its name is free. Returns each proposal's
+// verdict.
+fn save(folder: Path, past: History) -> List<Verdict> {
+  var verdicts = List<Verdict>()
   options = system.TreeOptions { max_total_bytes: Size.largest(), mode: 0o666 }
   file_trees.save_tree_with(folder, options, (edit tree) => {
     add_records(edit tree, "votes.csv", records.votes_header, past, records.vote_rows)
     add_records(edit tree, "uncounted.csv", records.uncounted_header, past, records.uncounted_rows)
-    add_records(
-      edit tree,
-      "totals.csv",
-      records.totals_header,
-      past,
-      (_, proposal, count) => records.total_rows(
-        proposal,
-        totals.add_up(count.outcomes, proposal.announced),
-      ),
-    )
+    add_records(edit tree, "totals.csv", records.totals_header, past, records.total_rows)
+    tree.add_file("report.txt", fill: add => {
+      for proposal in past.proposals {
+        count = counting.count(past.members, proposal)
+        found = audit.audit(past.members, proposal, count)
+        verdicts.push(found.verdict)
+        add(report.section(past.members, proposal, count, found))
+      }
+
+      add(report.summary(past, verdicts))
+    })
   })
+
+  verdicts
 }
 
 // Rows are written a proposal at a time, since delegation can make them far larger than the export.
@@ -80,9 +87,10 @@ fn main() -> u8 {
     }
   }
 
-  save(options.archive.path(), past) catch e {
+  verdicts = save(options.archive.path(), past) catch e {
     return stop(exit_not_saved, "couldn't create {options.archive}: {e}")
   }
 
-  0
+  Console.print(report.summary(past, verdicts).trim_end())
+  if verdicts.has(:unexplained) { exit_unexplained } else { 0 }
 }

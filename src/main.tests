@@ -70,6 +70,57 @@ test "the example's totals" with scenarios {
   })
 }
 
+test "the example's report" with scenarios {
+  summary = """
+    Proposals archived: 3
+      agrees with the announced totals: 1
+      differs from the announced totals, explained: 2
+    Left out, since it hasn't closed: library
+
+    """
+  with_example(() => {
+    expect run_command("old new") == CommandResult { stdout: summary }
+    expect contents_of("new/report.txt") == """
+      park: agrees with the announced totals
+        Closed at 2024-03-01T18:00:00Z, with 5 votes from 7 eligible.
+        "yes": 3 (1 personal, 2 delegated)
+        "no": 2 (1 personal, 1 delegated)
+
+      buses: differs from the announced totals, explained
+        Closed at 2024-04-01T18:00:00Z, with 5 votes from 7 eligible.
+        "yes": 2 (1 personal, 1 delegated), but announced as 3
+        "no": 3 (1 personal, 2 delegated)
+        A recount gives the announced totals if votes cast, changed or withdrawn after closing were taken in:
+          gus: +1 "yes"
+        Or, just as well, if members who voted were also counted through their delegates:
+          eli: +1 "yes"
+
+      fees: differs from the announced totals, explained
+        Closed at 2024-05-01T18:00:00Z, with 4 votes from 6 eligible.
+        "yes": 3 (1 personal, 2 delegated)
+        "no": 0 (0 personal, 0 delegated), but announced as 3
+        "abstain": 1 (1 personal, 0 delegated)
+        A recount gives the announced totals if people who weren't members at closing took part:
+          eli: +1 "no"
+          fay: +1 "no"
+          gus: +1 "no"
+
+      {summary}
+      """
+  })
+}
+
+test "an unexplained difference exits with 1, and changes no vote" with scenarios {
+  with_example(() => {
+    expect run_command("old first").exit_code == 0
+    write_file("old/announced.csv", "proposal,choice,votes\npark,yes,30\npark,no,2\n")
+    expect run_command("old second").exit_code == 1
+    expect contents_of("second/votes.csv") == contents_of("first/votes.csv")
+    expect contents_of("second/report.txt")
+      .contains("No recount accounts for these:\n    \"yes\": 27 more announced\n\n")
+  })
+}
+
 test "with nothing announced, there's nothing to differ from" with scenarios {
   with_example(() => {
     write_file("old/announced.csv", "proposal,choice,votes\n")

@@ -4,7 +4,7 @@ import time { Timestamp }
 import ./chains { MemberId }
 import ./counting { Count }
 import ./history { Member, Proposal }
-import ./totals { Totals }
+import ./totals
 
 pub const votes_header = "proposal,member,choice,kind,cast_by,steps,delegate,scope\n"
 
@@ -87,9 +87,9 @@ fn loss(members: [Member], proposal: Proposal, count: Count, id: MemberId) -> (R
 
 pub const totals_header = "proposal,choice,personal,delegated,total,announced,difference\n"
 
-pub fn total_rows(proposal: Proposal, by_choice: Totals) -> Text {
+pub fn total_rows(_members: [Member], proposal: Proposal, count: Count) -> Text {
   var rows = writer()
-  for choice, total in by_choice {
+  for choice, total in totals.add_up(count.outcomes, proposal.announced) {
     rows.write_cell(proposal.name)
     rows.write_cell(choice)
     for number in [Int(total.personal), total.delegated, total.counted()] {

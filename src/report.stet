@@ -1,0 +1,112 @@
+// Words each proposal's audit for the people who check the move.
+import printf
+import time { Timestamp }
+import ./audit { Audit, Explanation, Verdict }
+import ./counting { Count }
+import ./history { History, Member, Proposal }
+import ./totals { Total }
+
+// A name from the export can't start a line of its own, or act on a terminal.
+fn join_lines(lines: [Text]) -> Text {
+  lines.map(line => printf.replace_control_chars(line.replace("\n", " ")) + "\n").join("")
+}
+
+pub fn section(members: [Member], proposal: Proposal, count: Count, found: Audit) -> Text {
+  eligible = count.stances.count(stance => stance is not :not_a_member)
+  votes = count.outcomes.count(outcome => outcome.choice() is not none)
+  var lines: List<Text> = [
+    "{proposal.name}: {headline(found.verdict)}",
+    "  Closed at {Timestamp.of(proposal.closed_at)}, with {votes.with_noun("vote", "votes")} from {eligible} eligible.",
+  ]
+
+  for choice, total in found.totals {
+    lines.push("  \"{choice}\": {describe_total(total, found.verdict)}")
+  }
+
+  for position, explanation in found.explanations {
+    lines.append(explanation_lines(members, explanation, found.verdict, is_first: position == 0))
+  }
+
+  if found.verdict is :unexplained { lines.append(remainder_lines(found)) }
+  join_lines(lines) + "\n"
+}
+
+table headline(verdict: Verdict) -> Str {
+  :not_announced => "no totals were announced"
+  :agrees        => "agrees with the announced totals"
+  :explained     => "differs from the announced totals, explained"
+  :unexplained   => "differs from the announced totals, UNEXPLAINED"
+}
+
+fn describe_total(total: Total, verdict: Verdict) -> Text {
+  counted = "{total.counted()} ({total.personal} personal, {total.delegated} delegated)"
+  if verdict is :not_announced or total.difference() == 0 { return counted }
+  "{counted}, but announced as {total.announced}"
+}
+
+fn explanation_lines(
+  members: [Member],
+  explanation: Explanation,
+  verdict: Verdict,
+  is_first: Bool,
+) -> List<Text> {
+  opening = if not is_first {
+    "Or, just as well,"
+  } else if verdict is :explained {
+    "A recount gives the announced totals"
+  } else {
+    "A recount comes closer to the announced totals"
+  }
+
+  mistakes = explanation.mistakes.map(mistake => "{mistake.description}").join(", and ")
+  var lines: List<Text> = ["  {opening} if {mistakes}:"]
+  for shift in explanation.shifts {
+    var changes = List<Text>()
+    if shift.removed is some(choice) { changes.push("-1 \"{choice}\"") }
+    if shift.added is some(choice) { changes.push("+1 \"{choice}\"") }
+    lines.push("    {members[shift.member].name}: {changes.join(", ")}")
+  }
+
+  lines
+}
+
+// What's left of each difference after the first explanation, if there is one.
+fn remainder_lines(found: Audit) -> List<Text> {
+  gained = if found.explanations.first() is some(first) { audit.gains(first.shifts) } else { Map() }
+  var lines: List<Text> = [
+    if found.explanations.is_empty() {
+      "  No recount accounts for these:"
+    } else {
+      "  After the first recount above, these remain:"
+    },
+  ]
+  for choice, total in found.totals {
+    left = total.difference() - (gained.get(choice) else 0)
+    if left == 0 { continue }
+    lines.push("    \"{choice}\": {left.abs()} {if left > 0 { "more" } else { "fewer" }} announced")
+  }
+
+  lines
+}
+
+// `verdicts` has one for each closed proposal.
+pub fn summary(past: History, verdicts: [Verdict]) -> Text {
+  var lines: List<Text> = ["Proposals archived: {verdicts.size}"]
+  for verdict in Verdict.all {
+    proposals = verdicts.count(each => each == verdict)
+    if proposals > 0 { lines.push("  {headline(verdict)}: {proposals}") }
+  }
+
+  for name in past.still_open { lines.push("Left out, since it hasn't closed: {name}") }
+  for topic in unused_topics(past) {
+    lines.push("Delegated, but the topic of no closed proposal: {topic}")
+  }
+
+  join_lines(lines)
+}
+
+// These may be misspelled, in which case delegations were missed.
+fn unused_topics(past: History) -> List<Text> {
+  used = Set.of(past.proposals.filter_map(proposal => proposal.topic))
+  Set.of(past.members.flat_map(member => member.for_topics.keys())).difference(used).keys()
+}

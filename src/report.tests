@@ -1,0 +1,46 @@
+import ./helpers { park, person }
+
+fn section_for(members: [Member], announced: [(Text, Size)]) -> Text {
+  proposal = Proposal { ..park(), announced: Map.of_pairs(announced) }
+  count = counting.count(members, proposal)
+  section(members, proposal, count, audit.audit(members, proposal, count))
+}
+
+test "a partial explanation, an alternative to it, and what remains" {
+  members = [
+    person("ann", votes: [(1, "yes"), (11, "no")]),
+    person("bo", votes: [(1, "no"), (2, "yes")]),
+    person("cy", votes: [(1, "abstain")]),
+  ]
+  expect section_for(members, [("yes", 1), ("no", 4)]) == """
+    park: differs from the announced totals, UNEXPLAINED
+      Closed at 1970-01-11T00:00:00Z, with 3 votes from 3 eligible.
+      "yes": 2 (2 personal, 0 delegated), but announced as 1
+      "no": 0 (0 personal, 0 delegated), but announced as 4
+      "abstain": 1 (1 personal, 0 delegated), but announced as 0
+      A recount comes closer to the announced totals if votes cast, changed or withdrawn after closing were taken in:
+        ann: -1 "yes", +1 "no"
+      Or, just as well, if a member's first vote stood, though they changed or withdrew it:
+        bo: -1 "yes", +1 "no"
+      After the first recount above, these remain:
+        "no": 3 more announced
+        "abstain": 1 fewer announced
+
+
+    """
+}
+
+test "a choice can't forge a line or act on a terminal" {
+  text = section_for([person("ann", votes: [(1, "a\npool: agrees\r\u{1b}[2J")])], [])
+  expect text.lines().size == 4 and not text.has('\r') and not text.has(0x1b)
+}
+
+test "a delegated topic that no proposal has is pointed out" {
+  ann = Member { name: "ann", for_topics: Map.of_pairs([("green", []), ("Green", [])]) }
+  expect summary(History { members: [ann, ann], proposals: [park()] }, [:not_announced]) == """
+    Proposals archived: 1
+      no totals were announced: 1
+    Delegated, but the topic of no closed proposal: Green
+
+    """
+}
