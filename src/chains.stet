@@ -160,6 +160,23 @@ pub fn follow(next: [MemberId?]) -> List<End> {
   ends
 }
 
+// Returns each circle once, in the order of its delegations, without those who only lead into it.
+pub fn circles(next: [MemberId?]) -> List<List<MemberId>> {
+  var found = List<List<MemberId>>(), is_seen = List.filled(next.size, false)
+  for start in 0..next.size {
+    var at: MemberId? = start, path = List<MemberId>()
+    while at is some(member) and not is_seen[member] {
+      is_seen[member] = true
+      path.push(member)
+      at = next[member]
+    }
+
+    if at is some(member) and path.find(member) is some(entry) { found.push(path.split_off(entry)) }
+  }
+
+  found
+}
+
 pub proof fn has_one_end(next: [MemberId?], member: Int, end: End, last: Size, steps: Size) {
   require is_end_of(next, member, end)
   claim if reached(next, member, steps) == last and last < next.size and next[last] is none {

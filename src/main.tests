@@ -85,6 +85,7 @@ test "the example's report" with scenarios {
         Closed at 2024-03-01T18:00:00Z, with 5 votes from 7 eligible.
         "yes": 3 (1 personal, 2 delegated)
         "no": 2 (1 personal, 1 delegated)
+        Nobody voted in the circle eli > fay > eli.
 
       buses: differs from the announced totals, explained
         Closed at 2024-04-01T18:00:00Z, with 5 votes from 7 eligible.

@@ -2,6 +2,7 @@
 import printf
 import time { Timestamp }
 import ./audit { Audit, Explanation, Verdict }
+import ./chains
 import ./counting { Count }
 import ./history { History, Member, Proposal }
 import ./totals { Total }
@@ -21,6 +22,11 @@ pub fn section(members: [Member], proposal: Proposal, count: Count, found: Audit
 
   for choice, total in found.totals {
     lines.push("  \"{choice}\": {describe_total(total, found.verdict)}")
+  }
+
+  for circle in chains.circles(counting.delegates(count.stances)) {
+    names = circle.map(id => members[id].name)
+    lines.push("  Nobody voted in the circle {names.join(" > ")} > {names[0]}.")
   }
 
   for position, explanation in found.explanations {
