@@ -1,5 +1,7 @@
 // These tests run the real main on a simulated machine, with the example's files in old/.
-import server/scenarios { CommandResult, check_all_or_nothing, read_file, run_command, write_file }
+import server/scenarios {
+  CommandResult, check_all_or_nothing, check_concurrent, read_file, run_command, write_file,
+}
 
 const example = embed "../example/"
 
@@ -152,4 +154,26 @@ test "a folder that exists is left alone" with scenarios {
 
 test "whatever fails, the archive is whole or absent" with scenarios {
   with_example(() => check_all_or_nothing("old new"))
+}
+
+test "of two runs into one folder, only one writes it" with scenarios {
+  with_example(() => check_concurrent("old new", "old new", busy: ["another"]))
+}
+
+// Changes one byte of one file, or cuts the file there.
+test "a damaged export is refused or archived" (file: u8, position: u16, new_byte: u8?)
+    with scenarios {
+  (name, contents) = example[Int(file) % example.size]
+  var damaged = copy contents
+  index = Int(position) % damaged.size
+  if new_byte is some(byte) { damaged[index] = byte } else { damaged.truncate(index) }
+  with_example(() => {
+    write_file("old/{name}", damaged)
+    run = run_command("old new")
+    if read_file("new/report.txt") is some(text) {
+      expect run.exit_code == if text.contains("UNEXPLAINED") { 1 } else { 0 }
+    } else {
+      expect run.exit_code == 2 and run.stderr.contains(".csv")
+    }
+  })
 }

@@ -17,7 +17,7 @@ pub fn section(members: [Member], proposal: Proposal, count: Count, found: Audit
   votes = count.outcomes.count(outcome => outcome.choice() is not none)
   var lines: List<Text> = [
     "{proposal.name}: {headline(found.verdict)}",
-    "  Closed at {Timestamp.of(proposal.closed_at)}, with {votes.with_noun("vote", "votes")} from {eligible} eligible.",
+    "  Closed at {Timestamp.of(proposal.closed_at)}, with {votes.with_noun("vote", "votes")} from {eligible.with_commas()} eligible.",
   ]
 
   for choice, total in found.totals {

@@ -1,0 +1,59 @@
+#!/bin/sh
+# Runs the built program on a chain and a circle of 100,000 members each. A search that followed
+# every chain from its start would take hours here.
+set -eu
+
+size=100000
+mkdir old
+awk -v size=$size 'BEGIN {
+  at = "2024-01-01T00:00:00Z"
+  print "member,joined_at,left_at" > "old/members.csv"
+  print "at,member,scope,target,delegate" > "old/delegations.csv"
+  for (i = 1; i <= size; i++) {
+    print "chain" i "," at ",\nring" i "," at "," > "old/members.csv"
+    if (i < size) print at ",chain" i ",everything,,chain" (i + 1) > "old/delegations.csv"
+    print at ",ring" i ",everything,,ring" (i % size + 1) > "old/delegations.csv"
+  }
+}'
+
+cat > old/proposals.csv <<END
+proposal,topic,closed_at,chain_limit,announced_at
+free,,2024-03-01T00:00:00Z,,
+limited,,2024-03-01T00:00:00Z,10,
+END
+
+cat > old/votes.csv <<END
+at,member,proposal,choice
+2024-02-01T00:00:00Z,chain$size,free,yes
+2024-02-01T00:00:00Z,chain$size,limited,no
+END
+
+# No recount gives the first total, so every one is tried. The second ignored the limit.
+cat > old/announced.csv <<END
+proposal,choice,votes
+free,yes,$((size + 1))
+limited,no,$size
+END
+
+cat > expected <<END
+proposal,choice,personal,delegated,total,announced,difference
+free,yes,1,$((size - 1)),$size,$((size + 1)),1
+limited,no,1,10,11,$size,$((size - 11))
+END
+
+code=0
+"$PROGRAM" old new > summary || code=$?
+test $code = 1
+diff expected new/totals.csv
+test "$(wc -l < new/votes.csv)" -eq $((1 + size + 11))
+test "$(grep -c ',circle,' new/uncounted.csv)" -eq $((2 * size))
+grep -qx "free,chain1,yes,delegated,chain$size,$((size - 1)),chain2,everything" new/votes.csv
+grep -q "gives the announced totals if the chain limit wasn't applied" new/report.txt
+grep -q 'UNEXPLAINED: 1' summary
+
+# A second run leaves the archive alone.
+code=0
+"$PROGRAM" old new 2> error || code=$?
+test $code = 3
+grep -q 'already exists' error
+diff expected new/totals.csv
