@@ -27,3 +27,21 @@ SPEC.md is a short brief, so these were decided here. The first five can change 
 5. Nothing that anyone did after a proposal closed changes its votes.
 6. Every difference from the announced totals is shown, and no vote is changed to make them agree.
 7. An archive is written whole or not at all, and never over anything else.
+
+## Other rules
+- Eligibility is judged only at closing. A vote or a delegation that was made before joining, or
+  during an earlier period of membership, counts if it was never withdrawn.
+- Delegating to yourself is a circle of one. It overrides a broader delegation, and yields no vote.
+- Names, topics and choices are compared exactly, after spaces around them are dropped. So `Yes` and
+  `yes` are two choices. An abstention is a choice like any other, and is passed down a chain.
+- Times are compared to the microsecond. The clock isn't read, so any proposal that has a closing
+  time is taken to have closed.
+- If a proposal has any announced total, a choice that has none was announced as 0.
+- Rows are written in the order of proposals.csv, and then of members.csv.
+- A recount is a partial explanation only if it moves no total away from the announced one, or past
+  it. The one that accounts for the most votes is shown, and among those, the one with fewer mistakes.
+- A recount applies a mistake to the whole proposal. If the platform took in only one of three late
+  votes, that's unexplained, and uncounted.csv has the three.
+- The CSV files hold names exactly as they were given, so a spreadsheet may take one that starts with
+  `=` for a formula.
+- Only the first problem in an export is reported.
