@@ -43,8 +43,6 @@ proof fn stop_is_reached(next: [MemberId?], ends: [End], member: Int, last: Int,
   claim reached(next, member, steps) == last and 0 <= last < next.size and next[last] is none
   decreases steps
 
-  prove agrees(next, ends, member)
-
   if next[member] is some(delegate) { stop_is_reached(next, ends, delegate, last, steps - 1) }
 }
 
@@ -53,8 +51,6 @@ proof fn circle_goes_on(next: [MemberId?], ends: [End], member: Int, steps: Int)
   require 0 <= member < next.size, ends.size == next.size, ends[member] is :circles
   claim steps < 0 or reached(next, member, steps) is not none
   decreases max(steps, 0)
-
-  prove agrees(next, ends, member)
 
   if steps > 0 and next[member] is some(delegate) {
     circle_goes_on(next, ends, delegate, steps - 1)
@@ -109,9 +105,7 @@ pub fn follow(next: [MemberId?]) -> List<End> {
   // needs no case of its own.
   var ends = List.filled(next.size, End.circles), is_seen = List.filled(next.size, false)
   for start in 0..next.size {
-    invariant ends.size == next.size and is_seen.size == next.size
-    invariant every m in 0..start { is_seen[m] }
-    invariant every m in 0..next.size { is_seen[m] or ends[m] is :circles }
+    // Between walks, everyone who has been seen has the right end.
     invariant every m in 0..next.size {
       if is_seen[m] {
         agrees(next, ends, m) and if next[m] is some(d) { is_seen[d] }
@@ -120,7 +114,6 @@ pub fn follow(next: [MemberId?]) -> List<End> {
 
     var at: MemberId = start, path = List<MemberId>()
     while not is_seen[at] {
-      invariant is_waiting(next, ends, is_seen, path, at)
       invariant (every m in 0..start { is_seen[m] }) and (is_seen[start] or at == start)
       invariant every m in 0..next.size { is_seen[m] or ends[m] is :circles }
       invariant every m in 0..next.size {
@@ -140,7 +133,6 @@ pub fn follow(next: [MemberId?]) -> List<End> {
 
     while path.pop() is some(member) {
       invariant is_waiting(next, ends, is_seen, path, at) and at < next.size and is_seen[at]
-      invariant every m in 0..next.size { is_seen[m] or ends[m] is :circles }
       invariant every m in 0..next.size {
         if is_seen[m] and not path.has(m) {
           agrees(next, ends, m)

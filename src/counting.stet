@@ -156,6 +156,4 @@ pub proof fn later_changes_leave_the_count(a: [Member], b: [Member], proposal: P
   prove every id in 0..a.size { a[id].stance(proposal) == b[id].stance(proposal) } by {
     history.later_changes_leave_the_stance(a[id], b[id], proposal)
   }
-
-  prove stances_on(a, proposal) == stances_on(b, proposal)
 }

@@ -132,7 +132,7 @@ pub proof fn later_changes_leave_the_stance(a: Member, b: Member, proposal: Prop
   only_the_past_matters(b.vote_changes(proposal), time)
   prove every scope: Scope { a.delegate(proposal, scope) == b.delegate(proposal, scope) } by {
     only_the_past_matters(a.delegation_changes(proposal, scope), time)
-    only_the_past_matters(b.delegation_changes(proposal, scope), time)
+    only_the_past_matters(b.delegation_changes(proposal, scope), time)  // The two pasts are equal.
   }
 
   prove a.is_eligible(time) == past_periods(a.periods, time).any(period => period.left_at is none)

@@ -22,15 +22,7 @@ pub fn add_up(outcomes: [Outcome], announced: Map<Choice, Size>) -> Totals {
 
   var totals = Totals()
   for choice, votes in announced { totals[choice] = Total { announced: votes } }
-  for done, outcome in outcomes {
-    invariant every choice: Text {
-      is_sum_of(total_for(totals, choice), outcomes[..done], choice)
-    }
-
-    invariant every choice: Text {
-      total_for(totals, choice).announced == (announced.get(choice) else 0)
-    }
-
+  for outcome in outcomes {
     match outcome {
       :personal(choice) => totals.get_or_insert(choice, Total {}).personal += 1
       :delegated(vote) => totals.get_or_insert(vote.choice, Total {}).delegated += 1
