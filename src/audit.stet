@@ -19,7 +19,8 @@ spec fn gain(shifts: [Shift], choice: Text) -> Int {
 
 spec fn closes_every_gap(by_choice: Totals, shifts: [Shift]) -> Bool {
   every choice: Text {
-    gain(shifts, choice) == total_for(by_choice, choice).difference()
+    total = total_for(by_choice, choice)
+    total.personal + total.delegated + gain(shifts, choice) == total.announced
   }
 }
 
