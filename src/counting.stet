@@ -60,6 +60,26 @@ spec fn is_fair(stances: [Stance], limit: Size?, member: Int, outcome: Outcome) 
   }
 }
 
+// A delegation that came to nothing is given its real reason, and the right person and distance.
+pub spec fn has_right_reason(
+  stances: [Stance],
+  limit: Size?,
+  member: Int,
+  outcome: Outcome,
+) -> Bool {
+  next = delegates(stances)
+  match outcome {
+    :too_far(voter, steps) => reached(next, member, steps) == voter
+      and stances.get(voter) is some(:voted(_))
+      and limit is some(most)
+      and steps > most
+    :dead_end(last) => stances.get(last) is some(:not_a_member | :silent)
+      and any steps: Size { reached(next, member, steps) == last }
+    :circle => chains.is_end_of(next, member, :circles)
+    :personal(_) | :delegated(_) | :absent => true
+  }
+}
+
 fn outcome_of(stances: [Stance], limit: Size?, member: MemberId, end: chains.End) -> Outcome {
   match stances[member] {
     :not_a_member | :silent => :absent
@@ -76,12 +96,14 @@ fn outcome_of(stances: [Stance], limit: Size?, member: MemberId, end: chains.End
 pub fn resolve(stances: [Stance], limit: Size?) -> List<Outcome> {
   claim result.size == stances.size
   claim every member, outcome in result { is_fair(stances, limit, member, outcome) }
+  claim every member, outcome in result { has_right_reason(stances, limit, member, outcome) }
 
   ends = chains.follow(delegates(stances))
   var outcomes = List<Outcome>()
   for member, end in ends {
     invariant outcomes.size == member
     invariant every done, outcome in outcomes { is_fair(stances, limit, done, outcome) }
+    invariant every done, outcome in outcomes { has_right_reason(stances, limit, done, outcome) }
 
     outcome = outcome_of(stances, limit, member, end)
     prove every vote: DelegatedVote {
@@ -106,6 +128,7 @@ pub fn count(members: [Member], proposal: Proposal) -> Count {
   claim result.outcomes == resolve(stances_on(members, proposal), proposal.chain_limit)
   claim every id, outcome in result.outcomes {
     is_fair(result.stances, proposal.chain_limit, id, outcome)
+      and has_right_reason(result.stances, proposal.chain_limit, id, outcome)
   }
 
   // No outsider gets a say, nobody's own vote is overruled, and no vote comes from nowhere.
@@ -144,6 +167,61 @@ pub proof fn a_circle_yields_no_votes(
 
   if outcome is :delegated(vote) {
     chains.stays_in_group(delegates(stances), group, member, vote.steps)
+  }
+}
+
+// A chain has only one end, so a reason can't name anyone but the member at whom it stops.
+pub proof fn reason_fits_the_stop(
+  stances: [Stance],
+  limit: Size?,
+  member: MemberId,
+  outcome: Outcome,
+  last: MemberId,
+  steps: Size,
+) {
+  require has_right_reason(stances, limit, member, outcome)
+  require chains.is_end_of(delegates(stances), member, :stops(last, steps))
+
+  claim outcome is not :circle
+  claim if outcome is :dead_end(named) { named == last }
+  claim if outcome is :too_far(named, distance) { named == last and distance == steps }
+
+  next = delegates(stances)
+  match outcome {
+    :circle => chains.has_one_end(next, member, :circles, last, steps)
+    :too_far(named, distance) =>
+      chains.has_one_end(next, member, :stops(last, steps), named, distance)
+    :dead_end(named) => {
+      prove every distance: Size {
+        if reached(next, member, distance) == named { named == last }
+      } by {
+        chains.has_one_end(next, member, :stops(last, steps), named, distance)
+      }
+    }
+    :personal(_) | :delegated(_) | :absent => {}
+  }
+}
+
+// A member is told that the limit cost them their vote exactly when they'd have had one without it.
+pub proof fn the_limit_is_blamed_rightly(
+  stances: [Stance],
+  limit: Size?,
+  member: MemberId,
+  limited: Outcome,
+  unlimited: Outcome,
+) {
+  require is_fair(stances, limit, member, limited),
+    has_right_reason(stances, limit, member, limited)
+  require is_fair(stances, none, member, unlimited)
+
+  claim (limited is :too_far(_, _)) == (limited.choice() is none and unlimited.choice() is not none)
+
+  if limited is :too_far(voter, steps) and stances[voter] is :voted(choice) {
+    prove leads_to_vote(stances, none, member, DelegatedVote { choice, cast_by: voter, steps })
+  }
+
+  if unlimited is :delegated(vote) {
+    reason_fits_the_stop(stances, limit, member, limited, vote.cast_by, vote.steps)
   }
 }
 
