@@ -1,101 +1,22 @@
-// Compares the archive's votes with a slow model that's written from SPEC.md and NOTES.md. The
-// model replays the export's rows day by day, and calls nothing of the program's.
-import ./counting
-import ./export { Export }
-import ./records
-import ./recount
+// A slow model of the archive, written from SPEC.md, NOTES.md and README.md. It replays a world's
+// events day by day, and calls nothing of the program's.
+import ./worlds { Answer, Motion, Person, Target, World, stamp }
 
-// With few people, days and targets, the rows often meet and tie.
-type Person = ann | bo | cy | dee
-type Day = Int where 1 <= it <= 5
-type Limit = Int where 0 <= it <= 3
-type Answer = yes | no
-type Motion = park | fees
-
-table Target | cells: Str {
-  everything | "everything,"
-  green      | "topic,green"
-  money      | "topic,money"
-  park       | "proposal,park"
-  fees       | "proposal,fees"
-}
-
-type Action =
-  | vote(Motion, Answer?)
-  | delegate(Target, Person?)
-  | delegate_all(Person)  // This repeats a case of `delegate`, to make long chains common.
-  | leave
-  | rejoin
-
-data Event { day: Day, who: Person, action: Action }
-
-// The park, whose topic is green, closes at the start of this day.
-const closing_day = 4
-
-fn stamp(day: Int) -> Text { "2024-01-0{day}T00:00:00Z" }
-
-fn members_file(events: [Event]) -> Text {
-  var text = "member,joined_at,left_at\n"
-  for person in Person.all {
-    var joined: Text? = "2023-01-01T00:00:00Z"
-    for event in events.sorted_by(event => event.day) {
-      if event.who != person { continue }
-      if event.action is :rejoin and joined is none { joined = stamp(event.day) }
-      if event.action is :leave and joined.take() is some(since) {
-        text.add("{person.name},{since},{stamp(event.day)}\n")
-      }
-    }
-
-    if joined is some(since) { text.add("{person.name},{since},\n") }
-  }
-
-  text
-}
-
-fn export_of(events: [Event], limit: Limit?) -> Export {
-  var votes = "at,member,proposal,choice\n", delegations = "at,member,scope,target,delegate\n"
-  for event in events {
-    start = "{stamp(event.day)},{event.who.name}"
-    match event.action {
-      :vote(motion, answer) => votes.add("{start},{motion.name},{answer?.name else ""}\n")
-      :delegate(target, to) => delegations.add("{start},{target.cells},{to?.name else ""}\n")
-      :delegate_all(to) => delegations.add("{start},everything,,{to.name}\n")
-      :leave | :rejoin => {}
-    }
-  }
-
-  proposals = """
-    proposal,topic,closed_at,chain_limit,announced_at
-    park,green,{stamp(closing_day)},{limit.map(steps => "{steps}") else ""},
-    fees,money,{stamp(9)},,
-    """
-  Export {
-    members: members_file(events),
-    proposals,
-    votes,
-    delegations,
-    announced: "proposal,choice,votes",
-  }
-}
-
-fn archived(events: [Event], limit: Limit?) -> Text {
-  past = export.parse(export_of(events, limit))
-  park = past.proposals[0]
-  records.vote_rows(past.members, park, counting.count(past.members, park))
-}
-
-type Model {
+// How things stood when one motion closed.
+pub type Model {
+  world: World,
+  motion: Motion,
   gone: Set<Person> = Set(),
   votes: Map<Person, Answer?> = Map(),
   delegates: Map<(Person, Target), Person?> = Map(),
 }
 
-fn replay(events: [Event]) -> Model {
-  var model = Model {}
-  for day in 1..closing_day {
-    for event in events.filter(event => event.day == day) {
+pub fn replay(world: World, motion: Motion) -> Model {
+  var model = Model { world, motion }
+  for day in 1..motion.closing_day {
+    for event in world.events.filter(event => event.day == day) {
       match event.action {
-        :vote(motion, answer) => if motion is :park { model.votes[event.who] = answer }
+        :vote(on, answer) => if on == motion { model.votes[event.who] = answer }
         :delegate(target, to) => model.delegates[(event.who, target)] = to
         :delegate_all(to) => model.delegates[(event.who, :everything)] = to
         :leave => model.gone.add(event.who)
@@ -107,50 +28,99 @@ fn replay(events: [Event]) -> Model {
   model
 }
 
-fn Model.delegation(self, person: Person) -> (Person, Text)? {
-  for (target, scope) in [
-    (Target.park, "proposal"),
-    (Target.green, "topic"),
-    (Target.everything, "everything"),
-  ] {
-    if @delegates.get((person, target)) is some(some(to)) { return (to, scope) }
+fn Model.own_vote(self, person: Person) -> Answer? { try @votes.get(person) }
+
+fn Model.delegation(self, person: Person) -> (Person, Target)? {
+  for target in [@motion.itself, @motion.topic, Target.everything] {
+    if @delegates.get((person, target)) is some(some(to)) { return (to, target) }
   }
 
   none
 }
+
+fn Model.allows(self, steps: Int) -> Bool { @motion is :fees or steps <= (@world.limit else steps) }
+
+type Walk = voter(Person, Answer, steps: Int) | outsider(Person) | silent(Person) | circle
 
 // A circle runs out of steps.
-fn Model.row(self, person: Person, limit: Limit?) -> Text? {
+fn Model.walk(self, person: Person) -> Walk {
   var at = person
-  for steps in 0..=(limit else 9) {
-    if @gone.has(at) { return none }
-    if @votes.get(at) is some(some(answer)) {
-      start = "park,{person.name},{answer.name}"
-      if steps == 0 { return "{start},personal,{at.name},0,,\n" }
-      (first, scope) = try @delegation(person)
-      return "{start},delegated,{at.name},{steps},{first.name},{scope}\n"
+  for steps in 0..Person.all.size {
+    if @gone.has(at) { return :outsider(at) }
+    if @own_vote(at) is some(answer) { return :voter(at, answer, steps) }
+    at = (@delegation(at) else return :silent(at)).0
+  }
+
+  :circle
+}
+
+// The person's vote, and how many steps away it was cast.
+fn Model.vote(self, person: Person) -> (Answer, Int)? {
+  if @walk(person) is :voter(_, answer, steps) and @allows(steps) { (answer, steps) } else { none }
+}
+
+pub fn Model.vote_rows(self) -> Text {
+  var rows = ""
+  for person in Person.all {
+    :voter(voter, answer, steps) = @walk(person) else continue
+    start = "{@motion.name},{person.name},{answer.name}"
+    if steps == 0 {
+      rows.add("{start},personal,{voter.name},0,,\n")
+    } else if @allows(steps) and @delegation(person) is some((first, target)) {
+      rows.add("{start},delegated,{voter.name},{steps},{first.name},{target.scope}\n")
     }
-
-    at = (try @delegation(at)).0
   }
 
-  none
+  rows
 }
 
-test "the archive's votes are the model's" (events: List<Event>, limit: Limit?) {
-  model = replay(events)
-  expect archived(events, limit)
-    == Person.all.filter_map(person => model.row(person, limit)).join("")
-}
-
-test "an export made at closing gives the same votes" (events: List<Event>, limit: Limit?) {
-  expect archived(events, limit) == archived(events.filter(event => event.day < closing_day), limit)
-}
-
-test "a recount with no mistakes changes nothing" (events: List<Event>, limit: Limit?) {
-  past = export.parse(export_of(events, limit))
-  for proposal in past.proposals {
-    count = counting.count(past.members, proposal)
-    expect recount.shifts(past.members, proposal, count, []).is_empty()
+// The last two cells of the row for a vote or a delegation that was made in time, and lost.
+fn Model.loss(self, person: Person) -> Text? {
+  if @gone.has(person) {
+    if @own_vote(person) is some(answer) { return "not_a_member,had voted {answer.name}" }
+    return "not_a_member,had delegated to {(try @delegation(person)).0.name}"
   }
+
+  if @vote(person) is not none or @delegation(person) is none { return none }
+  match @walk(person) {
+    :voter(voter, _, 1) => "chain_limit,\"{voter.name} voted, but is 1 step away\""
+    :voter(voter, _, steps) => "chain_limit,\"{voter.name} voted, but is {steps} steps away\""
+    :outsider(last) => "dead_end,\"the chain stops at {last.name}, who wasn't a member at closing\""
+    :silent(last) =>
+      "dead_end,\"the chain stops at {last.name}, who had no vote or delegate at closing\""
+    :circle => "circle,the chain runs into a circle in which nobody voted"
+  }
+}
+
+pub fn Model.uncounted_rows(self) -> Text {
+  var rows = ""
+  for person in Person.all {
+    start = "{@motion.name},{person.name}"
+    if @loss(person) is some(cells) { rows.add("{start},{cells}\n") }
+    for event in @world.events {
+      :vote(on, answer) = event.action else continue
+      if event.who != person or on != @motion or event.day < @motion.closing_day { continue }
+      deed = answer.map(given => "voted {given.name}") else "withdrew their vote"
+      rows.add("{start},too_late,{deed} at {stamp(event.day)}\n")
+    }
+  }
+
+  rows
+}
+
+// The announced choices come first, and then the others as they're met.
+pub fn Model.total_rows(self) -> Text {
+  votes = Person.all.filter_map(person => @vote(person))
+  is_announced = @motion is :park and not @world.announced.is_empty()
+  var answers = if is_announced { @world.announced.keys() } else { List<Answer>() }, rows = ""
+  for (answer, _) in votes { answers.push_unique(answer) }
+  for answer in answers {
+    total = votes.count(vote => vote.0 == answer)
+    personal = votes.count(vote => vote == (answer, 0))
+    announced = @world.announced.get(answer) else 0
+    comparison = if is_announced { "{announced},{announced - total}" } else { "," }
+    rows.add("{@motion.name},{answer.name},{personal},{total - personal},{total},{comparison}\n")
+  }
+
+  rows
 }

@@ -1,0 +1,56 @@
+// Gives generated exports to the program, and compares what it makes of them with the model.
+import ./counting
+import ./export
+import ./model
+import ./records
+import ./recount
+import ./worlds { Motion, World, busy_world }
+
+// Returns the uncounted rows.
+fn check_rows(world: World) -> Text {
+  past = export.parse(world.export())
+  var uncounted = ""
+  for motion in Motion.all {
+    proposal = past.proposals[Int(motion)]
+    count = counting.count(past.members, proposal)
+    expected = model.replay(world, motion)
+    expect records.vote_rows(past.members, proposal, count) == expected.vote_rows()
+    expect records.uncounted_rows(past.members, proposal, count) == expected.uncounted_rows()
+    expect records.total_rows(past.members, proposal, count) == expected.total_rows()
+    uncounted.add(expected.uncounted_rows())
+  }
+
+  uncounted
+}
+
+test "the three CSV files are the model's" (world: World) { _ = check_rows(world) }
+
+test "they are in busy worlds too, which have every reason for a lost vote" {
+  var uncounted = ""
+  for seed in 0..500 { uncounted.add(check_rows(busy_world(u64(seed)))) }
+  for reason in [
+    "a circle", "1 step away", "2 steps away", "3 steps away", "wasn't a member", "had no vote",
+    "had voted", "had delegated", "too_late,voted", "too_late,withdrew",
+  ] {
+    expect uncounted.contains(reason)
+  }
+}
+
+fn votes_on_the_park(world: World) -> Text {
+  past = export.parse(world.export())
+  park = past.proposals[0]
+  records.vote_rows(past.members, park, counting.count(past.members, park))
+}
+
+test "an export made at closing gives the same votes" (world: World) {
+  events = world.events.filter(event => event.day < Motion.park.closing_day)
+  expect votes_on_the_park(world) == votes_on_the_park(World { ..world, events })
+}
+
+test "a recount with no mistakes changes nothing" (world: World) {
+  past = export.parse(world.export())
+  for proposal in past.proposals {
+    count = counting.count(past.members, proposal)
+    expect recount.shifts(past.members, proposal, count, []).is_empty()
+  }
+}

@@ -1,0 +1,107 @@
+// Small, busy platforms for tests to generate, and the exports that they would make.
+import random
+import ./export { Export }
+
+// With few people, days and targets, the rows often meet and tie.
+pub type Person = ann | bo | cy | dee | eli
+pub type Day = Int where 1 <= it <= 5
+pub type Limit = Int where 0 <= it <= 3
+pub type Answer = yes | no | abstain
+pub type Votes = Int where 0 <= it <= 12
+
+pub table Target | scope: Str   | label: Str {
+  everything     | "everything" | ""
+  green          | "topic"      | "green"
+  money          | "topic"      | "money"
+  park           | "proposal"   | "park"
+  fees           | "proposal"   | "fees"
+}
+
+// A motion closes at the start of its day.
+pub table Motion | itself: Target | topic: Target | closing_day: Int {
+  park           | :park          | :green        | 4
+  fees           | :fees          | :money        | 9
+}
+
+pub type Action =
+  | vote(Motion, Answer?)
+  | delegate(Target, Person?)
+  | delegate_all(Person)  // This repeats a case of `delegate`, to make long chains common.
+  | leave
+  | rejoin
+
+pub data Event { day: Day, who: Person, action: Action }
+
+// Only the park has a chain limit and an announcement.
+pub data World { events: List<Event>, limit: Limit?, announced: Map<Answer, Votes> = Map() }
+
+pub fn stamp(day: Int) -> Text { "2024-01-0{day}T00:00:00Z" }
+
+fn World.members_file(self) -> Text {
+  var text = "member,joined_at,left_at\n"
+  for person in Person.all {
+    var joined: Text? = "2023-01-01T00:00:00Z"
+    for event in @events.sorted_by(event => event.day) {
+      if event.who != person { continue }
+      if event.action is :rejoin and joined is none { joined = stamp(event.day) }
+      if event.action is :leave and joined.take() is some(since) {
+        text.add("{person.name},{since},{stamp(event.day)}\n")
+      }
+    }
+
+    if joined is some(since) { text.add("{person.name},{since},\n") }
+  }
+
+  text
+}
+
+pub fn World.export(self) -> Export {
+  var votes = "at,member,proposal,choice\n", delegations = "at,member,scope,target,delegate\n"
+  for event in @events {
+    start = "{stamp(event.day)},{event.who.name}"
+    match event.action {
+      :vote(motion, answer) => votes.add("{start},{motion.name},{answer?.name else ""}\n")
+      :delegate(target, to) =>
+        delegations.add("{start},{target.scope},{target.label},{to?.name else ""}\n")
+      :delegate_all(to) => delegations.add("{start},everything,,{to.name}\n")
+      :leave | :rejoin => {}
+    }
+  }
+
+  proposals = """
+    proposal,topic,closed_at,chain_limit,announced_at
+    park,green,{stamp(Motion.park.closing_day)},{@limit.map(steps => "{steps}") else ""},
+    fees,money,{stamp(Motion.fees.closing_day)},,
+    """
+  var announced = "proposal,choice,votes\n"
+  for answer, total in @announced { announced.add("park,{answer.name},{total}\n") }
+  Export { members: @members_file(), proposals, votes, delegations, announced }
+}
+
+// A generated World seldom has a long chain that ends in a vote, and these often do.
+pub fn busy_world(seed: u64) -> World {
+  var rng = random.new(seed), events = List<Event>()
+  for _ in 0..4 + rng.below(20) {
+    who = pick(edit rng, Person.all)
+    action: Action = match rng.below(16) {
+      0..=5 => :delegate_all(Person.all[(Int(who) + 1) % Person.all.size])
+      6..=7 => :delegate(pick(edit rng, Target.all), pick(edit rng, Person.all))
+      8 => :delegate(pick(edit rng, Target.all), none)
+      9..=11 => :vote(:park, pick(edit rng, Answer.all))
+      12 => :vote(:fees, pick(edit rng, Answer.all))
+      13 => :vote(:park, none)
+      14 => :leave
+      else => :rejoin
+    }
+
+    events.push(Event { day: 1 + rng.below(5), who, action })
+  }
+
+  var world = World { events, limit: Limit.of(rng.below(5)) }
+  for _ in 0..rng.below(4) { world.announced[pick(edit rng, Answer.all)] = rng.below(5) }
+  world
+}
+
+fn pick<T: Copy + Owned>(edit rng: random.Rng, choices: [T]) -> T {
+  choices[rng.below(choices.size)]
+}
