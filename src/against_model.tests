@@ -1,10 +1,11 @@
 // Gives generated exports to the program, and compares what it makes of them with the model.
+import random
 import ./counting
-import ./export
+import ./export { Export }
 import ./model
 import ./records
 import ./recount
-import ./worlds { Motion, World, busy_world }
+import ./worlds { Motion, World, busy_world, stamp }
 
 // Returns the uncounted rows.
 fn check_rows(world: World) -> Text {
@@ -36,15 +37,36 @@ test "they are in busy worlds too, which have every reason for a lost vote" {
   }
 }
 
-fn votes_on_the_park(world: World) -> Text {
-  past = export.parse(world.export())
+fn votes_on_the_park(files: Export) -> Text {
+  past = export.parse(files)
   park = past.proposals[0]
   records.vote_rows(past.members, park, counting.count(past.members, park))
 }
 
-test "an export made at closing gives the same votes" (world: World) {
+fn export_at_closing(world: World) -> Export {
   events = world.events.filter(event => event.day < Motion.park.closing_day)
-  expect votes_on_the_park(world) == votes_on_the_park(World { ..world, events })
+  World { ..world, events }.export()
+}
+
+test "an export made at closing gives the same votes" (world: World) {
+  expect votes_on_the_park(world.export()) == votes_on_the_park(export_at_closing(world))
+}
+
+test "newcomers change no vote, wherever they and the others are listed" (seed: u64) {
+  world = busy_world(seed)
+  var later = world.export(), rng = random.new(seed)
+  for (name, day) in [("fay", Motion.park.closing_day), ("gus", 5)] {
+    at = stamp(day)
+    later.members.add("{name},{at},\n")
+    later.votes.add("{at},{name},park,no\n")
+    later.delegations.add("{at},{name},everything,,ann\n{at},bo,proposal,park,{name}\n")
+  }
+
+  var rows = later.members.lines().map(line => "{line}\n")
+  rng.shuffle(edit rows[1..])
+  later.members = rows.join("")
+  expect votes_on_the_park(later).lines().sorted()
+    == votes_on_the_park(export_at_closing(world)).lines().sorted()
 }
 
 test "a recount with no mistakes changes nothing" (world: World) {

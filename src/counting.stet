@@ -1,6 +1,8 @@
 // Turns the members' stances on one proposal into at most one vote each.
+part later_changes
+
 import ./chains { MemberId, reached }
-import ./history { Choice, Member, Proposal, Stance, have_same_past }
+import ./history { Choice, Member, Proposal, Stance, have_same_past, moved_stance, new_id }
 
 pub data DelegatedVote { choice: Choice, cast_by: MemberId, steps: Size }
 
@@ -122,14 +124,19 @@ fn stances_on(members: [Member], proposal: Proposal) -> List<Stance> {
   members.map(member => member.stance(proposal))
 }
 
+pub spec fn is_count_of(members: [Member], proposal: Proposal, counted: Count) -> Bool {
+  counted.stances.size == members.size
+    and counted.outcomes.size == members.size
+    and (every id, member in members { counted.stances[id] == member.stance(proposal) })
+    and every id, outcome in counted.outcomes {
+      is_fair(counted.stances, proposal.chain_limit, id, outcome)
+        and has_right_reason(counted.stances, proposal.chain_limit, id, outcome)
+    }
+}
+
 pub fn count(members: [Member], proposal: Proposal) -> Count {
-  claim result.stances.size == members.size and result.outcomes.size == members.size
-  claim every id, member in members { result.stances[id] == member.stance(proposal) }
+  claim is_count_of(members, proposal, result)
   claim result.outcomes == resolve(stances_on(members, proposal), proposal.chain_limit)
-  claim every id, outcome in result.outcomes {
-    is_fair(result.stances, proposal.chain_limit, id, outcome)
-      and has_right_reason(result.stances, proposal.chain_limit, id, outcome)
-  }
 
   // No outsider gets a say, nobody's own vote is overruled, and no vote comes from nowhere.
   claim every id, member in members {
@@ -170,35 +177,35 @@ pub proof fn a_circle_yields_no_votes(
   }
 }
 
-// A chain has only one end, so a reason can't name anyone but the member at whom it stops.
-pub proof fn reason_fits_the_stop(
+// Only one outcome is both fair and rightly reasoned.
+proof fn the_end_decides(
   stances: [Stance],
   limit: Size?,
   member: MemberId,
   outcome: Outcome,
-  last: MemberId,
-  steps: Size,
+  end: chains.End,
 ) {
-  require has_right_reason(stances, limit, member, outcome)
-  require chains.is_end_of(delegates(stances), member, :stops(last, steps))
+  require is_fair(stances, limit, member, outcome),
+    has_right_reason(stances, limit, member, outcome)
+  require chains.is_end_of(delegates(stances), member, end)
 
-  claim outcome is not :circle
-  claim if outcome is :dead_end(named) { named == last }
-  claim if outcome is :too_far(named, distance) { named == last and distance == steps }
+  claim outcome == outcome_of(stances, limit, member, end)
 
   next = delegates(stances)
   match outcome {
-    :circle => chains.has_one_end(next, member, :circles, last, steps)
-    :too_far(named, distance) =>
-      chains.has_one_end(next, member, :stops(last, steps), named, distance)
-    :dead_end(named) => {
-      prove every distance: Size {
-        if reached(next, member, distance) == named { named == last }
+    :delegated(vote) => chains.has_one_end(next, member, end, vote.cast_by, vote.steps)
+    :too_far(voter, steps) => chains.has_one_end(next, member, end, voter, steps)
+    :dead_end(last) => {
+      prove every steps: Size {
+        if reached(next, member, steps) == last { end == :stops(last, steps) }
       } by {
-        chains.has_one_end(next, member, :stops(last, steps), named, distance)
+        chains.has_one_end(next, member, end, last, steps)
       }
     }
-    :personal(_) | :delegated(_) | :absent => {}
+    :circle => if end is :stops(last, steps) {
+      chains.has_one_end(next, member, :circles, last, steps)
+    }
+    :personal(_) | :absent => {}
   }
 }
 
@@ -221,17 +228,6 @@ pub proof fn the_limit_is_blamed_rightly(
   }
 
   if unlimited is :delegated(vote) {
-    reason_fits_the_stop(stances, limit, member, limited, vote.cast_by, vote.steps)
-  }
-}
-
-pub proof fn later_changes_leave_the_count(a: [Member], b: [Member], proposal: Proposal) {
-  require a.size == b.size, every id in 0..a.size { have_same_past(a[id], b[id], proposal) }
-
-  claim resolve(stances_on(a, proposal), proposal.chain_limit)
-    == resolve(stances_on(b, proposal), proposal.chain_limit)
-
-  prove every id in 0..a.size { a[id].stance(proposal) == b[id].stance(proposal) } by {
-    history.later_changes_leave_the_stance(a[id], b[id], proposal)
+    the_end_decides(stances, limit, member, limited, :stops(vote.cast_by, vote.steps))
   }
 }

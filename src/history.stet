@@ -1,6 +1,6 @@
 // What the old platform recorded, and where each member stood on a proposal when it closed.
 import ./chains { MemberId }
-import ./timeline { Change, in_force, only_the_past_matters, past }
+import ./timeline { Change, in_force, only_the_past_matters, past, values_leave_the_order }
 
 pub type Choice = Text
 
@@ -103,13 +103,27 @@ pub fn Member.stance(self, proposal: Proposal) -> Stance {
   if @delegation(proposal) is some(delegation) { :delegated(delegation) } else { :silent }
 }
 
-// Two records of a member that differ only in what was done at or after closing.
-pub spec fn have_same_past(a: Member, b: Member, proposal: Proposal) -> Bool {
+// Another export may list the members in other positions. `moved[id]` is a member's id there.
+pub spec fn new_id(moved: [MemberId], id: MemberId) -> MemberId { moved.get(id) else id }
+
+spec fn moved_change(moved: [MemberId], change: Change<MemberId>) -> Change<MemberId> {
+  delegate = change.value else return change
+  Change { at: change.at, value: new_id(moved, delegate) }
+}
+
+pub spec fn moved_stance(moved: [MemberId], stance: Stance) -> Stance {
+  :delegated(delegation) = stance else return stance
+  :delegated(Delegation { ..delegation, delegate: new_id(moved, delegation.delegate) })
+}
+
+// Two records of a member that differ only in what was done at or after closing, and in the ids by
+// which they know their delegates.
+pub spec fn have_same_past(a: Member, b: Member, proposal: Proposal, moved: [MemberId]) -> Bool {
   time = proposal.closed_at
   past_periods(a.periods, time) == past_periods(b.periods, time)
     and past(a.vote_changes(proposal), time) == past(b.vote_changes(proposal), time)
     and every scope: Scope {
-      past(a.delegation_changes(proposal, scope), time)
+      past(a.delegation_changes(proposal, scope), time).map(change => moved_change(moved, change))
         == past(b.delegation_changes(proposal, scope), time)
     }
 }
@@ -122,15 +136,27 @@ spec fn past_periods(periods: [Period], time: Moment) -> [Period] {
   })
 }
 
-pub proof fn later_changes_leave_the_stance(a: Member, b: Member, proposal: Proposal) {
-  require have_same_past(a, b, proposal)
+pub proof fn later_changes_leave_the_stance(
+  a: Member,
+  b: Member,
+  proposal: Proposal,
+  moved: [MemberId],
+) {
+  require have_same_past(a, b, proposal, moved)
 
-  claim a.stance(proposal) == b.stance(proposal)
+  claim moved_stance(moved, a.stance(proposal)) == b.stance(proposal)
 
   time = proposal.closed_at
   only_the_past_matters(a.vote_changes(proposal), time)
   only_the_past_matters(b.vote_changes(proposal), time)
-  prove every scope: Scope { a.delegate(proposal, scope) == b.delegate(proposal, scope) } by {
+  prove every scope: Scope {
+    a.delegate(proposal, scope).map(id => new_id(moved, id)) == b.delegate(proposal, scope)
+  } by {
+    values_leave_the_order(
+      past(a.delegation_changes(proposal, scope), time),
+      time,
+      change => moved_change(moved, change),
+    )
     only_the_past_matters(a.delegation_changes(proposal, scope), time)
     only_the_past_matters(b.delegation_changes(proposal, scope), time)  // The two pasts are equal.
   }

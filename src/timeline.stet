@@ -55,3 +55,21 @@ pub proof fn only_the_past_matters<T: Copy + Equal>(changes: [Change<T>], time: 
 
   if changes.size > 0 { only_the_past_matters(changes[..changes.size - 1], time) }
 }
+
+// Which change stands depends on the times alone.
+pub proof fn values_leave_the_order<T: Copy + Equal>(
+  changes: [Change<T>],
+  time: Moment,
+  alter: fn(Change<T>) -> Change<T>,
+) {
+  require every change in changes { alter(change).at == change.at }
+
+  claim match last_change(changes, time) {
+    some(last) => changes.has(last) and last_change(changes.map(alter), time) == alter(last)
+    none => last_change(changes.map(alter), time) is none
+  }
+
+  if changes.size > 0 {
+    values_leave_the_order(changes[..changes.size - 1], time, alter)
+  }
+}

@@ -1,0 +1,143 @@
+// Proves that a later export gives a closed proposal the same votes, whoever has joined since, and
+// in whatever order it lists the members.
+part of counting
+
+// Each member of `earlier` is in `later`, at `moved[id]`, and had done the same things by closing.
+// Everyone else in `later` joined at or after closing.
+pub spec fn is_later_export(
+  earlier: [Member],
+  later: [Member],
+  moved: [MemberId],
+  proposal: Proposal,
+) -> Bool {
+  moved.size == earlier.size
+    and (every id, member in earlier {
+      moved[id] < later.size
+        and later[moved[id]].name == member.name
+        and have_same_past(member, later[moved[id]], proposal, moved)
+    })
+    and every id, member in later {
+      moved.has(id) or every period in member.periods { period.joined_at >= proposal.closed_at }
+    }
+}
+
+// The same outcome, which names the same person by their new id.
+pub spec fn moved_outcome(moved: [MemberId], outcome: Outcome) -> Outcome {
+  match outcome {
+    :delegated(vote) => :delegated(DelegatedVote { ..vote, cast_by: new_id(moved, vote.cast_by) })
+    :too_far(voter, steps) => :too_far(new_id(moved, voter), steps)
+    :dead_end(last) => :dead_end(new_id(moved, last))
+    :personal(_) | :circle | :absent => outcome
+  }
+}
+
+pub proof fn later_changes_leave_the_count(
+  earlier: [Member],
+  later: [Member],
+  moved: [MemberId],
+  proposal: Proposal,
+  was: Count,
+  now: Count,
+) {
+  require is_later_export(earlier, later, moved, proposal)
+  require is_count_of(earlier, proposal, was), is_count_of(later, proposal, now)
+
+  claim every id in 0..earlier.size {
+    now.stances[moved[id]] == moved_stance(moved, was.stances[id])
+  }
+
+  claim every id in 0..earlier.size {
+    now.outcomes[moved[id]] == moved_outcome(moved, was.outcomes[id])
+  }
+
+  claim every id in 0..later.size { moved.has(id) or now.outcomes[id] is :absent }
+
+  prove every id in 0..earlier.size {
+    now.stances[moved[id]] == moved_stance(moved, was.stances[id])
+  } by {
+    history.later_changes_leave_the_stance(earlier[id], later[moved[id]], proposal, moved)
+  }
+
+  prove every id in 0..earlier.size {
+    now.outcomes[moved[id]] == moved_outcome(moved, was.outcomes[id])
+  } by {
+    the_outcome_moves(
+      was.stances,
+      now.stances,
+      moved,
+      proposal.chain_limit,
+      id,
+      was.outcomes[id],
+      now.outcomes[moved[id]],
+    )
+  }
+}
+
+spec fn keeps_stances(earlier: [Stance], later: [Stance], moved: [MemberId]) -> Bool {
+  moved.size == earlier.size and every id, stance in earlier {
+    moved[id] < later.size and later[moved[id]] == moved_stance(moved, stance)
+  }
+}
+
+proof fn the_chain_moves(
+  earlier: [Stance],
+  later: [Stance],
+  moved: [MemberId],
+  member: MemberId,
+  steps: Int,
+) {
+  require keeps_stances(earlier, later, moved), member < earlier.size
+
+  claim if reached(delegates(earlier), member, steps) is some(found) {
+    reached(delegates(later), moved[member], steps) == moved[found]
+  }
+
+  decreases max(steps, 0)
+
+  if steps > 0
+      and earlier[member] is :delegated(delegation)
+      and delegation.delegate < earlier.size {
+    the_chain_moves(earlier, later, moved, delegation.delegate, steps - 1)
+  }
+}
+
+proof fn the_outcome_moves(
+  earlier: [Stance],
+  later: [Stance],
+  moved: [MemberId],
+  limit: Size?,
+  member: MemberId,
+  was: Outcome,
+  now: Outcome,
+) {
+  require keeps_stances(earlier, later, moved), member < earlier.size
+  require is_fair(earlier, limit, member, was), has_right_reason(earlier, limit, member, was)
+  require is_fair(later, limit, moved[member], now),
+    has_right_reason(later, limit, moved[member], now)
+
+  claim now == moved_outcome(moved, was)
+
+  prove every steps: Int {
+    if reached(delegates(earlier), member, steps) is some(found) {
+      reached(delegates(later), moved[member], steps) == moved[found]
+    }
+  } by {
+    the_chain_moves(earlier, later, moved, member, steps)
+  }
+
+  match was {
+    :delegated(vote) =>
+      the_end_decides(later, limit, moved[member], now, :stops(moved[vote.cast_by], vote.steps))
+    :too_far(voter, steps) =>
+      the_end_decides(later, limit, moved[member], now, :stops(moved[voter], steps))
+    :dead_end(last) => {
+      prove every steps: Size {
+        if reached(delegates(earlier), member, steps) == last { now == :dead_end(moved[last]) }
+      } by {
+        the_end_decides(later, limit, moved[member], now, :stops(moved[last], steps))
+      }
+    }
+    :circle => the_end_decides(later, limit, moved[member], now, :circles)
+    :personal(_) | :absent => {}
+  }
+}
