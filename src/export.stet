@@ -35,6 +35,8 @@ DelegationRow is csv.Csv
 AnnouncedRow is csv.Csv
 
 pub fn parse(export: Export) -> History {
+  claim if succeeds { result.has_unique_names() }
+
   var loader = Loader {}
   each_row<MemberRow>("members.csv", export.members, row => loader.add_member(row))
   each_row<ProposalRow>("proposals.csv", export.proposals, row => loader.add_proposal(row))
@@ -77,6 +79,10 @@ type Loader {
   proposal_names: Set<Text> = Set(),
   closed_positions: Map<Text, Size> = Map(),
 }
+  claim every id, member in @history.members { @member_ids.get(member.name) == id }
+  claim every position, proposal in @history.proposals {
+    @proposal_names.has(proposal.name) and @closed_positions.get(proposal.name) == position
+  }
 
 fn Loader.member_id(self, name: Str) -> MemberId {
   @member_ids.get(name) else fail InvalidRow { message: "\"{name}\" isn't in members.csv" }

@@ -46,6 +46,13 @@ test "a second row for a member is another period" {
   expect parsed.members.map(member => member.periods.size) == [2, 1]
 }
 
+test "spaces or quotes around a name don't make a second member or proposal" {
+  (before, after) = each((" ", " "), ("\t", ""), ("\"", "\""), ("\" ", " \""))
+  expect parse(with_member("{before}ann{after},2020-01-01T00:00:00Z,")).members.size == 2
+  expect refusal(with_proposal("{before}park{after},,,,"))
+    == `proposals.csv: "park" is listed twice, on line 4`
+}
+
 test "times are compared across offsets" {
   expect ann_on_park(with_vote("2024-03-01T12:59:59+01:00,ann,park,yes")) == :voted("yes")
   expect ann_on_park(with_vote("2024-03-01T07:00:00-05:00,ann,park,yes")) == :silent

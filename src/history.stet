@@ -10,6 +10,16 @@ pub data History {
   still_open: List<Text> = [],
 }
 
+// The archive knows members and proposals only by name, so two with one name would vote twice.
+pub spec fn History.has_unique_names(self) -> Bool {
+  (every i, member in @members {
+    every j in 0..i { @members[j].name != member.name }
+  })
+    and every i, proposal in @proposals {
+      every j in 0..i { @proposals[j].name != proposal.name }
+    }
+}
+
 pub data Proposal {
   name: Text,
   topic: Text? = none,
