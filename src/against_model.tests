@@ -5,6 +5,7 @@ import ./export { Export }
 import ./model
 import ./records
 import ./recount
+import ./votes_file
 import ./worlds { Motion, World, busy_world, stamp }
 
 // Returns the uncounted rows.
@@ -15,7 +16,7 @@ fn check_rows(world: World) -> Text {
     proposal = past.proposals[Int(motion)]
     count = counting.count(past.members, proposal)
     expected = model.replay(world, motion)
-    expect records.vote_rows(past.members, proposal, count) == expected.vote_rows()
+    expect votes_file.vote_rows(past.members, proposal) == expected.vote_rows()
     expect records.uncounted_rows(past.members, proposal, count) == expected.uncounted_rows()
     expect records.total_rows(past.members, proposal, count) == expected.total_rows()
     uncounted.add(expected.uncounted_rows())
@@ -39,8 +40,7 @@ test "they are in busy worlds too, which have every reason for a lost vote" {
 
 fn votes_on_the_park(files: Export) -> Text {
   past = export.parse(files)
-  park = past.proposals[0]
-  records.vote_rows(past.members, park, counting.count(past.members, park))
+  votes_file.vote_rows(past.members, past.proposals[0])
 }
 
 fn export_at_closing(world: World) -> Export {

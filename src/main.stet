@@ -11,6 +11,7 @@ import ./export { Export, InvalidExport }
 import ./history { History, Member, Proposal }
 import ./records
 import ./report
+import ./votes_file
 
 // Turns a platform's votes and delegations into one direct vote for each member and proposal.
 data Options {
@@ -37,10 +38,12 @@ fn load(folder: Path) -> History {
 // The folder appears whole or not at all, and only if its name is free. Returns each proposal's
 // verdict.
 fn save(folder: Path, past: History) -> List<Verdict> {
+  proved require past.has_unique_names()
+
   var verdicts = List<Verdict>()
   options = system.TreeOptions { max_total_bytes: Size.largest(), mode: 0o666 }
   file_trees.save_tree_with(folder, options, (edit tree) => {
-    add_records(edit tree, "votes.csv", records.votes_header, past, records.vote_rows)
+    tree.add_file("votes.csv", fill: add => votes_file.write(past, add))
     add_records(edit tree, "uncounted.csv", records.uncounted_header, past, records.uncounted_rows)
     add_records(edit tree, "totals.csv", records.totals_header, past, records.total_rows)
     tree.add_file("report.txt", fill: add => {

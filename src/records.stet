@@ -1,4 +1,4 @@
-// The archive's CSV files. Each function returns the rows for one proposal.
+// The archive's uncounted.csv and totals.csv. Each function returns the rows for one proposal.
 import csv
 import time { Timestamp }
 import ./chains { MemberId }
@@ -6,37 +6,8 @@ import ./counting { Count }
 import ./history { Member, Proposal }
 import ./totals
 
-pub const votes_header = "proposal,member,choice,kind,cast_by,steps,delegate,scope\n"
-
-// Names are written exactly as they are, since the new platform has to match them.
+// Names are written exactly as they are, so that they match votes.csv.
 fn writer() -> csv.Writer { csv.Writer.for_programs(',', line_ending: :lf) }
-
-pub fn vote_rows(members: [Member], proposal: Proposal, count: Count) -> Text {
-  var rows = writer()
-  for id, member in members {
-    name = member.name
-    match count.outcomes[id] {
-      :personal(choice) =>
-        rows.write_row([proposal.name, name, choice, "personal", name, "0", "", ""])
-      :delegated(vote) => {
-        :delegated(delegation) = count.stances[id] else panic("a delegated vote has a delegation")
-        rows.write_row([
-          proposal.name,
-          name,
-          vote.choice,
-          "delegated",
-          members[vote.cast_by].name,
-          "{vote.steps}",
-          members[delegation.delegate].name,
-          delegation.scope.name,
-        ])
-      }
-      :too_far(_, _) | :dead_end(_) | :circle | :absent => {}
-    }
-  }
-
-  rows.take_text()
-}
 
 pub const uncounted_header = "proposal,member,reason,detail\n"
 

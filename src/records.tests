@@ -15,9 +15,3 @@ test "a silent member, a former member's delegation and a late withdrawal" {
 
     """
 }
-
-test "names and choices are written exactly" {
-  voter = person("Ng, \"Al\"", votes: [(1, "+1")])
-  expect vote_rows([voter], park(), counting.count([voter], park()))
-    == `park,"Ng, ""Al""",+1,personal,"Ng, ""Al""",0,,` + "\n"
-}

@@ -1,0 +1,158 @@
+// The archive's votes.csv, which is the file that the new platform takes in.
+part votes_file_proofs
+
+import csv
+import ./chains { MemberId }
+import ./counting { Count, is_count_of, is_later_export }
+import ./history { History, Member, Proposal }
+
+type Row = List<Text>
+
+const header: Row = [
+  "proposal", "member", "choice", "kind", "cast_by", "steps", "delegate", "scope",
+]
+
+spec fn name_of(members: [Member], id: Int) -> Text { members.get(id)?.name else "" }
+
+// A member's row, if they have a vote.
+spec fn row_for(members: [Member], proposal: Proposal, count: Count, id: Int) -> Row? {
+  name = name_of(members, id)
+  match try count.outcomes.get(id) {
+    :personal(choice) => [proposal.name, name, choice, "personal", name, "0", "", ""]
+    :delegated(vote) => {
+      some(:delegated(first)) = count.stances.get(id) else return none
+      (voter, delegate) = (name_of(members, vote.cast_by), name_of(members, first.delegate))
+      [
+        proposal.name,
+        name,
+        vote.choice,
+        "delegated",
+        voter,
+        "{vote.steps}",
+        delegate,
+        first.scope.name,
+      ]
+    }
+    :too_far(_, _) | :dead_end(_) | :circle | :absent => none
+  }
+}
+
+// The rows of the first `size` members.
+spec fn rows_for(members: [Member], proposal: Proposal, count: Count, size: Int) -> [Row] {
+  claim every row in result { row.size == header.size and row[0] == proposal.name }
+  claim every row in result {
+    any id in 0..size { row_for(members, proposal, count, id) == row }
+  }
+
+  claim every id in 0..size {
+    if row_for(members, proposal, count, id) is some(row) { result.has(row) }
+  }
+
+  decreases max(size, 0)
+
+  if size <= 0 { return [] }
+  before = rows_for(members, proposal, count, size - 1)
+  if row_for(members, proposal, count, size - 1) is some(row) { before + [row] } else { before }
+}
+
+// To a proof, this is none if the count doesn't return.
+fn known_count(members: [Member], proposal: Proposal) -> Count? {
+  counting.count(members, proposal)
+}
+
+spec fn rows_on(members: [Member], proposal: Proposal) -> [Row] {
+  count = known_count(members, proposal) else return []
+  rows_for(members, proposal, count, members.size)
+}
+
+spec fn all_rows(members: [Member], proposals: [Proposal]) -> [Row] {
+  proposals.flat_map(proposal => rows_on(members, proposal))
+}
+
+spec fn as_csv(rows: [Row]) -> [u8] {
+  rows.flat_map(row => csv.format_row(row, row.size, ',') + "\n")
+}
+
+spec fn text_on(members: [Member], proposal: Proposal) -> [u8] {
+  opaque
+  as_csv(rows_on(members, proposal))
+}
+
+// A reader of CSV finds exactly these cells in the text, whatever commas, quotes or line breaks
+// they hold.
+spec fn reads_as(text: [u8], rows: [Row]) -> Bool {
+  found = csv.table_of(text, ',')
+  found.size == rows.size and every i, row in rows {
+    found[i].size == row.size and every j, cell in row { found[i][j] == cell }
+  }
+}
+
+// Names are written exactly as they are, since the new platform has to match them.
+fn add_row(edit text: Text, row: [Text]) {
+  csv.add_exact_row(edit text, row, ',', line_ending: :lf)
+}
+
+pub fn vote_rows(members: [Member], proposal: Proposal) -> Text {
+  claim result == text_on(members, proposal) and known_count(members, proposal) is not none
+
+  count = counting.count(members, proposal)
+  var text = ""
+  for id, member in members {
+    invariant text == as_csv(rows_for(members, proposal, count, id))
+
+    name = member.name
+    match count.outcomes[id] {
+      :personal(choice) =>
+        add_row(edit text, [proposal.name, name, choice, "personal", name, "0", "", ""])
+      :delegated(vote) => {
+        :delegated(delegation) = count.stances[id] else panic("a delegated vote has a delegation")
+        add_row(edit text, [
+          proposal.name,
+          name,
+          vote.choice,
+          "delegated",
+          members[vote.cast_by].name,
+          "{vote.steps}",
+          members[delegation.delegate].name,
+          delegation.scope.name,
+        ])
+      }
+      :too_far(_, _) | :dead_end(_) | :circle | :absent => {}
+    }
+  }
+
+  text
+}
+
+// Rows are written a proposal at a time, since delegation can make them far larger than the export.
+pub fn write<E>(past: History, add: fn([u8]) fails E) {
+  proved require past.has_unique_names()
+
+  var first_line = ""
+  add_row(edit first_line, header)
+  add(first_line)
+  for proposal in past.proposals { add(vote_rows(past.members, proposal)) }
+}
+
+// All that `write` adds, in one piece, so that claims and tests can speak of the whole file.
+pub fn contents(past: History) -> List<u8> {
+  proved require past.has_unique_names()
+  claim every proposal in past.proposals { known_count(past.members, proposal) is not none }
+  claim reads_as(result, [header] + all_rows(past.members, past.proposals))
+
+  // Below the header, no two rows have the same proposal and member.
+  spec found = csv.table_of(result, ',')
+  claim every i in 1..found.size {
+    every j in 1..i {
+      found[i].get(0) != found[j].get(0) or found[i].get(1) != found[j].get(1)
+    }
+  }
+
+  var file = List<u8>()
+  write(past, piece => file.extend(piece))
+  prove file
+    == as_csv([header]) + past.proposals.flat_map(proposal => text_on(past.members, proposal))
+  proof the_file_reads_back(past.members, past.proposals, file)
+  proof no_vote_is_repeated(past, past.proposals.size)
+  file
+}

@@ -1,0 +1,124 @@
+// Carries the rules from the count to the text of votes.csv.
+part of votes_file
+
+// A member has a row with a choice exactly when the count gave them that choice.
+pub proof fn the_rows_are_the_votes(
+  past: History,
+  proposal: Proposal,
+  count: Count,
+  id: MemberId,
+  choice: Text,
+) {
+  require past.has_unique_names(),
+    is_count_of(past.members, proposal, count),
+    id < past.members.size
+
+  claim (count.outcomes[id].choice() == choice)
+    == any row in rows_for(past.members, proposal, count, past.members.size) {
+      row[1] == past.members[id].name and row[2] == choice
+    }
+
+  if row_for(past.members, proposal, count, id) is some(row) {
+    prove rows_for(past.members, proposal, count, past.members.size).has(row)
+  }
+}
+
+// Only the order of a closed proposal's rows can differ in a later export.
+pub proof fn later_changes_leave_the_rows(
+  earlier: [Member],
+  later: [Member],
+  moved: [MemberId],
+  proposal: Proposal,
+  was: Count,
+  now: Count,
+) {
+  require is_later_export(earlier, later, moved, proposal)
+  require is_count_of(earlier, proposal, was), is_count_of(later, proposal, now)
+
+  spec old_rows = rows_for(earlier, proposal, was, earlier.size)
+  spec new_rows = rows_for(later, proposal, now, later.size)
+  claim every row in old_rows { new_rows.has(row) }
+  claim every row in new_rows { old_rows.has(row) }
+
+  counting.later_changes_leave_the_count(earlier, later, moved, proposal, was, now)
+  prove every id in 0..earlier.size {
+    row_for(earlier, proposal, was, id) == row_for(later, proposal, now, moved[id])
+  }
+}
+
+spec fn has_no_repeats(rows: [Row]) -> Bool {
+  every i in 0..rows.size {
+    every j in 0..i {
+      rows[i].get(0) != rows[j].get(0) or rows[i].get(1) != rows[j].get(1)
+    }
+  }
+}
+
+proof fn no_member_is_repeated(past: History, proposal: Proposal, count: Count, size: Int) {
+  require past.has_unique_names(), 0 <= size <= past.members.size
+  claim has_no_repeats(rows_for(past.members, proposal, count, size))
+  decreases size
+
+  if size > 0 { no_member_is_repeated(past, proposal, count, size - 1) }
+}
+
+// This is about the first `size` proposals.
+proof fn no_vote_is_repeated(past: History, size: Int) {
+  require past.has_unique_names(), 0 <= size <= past.proposals.size
+
+  spec rows = all_rows(past.members, past.proposals[..size])
+  claim every row in rows {
+    any i in 0..size { row.get(0) == past.proposals[i].name }
+  }
+
+  claim has_no_repeats(rows)
+
+  decreases size
+
+  if size == 0 { return }
+  last = past.proposals[size - 1]
+  no_vote_is_repeated(past, size - 1)
+  prove rows == all_rows(past.members, past.proposals[..size - 1]) + rows_on(past.members, last)
+  if known_count(past.members, last) is some(count) {
+    no_member_is_repeated(past, last, count, past.members.size)
+  }
+}
+
+proof fn rows_read_back(rows: [Row]) {
+  require every row in rows { row.size > 0 }
+  claim reads_as(as_csv(rows), rows)
+  decreases rows.size
+
+  first = rows.first() else return
+  rest = as_csv(rows[1..])
+  prove as_csv(rows) == csv.format_row(first, first.size, ',') + "\n" + rest by {
+    texts_join([first], rows[1..])
+    prove rows == [first] + rows[1..]
+  }
+
+  csv.row_round_trip(first, ',', "\n", rest, false)
+  csv.table_splits_at_first_record(first, as_csv(rows), ',')
+  rows_read_back(rows[1..])
+}
+
+proof fn texts_join(a: [Row], b: [Row]) { claim as_csv(a + b) == as_csv(a) + as_csv(b) }
+
+proof fn pieces_join(members: [Member], proposals: [Proposal]) {
+  claim proposals.flat_map(proposal => text_on(members, proposal))
+    == as_csv(all_rows(members, proposals))
+  claim every row in all_rows(members, proposals) { row.size == header.size }
+
+  last = proposals.last() else return
+  others = proposals[..proposals.size - 1]
+  pieces_join(members, others)
+  texts_join(all_rows(members, others), rows_on(members, last))
+}
+
+proof fn the_file_reads_back(members: [Member], proposals: [Proposal], file: [u8]) {
+  require file == as_csv([header]) + proposals.flat_map(proposal => text_on(members, proposal))
+  claim reads_as(file, [header] + all_rows(members, proposals))
+
+  pieces_join(members, proposals)
+  texts_join([header], all_rows(members, proposals))
+  rows_read_back([header] + all_rows(members, proposals))
+}
