@@ -1,44 +1,73 @@
 // A slow model of the archive, written from SPEC.md, NOTES.md and README.md. It replays a world's
-// events day by day, and calls nothing of the program's.
-import ./worlds { Answer, Motion, Person, Target, World, stamp }
+// events day by day, and takes nothing from the program but the names of the mistakes.
+import ./recount { Mistake }
+import ./worlds { Action, Answer, Event, Motion, Person, Target, World, stamp }
 
-// How things stood when one motion closed.
+// How things stood when one motion closed, as seen by a platform with these mistakes.
 pub type Model {
   world: World,
   motion: Motion,
+  mistakes: List<Mistake>,
   gone: Set<Person> = Set(),
   votes: Map<Person, Answer?> = Map(),
   delegates: Map<(Person, Target), Person?> = Map(),
 }
 
-pub fn replay(world: World, motion: Motion) -> Model {
-  var model = Model { world, motion }
-  for day in 1..motion.closing_day {
-    for event in world.events.filter(event => event.day == day) {
-      match event.action {
-        :vote(on, answer) => if on == motion { model.votes[event.who] = answer }
-        :delegate(target, to) => model.delegates[(event.who, target)] = to
-        :delegate_all(to) => model.delegates[(event.who, :everything)] = to
-        :leave => model.gone.add(event.who)
-        :rejoin => model.gone.retain(person => person != event.who)
-      }
-    }
+pub fn replay(world: World, motion: Motion, mistakes: [Mistake] = []) -> Model {
+  var model = Model { world, motion, mistakes }
+  for event in world.events.sorted_by(event => event.day) {
+    if model.takes_in(event) { model.apply(event.who, event.action) }
   }
 
   model
 }
 
-fn Model.own_vote(self, person: Person) -> Answer? { try @votes.get(person) }
-
-fn Model.delegation(self, person: Person) -> (Person, Target)? {
-  for target in [@motion.itself, @motion.topic, Target.everything] {
-    if @delegates.get((person, target)) is some(some(to)) { return (to, target) }
+fn Model.takes_in(self, event: Event) -> Bool {
+  event.day < @motion.closing_day or match event.action {
+    :vote(_, _) => @mistakes.has(:late_votes) and event.day <= (@world.announced_on else 99)
+    :delegate(_, _) | :delegate_all(_) =>
+      @mistakes.has(:late_delegations) and event.day <= (@world.announced_on else 0)
+    :leave | :rejoin => false
   }
-
-  none
 }
 
-fn Model.allows(self, steps: Int) -> Bool { @motion is :fees or steps <= (@world.limit else steps) }
+fn Model.apply(edit self, who: Person, action: Action) {
+  match action {
+    :vote(on, answer) => {
+      is_stuck = @mistakes.has(:first_vote) and @own_vote(who) is not none
+      if on == @motion and not is_stuck { @votes[who] = answer }
+    }
+    :delegate(_, none) if @mistakes.has(:revocations_ignored) => {}
+    :delegate(target, to) => @delegates[(who, target)] = to
+    :delegate_all(to) => @delegates[(who, :everything)] = to
+    :leave => if not @mistakes.has(:non_members) { @gone.add(who) }
+    :rejoin => @gone.retain(person => person != who)
+  }
+}
+
+fn Model.own_vote(self, person: Person) -> Answer? {
+  if @mistakes.has(:delegation_first) and @delegation(person) is not none { return none }
+  try @votes.get(person)
+}
+
+fn Model.delegation(self, person: Person) -> (Person, Target)? {
+  var standing = List<(Person, Target)>()
+  for target in [@motion.itself, @motion.topic, Target.everything] {
+    if @delegates.get((person, target)) is some(some(to)) { standing.push((to, target)) }
+  }
+
+  if @mistakes.has(:broadest_first) { standing.last() } else { standing.first() }
+}
+
+fn Model.allows(self, steps: Int) -> Bool {
+  if steps == 0 { return true }
+  if @mistakes.has(:no_delegations) { return false }
+  if @mistakes.has(:one_step) { return steps == 1 }
+  if @mistakes.has(:no_chain_limit) or @motion is :fees { return true }
+  limit = @world.limit else return true
+  if @mistakes.has(:limit_too_long) { return steps <= limit + 1 }
+  if @mistakes.has(:limit_too_short) { steps < limit } else { steps <= limit }
+}
 
 type Walk = voter(Person, Answer, steps: Int) | outsider(Person) | silent(Person) | circle
 
@@ -57,6 +86,20 @@ fn Model.walk(self, person: Person) -> Walk {
 // The person's vote, and how many steps away it was cast.
 fn Model.vote(self, person: Person) -> (Answer, Int)? {
   if @walk(person) is :voter(_, answer, steps) and @allows(steps) { (answer, steps) } else { none }
+}
+
+pub fn Model.answer(self, person: Person) -> Answer? { (try @vote(person)).0 }
+
+// What someone who voted is also counted for, through their delegate.
+pub fn Model.second_answer(self, person: Person) -> Answer? {
+  if not @mistakes.has(:counted_twice) or @vote(person) is not some((_, 0)) { return none }
+  (answer, steps) = try @vote((try @delegation(person)).0)
+  if @allows(steps + 1) { answer } else { none }
+}
+
+pub fn Model.total(self, answer: Answer) -> Int {
+  Person.all.count(person => @answer(person) == answer)
+    + Person.all.count(person => @second_answer(person) == answer)
 }
 
 pub fn Model.vote_rows(self) -> Text {

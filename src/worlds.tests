@@ -5,6 +5,7 @@ import ./export { Export }
 // With few people, days and targets, the rows often meet and tie.
 pub type Person = ann | bo | cy | dee | eli
 pub type Day = Int where 1 <= it <= 5
+pub type LateDay = Int where 4 <= it <= 5
 pub type Limit = Int where 0 <= it <= 3
 pub type Answer = yes | no | abstain
 pub type Votes = Int where 0 <= it <= 12
@@ -33,7 +34,12 @@ pub type Action =
 pub data Event { day: Day, who: Person, action: Action }
 
 // Only the park has a chain limit and an announcement.
-pub data World { events: List<Event>, limit: Limit?, announced: Map<Answer, Votes> = Map() }
+pub data World {
+  events: List<Event>,
+  limit: Limit?,
+  announced: Map<Answer, Votes> = Map(),
+  announced_on: LateDay? = none,
+}
 
 pub fn stamp(day: Int) -> Text { "2024-01-0{day}T00:00:00Z" }
 
@@ -68,9 +74,10 @@ pub fn World.export(self) -> Export {
     }
   }
 
+  announced_at = @announced_on.map(day => stamp(day)) else ""
   proposals = """
     proposal,topic,closed_at,chain_limit,announced_at
-    park,green,{stamp(Motion.park.closing_day)},{@limit.map(steps => "{steps}") else ""},
+    park,green,{stamp(Motion.park.closing_day)},{@limit.map(steps => "{steps}") else ""},{announced_at}
     fees,money,{stamp(Motion.fees.closing_day)},,
     """
   var announced = "proposal,choice,votes\n"
@@ -97,7 +104,12 @@ pub fn busy_world(seed: u64) -> World {
     events.push(Event { day: 1 + rng.below(5), who, action })
   }
 
-  var world = World { events, limit: Limit.of(rng.below(5)) }
+  var world = World {
+    events,
+    limit: Limit.of(rng.below(5)),
+    announced_on: LateDay.of(3 + rng.below(3)),
+  }
+
   for _ in 0..rng.below(4) { world.announced[pick(edit rng, Answer.all)] = rng.below(5) }
   world
 }
