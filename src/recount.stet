@@ -25,6 +25,40 @@ pub table Mistake     | description: Str {
 // How one member's vote differs in a recount. A second vote is added without removing the first.
 pub data Shift { member: MemberId, removed: Choice?, added: Choice? }
 
+// What a voter is also counted for: their delegate's vote, if one more step is within the limit.
+spec fn Platform.doubled(self, member: Member, recounted: [Outcome]) -> Choice? {
+  if not @mistakes.has(:counted_twice) { return none }
+  (choice, steps) = match try recounted.get((try @delegation(member)).delegate) {
+    :personal(own) => (own, 0)
+    :delegated(vote) => (vote.choice, Int(vote.steps))
+    :too_far(_, _) | :dead_end(_) | :circle | :absent => return none
+  }
+
+  if @chain_limit is some(most) and steps >= most { none } else { choice }
+}
+
+// For each of the first `size` members, any change to their vote, and then any second vote.
+spec fn Platform.shifts_up_to(
+  self,
+  members: [Member],
+  actual: [Outcome],
+  recounted: [Outcome],
+  size: Int,
+) -> [Shift] {
+  decreases max(size, 0)
+
+  id = MemberId.of(size - 1) else return []
+  if id >= members.size or id >= actual.size or id >= recounted.size { return [] }
+  var found = @shifts_up_to(members, actual, recounted, id)
+  change = Shift { member: id, removed: actual[id].choice(), added: recounted[id].choice() }
+  if change.removed != change.added { found = found + [change] }
+  if recounted[id] is :personal(_) and @doubled(members[id], recounted) is some(choice) {
+    found = found + [Shift { member: id, removed: none, added: choice }]
+  }
+
+  found
+}
+
 // `actual` is the proposal's real count.
 pub fn shifts(
   members: [Member],
@@ -32,11 +66,17 @@ pub fn shifts(
   actual: Count,
   mistakes: [Mistake],
 ) -> List<Shift> {
+  // Every vote that the mistakes would change is named once, and no other is.
+  spec faulty = Platform.new(proposal, mistakes)
+  claim result == faulty.shifts_up_to(members, actual.outcomes, faulty.count(members), members.size)
+
   platform = Platform.new(proposal, mistakes)
-  recounted = counting.resolve(members.map(member => platform.stance(member)), platform.chain_limit)
+  recounted = platform.count(members)
 
   var found = List<Shift>()
   for id, member in members {
+    invariant found == platform.shifts_up_to(members, actual.outcomes, recounted, id)
+
     removed = actual.outcomes[id].choice()
     added = recounted[id].choice()
     if removed != added { found.push(Shift { member: id, removed, added }) }
@@ -93,6 +133,10 @@ fn mistaken_limit(limit: Size?, mistakes: [Mistake]) -> Size? {
   if mistakes.has(:limit_too_short) and steps > 0 { steps - 1 } else { steps }
 }
 
+fn Platform.count(self, members: [Member]) -> List<Outcome> {
+  counting.resolve(members.map(member => @stance(member)), @chain_limit)
+}
+
 fn Platform.stance(self, member: Member) -> Stance {
   if not @mistakes.has(:non_members) and not member.is_eligible(@proposal.closed_at) {
     return :not_a_member
@@ -142,4 +186,33 @@ fn Platform.second_vote(self, member: Member, outcomes: [Outcome]) -> Str? {
 
 fn without_withdrawals<T: Copy>(changes: [Change<T>]) -> List<Change<T>> {
   changes.filter(change => change.value is not none)
+}
+
+// A recount departs from the real rules only where one of its mistakes says so. So nothing else can
+// creep into it, and be blamed on them.
+pub proof fn only_the_named_mistakes_are_made(
+  member: Member,
+  proposal: Proposal,
+  mistakes: [Mistake],
+  outcomes: [Outcome],
+) {
+  spec platform = Platform.new(proposal, mistakes)
+  spec keeps_votes = not mistakes.any(mistake => mistake is :late_votes | :first_vote)
+  spec keeps_delegations = not mistakes.any(
+    mistake => mistake is :late_delegations | :revocations_ignored | :broadest_first
+  )
+
+  claim if keeps_votes { platform.vote(member) == member.vote(proposal) }
+  claim if keeps_delegations { platform.delegation(member) == member.delegation(proposal) }
+  claim if keeps_votes
+      and keeps_delegations
+      and not mistakes.any(mistake => mistake is :non_members | :delegation_first) {
+    platform.stance(member) == member.stance(proposal)
+  }
+
+  claim platform.chain_limit == proposal.chain_limit or any mistake in mistakes {
+    mistake is :no_delegations | :one_step | :no_chain_limit | :limit_too_long | :limit_too_short
+  }
+
+  claim platform.second_vote(member, outcomes) is none or mistakes.has(:counted_twice)
 }
