@@ -1,8 +1,10 @@
 // Looks for the mistakes that account for the differences from one proposal's announced totals.
+part audit_proofs
+
 import ./counting { Count }
 import ./history { Choice, Member, Proposal }
 import ./recount { Mistake, Shift }
-import ./totals { Totals, total_for }
+import ./totals { Total, Totals, total_for }
 
 pub data Explanation { mistakes: List<Mistake>, shifts: List<Shift> }
 
@@ -22,6 +24,74 @@ spec fn closes_every_gap(by_choice: Totals, shifts: [Shift]) -> Bool {
     total = total_for(by_choice, choice)
     total.personal + total.delegated + gain(shifts, choice) == total.announced
   }
+}
+
+// No total moves away from what was announced, or past it.
+spec fn only_narrows(by_choice: Totals, shifts: [Shift]) -> Bool {
+  every choice: Text {
+    gap = gap_of(total_for(by_choice, choice))
+    0 <= gain(shifts, choice) <= gap or gap <= gain(shifts, choice) <= 0
+  }
+}
+
+spec fn gap_of(total: Total) -> Int { total.announced - total.personal - total.delegated }
+
+// How many votes of the differences the shifts account for.
+spec fn merit(by_choice: Totals, shifts: [Shift]) -> Int {
+  opaque
+  if not only_narrows(by_choice, shifts) { return 0 }
+  by_choice.entry_list().sum(entry => gain(shifts, entry.key).abs())
+}
+
+// One mistake, or two in the order of their table.
+spec fn is_candidate(mistakes: [Mistake]) -> Bool {
+  mistakes.size == 1 or (mistakes.size == 2 and Int(mistakes[0]) < Int(mistakes[1]))
+}
+
+// To a proof, this is none if the recount doesn't return.
+fn recounted(
+  members: [Member],
+  proposal: Proposal,
+  count: Count,
+  mistakes: [Mistake],
+) -> Explanation? {
+  Explanation { mistakes, shifts: recount.shifts(members, proposal, count, mistakes) }
+}
+
+// The rival is shown, unless it accounts for nothing, or those that are shown account for more, or
+// for as much with fewer mistakes.
+spec fn is_shown_or_beaten(by_choice: Totals, shown: [Explanation], rival: Explanation) -> Bool {
+  votes = merit(by_choice, rival.shifts)
+  best = shown.first() else return votes <= 0
+  most = merit(by_choice, best.shifts)
+  shown.has(rival) or votes < most or (votes == most and best.mistakes.size < rival.mistakes.size)
+}
+
+spec fn are_equally_good(by_choice: Totals, shown: [Explanation]) -> Bool {
+  every each in shown {
+    merit(by_choice, each.shifts) > 0
+      and merit(by_choice, each.shifts) == merit(by_choice, shown[0].shifts)
+      and each.mistakes.size == shown[0].mistakes.size
+  }
+}
+
+// They're real recounts, and they're all of the best ones.
+spec fn are_the_best(
+  members: [Member],
+  proposal: Proposal,
+  count: Count,
+  by_choice: Totals,
+  shown: [Explanation],
+) -> Bool {
+  are_equally_good(by_choice, shown)
+    and (every each in shown {
+      is_candidate(each.mistakes) and recounted(members, proposal, count, each.mistakes) == each
+    })
+    and every mistakes: List<Mistake> {
+      if is_candidate(mistakes) and recounted(members, proposal, count, mistakes) is some(rival) {
+        is_shown_or_beaten(by_choice, shown, rival)
+      }
+    }
 }
 
 pub fn gains(shifts: [Shift]) -> Map<Choice, Int> {
@@ -51,11 +121,16 @@ fn is_complete(by_choice: Totals, shifts: [Shift]) -> Bool {
 // How many votes of the differences the shifts account for. It's none if they move any total away
 // from what was announced, or past it.
 fn votes_explained(by_choice: Totals, shifts: [Shift]) -> Int? {
+  claim (result else 0) == merit(by_choice, shifts)
+
+  gained = gains(shifts)
+  if gained.any((choice, votes) => votes != 0 and not by_choice.has(choice)) { return none }
+
   var explained = 0
-  for choice, gained in gains(shifts) {
-    difference = total_for(by_choice, choice).difference()
-    if not min(difference, 0) <= gained <= max(difference, 0) { return none }
-    explained += gained.abs()
+  for choice, total in by_choice {
+    votes = gained.get(choice) else 0
+    if not min(total.difference(), 0) <= votes <= max(total.difference(), 0) { return none }
+    explained += votes.abs()
   }
 
   explained
@@ -64,8 +139,23 @@ fn votes_explained(by_choice: Totals, shifts: [Shift]) -> Int? {
 // The recounts that account for the most votes so far.
 type Search { best: List<Explanation> = [], explained: Int = 0 }
 
+spec fn Search.is_sound(self, by_choice: Totals) -> Bool {
+  are_equally_good(by_choice, @best)
+    and @explained == if @best.first() is some(first) { merit(by_choice, first.shifts) } else { 0 }
+}
+
 // Candidates have to come with the fewest mistakes first, since a longer one has to explain more.
 fn Search.consider(edit self, by_choice: Totals, take candidate: Explanation) {
+  proved require @is_sound(by_choice)
+  proved require every each in @best { each.mistakes.size <= candidate.mistakes.size }
+  claim @is_sound(by_choice)
+  claim every each in @best { each == old candidate or (old @best).has(each) }
+  claim every rival: Explanation {
+    if rival == old candidate or is_shown_or_beaten(by_choice, old @best, rival) {
+      is_shown_or_beaten(by_choice, @best, rival)
+    }
+  }
+
   explained = votes_explained(by_choice, candidate.shifts) else return
   if explained > @explained {
     @explained = explained
@@ -82,23 +172,78 @@ fn best_explanations(
   count: Count,
   by_choice: Totals,
 ) -> List<Explanation> {
+  claim are_the_best(members, proposal, count, by_choice, result)
+
   var search = Search {}
-  for candidates in [Mistake.all.map(mistake => [mistake].list()), pairs_of_mistakes()] {
-    for mistakes in candidates {
-      shifts = recount.shifts(members, proposal, count, mistakes)
-      search.consider(by_choice, Explanation { mistakes, shifts })
+  all = candidates()
+  for position, mistakes in all {
+    invariant search.is_sound(by_choice)
+    invariant every each in search.best {
+      all[..position].has(each.mistakes)
+        and recounted(members, proposal, count, each.mistakes) == each
     }
 
-    if search.best.first() is some(found) and is_complete(by_choice, found.shifts) { break }
+    invariant every tried in all[..position] {
+      recounted(members, proposal, count, tried) is some(rival)
+        and is_shown_or_beaten(by_choice, search.best, rival)
+    }
+
+    // No pair can do better than one mistake that explains everything.
+    if position == Mistake.all.size
+        and search.best.first() is some(found)
+        and is_complete(by_choice, found.shifts) {
+      prove every rival: Explanation {
+        merit(by_choice, rival.shifts) <= merit(by_choice, found.shifts)
+      } by {
+        a_fit_has_the_most_merit(by_choice, rival.shifts)
+        a_fit_has_the_most_merit(by_choice, found.shifts)
+      }
+
+      break
+    }
+
+    shifts = recount.shifts(members, proposal, count, mistakes)
+    prove recounted(members, proposal, count, mistakes) == Explanation { mistakes, shifts }
+    search.consider(by_choice, Explanation { mistakes, shifts })
   }
 
   take search.best
 }
 
+fn candidates() -> List<List<Mistake>> {
+  claim every mistakes: List<Mistake> { result.has(mistakes) == is_candidate(mistakes) }
+  claim every position, mistakes in result { (mistakes.size == 1) == (position < Mistake.all.size) }
+
+  singles = Mistake.all.map(mistake => [mistake].list())
+  prove every mistake: Mistake { singles[Int(mistake)] == [mistake] }
+  singles + pairs_of_mistakes()
+}
+
 fn pairs_of_mistakes() -> List<List<Mistake>> {
+  claim every pair in result { pair.size == 2 and is_candidate(pair) }
+  claim every pair: List<Mistake> {
+    if pair.size == 2 and is_candidate(pair) { result.has(pair) }
+  }
+
   var pairs = List<List<Mistake>>()
-  for position, first in Mistake.all {
-    for second in Mistake.all[position + 1..] { pairs.push([first, second]) }
+  for first in 0..Mistake.all.size {
+    invariant every pair in pairs { pair.size == 2 and is_candidate(pair) }
+    invariant every pair: List<Mistake> {
+      if pair.size == 2 and is_candidate(pair) and Int(pair[0]) < first { pairs.has(pair) }
+    }
+
+    for second in first + 1..Mistake.all.size {
+      invariant every pair in pairs { pair.size == 2 and is_candidate(pair) }
+      invariant every pair: List<Mistake> {
+        if pair.size == 2
+            and is_candidate(pair)
+            and (Int(pair[0]), Int(pair[1])) < (first, second) {
+          pairs.has(pair)
+        }
+      }
+
+      pairs.push([Mistake.all[first], Mistake.all[second]])
+    }
   }
 
   pairs
@@ -117,6 +262,21 @@ pub fn audit(members: [Member], proposal: Proposal, count: Count) -> Audit {
     }
   }
 
+  claim if result.verdict is :explained | :unexplained {
+    are_the_best(members, proposal, count, result.totals, result.explanations)
+  } else {
+    result.explanations.is_empty()
+  }
+
+  // Nobody is told that a difference is unexplained if one or two mistakes would explain it.
+  claim if result.verdict is :unexplained {
+    every mistakes: List<Mistake> {
+      if is_candidate(mistakes) and recounted(members, proposal, count, mistakes) is some(rival) {
+        not closes_every_gap(result.totals, rival.shifts)
+      }
+    }
+  }
+
   by_choice = totals.add_up(count.outcomes, proposal.announced)
   if proposal.announced.is_empty() { return Audit { totals: by_choice, verdict: :not_announced } }
   if is_complete(by_choice, []) { return Audit { totals: by_choice, verdict: :agrees } }
@@ -124,6 +284,15 @@ pub fn audit(members: [Member], proposal: Proposal, count: Count) -> Audit {
   explanations = best_explanations(members, proposal, count, by_choice)
   is_explained =
     explanations.size > 0 and explanations.all(found => is_complete(by_choice, found.shifts))
+  prove every rival: Explanation {
+    if is_shown_or_beaten(by_choice, explanations, rival)
+        and closes_every_gap(by_choice, rival.shifts) {
+      is_explained
+    }
+  } by {
+    only_a_fit_beats_a_fit(by_choice, explanations, rival)
+  }
+
   Audit {
     totals: by_choice,
     verdict: if is_explained { :explained } else { :unexplained },
