@@ -34,6 +34,23 @@ type Reason = circle | chain_limit | dead_end | not_a_member | too_late
 
 // Why the member has no vote, though they had voted or delegated in time.
 fn loss(members: [Member], proposal: Proposal, count: Count, id: MemberId) -> (Reason, Text)? {
+  // Everyone who spoke in time and has no vote is told why. Only an outsider is called one.
+  spec member = members[id]
+  spec has_spoken = member.vote(proposal) is not none or member.delegation(proposal) is not none
+  claim if counting.is_count_of(members, proposal, count) {
+    (result is not none) == (has_spoken and count.outcomes[id].choice() is none)
+  }
+
+  claim if counting.is_count_of(members, proposal, count) and result is some((reason, _)) {
+    match reason {
+      :circle => count.outcomes[id] is :circle
+      :chain_limit => count.outcomes[id] is :too_far(_, _)
+      :dead_end => count.outcomes[id] is :dead_end(_)
+      :not_a_member => not member.is_eligible(proposal.closed_at)
+      :too_late => false
+    }
+  }
+
   match count.outcomes[id] {
     :personal(_) | :delegated(_) => none
     :circle => (:circle, "the chain runs into a circle in which nobody voted")
