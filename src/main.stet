@@ -13,6 +13,15 @@ import ./records
 import ./report
 import ./votes_file
 
+// Nothing is written but one new folder, which never takes the place of another.
+claim never uses files except [
+  files.read,
+  file_trees.save_tree_with,
+  file_trees.TreeWriter.add_file,
+]
+
+claim before file_trees.save_tree_with(_, options, _) { not options.replace_target }
+
 // Turns a platform's votes and delegations into one direct vote for each member and proposal.
 data Options {
   export: cli.File,   // the folder with the old platform's CSV files
@@ -82,6 +91,8 @@ fn stop(exit_code: u8, message: Str) -> u8 {
 }
 
 fn main() -> u8 {
+  claim file_trees.save_tree_with.calls.size <= 1
+
   options = cli.read<Options>("direct-votes") catch e { return cli.report(e) }
   past = load(options.export.path()) catch e {
     return match e {

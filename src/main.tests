@@ -152,6 +152,14 @@ test "a folder that exists is left alone" with scenarios {
   })
 }
 
+test "so is a file of that name" with scenarios {
+  with_example(() => {
+    write_file("new", "minutes")
+    expect run_command("old new").exit_code == 3
+    expect contents_of("new") == "minutes"
+  })
+}
+
 test "whatever fails, the archive is whole or absent" with scenarios {
   with_example(() => check_all_or_nothing("old new"))
 }
