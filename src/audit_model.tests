@@ -50,7 +50,7 @@ fn miss(world: World, mistakes: [Mistake]) -> Int? {
   votes
 }
 
-fn expected_audit(world: World) -> (Verdict, List<Explanation>) {
+pub fn expected_audit(world: World) -> (Verdict, List<Explanation>) {
   if world.announced.is_empty() { return (:not_announced, []) }
   if miss(world, []) == 0 { return (:agrees, []) }
 
@@ -73,7 +73,7 @@ fn checked_audit(world: World) -> audit.Audit {
   found
 }
 
-fn announced_with(world: World, mistakes: [Mistake]) -> World {
+pub fn announced_with(world: World, mistakes: [Mistake]) -> World {
   platform = replay(world, :park, mistakes)
   World {
     ..world,

@@ -35,5 +35,8 @@ test "every way that five members can delegate agrees with a plain walk" {
     expect follow(next) == List.filled_by(5, member => walk(next, member))
     expect circles(next).flatten().sorted()
       == [0, 1, 2, 3, 4].filter(member => returns(next, member))
+    for circle in circles(next) {
+      for position, member in circle { expect next[member] == circle[(position + 1) % circle.size] }
+    }
   }
 }

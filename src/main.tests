@@ -2,6 +2,10 @@
 import server/scenarios {
   CommandResult, check_all_or_nothing, check_concurrent, read_file, run_command, write_file,
 }
+import ./audit_model { announced_with, expected_audit }
+import ./model { replay }
+import ./recount { Mistake }
+import ./worlds { Answer, Motion, Person, World, busy_world }
 
 const example = embed "../example/"
 
@@ -183,5 +187,75 @@ test "a damaged export is refused or archived" (file: u8, position: u16, new_byt
     } else {
       expect run.exit_code == 2 and run.stderr.contains(".csv")
     }
+  })
+}
+
+// The report's lines on each recount: its mistakes, and then the votes that they change.
+fn expected_recount_lines(explanations: [audit.Explanation]) -> List<Text> {
+  var lines = List<Text>()
+  for found in explanations {
+    lines.push(found.mistakes.map(mistake => "{mistake.description}").join(", and ") + ":")
+    for shift in found.shifts {
+      changes = [("-1", shift.removed), ("+1", shift.added)].filter_map(
+        ((votes, choice)) => "{votes} \"{try choice}\""
+      )
+      lines.push("    {Person.all[shift.member].name}: {changes.join(", ")}")
+    }
+  }
+
+  lines
+}
+
+fn expected_remainder_lines(world: World, mistakes: [Mistake]) -> List<Text> {
+  var lines = List<Text>()
+  for answer in Answer.all {
+    left = (world.announced.get(answer) else 0) - replay(world, :park, mistakes).total(answer)
+    if left > 0 { lines.push("    \"{answer.name}\": {left} more announced") }
+    if left < 0 { lines.push("    \"{answer.name}\": {-left} fewer announced") }
+  }
+
+  if world.announced.is_empty() { [] } else { lines.sorted() }
+}
+
+fn check_whole_run(world: World) {
+  files = world.export()
+  write_file("old/members.csv", files.members)
+  write_file("old/proposals.csv", files.proposals)
+  write_file("old/votes.csv", files.votes)
+  write_file("old/delegations.csv", files.delegations)
+  write_file("old/announced.csv", files.announced)
+
+  (verdict, explanations) = expected_audit(world)
+  expect run_command("old new").exit_code == if verdict is :unexplained { 1 } else { 0 }
+
+  models = Motion.all.map(motion => replay(world, motion))
+  expect contents_of("new/votes.csv").cut('\n').1 == models.map(one => one.vote_rows()).join("")
+  expect contents_of("new/uncounted.csv").cut('\n').1
+    == models.map(one => one.uncounted_rows()).join("")
+  expect contents_of("new/totals.csv").cut('\n').1 == models.map(one => one.total_rows()).join("")
+
+  var recounts = List<Text>(), remainders = List<Text>()
+  for line in contents_of("new/report.txt").lines() {
+    if line.starts_with("    \"") {
+      remainders.push(line)
+    } else if line.starts_with("    ") {
+      recounts.push(line)
+    } else if line.cut_text(" if ").1 is some(mistakes) {
+      recounts.push(mistakes)
+    }
+  }
+
+  expect recounts == expected_recount_lines(explanations)
+  expect remainders.sorted()
+    == expected_remainder_lines(world, explanations.first()?.mistakes else [])
+}
+
+test "a whole run gives the model's files, findings and exit code" (
+  seed: u64,
+  mistakes: List<Mistake>?,
+) with scenarios {
+  world = busy_world(seed)
+  scenarios.run(main, autostart: false, () => {
+    check_whole_run(if mistakes is some(made) { announced_with(world, made) } else { world })
   })
 }

@@ -57,3 +57,10 @@ code=0
 test $code = 3
 grep -q 'already exists' error
 diff expected new/totals.csv
+
+# A rename could take the place of an empty folder, so that's tried on a real disk too.
+mkdir empty
+code=0
+"$PROGRAM" old empty 2> error || code=$?
+test $code = 3
+test -z "$(ls -A empty)"
