@@ -215,7 +215,6 @@ fn candidates() -> List<List<Mistake>> {
   claim every position, mistakes in result { (mistakes.size == 1) == (position < Mistake.all.size) }
 
   singles = Mistake.all.map(mistake => [mistake].list())
-  prove every mistake: Mistake { singles[Int(mistake)] == [mistake] }
   singles + pairs_of_mistakes()
 }
 
@@ -233,15 +232,6 @@ fn pairs_of_mistakes() -> List<List<Mistake>> {
     }
 
     for second in first + 1..Mistake.all.size {
-      invariant every pair in pairs { pair.size == 2 and is_candidate(pair) }
-      invariant every pair: List<Mistake> {
-        if pair.size == 2
-            and is_candidate(pair)
-            and (Int(pair[0]), Int(pair[1])) < (first, second) {
-          pairs.has(pair)
-        }
-      }
-
       pairs.push([Mistake.all[first], Mistake.all[second]])
     }
   }

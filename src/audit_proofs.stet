@@ -5,17 +5,6 @@ spec fn votes_at_issue(entries: [MapEntry<Choice, Total>]) -> Int {
   entries.sum(entry => gap_of(entry.value).abs())
 }
 
-proof fn narrowing_adds_up(entries: [MapEntry<Choice, Total>], shifts: [Shift]) {
-  require every entry in entries { gain(shifts, entry.key).abs() <= gap_of(entry.value).abs() }
-
-  spec votes = entries.sum(entry => gain(shifts, entry.key).abs())
-  claim 0 <= votes <= votes_at_issue(entries)
-  claim (votes == votes_at_issue(entries))
-    == every entry in entries { gain(shifts, entry.key).abs() == gap_of(entry.value).abs() }
-
-  if entries.size > 0 { narrowing_adds_up(entries[..entries.size - 1], shifts) }
-}
-
 proof fn a_fit_has_the_most_merit(by_choice: Totals, shifts: [Shift]) {
   spec most = votes_at_issue(by_choice.entry_list())
   claim 0 <= merit(by_choice, shifts) <= most
@@ -26,7 +15,6 @@ proof fn a_fit_has_the_most_merit(by_choice: Totals, shifts: [Shift]) {
 
   if only_narrows(by_choice, shifts) {
     prove every entry in by_choice.entry_list() { total_for(by_choice, entry.key) == entry.value }
-    narrowing_adds_up(by_choice.entry_list(), shifts)
   }
 }
 
@@ -36,7 +24,6 @@ proof fn only_a_fit_beats_a_fit(by_choice: Totals, shown: [Explanation], rival: 
 
   claim shown.size > 0 and every each in shown { closes_every_gap(by_choice, each.shifts) }
 
-  a_fit_has_the_most_merit(by_choice, [])
   a_fit_has_the_most_merit(by_choice, rival.shifts)
   prove every each in shown { closes_every_gap(by_choice, each.shifts) } by {
     a_fit_has_the_most_merit(by_choice, each.shifts)

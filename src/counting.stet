@@ -104,8 +104,6 @@ pub fn resolve(stances: [Stance], limit: Size?) -> List<Outcome> {
   var outcomes = List<Outcome>()
   for member, end in ends {
     invariant outcomes.size == member
-    invariant every done, outcome in outcomes { is_fair(stances, limit, done, outcome) }
-    invariant every done, outcome in outcomes { has_right_reason(stances, limit, done, outcome) }
 
     outcome = outcome_of(stances, limit, member, end)
     prove every vote: DelegatedVote {

@@ -150,6 +150,8 @@ pub fn contents(past: History) -> List<u8> {
 
   var file = List<u8>()
   write(past, piece => file.extend(piece))
+
+  // The header is followed by each proposal's text, once and in order.
   prove file
     == as_csv([header]) + past.proposals.flat_map(proposal => text_on(past.members, proposal))
   proof the_file_reads_back(past.members, past.proposals, file)

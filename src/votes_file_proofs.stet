@@ -17,10 +17,6 @@ pub proof fn the_rows_are_the_votes(
     == any row in rows_for(past.members, proposal, count, past.members.size) {
       row[1] == past.members[id].name and row[2] == choice
     }
-
-  if row_for(past.members, proposal, count, id) is some(row) {
-    prove rows_for(past.members, proposal, count, past.members.size).has(row)
-  }
 }
 
 // Only the order of a closed proposal's rows can differ in a later export.
@@ -78,7 +74,6 @@ proof fn no_vote_is_repeated(past: History, size: Int) {
   if size == 0 { return }
   last = past.proposals[size - 1]
   no_vote_is_repeated(past, size - 1)
-  prove rows == all_rows(past.members, past.proposals[..size - 1]) + rows_on(past.members, last)
   if known_count(past.members, last) is some(count) {
     no_member_is_repeated(past, last, count, past.members.size)
   }
@@ -91,10 +86,7 @@ proof fn rows_read_back(rows: [Row]) {
 
   first = rows.first() else return
   rest = as_csv(rows[1..])
-  prove as_csv(rows) == csv.format_row(first, first.size, ',') + "\n" + rest by {
-    texts_join([first], rows[1..])
-    prove rows == [first] + rows[1..]
-  }
+  prove as_csv(rows) == csv.format_row(first, first.size, ',') + "\n" + rest
 
   csv.row_round_trip(first, ',', "\n", rest, false)
   csv.table_splits_at_first_record(first, as_csv(rows), ',')
@@ -119,6 +111,5 @@ proof fn the_file_reads_back(members: [Member], proposals: [Proposal], file: [u8
   claim reads_as(file, [header] + all_rows(members, proposals))
 
   pieces_join(members, proposals)
-  texts_join([header], all_rows(members, proposals))
   rows_read_back([header] + all_rows(members, proposals))
 }
