@@ -42,6 +42,9 @@ SPEC.md is a short brief, so these were decided here. The first five can change 
   it. The one that accounts for the most votes is shown, and among those, the one with fewer mistakes.
 - A recount applies a mistake to the whole proposal. If the platform took in only one of three late
   votes, that's unexplained, and uncounted.csv has the three.
+- In a recount where a delegation beats a personal vote, a voter whose chain leads to no vote has none.
+- In a recount that counts voters twice, the second vote is their delegate's, if one more step is within
+  the limit. That holds even if the chain leads back to themselves.
 - The CSV files hold names exactly as they were given, so a spreadsheet may take one that starts with
   `=` for a formula.
 - Only the first problem in an export is reported.

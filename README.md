@@ -60,20 +60,47 @@ With 10,000 members and 200 proposals, a run took 42 s and 110 MB when every pro
 recount.
 
 ## What's proved, and what's tested
-These are proved of the count, for any history once it has been read:
+The proofs are about runs that finish. They don't rule out a panic, or running out of memory.
+
+**The count** is proved for any history, once it has been read:
 - Each member has at most one vote on a proposal, and none if they weren't a member at closing.
 - An eligible member's own vote is always the one that counts.
 - A vote or a delegation is in force if it's the latest before closing, and the most specific
   delegation in force wins.
 - A member who delegated gets a vote exactly when their chain reaches a voter within the limit, and
   it's that voter's choice. A circle in which nobody voted yields no votes.
-- What the listed members did at or after closing doesn't change the count.
+- Anyone who had a vote or a delegation in force, and gets no vote, is given the true reason. A dead
+  end is the person at whom their chain stops. The chain limit is blamed exactly when they'd have had
+  a vote without it, with the right voter and distance.
+- What was done at or after closing changes nobody's vote or reason. That includes new members
+  joining, anywhere in members.csv, and the others being listed in a new order.
 - The totals are the sums of the votes, and are said to agree exactly when each equals the announced one.
 
-It's checked on every run that a difference is called explained only if the votes that are named add
-up to it.
+Of reading the export, it's proved only that no two members or closed proposals end up with one name.
+The rest of it is only tested, and so is picking out the rows that bear on a proposal. So are the text
+of uncounted.csv and totals.csv, and the `too_late` rows.
 
-The rest is only tested: reading the export, picking out the rows that bear on a proposal, the reasons
-for uncounted votes, the list of circles, the recounts and the choice among them, the text of the
-files, and saving them through crashes and disk faults. The rows of votes.csv are also compared with
-a slow model's, on generated exports.
+**votes.csv** is proved as far as the bytes that its writer hands over to be saved:
+- No two rows have the same proposal and member, whatever commas, quotes or line breaks names hold.
+- Its rows are exactly the count's votes, with their choice, kind, voter, distance and first delegate.
+- A later export with the same past gives a closed proposal the same rows, perhaps in another order.
+
+That those bytes are what's saved under that name is only tested.
+
+**The explanations** are proved up to the point where they're put into words:
+- Each names exactly the votes that differ between the real count and the recount with its mistakes.
+- A recount reads votes, delegations, membership and the limit by the real rule, unless one of its
+  mistakes is about that rule.
+- Of all recounts with one or two mistakes, those shown are all that account for the most votes with
+  the fewest mistakes. If any of them gives the announced totals, the difference isn't called unexplained.
+
+It's checked on every run that a difference is called explained only if the votes that are named add
+up to it. Just how each mistake bends its rule is only tested. So are the text of report.txt, its list
+of circles, and the exit code.
+
+**Saving.** It's proved that the command writes files only by one call that saves a whole folder, and
+never asks it to replace anything. That the folder is whole or absent, through crashes, disk faults and
+two runs at once, is only tested.
+
+**The model** in src/model.tests replays small generated exports slowly, and can make each mistake.
+Tests compare it with all three CSV files, every recount, the explanations in the report, and the exit code.
