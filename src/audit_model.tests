@@ -5,7 +5,7 @@ import ./counting
 import ./export
 import ./model { replay }
 import ./recount { Mistake, Shift }
-import ./worlds { Answer, Person, World, busy_world }
+import ./worlds { Answer, Event, Person, World, busy_world }
 
 fn singles_and_pairs() -> List<List<Mistake>> {
   var all = List<List<Mistake>>()
@@ -125,4 +125,18 @@ test "so do busy worlds, which have whole and partial explanations, pairs and ti
   }
 
   expect kinds.size == 8
+}
+
+test "a first vote stands, though it was withdrawn while a delegation hid it" {
+  events = [
+    Event { day: 1, who: :eli, action: :vote(:park, :yes) },
+    Event { day: 2, who: :eli, action: :vote(:park, none) },
+    Event { day: 1, who: :eli, action: :delegate_all(:cy) },
+    Event { day: 1, who: :ann, action: :vote(:park, :no) },
+    Event { day: 2, who: :eli, action: :delegate(:everything, none) },
+    Event { day: 1, who: :ann, action: :delegate(:everything, :dee) },
+  ]
+  world = World { events, limit: none, announced: Map.of_pairs([(Answer.yes, 1)]) }
+  expect checked_audit(world).explanations.map(found => found.mistakes)
+    == [[:first_vote, :delegation_first]]
 }

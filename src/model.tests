@@ -34,7 +34,7 @@ fn Model.takes_in(self, event: Event) -> Bool {
 fn Model.apply(edit self, who: Person, action: Action) {
   match action {
     :vote(on, answer) => {
-      is_stuck = @mistakes.has(:first_vote) and @own_vote(who) is not none
+      is_stuck = @mistakes.has(:first_vote) and @votes.get(who) is some(some(_))
       if on == @motion and not is_stuck { @votes[who] = answer }
     }
     :delegate(_, none) if @mistakes.has(:revocations_ignored) => {}
