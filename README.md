@@ -72,8 +72,8 @@ The proofs are about runs that finish. They don't rule out a panic, or running o
 - Anyone who had a vote or a delegation in force, and gets no vote, is given the true reason. A dead
   end is the person at whom their chain stops. The chain limit is blamed exactly when they'd have had
   a vote without it, with the right voter and distance.
-- What was done at or after closing changes nobody's vote or reason. That includes new members
-  joining, anywhere in members.csv, and the others being listed in a new order.
+- What was done at or after closing changes nobody's vote, or where their chain ends. That includes
+  new members joining, anywhere in members.csv, and the others being listed in a new order.
 - The totals are the sums of the votes, and are said to agree exactly when each equals the announced one.
 
 Of reading the export, it's proved only that no two members or closed proposals end up with one name.
