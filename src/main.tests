@@ -136,6 +136,23 @@ test "with nothing announced, there's nothing to differ from" with scenarios {
   })
 }
 
+test "a proposal whose closing time is still to come is left out" with scenarios {
+  with_example(() => {
+    expect run_command("old first").exit_code == 0
+    proposals = contents_of("old/proposals.csv")
+    write_file(
+      "old/proposals.csv",
+      proposals.replace("library,,,", "library,,2099-01-01T00:00:00Z,"),
+    )
+    vote = "2024-05-01T09:00:00Z,ann,library,yes\n"
+    write_file("old/votes.csv", contents_of("old/votes.csv") + vote)
+    expect run_command("old second").exit_code == 0
+    for file in ["votes.csv", "uncounted.csv", "totals.csv", "report.txt"] {
+      expect contents_of("second/{file}") == contents_of("first/{file}")
+    }
+  })
+}
+
 test "a bad export writes nothing" with scenarios {
   with_example(() => {
     write_file("old/votes.csv", "at,member,proposal,choice\n2024-02-20T09:00:00Z,zed,park,yes\n")
