@@ -2,6 +2,7 @@
 import random
 import ./counting
 import ./export { Export }
+import ./helpers { today }
 import ./model
 import ./records
 import ./recount
@@ -10,7 +11,7 @@ import ./worlds { Motion, World, busy_world, stamp }
 
 // Returns the uncounted rows.
 fn check_rows(world: World) -> Text {
-  past = export.parse(world.export())
+  past = export.parse(world.export(), today())
   var uncounted = ""
   for motion in Motion.all {
     proposal = past.proposals[Int(motion)]
@@ -39,14 +40,11 @@ test "they are in busy worlds too, which have every reason for a lost vote" {
 }
 
 fn votes_on_the_park(files: Export) -> Text {
-  past = export.parse(files)
+  past = export.parse(files, today())
   votes_file.vote_rows(past.members, past.proposals[0])
 }
 
-fn export_at_closing(world: World) -> Export {
-  events = world.events.filter(event => event.day < Motion.park.closing_day)
-  World { ..world, events }.export()
-}
+fn export_at_closing(world: World) -> Export { world.as_of(Motion.park.closing_day).export() }
 
 test "an export made at closing gives the same votes" (world: World) {
   expect votes_on_the_park(world.export()) == votes_on_the_park(export_at_closing(world))
@@ -70,7 +68,7 @@ test "newcomers change no vote, wherever they and the others are listed" (seed: 
 }
 
 test "a recount with no mistakes changes nothing" (world: World) {
-  past = export.parse(world.export())
+  past = export.parse(world.export(), today())
   for proposal in past.proposals {
     count = counting.count(past.members, proposal)
     expect recount.shifts(past.members, proposal, count, []).is_empty()

@@ -3,6 +3,7 @@
 import ./audit { Explanation, Verdict }
 import ./counting
 import ./export
+import ./helpers { today }
 import ./model { replay }
 import ./recount { Mistake, Shift }
 import ./worlds { Answer, Event, Person, World, busy_world }
@@ -66,7 +67,7 @@ pub fn expected_audit(world: World) -> (Verdict, List<Explanation>) {
 }
 
 fn checked_audit(world: World) -> audit.Audit {
-  past = export.parse(world.export())
+  past = export.parse(world.export(), today())
   park = past.proposals[0]
   found = audit.audit(past.members, park, counting.count(past.members, park))
   expect (found.verdict, found.explanations) == expected_audit(world)
@@ -85,7 +86,7 @@ test "every recount changes the votes that the model's does" {
   var mattered = Set<Mistake>()
   for seed in 0..1000 {
     world = busy_world(u64(seed))
-    past = export.parse(world.export())
+    past = export.parse(world.export(), today())
     count = counting.count(past.members, past.proposals[0])
     for mistakes in singles_and_pairs() {
       shifts = recount.shifts(past.members, past.proposals[0], count, mistakes)

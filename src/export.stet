@@ -34,8 +34,11 @@ VoteRow is csv.Csv
 DelegationRow is csv.Csv
 AnnouncedRow is csv.Csv
 
-pub fn parse(export: Export) -> History {
+pub fn parse(export: Export, now: Moment) -> History {
   claim if succeeds { result.has_unique_names() }
+
+  // Whatever is done from now on comes too late to change a vote in the archive.
+  claim if succeeds { result.proposals.all(proposal => proposal.closed_at <= now) }
 
   var loader = Loader {}
   each_row<MemberRow>("members.csv", export.members, row => loader.add_member(row))

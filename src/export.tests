@@ -1,3 +1,4 @@
+import ./helpers { today }
 import ./history { Delegation }
 
 fn valid() -> Export {
@@ -16,7 +17,7 @@ fn valid() -> Export {
 }
 
 fn refusal(export: Export) -> Text {
-  _ = parse(export) catch e { return "{e.file}: {e.detail}" }
+  _ = parse(export, today()) catch e { return "{e.file}: {e.detail}" }
   "accepted"
 }
 
@@ -31,24 +32,24 @@ fn with_delegation(row: Str) -> Export {
 fn with_total(row: Str) -> Export { Export { ..valid(), announced: valid().announced + row } }
 
 fn ann_on_park(export: Export) -> history.Stance {
-  parsed = parse(export)
+  parsed = parse(export, today())
   parsed.members[0].stance(parsed.proposals[0])
 }
 
 test "a proposal with no closing time is set aside" {
-  parsed = parse(valid())
+  parsed = parse(valid(), today())
   expect parsed.proposals.map(proposal => proposal.name) == ["park"]
   expect parsed.proposals[0].chain_limit == 2 and parsed.still_open == ["fees"]
 }
 
 test "a second row for a member is another period" {
-  parsed = parse(with_member("ann,2020-01-01T00:00:00Z,2021-01-01T00:00:00Z"))
+  parsed = parse(with_member("ann,2020-01-01T00:00:00Z,2021-01-01T00:00:00Z"), today())
   expect parsed.members.map(member => member.periods.size) == [2, 1]
 }
 
 test "spaces or quotes around a name don't make a second member or proposal" {
   (before, after) = each((" ", " "), ("\t", ""), ("\"", "\""), ("\" ", " \""))
-  expect parse(with_member("{before}ann{after},2020-01-01T00:00:00Z,")).members.size == 2
+  expect parse(with_member("{before}ann{after},2020-01-01T00:00:00Z,"), today()).members.size == 2
   expect refusal(with_proposal("{before}park{after},,,,"))
     == `proposals.csv: "park" is listed twice, on line 4`
 }
@@ -120,7 +121,7 @@ test "a malformed row is refused" {
 }
 
 test "a closed proposal has at most one announced total for each choice" {
-  expect parse(with_total("park,no,0")).proposals[0].announced
+  expect parse(with_total("park,no,0"), today()).proposals[0].announced
     == Map.of_pairs([("yes", 2), ("no", 0)])
   expect refusal(with_total("park,yes,2"))
     == `announced.csv: "yes" has a second total for "park", on line 3`

@@ -5,6 +5,9 @@ import ./timeline { Change }
 
 pub fn day(number: Int) -> Moment { Moment.epoch() + 24h * number }
 
+// When exports are read, which is long after all that they hold.
+pub fn today() -> Moment { day(30_000) }
+
 pub fn park() -> Proposal {
   Proposal { name: "park", topic: "green", closed_at: day(10) }
 }

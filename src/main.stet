@@ -35,13 +35,15 @@ const exit_bad_input: u8 = 2
 const exit_not_saved: u8 = 3
 
 fn load(folder: Path) -> History {
-  export.parse(Export {
+  texts = Export {
     members: io.read_text("{folder}/members.csv"),
     proposals: io.read_text("{folder}/proposals.csv"),
     votes: io.read_text("{folder}/votes.csv"),
     delegations: io.read_text("{folder}/delegations.csv"),
     announced: io.read_text("{folder}/announced.csv"),
-  })
+  }
+
+  export.parse(texts, Clock.now())
 }
 
 // The folder appears whole or not at all, and only if its name is free. Returns each proposal's

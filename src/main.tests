@@ -1,11 +1,13 @@
 // These tests run the real main on a simulated machine, with the example's files in old/.
 import server/scenarios {
-  CommandResult, check_all_or_nothing, check_concurrent, read_file, run_command, write_file,
+  CommandResult, check_all_or_nothing, check_concurrent, move_clock, read_file, run_command,
+  write_file,
 }
+import time
 import ./audit_model { announced_with, expected_audit }
 import ./model { replay }
 import ./recount { Mistake }
-import ./worlds { Answer, Motion, Person, World, busy_world }
+import ./worlds { Answer, Motion, Person, World, busy_world, stamp }
 
 const example = embed "../example/"
 
@@ -234,14 +236,17 @@ fn expected_remainder_lines(world: World, mistakes: [Mistake]) -> List<Text> {
   if world.announced.is_empty() { [] } else { lines.sorted() }
 }
 
-fn check_whole_run(world: World) {
+fn write_export(world: World) {
   files = world.export()
   write_file("old/members.csv", files.members)
   write_file("old/proposals.csv", files.proposals)
   write_file("old/votes.csv", files.votes)
   write_file("old/delegations.csv", files.delegations)
   write_file("old/announced.csv", files.announced)
+}
 
+fn check_whole_run(world: World) {
+  write_export(world)
   (verdict, explanations) = expected_audit(world)
   expect run_command("old new").exit_code == if verdict is :unexplained { 1 } else { 0 }
 
@@ -274,5 +279,24 @@ test "a whole run gives the model's files, findings and exit code" (
   world = busy_world(seed)
   scenarios.run(main, autostart: false, () => {
     check_whole_run(if mistakes is some(made) { announced_with(world, made) } else { world })
+  })
+}
+
+// The model knows all that happens later, and the program only what had happened by that day.
+test "on any day, the archive has the final votes of just the proposals that have closed" (
+  seed: u64,
+) with scenarios {
+  (world, day) = (busy_world(seed), each(3, 4, 8, 9))
+  closed = Motion.all.filter(motion => motion.closing_day <= day)
+  scenarios.run(main, autostart: false, () => {
+    move_clock(time.Timestamp.parse(stamp(day)).moment() - Clock.now())
+    write_export(world.as_of(day))
+    run = run_command("old new")
+    expect run.exit_code == 0
+    expect contents_of("new/votes.csv").cut('\n').1
+      == closed.map(motion => replay(world, motion).vote_rows()).join("")
+    for motion in Motion.all {
+      expect run.stdout.contains("hasn't closed: {motion.name}") == not closed.has(motion)
+    }
   })
 }

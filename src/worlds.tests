@@ -85,6 +85,11 @@ pub fn World.export(self) -> Export {
   Export { members: @members_file(), proposals, votes, delegations, announced }
 }
 
+// The export as it would have been made at the start of this day, before anything was announced.
+pub fn World.as_of(self, day: Int) -> World {
+  World { events: @events.filter(event => event.day < day), limit: @limit }
+}
+
 // A generated World seldom has a long chain that ends in a vote, and these often do.
 pub fn busy_world(seed: u64) -> World {
   var rng = random.new(seed), events = List<Event>()
