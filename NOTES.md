@@ -24,7 +24,8 @@ SPEC.md is a short brief, so these were decided here. The first five can change 
 3. If I didn't, my most specific delegation in force at closing decides who speaks for me.
 4. I get the vote of the first person along my chain who voted, if they're within the chain limit,
    and otherwise none. So a circle in which nobody voted yields no votes.
-5. Nothing that anyone did after a proposal closed changes its votes.
+5. A proposal is archived only once it has closed, and nothing that anyone did after that changes its
+   votes.
 6. Every difference from the announced totals is shown, and no vote is changed to make them agree.
 7. An archive is written whole or not at all, and never over anything else.
 
@@ -34,8 +35,9 @@ SPEC.md is a short brief, so these were decided here. The first five can change 
 - Delegating to yourself is a circle of one. It overrides a broader delegation, and yields no vote.
 - Names, topics and choices are compared exactly, after spaces around them are dropped. So `Yes` and
   `yes` are two choices. An abstention is a choice like any other, and is passed down a chain.
-- Times are compared to the microsecond. The clock isn't read, so any proposal that has a closing
-  time is taken to have closed.
+- Times are compared to the microsecond.
+- This machine's clock says whether a closing time has come. Totals for a proposal that hasn't closed
+  make the export wrong.
 - If a proposal has any announced total, a choice that has none was announced as 0.
 - Rows are written in the order of proposals.csv, and then of members.csv.
 - A recount is a partial explanation only if it moves no total away from the announced one, or past

@@ -26,7 +26,7 @@ and others are ignored. A cell marked ? may be blank. Times need an offset, as i
 | File | Columns | A row is |
 |-|-|-|
 | members.csv | member, joined_at, left_at? | a period of membership. A member may have several. |
-| proposals.csv | proposal, topic?, closed_at?, chain_limit?, announced_at? | a proposal. One with no closing time is left out. `chain_limit` is the most delegations that a vote could pass through. |
+| proposals.csv | proposal, topic?, closed_at?, chain_limit?, announced_at? | a proposal. One whose closing time is blank, or still to come, is left out. `chain_limit` is the most delegations that a vote could pass through. |
 | votes.csv | at, member, proposal, choice? | a vote that was cast or changed. A blank choice withdraws it. |
 | delegations.csv | at, member, scope, target?, delegate? | a delegation that was made or changed. A blank delegate revokes it. `scope` is `everything`, `topic` or `proposal`, and `target` names the topic or the proposal. |
 | announced.csv | proposal, choice, votes | a total that was announced at the time. |
@@ -76,9 +76,10 @@ The proofs are about runs that finish. They don't rule out a panic, or running o
   new members joining, anywhere in members.csv, and the others being listed in a new order.
 - The totals are the sums of the votes, and are said to agree exactly when each equals the announced one.
 
-Of reading the export, it's proved only that no two members or closed proposals end up with one name.
-The rest of it is only tested, and so is picking out the rows that bear on a proposal. So are the text
-of uncounted.csv and totals.csv, and the `too_late` rows.
+Of reading the export, it's proved only that no two members or closed proposals end up with one name,
+and that no proposal is taken as closed before its time. The rest of it is only tested, and so is
+picking out the rows that bear on a proposal. So are the text of uncounted.csv and totals.csv, and the
+`too_late` rows.
 
 **votes.csv** is proved as far as the bytes that its writer hands over to be saved:
 - No two rows have the same proposal and member, whatever commas, quotes or line breaks names hold.

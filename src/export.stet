@@ -40,7 +40,7 @@ pub fn parse(export: Export, now: Moment) -> History {
   // Whatever is done from now on comes too late to change a vote in the archive.
   claim if succeeds { result.proposals.all(proposal => proposal.closed_at <= now) }
 
-  var loader = Loader {}
+  var loader = Loader { now }
   each_row<MemberRow>("members.csv", export.members, row => loader.add_member(row))
   each_row<ProposalRow>("proposals.csv", export.proposals, row => loader.add_proposal(row))
   each_row<VoteRow>("votes.csv", export.votes, row => loader.add_vote(row))
@@ -77,6 +77,7 @@ fn each_row<Row: csv.Csv + Owned>(file: Str, text: Str, add: fn(Row) fails Inval
 }
 
 type Loader {
+  now: Moment,
   history: History = History {},
   member_ids: Map<Text, MemberId> = Map(),
   proposal_names: Set<Text> = Set(),
@@ -86,6 +87,7 @@ type Loader {
   claim every position, proposal in @history.proposals {
     @proposal_names.has(proposal.name) and @closed_positions.get(proposal.name) == position
   }
+  claim every proposal in @history.proposals { proposal.closed_at <= @now }
 
 fn Loader.member_id(self, name: Str) -> MemberId {
   @member_ids.get(name) else fail InvalidRow { message: "\"{name}\" isn't in members.csv" }
@@ -117,14 +119,14 @@ fn Loader.add_proposal(edit self, row: ProposalRow) {
   if @proposal_names.has(name) { fail InvalidRow { message: "\"{name}\" is listed twice" } }
   @proposal_names.add(name)
 
-  closed_at = row.closed_at?.moment() else {
-    @history.still_open.push(name)
-    return
+  (closing, announced_at) = (row.closed_at?.moment(), row.announced_at?.moment())
+  if closing is some(closes) and announced_at is some(at) and at < closes {
+    fail InvalidRow { message: "announced_at is before closed_at" }
   }
 
-  announced_at = row.announced_at?.moment()
-  if announced_at is some(at) and at < closed_at {
-    fail InvalidRow { message: "announced_at is before closed_at" }
+  if closing is not some(closed_at) or closed_at > @now {
+    @history.still_open.push(name)
+    return
   }
 
   @closed_positions[name] = @history.proposals.size
@@ -167,7 +169,7 @@ fn Loader.add_delegation(edit self, row: DelegationRow) {
 fn Loader.add_announced(edit self, row: AnnouncedRow) {
   @check_proposal(row.proposal)
   position = @closed_positions.get(row.proposal)
-    else fail InvalidRow { message: "\"{row.proposal}\" has totals, but no closing time" }
+    else fail InvalidRow { message: "\"{row.proposal}\" has totals, but hasn't closed" }
   edit announced = @history.proposals[position].announced
   if announced.has(row.choice) {
     fail InvalidRow { message: "\"{row.choice}\" has a second total for \"{row.proposal}\"" }

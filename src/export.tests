@@ -42,6 +42,17 @@ test "a proposal with no closing time is set aside" {
   expect parsed.proposals[0].chain_limit == 2 and parsed.still_open == ["fees"]
 }
 
+test "so is one that closes later, and it can't have totals yet" {
+  closing = Timestamp.parse("2024-03-01T12:00:00Z").moment()
+  unannounced = Export { ..valid(), announced: "proposal,choice,votes\n" }
+  expect parse(unannounced, closing).still_open == ["fees"]
+  expect parse(unannounced, closing - 1us).still_open == ["park", "fees"]
+  expect parse(valid(), closing - 1us) fails InvalidExport {
+    file: "announced.csv",
+    detail: `"park" has totals, but hasn't closed, on line 2`,
+  }
+}
+
 test "a second row for a member is another period" {
   parsed = parse(with_member("ann,2020-01-01T00:00:00Z,2021-01-01T00:00:00Z"), today())
   expect parsed.members.map(member => member.periods.size) == [2, 1]
@@ -126,7 +137,7 @@ test "a closed proposal has at most one announced total for each choice" {
   expect refusal(with_total("park,yes,2"))
     == `announced.csv: "yes" has a second total for "park", on line 3`
   expect refusal(with_total("fees,yes,2"))
-    == `announced.csv: "fees" has totals, but no closing time, on line 3`
+    == `announced.csv: "fees" has totals, but hasn't closed, on line 3`
   expect refusal(with_total("pool,yes,2"))
     == `announced.csv: "pool" isn't in proposals.csv, on line 3`
 }
