@@ -90,8 +90,8 @@ That those bytes are what's saved under that name is only tested.
 
 **The explanations** are proved up to the point where they're put into words:
 - Each names exactly the votes that differ between the real count and the recount with its mistakes.
-- A recount reads votes, delegations, membership and the limit by the real rule, unless one of its
-  mistakes is about that rule.
+- A recount reads votes, delegations, membership and the limit by the real rule, and puts a personal
+  vote first, unless one of its mistakes is about that rule. It follows chains as the real count does.
 - Of all recounts with one or two mistakes, those shown are all that account for the most votes with
   the fewest mistakes. If any of them gives the announced totals, the difference isn't called unexplained.
 

@@ -48,7 +48,7 @@ spec fn leads_to_vote(stances: [Stance], limit: Size?, member: Int, vote: Delega
     and choice == vote.choice
 }
 
-spec fn is_fair(stances: [Stance], limit: Size?, member: Int, outcome: Outcome) -> Bool {
+pub spec fn is_fair(stances: [Stance], limit: Size?, member: Int, outcome: Outcome) -> Bool {
   0 <= member < stances.size and match stances[member] {
     :not_a_member | :silent => outcome is :absent
     :voted(choice) => outcome is :personal(counted) and counted == choice

@@ -134,6 +134,10 @@ fn mistaken_limit(limit: Size?, mistakes: [Mistake]) -> Size? {
 }
 
 fn Platform.count(self, members: [Member]) -> List<Outcome> {
+  spec stances = members.map(member => @stance(member))
+  claim result.size == members.size
+  claim every id, outcome in result { counting.is_fair(stances, @chain_limit, id, outcome) }
+
   counting.resolve(members.map(member => @stance(member)), @chain_limit)
 }
 
@@ -208,6 +212,17 @@ pub proof fn only_the_named_mistakes_are_made(
       and keeps_delegations
       and not mistakes.any(mistake => mistake is :non_members | :delegation_first) {
     platform.stance(member) == member.stance(proposal)
+  }
+
+  // These hold whatever else is mistaken.
+  claim (platform.stance(member) is :not_a_member)
+    == not (member.is_eligible(proposal.closed_at) or mistakes.has(:non_members))
+  claim match platform.stance(member) {
+    :not_a_member => true
+    :voted(choice) => platform.vote(member) == choice
+    :delegated(delegation) => platform.delegation(member) == delegation
+      and (platform.vote(member) is none or mistakes.has(:delegation_first))
+    :silent => platform.vote(member) is none and platform.delegation(member) is none
   }
 
   claim platform.chain_limit == proposal.chain_limit or any mistake in mistakes {
