@@ -20,7 +20,9 @@ claim never uses files except [
   file_trees.TreeWriter.add_file,
 ]
 
-claim before file_trees.save_tree_with(_, options, _) { not options.replace_target }
+claim before file_trees.save_tree_with(_, options, _) {
+  not options.replace_target and not options.allow_empty_target
+}
 
 // Turns a platform's votes and delegations into one direct vote for each member and proposal.
 data Options {
