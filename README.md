@@ -18,9 +18,14 @@ all. NOTES.md has the counting rules, and the questions that SPEC.md left open.
 | 2 | The command line or the export is wrong. Nothing was written. |
 | 3 | The archive couldn't be saved, as when the folder already exists. |
 
+If the summary can't be printed, the code is 101, or 141 for a closed pipe. The archive is whole by
+then, and report.txt ends with the summary. A run that's interrupted can leave a hidden folder,
+.partial-tree-of-NAME, beside the archive, which the next run to that name removes.
+
 ## The export
 It's five UTF-8 CSV files, as in example/. Every column below has to be in the header, in any order,
-and others are ignored. A cell marked ? may be blank. Times need an offset, as in
+and others are ignored, but no two may have one name. A cell marked ? may be blank. Make the export
+after the proposals have closed, since nothing in it says when it was made. Times need an offset, as in
 `2024-03-01T18:00:00Z` or `2024-03-01T19:00:00+01:00`.
 
 | File | Columns | A row is |
@@ -53,8 +58,8 @@ with each pair of them:
 
 The report names the mistakes that give the announced totals, and each member whose vote they change.
 Totals can match by chance, so that's evidence and not proof, and recounts that fit equally well are
-all shown. If none fits, the report gives the nearest as a lead, and what's left is called unexplained.
-A recount never changes the archive's votes.
+all shown. If none fits, the lead is the nearest of those that move no total away from the announced
+one or past it, if there is one, and what's left is called unexplained. A recount never changes the archive's votes.
 
 With 10,000 members and 200 proposals, a run took 42 s and 110 MB when every proposal needed every
 recount.
@@ -97,7 +102,7 @@ That those bytes are what's saved under that name is only tested.
 
 It's checked on every run that a difference is called explained only if the votes that are named add
 up to it. Just how each mistake bends its rule is only tested. So are the text of report.txt, its list
-of circles, and the exit code.
+of circles, the exit code, and that main hands the real count to the audit and to the two other CSV files.
 
 **Saving.** It's proved that the command writes files only by one call that saves a whole folder, and
 never asks it to replace anything. That the folder is whole or absent, through crashes, disk faults and

@@ -119,6 +119,12 @@ test "a missing column is refused, even with no rows" {
   expect refusal(Export { ..valid(), votes: "" }) == `votes.csv: the header has no column "at"`
 }
 
+test "so is a repeated column, even one that isn't read" {
+  extra = each("choice", " choice", "note,note")
+  expect refusal(Export { ..valid(), votes: "at,member,proposal,choice,{extra}\n" })
+    == "votes.csv: two columns have the same name, on line 1"
+}
+
 test "a malformed row is refused" {
   expect refusal(with_vote("2024-02-01 10:00,ann,park,yes"))
     == "votes.csv: at: must be a date and time, such as 2026-01-02T03:04:05Z, on line 2"

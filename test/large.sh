@@ -64,3 +64,9 @@ code=0
 "$PROGRAM" old empty 2> error || code=$?
 test $code = 3
 test -z "$(ls -A empty)"
+
+# A summary that can't be printed isn't taken for success, and doesn't cost the archive.
+code=0
+"$PROGRAM" old unprinted >&- 2> error || code=$?
+test $code = 101
+diff -r new unprinted
