@@ -1,22 +1,35 @@
 # Notes
 
 ## Open questions
-SPEC.md is a short brief, so these were decided here. The first five can change a total.
+SPEC.md is a short brief, so these were decided here. The first five, 9 and 11 can change a total.
 
 1. **Does a change stamped exactly at the closing time count?** No. Only what happened strictly
    before it does, whether that's a vote, a delegation, joining or leaving.
 2. **Who is eligible?** Whoever was a member at closing. A chain stops at anyone who wasn't, so a
    former member neither votes nor passes a vote on.
 3. **What if the most specific delegation leads to no vote?** The member has no vote. A broader
-   delegation isn't tried in its place.
+   delegation isn't tried in its place. No recount tries that either, so if the old platform did, the
+   report may blame another mistake, such as the broadest delegation winning.
 4. **What does the chain limit count?** The delegations between a member and the person who voted.
    Members beyond the limit lose their vote, and those nearer the voter keep theirs.
 5. **Which of two changes with the same time stands?** The one in the later row of its file.
 6. **How can a difference be explained, when only totals were announced?** By recounting with the
    mistakes that a platform could have made, and showing which recount gives those totals. What no
-   recount accounts for is called unexplained. A cause is never made up.
+   recount accounts for is called unexplained. A match may be chance, most easily where a difference
+   is small and a proposal has many late votes and changes. Should a match alone be enough for
+   "explained" and exit code 0? The alternative is to have someone confirm each one.
 7. **What do the two platforms' files look like?** SPEC.md doesn't say, so both sides are plain CSV,
    as README.md describes.
+8. **How late can a vote be, and still explain a difference?** Up to `announced_at`, and without
+   limit if that's blank, so a vote cast years later can. The alternatives are to require that time,
+   or to try each late vote's time as the moment at which the platform counted.
+9. **When was the export made?** It doesn't say. One that was made before a proposal closed, and is
+   read after, gives that proposal's votes so far as final. The alternative is to ask for its time.
+10. **Will the CSV files be opened in a spreadsheet?** They hold names and choices exactly as given, so
+    that the files match, and a spreadsheet may run one that starts with `=`. The alternative is to mark
+    such cells in uncounted.csv and totals.csv, which would also mark a choice such as `+1`.
+11. **Are times finer than a microsecond?** Further digits are dropped, so two times within one
+    microsecond are a tie, under questions 1 and 5. The alternative is to keep nanoseconds.
 
 ## Rules that must always hold
 1. I have at most one vote on a proposal, and none if I wasn't a member when it closed.
@@ -35,7 +48,6 @@ SPEC.md is a short brief, so these were decided here. The first five can change 
 - Delegating to yourself is a circle of one. It overrides a broader delegation, and yields no vote.
 - Names, topics and choices are compared exactly, after spaces around them are dropped. So `Yes` and
   `yes` are two choices. An abstention is a choice like any other, and is passed down a chain.
-- Times are compared to the microsecond.
 - This machine's clock says whether a closing time has come. Totals for a proposal that hasn't closed
   make the export wrong.
 - If a proposal has any announced total, a choice that has none was announced as 0.
@@ -47,6 +59,5 @@ SPEC.md is a short brief, so these were decided here. The first five can change 
 - In a recount where a delegation beats a personal vote, a voter whose chain leads to no vote has none.
 - In a recount that counts voters twice, the second vote is their delegate's, if one more step is within
   the limit. That holds even if the chain leads back to themselves.
-- The CSV files hold names exactly as they were given, so a spreadsheet may take one that starts with
-  `=` for a formula.
+- A delegation that was made or revoked at or after closing gets no row in uncounted.csv.
 - Only the first problem in an export is reported.
