@@ -18,8 +18,8 @@ all. NOTES.md has the counting rules, and the questions that SPEC.md left open.
 | 2 | The command line or the export is wrong. Nothing was written. |
 | 3 | The archive couldn't be saved, as when the folder already exists. |
 
-If the summary can't be printed, the code is 101, or 141 for a closed pipe. The archive is whole by
-then, and report.txt ends with the summary. A run that's interrupted can leave a hidden folder,
+If the summary can't be printed, 101 takes the place of 0, and a closed pipe gives 141. The archive is
+whole by then, and report.txt ends with the summary. A run that's interrupted can leave a hidden folder,
 .partial-tree-of-NAME, beside the archive, which the next run to that name removes.
 
 ## The export
@@ -59,7 +59,8 @@ with each pair of them:
 The report names the mistakes that give the announced totals, and each member whose vote they change.
 Totals can match by chance, so that's evidence and not proof, and recounts that fit equally well are
 all shown. If none fits, the lead is the nearest of those that move no total away from the announced
-one or past it, if there is one, and what's left is called unexplained. A recount never changes the archive's votes.
+one or past it, if there is one, and what's left is called unexplained.
+A recount never changes the archive's votes.
 
 With 10,000 members and 200 proposals, a run took 42 s and 110 MB when every proposal needed every
 recount.

@@ -65,8 +65,15 @@ code=0
 test $code = 3
 test -z "$(ls -A empty)"
 
-# A summary that can't be printed isn't taken for success, and doesn't cost the archive.
+# A summary that can't be printed doesn't cost the archive, or hide an unexplained difference.
 code=0
 "$PROGRAM" old unprinted >&- 2> error || code=$?
-test $code = 101
+test $code = 1
 diff -r new unprinted
+
+# Nor is it taken for success.
+echo proposal,choice,votes > old/announced.csv
+code=0
+"$PROGRAM" old unannounced >&- 2> error || code=$?
+test $code = 101
+cmp new/votes.csv unannounced/votes.csv
