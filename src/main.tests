@@ -300,3 +300,218 @@ test "on any day, the archive has the final votes of just the proposals that hav
     }
   })
 }
+
+// Rows to add to an export in which ann votes yes and cy votes no, on the park and then on the
+// buses.
+data TwoProposals {
+  announced: Text,
+  members: Text = "",
+  votes: Text = "",
+  delegations: Text = bo_delegates,
+}
+
+const bo_delegates = "2024-01-02T00:00:00Z,bo,everything,,ann\n"
+
+fn TwoProposals.run(self) -> CommandResult {
+  write_file(
+    "old/members.csv",
+    """
+      member,joined_at,left_at
+      ann,2024-01-01T00:00:00Z,
+      bo,2024-01-01T00:00:00Z,
+      cy,2024-01-01T00:00:00Z,
+      {@members}
+      """,
+  )
+  write_file(
+    "old/proposals.csv",
+    """
+      proposal,topic,closed_at,chain_limit,announced_at
+      park,,2024-01-11T00:00:00Z,,2024-01-12T00:00:00Z
+      buses,,2024-01-21T00:00:00Z,,2024-01-22T00:00:00Z
+      """,
+  )
+  write_file(
+    "old/votes.csv",
+    """
+      at,member,proposal,choice
+      2024-01-06T00:00:00Z,ann,park,yes
+      2024-01-06T00:00:00Z,cy,park,no
+      2024-01-16T00:00:00Z,ann,buses,yes
+      2024-01-16T00:00:00Z,cy,buses,no
+      {@votes}
+      """,
+  )
+  write_file("old/delegations.csv", "at,member,scope,target,delegate\n{@delegations}")
+  write_file("old/announced.csv", "proposal,choice,votes\n{@announced}")
+  run_command("old new")
+}
+
+fn yes_and_no(proposal: Str, yes: Int, no: Int) -> Text {
+  "{proposal},yes,{yes}\n{proposal},no,{no}\n"
+}
+
+// The report's lines on a proposal after those on its two totals, without their first indent.
+fn findings_on(proposal: Str) -> Text {
+  section = contents_of("new/report.txt")
+      .split_text("\n\n")
+      .first_where(text => text.starts_with(proposal))
+    else panic("the report has no section on {proposal}")
+  section.lines()[4..].map(line => line.trim_prefix("  ")).join("\n")
+}
+
+const one_unexplained = """
+  Proposals archived: 2
+    agrees with the announced totals: 1
+    differs from the announced totals, UNEXPLAINED: 1
+
+  """
+
+const one_explained = """
+  Proposals archived: 2
+    agrees with the announced totals: 1
+    differs from the announced totals, explained: 1
+
+  """
+
+test "a mistake that an earlier proposal contradicts is only a lead" with scenarios {
+  files = TwoProposals { announced: yes_and_no("park", 2, 1) + yes_and_no("buses", 1, 1) }
+  scenarios.run(main, autostart: false, () => {
+    expect files.run() == CommandResult { exit_code: 1, stdout: one_unexplained }
+    expect contents_of("new/report.txt") == """
+      park: agrees with the announced totals
+        Closed at 2024-01-11T00:00:00Z, with 3 votes from 3 eligible.
+        "yes": 2 (1 personal, 1 delegated)
+        "no": 1 (1 personal, 0 delegated)
+
+      buses: differs from the announced totals, UNEXPLAINED
+        Closed at 2024-01-21T00:00:00Z, with 3 votes from 3 eligible.
+        "yes": 2 (1 personal, 1 delegated), but announced as 1
+        "no": 1 (1 personal, 0 delegated)
+        A recount gives the announced totals if only personal votes were counted:
+          bo: -1 "yes"
+        But that would have changed the totals of park, which agree.
+
+      {one_unexplained}
+      """
+  })
+}
+
+test "so is one that a later proposal contradicts" with scenarios {
+  files = TwoProposals { announced: yes_and_no("park", 1, 1) + yes_and_no("buses", 2, 1) }
+  scenarios.run(main, autostart: false, () => {
+    expect files.run() == CommandResult { exit_code: 1, stdout: one_unexplained }
+    expect findings_on("park") == """
+      A recount gives the announced totals if only personal votes were counted:
+        bo: -1 "yes"
+      But that would have changed the totals of buses, which agree.
+      """
+  })
+}
+
+test "a proposal with no announced totals contradicts nothing" with scenarios {
+  stdout = """
+    Proposals archived: 2
+      no totals were announced: 1
+      differs from the announced totals, explained: 1
+
+    """
+  scenarios.run(main, autostart: false, () => {
+    expect TwoProposals { announced: yes_and_no("buses", 1, 1) }.run() == CommandResult { stdout }
+  })
+}
+
+test "nor does one that differs" with scenarios {
+  files = TwoProposals { announced: yes_and_no("park", 1, 1) + yes_and_no("buses", 1, 1) }
+  stdout = "Proposals archived: 2\n  differs from the announced totals, explained: 2\n"
+  scenarios.run(main, autostart: false, () => { expect files.run() == CommandResult { stdout } })
+}
+
+test "nor does one whose votes the mistake would change, but not its totals" with scenarios {
+  files = TwoProposals {
+    announced: yes_and_no("park", 1, 1) + yes_and_no("buses", 2, 0),
+    votes: """
+      2024-01-05T00:00:00Z,ann,park,no
+      2024-01-05T00:00:00Z,cy,park,yes
+      2024-01-15T00:00:00Z,cy,buses,yes
+      """,
+    delegations: "",
+  }
+
+  scenarios.run(main, autostart: false, () => {
+    expect files.run() == CommandResult { stdout: one_explained }
+  })
+}
+
+test "of two recounts that fit, the one that's contradicted isn't shown" with scenarios {
+  files = TwoProposals {
+    announced: yes_and_no("park", 2, 1) + yes_and_no("buses", 3, 1),
+    members: "di,2024-01-01T00:00:00Z,2024-01-04T00:00:00Z\ned,2024-01-01T00:00:00Z,",
+    votes: """
+      2024-01-03T00:00:00Z,di,park,yes
+      2024-01-03T00:00:00Z,di,buses,yes
+      2024-01-21T00:01:00Z,ed,buses,yes
+      """,
+  }
+
+  scenarios.run(main, autostart: false, () => {
+    expect files.run() == CommandResult { stdout: one_explained }
+    expect findings_on("buses") == """
+      A recount gives the announced totals if votes cast, changed or withdrawn after closing were taken in:
+        ed: +1 "yes"
+      """
+  })
+}
+
+test "a pair that stands is shown in place of one mistake that's contradicted" with scenarios {
+  files = TwoProposals {
+    announced: yes_and_no("park", 2, 1) + yes_and_no("buses", 4, 1),
+    members: """
+      di,2024-01-01T00:00:00Z,2024-01-04T00:00:00Z
+      flo,2024-01-01T00:00:00Z,2024-01-04T00:00:00Z
+      ed,2024-01-01T00:00:00Z,
+      gus,2024-01-01T00:00:00Z,
+      """,
+    votes: """
+      2024-01-03T00:00:00Z,di,park,yes
+      2024-01-03T00:00:00Z,di,buses,yes
+      2024-01-03T00:00:00Z,flo,buses,yes
+      2024-01-21T00:01:00Z,ed,buses,yes
+      """,
+    delegations: bo_delegates + """
+      2024-01-13T00:00:00Z,gus,everything,,ann
+      2024-01-14T00:00:00Z,gus,everything,,
+      """,
+  }
+
+  scenarios.run(main, autostart: false, () => {
+    expect files.run() == CommandResult { stdout: one_explained }
+    expect findings_on("buses") == """
+      A recount gives the announced totals if votes cast, changed or withdrawn after closing were taken in, and revoked delegations stayed in force:
+        ed: +1 "yes"
+        gus: +1 "yes"
+      """
+  })
+}
+
+test "a pair can be contradicted too" with scenarios {
+  files = TwoProposals {
+    announced: yes_and_no("park", 2, 1) + yes_and_no("buses", 4, 1),
+    members: "ed,2024-01-01T00:00:00Z,\ngus,2024-01-01T00:00:00Z,",
+    votes: "2024-01-21T00:01:00Z,ed,buses,yes",
+    delegations: bo_delegates + """
+      2024-01-03T00:00:00Z,gus,everything,,ann
+      2024-01-04T00:00:00Z,gus,everything,,
+      """,
+  }
+
+  scenarios.run(main, autostart: false, () => {
+    expect files.run() == CommandResult { exit_code: 1, stdout: one_unexplained }
+    expect findings_on("buses") == """
+      A recount gives the announced totals if votes cast, changed or withdrawn after closing were taken in, and revoked delegations stayed in force:
+        ed: +1 "yes"
+        gus: +1 "yes"
+      But that would have changed the totals of park, which agree.
+      """
+  })
+}
