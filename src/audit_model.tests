@@ -6,7 +6,7 @@ import ./export
 import ./helpers { today }
 import ./model { replay }
 import ./recount { Mistake, Shift }
-import ./worlds { Answer, Event, Person, World, busy_world }
+import ./worlds { Answer, Event, Motion, Person, World, busy_world }
 
 fn singles_and_pairs() -> List<List<Mistake>> {
   var all = List<List<Mistake>>()
@@ -20,8 +20,8 @@ fn singles_and_pairs() -> List<List<Mistake>> {
   all
 }
 
-fn expected_shifts(world: World, mistakes: [Mistake]) -> List<Shift> {
-  (right, wrong) = (replay(world, :park), replay(world, :park, mistakes))
+fn expected_shifts(world: World, motion: Motion, mistakes: [Mistake]) -> List<Shift> {
+  (right, wrong) = (replay(world, motion), replay(world, motion, mistakes))
   var shifts = List<Shift>()
   for member, person in Person.all {
     (removed, added) = (right.answer(person), wrong.answer(person))
@@ -39,11 +39,12 @@ fn expected_shifts(world: World, mistakes: [Mistake]) -> List<Shift> {
 
 // By how many votes a recount misses the announced totals. It's none if it moves one the wrong way,
 // or too far.
-fn miss(world: World, mistakes: [Mistake]) -> Int? {
-  (right, wrong) = (replay(world, :park), replay(world, :park, mistakes))
+fn miss(world: World, motion: Motion, mistakes: [Mistake]) -> Int? {
+  (right, wrong) = (replay(world, motion), replay(world, motion, mistakes))
+  announced = world.announced_for(motion)
   var votes = 0
   for answer in Answer.all {
-    totals = [right.total(answer), wrong.total(answer), world.announced.get(answer) else 0]
+    totals = [right.total(answer), wrong.total(answer), announced.get(answer) else 0]
     if totals.sorted()[1] != totals[1] { return none }
     votes += (totals[2] - totals[1]).abs()
   }
@@ -51,35 +52,44 @@ fn miss(world: World, mistakes: [Mistake]) -> Int? {
   votes
 }
 
-pub fn expected_audit(world: World) -> (Verdict, List<Explanation>) {
-  if world.announced.is_empty() { return (:not_announced, []) }
-  if miss(world, []) == 0 { return (:agrees, []) }
+pub fn expected_audit(world: World, motion: Motion) -> (Verdict, List<Explanation>) {
+  if world.announced_for(motion).is_empty() { return (:not_announced, []) }
+  if miss(world, motion, []) == 0 { return (:agrees, []) }
 
   // A recount has to do better than the one with no mistakes.
   ranked = (singles_and_pairs() + [List<Mistake>()]).filter_map(
-    mistakes => ((try miss(world, mistakes), mistakes.size), copy mistakes)
+    mistakes => ((try miss(world, motion, mistakes), mistakes.size), copy mistakes)
   )
   best = ranked.map(entry => entry.0).sorted()[0]
   explanations = ranked
     .filter(((rank, mistakes)) => rank == best and not mistakes.is_empty())
-    .map(((_, mistakes)) => Explanation { mistakes, shifts: expected_shifts(world, mistakes) })
+    .map(((_, mistakes)) => Explanation {
+      mistakes,
+      shifts: expected_shifts(world, motion, mistakes),
+    })
+
   (if best.0 == 0 { :explained } else { :unexplained }, explanations)
 }
 
-fn checked_audit(world: World) -> audit.Audit {
+// Returns an audit for each motion.
+fn checked_audits(world: World) -> List<audit.Audit> {
   past = export.parse(world.export(), today())
-  park = past.proposals[0]
-  found = audit.audit(past.members, park, counting.count(past.members, park))
-  expect (found.verdict, found.explanations) == expected_audit(world)
-  found
+  Motion.all.map(motion => {
+    proposal = past.proposals[Int(motion)]
+    found = audit.audit(past.members, proposal, counting.count(past.members, proposal))
+    expect (found.verdict, found.explanations) == expected_audit(world, motion)
+    found
+  })
 }
 
-pub fn announced_with(world: World, mistakes: [Mistake]) -> World {
-  platform = replay(world, :park, mistakes)
-  World {
-    ..world,
-    announced: Map.of(Answer.all, answer => (answer, worlds.Votes(platform.total(answer)))),
-  }
+// The platform makes these mistakes on these motions, and no others.
+pub fn announced_with(world: World, mistakes: [Mistake], on: [Motion] = Motion.all) -> World {
+  announced = Map.of(Motion.all, motion => {
+    platform = if on.has(motion) { replay(world, motion, mistakes) } else { replay(world, motion) }
+    (motion, Map.of(Answer.all, answer => (answer, worlds.Votes(platform.total(answer)))))
+  })
+
+  World { ..world, announced }
 }
 
 test "every recount changes the votes that the model's does" {
@@ -90,7 +100,7 @@ test "every recount changes the votes that the model's does" {
     count = counting.count(past.members, past.proposals[0])
     for mistakes in singles_and_pairs() {
       shifts = recount.shifts(past.members, past.proposals[0], count, mistakes)
-      expect shifts == expected_shifts(world, mistakes)
+      expect shifts == expected_shifts(world, :park, mistakes)
       if mistakes is [only] and not shifts.is_empty() { mattered.add(only) }
     }
   }
@@ -103,12 +113,13 @@ test "a platform with one or two mistakes is never left unexplained" (
   first: Mistake,
   second: Mistake,
 ) {
-  expect checked_audit(announced_with(busy_world(seed), [first, second])).verdict is :agrees
-    | :explained
+  for found in checked_audits(announced_with(busy_world(seed), [first, second])) {
+    expect found.verdict is :agrees | :explained
+  }
 }
 
 test "any totals get the model's verdict and explanations" (world: World) {
-  _ = checked_audit(world)
+  _ = checked_audits(world)
 }
 
 test "so do busy worlds, which have whole and partial explanations, pairs and ties" {
@@ -117,9 +128,14 @@ test "so do busy worlds, which have whole and partial explanations, pairs and ti
   candidates = singles_and_pairs()
   for seed in 0..5 * candidates.size {
     world = busy_world(u64(seed))
-    for announced in [world, announced_with(world, candidates[seed % candidates.size])] {
-      found = checked_audit(announced)
-      if found.explanations.first() is some(first) {
+    mistakes = candidates[seed % candidates.size]
+    for announced in [
+      world,
+      announced_with(world, mistakes),
+      announced_with(world, mistakes, on: [:park]),
+    ] {
+      for found in checked_audits(announced) {
+        first = found.explanations.first() else continue
         kinds.add((found.verdict, first.mistakes.size, found.explanations.size > 1))
       }
     }
@@ -137,7 +153,8 @@ test "a first vote stands, though it was withdrawn while a delegation hid it" {
     Event { day: 2, who: :eli, action: :delegate(:everything, none) },
     Event { day: 1, who: :ann, action: :delegate(:everything, :dee) },
   ]
-  world = World { events, limit: none, announced: Map.of_pairs([(Answer.yes, 1)]) }
-  expect checked_audit(world).explanations.map(found => found.mistakes)
+  var world = World { events, limit: none }
+  world.announced[:park] = Map.of_pairs([(Answer.yes, 1)])
+  expect checked_audits(world)[Int(Motion.park)].explanations.map(found => found.mistakes)
     == [[:first_vote, :delegation_first]]
 }

@@ -225,15 +225,16 @@ fn expected_recount_lines(explanations: [audit.Explanation]) -> List<Text> {
   lines
 }
 
-fn expected_remainder_lines(world: World, mistakes: [Mistake]) -> List<Text> {
+fn expected_remainder_lines(world: World, motion: Motion, mistakes: [Mistake]) -> List<Text> {
+  announced = world.announced_for(motion)
   var lines = List<Text>()
   for answer in Answer.all {
-    left = (world.announced.get(answer) else 0) - replay(world, :park, mistakes).total(answer)
+    left = (announced.get(answer) else 0) - replay(world, motion, mistakes).total(answer)
     if left > 0 { lines.push("    \"{answer.name}\": {left} more announced") }
     if left < 0 { lines.push("    \"{answer.name}\": {-left} fewer announced") }
   }
 
-  if world.announced.is_empty() { [] } else { lines.sorted() }
+  if announced.is_empty() { [] } else { lines.sorted() }
 }
 
 fn write_export(world: World) {
@@ -247,17 +248,26 @@ fn write_export(world: World) {
 
 fn check_whole_run(world: World) {
   write_export(world)
-  (verdict, explanations) = expected_audit(world)
-  expect run_command("old new").exit_code == if verdict is :unexplained { 1 } else { 0 }
+  is_unexplained = Motion.all.any(motion => expected_audit(world, motion).0 is :unexplained)
+  expect run_command("old new").exit_code == if is_unexplained { 1 } else { 0 }
 
   models = Motion.all.map(motion => replay(world, motion))
   expect contents_of("new/votes.csv").cut('\n').1 == models.map(one => one.vote_rows()).join("")
   expect contents_of("new/uncounted.csv").cut('\n').1
     == models.map(one => one.uncounted_rows()).join("")
   expect contents_of("new/totals.csv").cut('\n').1 == models.map(one => one.total_rows()).join("")
+  for motion in Motion.all { check_section(world, motion) }
+}
 
+fn section_on(proposal: Str) -> Text {
+  contents_of("new/report.txt").split_text("\n\n").first_where(text => text.starts_with(proposal))
+    else panic("the report has no section on {proposal}")
+}
+
+fn check_section(world: World, motion: Motion) {
+  (_, explanations) = expected_audit(world, motion)
   var recounts = List<Text>(), remainders = List<Text>()
-  for line in contents_of("new/report.txt").lines() {
+  for line in section_on(motion.name).lines() {
     if line.starts_with("    \"") {
       remainders.push(line)
     } else if line.starts_with("    ") {
@@ -269,16 +279,20 @@ fn check_whole_run(world: World) {
 
   expect recounts == expected_recount_lines(explanations)
   expect remainders.sorted()
-    == expected_remainder_lines(world, explanations.first()?.mistakes else [])
+    == expected_remainder_lines(world, motion, explanations.first()?.mistakes else [])
 }
 
 test "a whole run gives the model's files, findings and exit code" (
   seed: u64,
   mistakes: List<Mistake>?,
+  spared: Set<Motion>,
 ) with scenarios {
   world = busy_world(seed)
   scenarios.run(main, autostart: false, () => {
-    check_whole_run(if mistakes is some(made) { announced_with(world, made) } else { world })
+    faulty = Motion.all.filter(motion => not spared.has(motion))
+    check_whole_run(
+      if mistakes is some(made) { announced_with(world, made, faulty) } else { world }
+    )
   })
 }
 
@@ -353,11 +367,7 @@ fn yes_and_no(proposal: Str, yes: Int, no: Int) -> Text {
 
 // The report's lines on a proposal after those on its two totals, without their first indent.
 fn findings_on(proposal: Str) -> Text {
-  section = contents_of("new/report.txt")
-      .split_text("\n\n")
-      .first_where(text => text.starts_with(proposal))
-    else panic("the report has no section on {proposal}")
-  section.lines()[4..].map(line => line.trim_prefix("  ")).join("\n")
+  section_on(proposal).lines()[4..].map(line => line.trim_prefix("  ")).join("\n")
 }
 
 const one_unexplained = """

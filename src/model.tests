@@ -154,14 +154,14 @@ pub fn Model.uncounted_rows(self) -> Text {
 // The announced choices come first, and then the others as they're met.
 pub fn Model.total_rows(self) -> Text {
   votes = Person.all.filter_map(person => @vote(person))
-  is_announced = @motion is :park and not @world.announced.is_empty()
-  var answers = if is_announced { @world.announced.keys() } else { List<Answer>() }, rows = ""
+  totals = @world.announced_for(@motion)
+  var answers = totals.keys(), rows = ""
   for (answer, _) in votes { answers.push_unique(answer) }
   for answer in answers {
     total = votes.count(vote => vote.0 == answer)
     personal = votes.count(vote => vote == (answer, 0))
-    announced = @world.announced.get(answer) else 0
-    comparison = if is_announced { "{announced},{announced - total}" } else { "," }
+    announced = totals.get(answer) else 0
+    comparison = if totals.is_empty() { "," } else { "{announced},{announced - total}" }
     rows.add("{@motion.name},{answer.name},{personal},{total - personal},{total},{comparison}\n")
   }
 

@@ -16,12 +16,14 @@ pub table Target | scope: Str   | label: Str {
   money          | "topic"      | "money"
   park           | "proposal"   | "park"
   fees           | "proposal"   | "fees"
+  pool           | "proposal"   | "pool"
 }
 
-// A motion closes at the start of its day.
+// A motion closes at the start of its day. They aren't listed in the order in which they close.
 pub table Motion | itself: Target | topic: Target | closing_day: Int {
   park           | :park          | :green        | 4
   fees           | :fees          | :money        | 9
+  pool           | :pool          | :green        | 3
 }
 
 pub type Action =
@@ -33,12 +35,16 @@ pub type Action =
 
 pub data Event { day: Day, who: Person, action: Action }
 
-// Only the park has a chain limit and an announcement.
+// The fees have no chain limit, and no time of announcement. The others share theirs.
 pub data World {
   events: List<Event>,
   limit: Limit?,
-  announced: Map<Answer, Votes> = Map(),
+  announced: Map<Motion, Map<Answer, Votes>> = Map(),
   announced_on: LateDay? = none,
+}
+
+pub fn World.announced_for(self, motion: Motion) -> Map<Answer, Votes> {
+  @announced.get(motion) else Map()
 }
 
 pub fn stamp(day: Int) -> Text { "2024-01-0{day}T00:00:00Z" }
@@ -75,13 +81,18 @@ pub fn World.export(self) -> Export {
   }
 
   announced_at = @announced_on.map(day => stamp(day)) else ""
+  limit = @limit.map(steps => "{steps}") else ""
   proposals = """
     proposal,topic,closed_at,chain_limit,announced_at
-    park,green,{stamp(Motion.park.closing_day)},{@limit.map(steps => "{steps}") else ""},{announced_at}
+    park,green,{stamp(Motion.park.closing_day)},{limit},{announced_at}
     fees,money,{stamp(Motion.fees.closing_day)},,
+    pool,green,{stamp(Motion.pool.closing_day)},{limit},{announced_at}
     """
   var announced = "proposal,choice,votes\n"
-  for answer, total in @announced { announced.add("park,{answer.name},{total}\n") }
+  for motion, totals in @announced {
+    for answer, total in totals { announced.add("{motion.name},{answer.name},{total}\n") }
+  }
+
   Export { members: @members_file(), proposals, votes, delegations, announced }
 }
 
@@ -109,13 +120,23 @@ pub fn busy_world(seed: u64) -> World {
     events.push(Event { day: 1 + rng.below(5), who, action })
   }
 
+  // Without these, the other motions would seldom have votes that a mistake could change.
+  for _ in 0..rng.below(8) {
+    action = Action.vote(pick(edit rng, [Motion.fees, :pool]), pick(edit rng, Answer.all))
+    events.push(Event { day: 1 + rng.below(5), who: pick(edit rng, Person.all), action })
+  }
+
   var world = World {
     events,
     limit: Limit.of(rng.below(5)),
     announced_on: LateDay.of(3 + rng.below(3)),
   }
 
-  for _ in 0..rng.below(4) { world.announced[pick(edit rng, Answer.all)] = rng.below(5) }
+  for motion in Motion.all {
+    edit totals = world.announced.get_or_insert(motion, Map())
+    for _ in 0..rng.below(4) { totals[pick(edit rng, Answer.all)] = rng.below(5) }
+  }
+
   world
 }
 
