@@ -2,7 +2,7 @@
 part audit_proofs
 
 import ./counting { Count }
-import ./history { Choice, Member, Proposal }
+import ./history { Choice, History, Member, Proposal }
 import ./recount { Mistake, Shift }
 import ./totals { Total, Totals, total_for }
 
@@ -24,6 +24,15 @@ spec fn closes_every_gap(by_choice: Totals, shifts: [Shift]) -> Bool {
     total = total_for(by_choice, choice)
     total.personal + total.delegated + gain(shifts, choice) == total.announced
   }
+}
+
+// The proposal agrees with its announced totals, and wouldn't if these mistakes had been made.
+spec fn contradicts(members: [Member], proposal: Proposal, mistakes: [Mistake]) -> Bool {
+  count = counting.count(members, proposal)
+  by_choice = totals.add_up(count.outcomes, proposal.announced)
+  not proposal.announced.is_empty()
+    and closes_every_gap(by_choice, [])
+    and not closes_every_gap(by_choice, recount.shifts(members, proposal, count, mistakes))
 }
 
 // No total moves away from what was announced, or past it.
@@ -239,7 +248,7 @@ fn pairs_of_mistakes() -> List<List<Mistake>> {
   pairs
 }
 
-pub fn audit(members: [Member], proposal: Proposal, count: Count) -> Audit {
+pub fn audit(past: History, proposal: Proposal, count: Count) -> Audit {
   claim result.totals == totals.add_up(count.outcomes, proposal.announced)
   claim (result.verdict is :not_announced) == proposal.announced.is_empty()
   claim (result.verdict is :agrees)
@@ -252,8 +261,15 @@ pub fn audit(members: [Member], proposal: Proposal, count: Count) -> Audit {
     }
   }
 
+  // Nor by mistakes that would have changed the totals of a proposal that agrees.
+  claim if result.verdict is :explained {
+    every explanation in result.explanations {
+      every other in past.proposals { not contradicts(past.members, other, explanation.mistakes) }
+    }
+  }
+
   claim if result.verdict is :explained | :unexplained {
-    are_the_best(members, proposal, count, result.totals, result.explanations)
+    are_the_best(past.members, proposal, count, result.totals, result.explanations)
   } else {
     result.explanations.is_empty()
   }
@@ -261,7 +277,7 @@ pub fn audit(members: [Member], proposal: Proposal, count: Count) -> Audit {
   // Nobody is told that a difference is unexplained if one or two mistakes would explain it.
   claim if result.verdict is :unexplained {
     every mistakes: List<Mistake> {
-      if is_candidate(mistakes) and recounted(members, proposal, count, mistakes) is some(rival) {
+      if is_candidate(mistakes) and recounted(past.members, proposal, count, mistakes) is some(rival) {
         not closes_every_gap(result.totals, rival.shifts)
       }
     }
@@ -271,7 +287,7 @@ pub fn audit(members: [Member], proposal: Proposal, count: Count) -> Audit {
   if proposal.announced.is_empty() { return Audit { totals: by_choice, verdict: :not_announced } }
   if is_complete(by_choice, []) { return Audit { totals: by_choice, verdict: :agrees } }
 
-  explanations = best_explanations(members, proposal, count, by_choice)
+  explanations = best_explanations(past.members, proposal, count, by_choice)
   is_explained =
     explanations.size > 0 and explanations.all(found => is_complete(by_choice, found.shifts))
   prove every rival: Explanation {

@@ -72,14 +72,18 @@ pub fn expected_audit(world: World, motion: Motion) -> (Verdict, List<Explanatio
 }
 
 // Returns an audit for each motion.
-fn checked_audits(world: World) -> List<audit.Audit> {
+fn audits(world: World) -> List<audit.Audit> {
   past = export.parse(world.export(), today())
-  Motion.all.map(motion => {
-    proposal = past.proposals[Int(motion)]
-    found = audit.audit(past.members, proposal, counting.count(past.members, proposal))
-    expect (found.verdict, found.explanations) == expected_audit(world, motion)
-    found
-  })
+  past.proposals.map(
+    proposal => audit.audit(past, proposal, counting.count(past.members, proposal))
+  )
+}
+
+fn checked_audits(world: World) -> List<audit.Audit> {
+  found = audits(world)
+  expect found.map(each => (each.verdict, each.explanations))
+    == Motion.all.map(motion => expected_audit(world, motion))
+  found
 }
 
 // The platform makes these mistakes on these motions, and no others.
@@ -115,6 +119,21 @@ test "a platform with one or two mistakes is never left unexplained" (
 ) {
   for found in checked_audits(announced_with(busy_world(seed), [first, second])) {
     expect found.verdict is :agrees | :explained
+  }
+}
+
+test "a platform isn't blamed for mistakes that would have changed the totals that it got right" (
+  seed: u64,
+  first: Mistake,
+  second: Mistake,
+) {
+  faulty = each(Motion.all)
+  world = announced_with(busy_world(seed), [first, second], on: [faulty])
+  found = audits(world)[Int(faulty)]
+  if found.verdict is not :explained { return }
+  for explanation in found.explanations {
+    blamed = announced_with(world, explanation.mistakes)
+    expect blamed.announced == world.announced
   }
 }
 

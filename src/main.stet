@@ -62,7 +62,7 @@ fn save(folder: Path, past: History) -> List<Verdict> {
     tree.add_file("report.txt", fill: add => {
       for proposal in past.proposals {
         count = counting.count(past.members, proposal)
-        found = audit.audit(past.members, proposal, count)
+        found = audit.audit(past, proposal, count)
         verdicts.push(found.verdict)
         add(report.section(past.members, proposal, count, found))
       }

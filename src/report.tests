@@ -3,7 +3,8 @@ import ./helpers { park, person }
 fn section_for(members: [Member], announced: [(Text, Size)]) -> Text {
   proposal = Proposal { ..park(), announced: Map.of_pairs(announced) }
   count = counting.count(members, proposal)
-  section(members, proposal, count, audit.audit(members, proposal, count))
+  past = History { members, proposals: [proposal] }
+  section(members, proposal, count, audit.audit(past, proposal, count))
 }
 
 test "a partial explanation, an alternative to it, and what remains" {
