@@ -1,17 +1,21 @@
 // Looks for the mistakes that account for the differences from one proposal's announced totals.
-part audit_proofs
+part audit_proofs, contradictions
 
 import ./counting { Count }
 import ./history { Choice, History, Member, Proposal }
 import ./recount { Mistake, Shift }
 import ./totals { Total, Totals, total_for }
 
-pub data Explanation { mistakes: List<Mistake>, shifts: List<Shift> }
+// `contradicted_by` names the first proposal that agrees, and whose totals the mistakes would have
+// changed. It's only looked for if the recount gives the announced totals.
+pub data Explanation { mistakes: List<Mistake>, shifts: List<Shift>, contradicted_by: Text? = none }
+
+pub fn Explanation.is_contradicted(self) -> Bool { @contradicted_by is not none }
 
 pub type Verdict = not_announced | agrees | explained | unexplained
 
 // The explanations are equally good, so the totals can't tell them apart. If the verdict is
-// `unexplained`, there are none, or they account for only a part.
+// `unexplained`, there are none, or they account for only a part, or they're all contradicted.
 pub data Audit { totals: Totals, verdict: Verdict, explanations: List<Explanation> = [] }
 
 // How many more votes the choice has after these shifts.
@@ -24,15 +28,6 @@ spec fn closes_every_gap(by_choice: Totals, shifts: [Shift]) -> Bool {
     total = total_for(by_choice, choice)
     total.personal + total.delegated + gain(shifts, choice) == total.announced
   }
-}
-
-// The proposal agrees with its announced totals, and wouldn't if these mistakes had been made.
-spec fn contradicts(members: [Member], proposal: Proposal, mistakes: [Mistake]) -> Bool {
-  count = counting.count(members, proposal)
-  by_choice = totals.add_up(count.outcomes, proposal.announced)
-  not proposal.announced.is_empty()
-    and closes_every_gap(by_choice, [])
-    and not closes_every_gap(by_choice, recount.shifts(members, proposal, count, mistakes))
 }
 
 // No total moves away from what was announced, or past it.
@@ -58,35 +53,56 @@ spec fn is_candidate(mistakes: [Mistake]) -> Bool {
 }
 
 // To a proof, this is none if the recount doesn't return.
-fn recounted(
+fn known_shifts(
   members: [Member],
   proposal: Proposal,
   count: Count,
   mistakes: [Mistake],
-) -> Explanation? {
-  Explanation { mistakes, shifts: recount.shifts(members, proposal, count, mistakes) }
+) -> List<Shift>? {
+  recount.shifts(members, proposal, count, mistakes)
 }
 
-// The rival is shown, unless it accounts for nothing, or those that are shown account for more, or
-// for as much with fewer mistakes.
+spec fn recounted(
+  past: History,
+  proposal: Proposal,
+  count: Count,
+  by_choice: Totals,
+  mistakes: [Mistake],
+) -> Explanation? {
+  shifts = try known_shifts(past.members, proposal, count, mistakes)
+  fits = closes_every_gap(by_choice, shifts)
+  Explanation {
+    mistakes,
+    shifts,
+    contradicted_by: if fits { first_to_contradict(past, mistakes) } else { none },
+  }
+}
+
+// The rival is shown, unless it accounts for nothing, or those that are shown account for more. Of
+// two that account for as much, one that stands beats one that's contradicted, and otherwise the
+// one with fewer mistakes wins.
 spec fn is_shown_or_beaten(by_choice: Totals, shown: [Explanation], rival: Explanation) -> Bool {
   votes = merit(by_choice, rival.shifts)
   best = shown.first() else return votes <= 0
   most = merit(by_choice, best.shifts)
-  shown.has(rival) or votes < most or (votes == most and best.mistakes.size < rival.mistakes.size)
+  if shown.has(rival) { return true }
+  if votes != most { return votes < most }
+  if best.is_contradicted() != rival.is_contradicted() { return rival.is_contradicted() }
+  best.mistakes.size < rival.mistakes.size
 }
 
 spec fn are_equally_good(by_choice: Totals, shown: [Explanation]) -> Bool {
   every each in shown {
     merit(by_choice, each.shifts) > 0
       and merit(by_choice, each.shifts) == merit(by_choice, shown[0].shifts)
+      and each.is_contradicted() == shown[0].is_contradicted()
       and each.mistakes.size == shown[0].mistakes.size
   }
 }
 
 // They're real recounts, and they're all of the best ones.
 spec fn are_the_best(
-  members: [Member],
+  past: History,
   proposal: Proposal,
   count: Count,
   by_choice: Totals,
@@ -94,10 +110,12 @@ spec fn are_the_best(
 ) -> Bool {
   are_equally_good(by_choice, shown)
     and (every each in shown {
-      is_candidate(each.mistakes) and recounted(members, proposal, count, each.mistakes) == each
+      is_candidate(each.mistakes)
+        and recounted(past, proposal, count, by_choice, each.mistakes) == each
     })
     and every mistakes: List<Mistake> {
-      if is_candidate(mistakes) and recounted(members, proposal, count, mistakes) is some(rival) {
+      if is_candidate(mistakes)
+          and recounted(past, proposal, count, by_choice, mistakes) is some(rival) {
         is_shown_or_beaten(by_choice, shown, rival)
       }
     }
@@ -127,6 +145,10 @@ fn is_complete(by_choice: Totals, shifts: [Shift]) -> Bool {
     and gained.all((choice, votes) => votes == 0 or by_choice.has(choice))
 }
 
+fn Explanation.explains(self, by_choice: Totals) -> Bool {
+  is_complete(by_choice, @shifts) and not @is_contradicted()
+}
+
 // How many votes of the differences the shifts account for. It's none if they move any total away
 // from what was announced, or past it.
 fn votes_explained(by_choice: Totals, shifts: [Shift]) -> Int? {
@@ -145,7 +167,7 @@ fn votes_explained(by_choice: Totals, shifts: [Shift]) -> Int? {
   explained
 }
 
-// The recounts that account for the most votes so far.
+// The best recounts so far, and how many votes each accounts for.
 type Search { best: List<Explanation> = [], explained: Int = 0 }
 
 spec fn Search.is_sound(self, by_choice: Totals) -> Bool {
@@ -153,7 +175,7 @@ spec fn Search.is_sound(self, by_choice: Totals) -> Bool {
     and @explained == if @best.first() is some(first) { merit(by_choice, first.shifts) } else { 0 }
 }
 
-// Candidates have to come with the fewest mistakes first, since a longer one has to explain more.
+// Candidates have to come with the fewest mistakes first, since a longer one has to do better.
 fn Search.consider(edit self, by_choice: Totals, take candidate: Explanation) {
   proved require @is_sound(by_choice)
   proved require every each in @best { each.mistakes.size <= candidate.mistakes.size }
@@ -166,22 +188,24 @@ fn Search.consider(edit self, by_choice: Totals, take candidate: Explanation) {
   }
 
   explained = votes_explained(by_choice, candidate.shifts) else return
-  if explained > @explained {
+  rank = (explained, not candidate.is_contradicted())
+  best_rank = (@explained, @best.first()?.contradicted_by is none)
+  if rank > best_rank {
     @explained = explained
     @best = [candidate]
-  } else if explained == @explained and @best.first()?.mistakes.size == candidate.mistakes.size {
+  } else if rank == best_rank and @best.first()?.mistakes.size == candidate.mistakes.size {
     @best.push(candidate)
   }
 }
 
 // Tries each mistake, and then each pair. With more at once, matches would come by chance.
 fn best_explanations(
-  members: [Member],
+  past: History,
   proposal: Proposal,
   count: Count,
   by_choice: Totals,
 ) -> List<Explanation> {
-  claim are_the_best(members, proposal, count, by_choice, result)
+  claim are_the_best(past, proposal, count, by_choice, result)
 
   var search = Search {}
   all = candidates()
@@ -189,18 +213,18 @@ fn best_explanations(
     invariant search.is_sound(by_choice)
     invariant every each in search.best {
       all[..position].has(each.mistakes)
-        and recounted(members, proposal, count, each.mistakes) == each
+        and recounted(past, proposal, count, by_choice, each.mistakes) == each
     }
 
     invariant every tried in all[..position] {
-      recounted(members, proposal, count, tried) is some(rival)
+      recounted(past, proposal, count, by_choice, tried) is some(rival)
         and is_shown_or_beaten(by_choice, search.best, rival)
     }
 
-    // No pair can do better than one mistake that explains everything.
+    // No pair can do better than one mistake that explains everything, and stands.
     if position == Mistake.all.size
         and search.best.first() is some(found)
-        and is_complete(by_choice, found.shifts) {
+        and found.explains(by_choice) {
       prove every rival: Explanation {
         merit(by_choice, rival.shifts) <= merit(by_choice, found.shifts)
       } by {
@@ -211,9 +235,16 @@ fn best_explanations(
       break
     }
 
-    shifts = recount.shifts(members, proposal, count, mistakes)
-    prove recounted(members, proposal, count, mistakes) == Explanation { mistakes, shifts }
-    search.consider(by_choice, Explanation { mistakes, shifts })
+    shifts = recount.shifts(past.members, proposal, count, mistakes)
+    contradicted_by = if is_complete(by_choice, shifts) {
+      first_contradiction(past, mistakes)
+    } else {
+      none
+    }
+
+    candidate = Explanation { mistakes, shifts, contradicted_by }
+    prove recounted(past, proposal, count, by_choice, mistakes) == candidate
+    search.consider(by_choice, candidate)
   }
 
   take search.best
@@ -269,16 +300,19 @@ pub fn audit(past: History, proposal: Proposal, count: Count) -> Audit {
   }
 
   claim if result.verdict is :explained | :unexplained {
-    are_the_best(past.members, proposal, count, result.totals, result.explanations)
+    are_the_best(past, proposal, count, result.totals, result.explanations)
   } else {
     result.explanations.is_empty()
   }
 
-  // Nobody is told that a difference is unexplained if one or two mistakes would explain it.
+  // Nobody is told that a difference is unexplained if one or two mistakes would explain it, and no
+  // proposal contradicts them.
   claim if result.verdict is :unexplained {
     every mistakes: List<Mistake> {
-      if is_candidate(mistakes) and recounted(past.members, proposal, count, mistakes) is some(rival) {
-        not closes_every_gap(result.totals, rival.shifts)
+      if is_candidate(mistakes)
+          and known_shifts(past.members, proposal, count, mistakes) is some(shifts)
+          and closes_every_gap(result.totals, shifts) {
+        any other in past.proposals { contradicts(past.members, other, mistakes) }
       }
     }
   }
@@ -287,12 +321,12 @@ pub fn audit(past: History, proposal: Proposal, count: Count) -> Audit {
   if proposal.announced.is_empty() { return Audit { totals: by_choice, verdict: :not_announced } }
   if is_complete(by_choice, []) { return Audit { totals: by_choice, verdict: :agrees } }
 
-  explanations = best_explanations(past.members, proposal, count, by_choice)
-  is_explained =
-    explanations.size > 0 and explanations.all(found => is_complete(by_choice, found.shifts))
+  explanations = best_explanations(past, proposal, count, by_choice)
+  is_explained = explanations.size > 0 and explanations.all(found => found.explains(by_choice))
   prove every rival: Explanation {
     if is_shown_or_beaten(by_choice, explanations, rival)
-        and closes_every_gap(by_choice, rival.shifts) {
+        and closes_every_gap(by_choice, rival.shifts)
+        and not rival.is_contradicted() {
       is_explained
     }
   } by {

@@ -52,23 +52,39 @@ fn miss(world: World, motion: Motion, mistakes: [Mistake]) -> Int? {
   votes
 }
 
+// The first motion that agrees, and to which the mistakes would give other totals.
+fn contradiction(world: World, mistakes: [Mistake]) -> Motion? {
+  Motion.all.first_where(motion => {
+    not world.announced_for(motion).is_empty()
+      and miss(world, motion, []) == 0
+      and miss(world, motion, mistakes) != 0
+  })
+}
+
+fn shortest(recounts: [List<Mistake>]) -> List<List<Mistake>> {
+  recounts.filter(mistakes => recounts.all(other => mistakes.size <= other.size))
+}
+
 pub fn expected_audit(world: World, motion: Motion) -> (Verdict, List<Explanation>) {
   if world.announced_for(motion).is_empty() { return (:not_announced, []) }
   if miss(world, motion, []) == 0 { return (:agrees, []) }
 
   // A recount has to do better than the one with no mistakes.
-  ranked = (singles_and_pairs() + [List<Mistake>()]).filter_map(
-    mistakes => ((try miss(world, motion, mistakes), mistakes.size), copy mistakes)
+  misses = (singles_and_pairs() + [List<Mistake>()]).filter_map(
+    mistakes => (try miss(world, motion, mistakes), copy mistakes)
   )
-  best = ranked.map(entry => entry.0).sorted()[0]
-  explanations = ranked
-    .filter(((rank, mistakes)) => rank == best and not mistakes.is_empty())
-    .map(((_, mistakes)) => Explanation {
+  least = misses.map(entry => entry.0).sorted()[0]
+  nearest = misses.filter(entry => entry.0 == least).map(entry => entry.1)
+  standing = nearest.filter(mistakes => least == 0 and contradiction(world, mistakes) is none)
+  explanations = shortest(if standing.is_empty() { nearest } else { standing })
+    .filter(mistakes => not mistakes.is_empty())
+    .map(mistakes => Explanation {
       mistakes,
       shifts: expected_shifts(world, motion, mistakes),
+      contradicted_by: if least == 0 { contradiction(world, mistakes)?.name } else { none },
     })
 
-  (if best.0 == 0 { :explained } else { :unexplained }, explanations)
+  (if standing.is_empty() { :unexplained } else { :explained }, explanations)
 }
 
 // Returns an audit for each motion.
@@ -141,26 +157,30 @@ test "any totals get the model's verdict and explanations" (world: World) {
   _ = checked_audits(world)
 }
 
-test "so do busy worlds, which have whole and partial explanations, pairs and ties" {
-  // The verdict, the number of mistakes, and whether several recounts tied.
-  var kinds = Set<(Verdict, Int, Bool)>()
+test "so do busy worlds, which have whole, partial and contradicted explanations, pairs and ties" {
+  // The verdict, the number of mistakes, whether several recounts tied, and whether they stand.
+  var kinds = Set<(Verdict, Int, Bool, Bool)>(), contradictors = Set<Text>()
   candidates = singles_and_pairs()
   for seed in 0..5 * candidates.size {
     world = busy_world(u64(seed))
     mistakes = candidates[seed % candidates.size]
+    faulty = Motion.all[seed % Motion.all.size]
     for announced in [
       world,
       announced_with(world, mistakes),
-      announced_with(world, mistakes, on: [:park]),
+      announced_with(world, mistakes, on: [faulty]),
     ] {
       for found in checked_audits(announced) {
         first = found.explanations.first() else continue
-        kinds.add((found.verdict, first.mistakes.size, found.explanations.size > 1))
+        kinds.add(
+          (found.verdict, first.mistakes.size, found.explanations.size > 1, first.is_contradicted())
+        )
+        if first.contradicted_by is some(name) { contradictors.add(name) }
       }
     }
   }
 
-  expect kinds.size == 8
+  expect kinds.size == 12 and contradictors.size == Motion.all.size
 }
 
 test "a first vote stands, though it was withdrawn while a delegation hid it" {

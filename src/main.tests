@@ -209,7 +209,8 @@ test "a damaged export is refused or archived" (file: u8, position: u16, new_byt
   })
 }
 
-// The report's lines on each recount: its mistakes, and then the votes that they change.
+// The report's lines on each recount: its mistakes, the votes that they change, and what
+// contradicts them.
 fn expected_recount_lines(explanations: [audit.Explanation]) -> List<Text> {
   var lines = List<Text>()
   for found in explanations {
@@ -219,6 +220,10 @@ fn expected_recount_lines(explanations: [audit.Explanation]) -> List<Text> {
         ((votes, choice)) => "{votes} \"{try choice}\""
       )
       lines.push("    {Person.all[shift.member].name}: {changes.join(", ")}")
+    }
+
+    if found.contradicted_by is some(name) {
+      lines.push("  But that would have changed the totals of {name}, which agree.")
     }
   }
 
@@ -270,7 +275,7 @@ fn check_section(world: World, motion: Motion) {
   for line in section_on(motion.name).lines() {
     if line.starts_with("    \"") {
       remainders.push(line)
-    } else if line.starts_with("    ") {
+    } else if line.starts_with("    ") or line.starts_with("  But ") {
       recounts.push(line)
     } else if line.cut_text(" if ").1 is some(mistakes) {
       recounts.push(mistakes)

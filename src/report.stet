@@ -33,7 +33,9 @@ pub fn section(members: [Member], proposal: Proposal, count: Count, found: Audit
     lines.append(explanation_lines(members, explanation, found.verdict, is_first: position == 0))
   }
 
-  if found.verdict is :unexplained { lines.append(remainder_lines(found)) }
+  // A recount that's contradicted gives the announced totals, so nothing remains after it.
+  is_contradicted = found.explanations.any(explanation => explanation.is_contradicted())
+  if found.verdict is :unexplained and not is_contradicted { lines.append(remainder_lines(found)) }
   join_lines(lines) + "\n"
 }
 
@@ -58,7 +60,7 @@ fn explanation_lines(
 ) -> List<Text> {
   opening = if not is_first {
     "Or, just as well,"
-  } else if verdict is :explained {
+  } else if verdict is :explained or explanation.is_contradicted() {
     "A recount gives the announced totals"
   } else {
     "A recount comes closer to the announced totals"
@@ -71,6 +73,10 @@ fn explanation_lines(
     if shift.removed is some(choice) { changes.push("-1 \"{choice}\"") }
     if shift.added is some(choice) { changes.push("+1 \"{choice}\"") }
     lines.push("    {members[shift.member].name}: {changes.join(", ")}")
+  }
+
+  if explanation.contradicted_by is some(name) {
+    lines.push("  But that would have changed the totals of {name}, which agree.")
   }
 
   lines

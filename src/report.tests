@@ -1,9 +1,10 @@
-import ./helpers { park, person }
+import ./helpers { day, park, person }
+import ./timeline { Change }
 
-fn section_for(members: [Member], announced: [(Text, Size)]) -> Text {
+fn section_for(members: [Member], announced: [(Text, Size)], others: [Proposal] = []) -> Text {
   proposal = Proposal { ..park(), announced: Map.of_pairs(announced) }
   count = counting.count(members, proposal)
-  past = History { members, proposals: [proposal] }
+  past = History { members, proposals: [proposal].list() + others }
   section(members, proposal, count, audit.audit(past, proposal, count))
 }
 
@@ -29,6 +30,46 @@ test "a partial explanation, an alternative to it, and what remains" {
 
 
     """
+}
+
+// It agrees, so long as it has no vote that counts.
+fn unvoted(name: Str, closing_day: Int) -> Proposal {
+  Proposal { name, closed_at: day(closing_day), announced: Map.of_pairs([("yes", 0)]) }
+}
+
+// Ann's votes are all on day 11, which is too late. Bo's are in time, but he was never a member.
+fn late_voter_and_outsider(late_on: [Text], outside_on: [Text]) -> List<Member> {
+  [
+    Member { ..person("ann"), votes: Map.of(late_on, name => (name, yes_on(11))) },
+    Member { name: "bo", votes: Map.of(outside_on, name => (name, yes_on(1))) },
+  ]
+}
+
+fn yes_on(number: Int) -> List<Change<Text>> { [Change { at: day(number), value: "yes" }] }
+
+test "each recount that's contradicted names the first such proposal in the file" {
+  members = late_voter_and_outsider(["park", "pool", "hall"], ["park", "fees", "hall"])
+  others = [unvoted("fees", 9), unvoted("pool", 8), unvoted("hall", 7)]
+  expect section_for(members, [("yes", 1)], others) == """
+    park: differs from the announced totals, UNEXPLAINED
+      Closed at 1970-01-11T00:00:00Z, with 0 votes from 1 eligible.
+      "yes": 0 (0 personal, 0 delegated), but announced as 1
+      A recount gives the announced totals if votes cast, changed or withdrawn after closing were taken in:
+        ann: +1 "yes"
+      But that would have changed the totals of pool, which agree.
+      Or, just as well, if people who weren't members at closing took part:
+        bo: +1 "yes"
+      But that would have changed the totals of fees, which agree.
+
+
+    """
+}
+
+test "a recount that only comes closer is shown the same, whatever other proposals say" {
+  members = late_voter_and_outsider(["park", "pool"], ["park"])
+  alone = section_for(members, [("yes", 5)])
+  expect alone.contains("comes closer")
+  expect section_for(members, [("yes", 5)], [unvoted("pool", 8)]) == alone
 }
 
 test "a choice can't forge a line or act on a terminal" {
