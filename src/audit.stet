@@ -200,11 +200,13 @@ fn Search.consider(edit self, by_choice: Totals, take candidate: Explanation) {
 
 // Tries each mistake, and then each pair. With more at once, matches would come by chance.
 fn best_explanations(
-  past: History,
+  edit evidence: Evidence,
   proposal: Proposal,
   count: Count,
   by_choice: Totals,
 ) -> List<Explanation> {
+  spec past = (old evidence).past
+  claim identical(evidence.past, past)
   claim are_the_best(past, proposal, count, by_choice, result)
 
   var search = Search {}
@@ -235,9 +237,9 @@ fn best_explanations(
       break
     }
 
-    shifts = recount.shifts(past.members, proposal, count, mistakes)
+    shifts = recount.shifts(evidence.past.members, proposal, count, mistakes)
     contradicted_by = if is_complete(by_choice, shifts) {
-      first_contradiction(past, mistakes)
+      evidence.first_contradiction(mistakes)
     } else {
       none
     }
@@ -279,7 +281,9 @@ fn pairs_of_mistakes() -> List<List<Mistake>> {
   pairs
 }
 
-pub fn audit(past: History, proposal: Proposal, count: Count) -> Audit {
+pub fn audit(edit evidence: Evidence, proposal: Proposal, count: Count) -> Audit {
+  spec past = (old evidence).past
+  claim identical(evidence.past, past)
   claim result.totals == totals.add_up(count.outcomes, proposal.announced)
   claim (result.verdict is :not_announced) == proposal.announced.is_empty()
   claim (result.verdict is :agrees)
@@ -321,7 +325,7 @@ pub fn audit(past: History, proposal: Proposal, count: Count) -> Audit {
   if proposal.announced.is_empty() { return Audit { totals: by_choice, verdict: :not_announced } }
   if is_complete(by_choice, []) { return Audit { totals: by_choice, verdict: :agrees } }
 
-  explanations = best_explanations(past, proposal, count, by_choice)
+  explanations = best_explanations(edit evidence, proposal, count, by_choice)
   is_explained = explanations.size > 0 and explanations.all(found => found.explains(by_choice))
   prove every rival: Explanation {
     if is_shown_or_beaten(by_choice, explanations, rival)

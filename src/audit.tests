@@ -13,7 +13,8 @@ fn members() -> List<Member> {
 fn audit_of(group: [Member], announced: [(Text, Size)]) -> (Verdict, List<List<Mistake>>) {
   proposal = Proposal { ..park(), announced: Map.of_pairs(announced) }
   past = History { members: group, proposals: [proposal] }
-  found = audit(past, proposal, counting.count(group, proposal))
+  var evidence = Evidence(past)
+  found = audit(edit evidence, proposal, counting.count(group, proposal))
   (found.verdict, found.explanations.map(explanation => explanation.mistakes))
 }
 

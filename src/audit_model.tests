@@ -90,8 +90,9 @@ pub fn expected_audit(world: World, motion: Motion) -> (Verdict, List<Explanatio
 // Returns an audit for each motion.
 fn audits(world: World) -> List<audit.Audit> {
   past = export.parse(world.export(), today())
+  var evidence = audit.Evidence(past)
   past.proposals.map(
-    proposal => audit.audit(past, proposal, counting.count(past.members, proposal))
+    proposal => audit.audit(edit evidence, proposal, counting.count(past.members, proposal))
   )
 }
 

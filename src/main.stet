@@ -60,9 +60,10 @@ fn save(folder: Path, past: History) -> List<Verdict> {
     add_records(edit tree, "uncounted.csv", records.uncounted_header, past, records.uncounted_rows)
     add_records(edit tree, "totals.csv", records.totals_header, past, records.total_rows)
     tree.add_file("report.txt", fill: add => {
+      var evidence = audit.Evidence(past)
       for proposal in past.proposals {
         count = counting.count(past.members, proposal)
-        found = audit.audit(past, proposal, count)
+        found = audit.audit(edit evidence, proposal, count)
         verdicts.push(found.verdict)
         add(report.section(past.members, proposal, count, found))
       }

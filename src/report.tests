@@ -5,7 +5,8 @@ fn section_for(members: [Member], announced: [(Text, Size)], others: [Proposal] 
   proposal = Proposal { ..park(), announced: Map.of_pairs(announced) }
   count = counting.count(members, proposal)
   past = History { members, proposals: [proposal].list() + others }
-  section(members, proposal, count, audit.audit(past, proposal, count))
+  var evidence = audit.Evidence(past)
+  section(members, proposal, count, audit.audit(edit evidence, proposal, count))
 }
 
 test "a partial explanation, an alternative to it, and what remains" {

@@ -1,0 +1,46 @@
+#!/bin/sh
+# Runs the built program on 100,001 proposals, of which half agree and half differ. Trying each
+# difference's mistakes on all the other proposals would take hours here.
+set -eu
+
+half=50000
+mkdir old
+cat > old/members.csv <<END
+member,joined_at,left_at
+ann,2024-01-01T00:00:00Z,
+bo,2024-01-01T00:00:00Z,
+END
+
+cat > old/delegations.csv <<END
+at,member,scope,target,delegate
+2024-01-02T00:00:00Z,bo,topic,green,ann
+END
+
+# Ann votes on each, and 1 is announced. So those that are green differ, by bo's delegated vote.
+awk -v half=$half 'BEGIN {
+  print "proposal,topic,closed_at,chain_limit,announced_at" > "old/proposals.csv"
+  print "at,member,proposal,choice" > "old/votes.csv"
+  print "proposal,choice,votes" > "old/announced.csv"
+  for (i = 1; i <= 2 * half; i++) {
+    print "p" i "," (i % 2 ? "green" : "") ",2024-03-01T00:00:00Z,," > "old/proposals.csv"
+    print "2024-02-01T00:00:00Z,ann,p" i ",yes" > "old/votes.csv"
+    print "p" i ",yes,1" > "old/announced.csv"
+  }
+}'
+
+"$PROGRAM" old first > summary
+grep -qx "  agrees with the announced totals: $half" summary
+grep -qx "  differs from the announced totals, explained: $half" summary
+
+# A later export has one more, on which bo's vote was counted.
+echo last,green,2024-04-01T00:00:00Z,, >> old/proposals.csv
+echo 2024-03-02T00:00:00Z,ann,last,yes >> old/votes.csv
+echo last,yes,2 >> old/announced.csv
+
+code=0
+"$PROGRAM" old second > summary || code=$?
+test $code = 1
+grep -qx "  differs from the announced totals, UNEXPLAINED: $half" summary
+line='  But that would have changed the totals of last, which agree.'
+test "$(grep -cxF "$line" second/report.txt)" -eq $half
+grep -v '^last,' second/votes.csv | cmp - first/votes.csv
