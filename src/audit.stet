@@ -321,6 +321,18 @@ pub fn audit(edit evidence: Evidence, proposal: Proposal, count: Count) -> Audit
     }
   }
 
+  // Nor if the platform made the same one or two mistakes on every proposal, and no others.
+  claim every mistakes: List<Mistake> {
+    if is_candidate(mistakes)
+        and known_shifts(past.members, proposal, count, mistakes) is some(shifts)
+        and closes_every_gap(result.totals, shifts)
+        and every other in past.proposals {
+          other.announced.is_empty() or is_fit(past.members, other, mistakes)
+        } {
+      result.verdict is not :unexplained
+    }
+  }
+
   by_choice = totals.add_up(count.outcomes, proposal.announced)
   if proposal.announced.is_empty() { return Audit { totals: by_choice, verdict: :not_announced } }
   if is_complete(by_choice, []) { return Audit { totals: by_choice, verdict: :agrees } }

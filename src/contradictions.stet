@@ -7,12 +7,15 @@ spec fn is_agreeing(members: [Member], proposal: Proposal) -> Bool {
     and closes_every_gap(totals.add_up(count.outcomes, proposal.announced), [])
 }
 
-// The proposal agrees with its announced totals, and wouldn't if these mistakes had been made.
-spec fn contradicts(members: [Member], proposal: Proposal, mistakes: [Mistake]) -> Bool {
+// A recount with these mistakes gives the proposal's announced totals.
+spec fn is_fit(members: [Member], proposal: Proposal, mistakes: [Mistake]) -> Bool {
   count = counting.count(members, proposal)
   by_choice = totals.add_up(count.outcomes, proposal.announced)
-  is_agreeing(members, proposal)
-    and not closes_every_gap(by_choice, recount.shifts(members, proposal, count, mistakes))
+  closes_every_gap(by_choice, recount.shifts(members, proposal, count, mistakes))
+}
+
+spec fn contradicts(members: [Member], proposal: Proposal, mistakes: [Mistake]) -> Bool {
+  is_agreeing(members, proposal) and not is_fit(members, proposal, mistakes)
 }
 
 spec fn first_to_contradict(past: History, mistakes: [Mistake]) -> Text? {

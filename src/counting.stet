@@ -153,6 +153,19 @@ pub fn count(members: [Member], proposal: Proposal) -> Count {
   Count { outcomes: resolve(stances, proposal.chain_limit), stances }
 }
 
+// A count is given no other proposal, so these are the only totals that could sway it.
+pub proof fn announced_totals_change_no_vote(
+  members: [Member],
+  proposal: Proposal,
+  announced: Map<Choice, Size>,
+) {
+  spec reannounced = Proposal { ..proposal, announced }
+  claim count(members, reannounced).outcomes == count(members, proposal).outcomes
+
+  prove every member in members { member.stance(reannounced) == member.stance(proposal) }
+  prove stances_on(members, reannounced) == stances_on(members, proposal)
+}
+
 // A group whose members all delegate within it has no votes. That covers a circle, with or without
 // those who delegate into it.
 pub proof fn a_circle_yields_no_votes(
