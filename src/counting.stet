@@ -161,9 +161,6 @@ pub proof fn announced_totals_change_no_vote(
 ) {
   spec reannounced = Proposal { ..proposal, announced }
   claim count(members, reannounced).outcomes == count(members, proposal).outcomes
-
-  prove every member in members { member.stance(reannounced) == member.stance(proposal) }
-  prove stances_on(members, reannounced) == stances_on(members, proposal)
 }
 
 // A group whose members all delegate within it has no votes. That covers a circle, with or without
