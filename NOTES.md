@@ -1,7 +1,7 @@
 # Notes
 
 ## Open questions
-SPEC.md is a short brief, so these were decided here. The first five, 9 and 11 can change a total.
+None. The owner has settled these, which SPEC.md left open. The first five, 9 and 11 can change a total.
 
 1. **Does a change stamped exactly at the closing time count?** No. Only what happened strictly
    before it does, whether that's a vote, a delegation, joining or leaving.
@@ -13,23 +13,18 @@ SPEC.md is a short brief, so these were decided here. The first five, 9 and 11 c
 4. **What does the chain limit count?** The delegations between a member and the person who voted.
    Members beyond the limit lose their vote, and those nearer the voter keep theirs.
 5. **Which of two changes with the same time stands?** The one in the later row of its file.
-6. **How can a difference be explained, when only totals were announced?** By recounting with the
-   mistakes that a platform could have made, and showing which recount gives those totals. What no
-   recount accounts for is called unexplained. A match may be chance, most easily where a difference
-   is small and a proposal has many late votes and changes. Should a match alone be enough for
-   "explained" and exit code 0? The alternative is to have someone confirm each one.
-7. **What do the two platforms' files look like?** SPEC.md doesn't say, so both sides are plain CSV,
-   as README.md describes.
+6. **How can a difference be explained, when only totals were announced?** By a recount, with mistakes
+   that a platform could have made, that gives those totals and that no proposal contradicts.
+   README.md has the rule.
+7. **What do the two platforms' files look like?** Both sides are plain CSV, as README.md describes.
 8. **How late can a vote be, and still explain a difference?** Up to `announced_at`, and without
-   limit if that's blank, so a vote cast years later can. The alternatives are to require that time,
-   or to try each late vote's time as the moment at which the platform counted.
-9. **When was the export made?** It doesn't say. One that was made before a proposal closed, and is
-   read after, gives that proposal's votes so far as final. The alternative is to ask for its time.
+   limit if that's blank, so a vote cast years later can.
+9. **When was the export made?** It doesn't say, and nobody is asked. One that was made before a
+   proposal closed, and is read after, gives that proposal's votes so far as final.
 10. **Will the CSV files be opened in a spreadsheet?** They hold names and choices exactly as given, so
-    that the files match, and a spreadsheet may run one that starts with `=`. The alternative is to mark
-    such cells in uncounted.csv and totals.csv, which would also mark a choice such as `+1`.
+    that the files match. No cell is marked, and README.md says to import them as text.
 11. **Are times finer than a microsecond?** Further digits are dropped, so two times within one
-    microsecond are a tie, under questions 1 and 5. The alternative is to keep nanoseconds.
+    microsecond are a tie, under questions 1 and 5.
 
 ## Rules that must always hold
 1. I have at most one vote on a proposal, and none if I wasn't a member when it closed.
@@ -41,6 +36,11 @@ SPEC.md is a short brief, so these were decided here. The first five, 9 and 11 c
    votes.
 6. Every difference from the announced totals is shown, and no vote is changed to make them agree.
 7. An archive is written whole or not at all, and never over anything else.
+8. A difference is never called explained by mistakes that would have changed the totals of a proposal
+   that agrees.
+9. If the platform made the same one or two listed mistakes on every proposal, and no others, every
+   difference is explained.
+10. One proposal's announced totals never change any proposal's votes.
 
 ## Other rules
 - Eligibility is judged only at closing. A vote or a delegation that was made before joining, or

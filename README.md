@@ -9,7 +9,7 @@ explains the differences from the totals that were announced.
     cat tmp/archive/report.txt
 
 The first argument is the export's folder. The second is a new folder, which appears whole or not at
-all. NOTES.md has the counting rules, and the questions that SPEC.md left open.
+all. NOTES.md has the counting rules, and the answers to what SPEC.md left open.
 
 | Exit code | Meaning |
 |-|-|
@@ -44,6 +44,10 @@ after the proposals have closed, since nothing in it says when it was made. Time
 | totals.csv | Each choice's total beside the announced one. `difference` is announced minus total. |
 | report.txt | Each proposal's totals, circles and explanations, and then the summary that's also printed. |
 
+Import the CSV files into a spreadsheet as text, and don't just open them. They hold names and choices
+exactly as given, so a spreadsheet may run one that starts with `=` as a formula, or turn one such as
+`+1` or `007` into a number.
+
 ## How differences are explained
 The proposal is counted again as a faulty platform would have, with each of these mistakes, and then
 with each pair of them:
@@ -56,11 +60,26 @@ with each pair of them:
 - counting a voter a second time through their delegate
 - ignoring delegations, following only one step, or having no chain limit or one that's off by one
 
-The report names the mistakes that give the announced totals, and each member whose vote they change.
-Totals can match by chance, so that's evidence and not proof, and recounts that fit equally well are
-all shown. If none fits, the lead is the nearest of those that move no total away from the announced
-one or past it, if there is one, and what's left is called unexplained.
-A recount never changes the archive's votes.
+A proposal **contradicts** a recount if it agrees with its own announced totals, and the same mistakes,
+taken together, would give it other totals. It may have closed earlier or later. One that differs, has
+no announced totals or hasn't closed contradicts nothing. Nor does one whose votes the mistakes would
+change, but not its totals.
+
+| Recounts that give the announced totals | The difference is | The report shows |
+|-|-|-|
+| Some, and at least one isn't contradicted | explained | Of those that aren't contradicted, all that have the fewest mistakes. So a pair that stands is shown in place of one mistake that's contradicted. |
+| Some, but all are contradicted | UNEXPLAINED | Those with the fewest mistakes, each with the first proposal in proposals.csv that contradicts it. They're still a lead, since a platform can change over the years. |
+| None | UNEXPLAINED | The nearest of those that move no total away from the announced one or past it, if there is one, and what remains. Such a lead isn't tried on other proposals. |
+
+Each recount is shown with its mistakes, and each member whose vote they change. A recount never changes
+the archive's votes.
+
+Totals can't prove a cause, so the rule has limits:
+- A match can still be chance, above all when few proposals agree, since then little can contradict it.
+- A later export can turn an explained difference into an unexplained one, by adding a proposal that
+  contradicts it.
+- If a proposal that agrees has no `announced_at`, a vote cast on it years late can contradict the taking
+  in of late votes.
 
 With 10,000 members and 200 proposals, a run took 42 s and 110 MB when every proposal needed every
 recount.
@@ -80,6 +99,7 @@ The proofs are about runs that finish. They don't rule out a panic, or running o
   a vote without it, with the right voter and distance.
 - What was done at or after closing changes nobody's vote, or where their chain ends. That includes
   new members joining, anywhere in members.csv, and the others being listed in a new order.
+- The totals that were announced change nobody's vote.
 - The totals are the sums of the votes, and are said to agree exactly when each equals the announced one.
 
 Of reading the export, it's proved only that no two members or closed proposals end up with one name,
@@ -98,12 +118,19 @@ That those bytes are what's saved under that name is only tested.
 - Each names exactly the votes that differ between the real count and the recount with its mistakes.
 - A recount reads votes, delegations, membership and the limit by the real rule, and puts a personal
   vote first, unless one of its mistakes is about that rule. It follows chains as the real count does.
+- A difference is never called explained by mistakes that would have changed the totals of a proposal
+  that agrees.
+- If a recount with one or two mistakes gives the announced totals, and nothing contradicts it, the
+  difference isn't called unexplained. So none is, if the platform made the same one or two everywhere.
 - Of all recounts with one or two mistakes, those shown are all that account for the most votes with
-  the fewest mistakes. If any of them gives the announced totals, the difference isn't called unexplained.
+  the fewest mistakes, except that one which explains the difference beats any that's contradicted.
+- A recount that gives the announced totals is said to be contradicted exactly when it is, and the
+  proposal that's named is the first to do so.
 
 It's checked on every run that a difference is called explained only if the votes that are named add
 up to it. Just how each mistake bends its rule is only tested. So are the text of report.txt, its list
-of circles, the exit code, and that main hands the real count to the audit and to the two other CSV files.
+of circles, the exit code, and that main hands the whole history and the real count to the audit, and
+the real count to the two other CSV files.
 
 **Saving.** It's proved that the command writes files only by one call that saves a whole folder, and
 never asks it to replace anything. That the folder is whole or absent, through crashes, disk faults and
