@@ -1,7 +1,12 @@
 # Notes
 
 ## Open questions
-None. The owner has settled these, which SPEC.md left open. The first five, 9 and 11 can change a total.
+- **Should incidents be set aside when a mistake only hides them?** Say that a platform lost one "yes"
+  on a proposal, and took in a late one. The proposal agrees, so its incident is set aside, as the owner
+  asked. It then contradicts "late votes were taken in", though that's what happened, and other
+  proposals can be left unexplained. The summary names it. This is the exception in rule 9.
+
+The owner has settled these, which SPEC.md left open. The first five, 9 and 11 can change a total.
 
 1. **Does a change stamped exactly at the closing time count?** No. Only what happened strictly
    before it does, whether that's a vote, a delegation, joining or leaving.
@@ -13,9 +18,9 @@ None. The owner has settled these, which SPEC.md left open. The first five, 9 an
 4. **What does the chain limit count?** The delegations between a member and the person who voted.
    Members beyond the limit lose their vote, and those nearer the voter keep theirs.
 5. **Which of two changes with the same time stands?** The one in the later row of its file.
-6. **How can a difference be explained, when only totals were announced?** By a recount, with mistakes
-   that a platform could have made, that gives those totals and that no proposal contradicts.
-   README.md has the rule.
+6. **How can a difference be explained, when only totals were announced?** By a recount that gives
+   those totals. It has the incidents that I reported and, if they aren't enough, mistakes that a
+   platform could have made and that no proposal contradicts. README.md has the rule.
 7. **What do the two platforms' files look like?** Both sides are plain CSV, as README.md describes.
 8. **How late can a vote be, and still explain a difference?** Up to `announced_at`, and without
    limit if that's blank, so a vote cast years later can.
@@ -37,10 +42,16 @@ None. The owner has settled these, which SPEC.md left open. The first five, 9 an
 6. Every difference from the announced totals is shown, and no vote is changed to make them agree.
 7. An archive is written whole or not at all, and never over anything else.
 8. A difference is never called explained by mistakes that would have changed the totals of a proposal
-   that agrees.
-9. If the platform made the same one or two listed mistakes on every proposal, and no others, every
-   difference is explained.
+   that agrees, or that its incidents explain. Each is tried with its own incidents, unless they're set
+   aside because it agrees and wouldn't with them.
+9. If the platform made the same one or two listed mistakes on every proposal, on top of my incidents,
+   and no others, every difference is explained. Incidents that are set aside count as not having
+   happened.
 10. One proposal's announced totals never change any proposal's votes.
+11. No incident changes which proposals are archived, or a byte of the three CSV files.
+12. A difference is called explained only if the votes listed for its incidents add up to it, together
+    with those of each recount in turn, where recounts are shown.
+13. If the platform did just what my incidents say, every difference is explained by incidents.
 
 ## Other rules
 - Eligibility is judged only at closing. A vote or a delegation that was made before joining, or
@@ -60,4 +71,12 @@ None. The owner has settled these, which SPEC.md left open. The first five, 9 an
 - In a recount that counts voters twice, the second vote is their delegate's, if one more step is within
   the limit. That holds even if the chain leads back to themselves.
 - A delegation that was made or revoked at or after closing gets no row in uncounted.csv.
-- Only the first problem in an export is reported.
+- Only the first problem in an export is reported, and the incidents are read only if it has none.
+- A change stamped exactly at a moved closing is too late, as it is at the real one.
+- If `announced_at` is blank, a recount takes in no delegation from after the moved closing, even if
+  that's earlier than the real one.
+- A mistake never brings back what an incident lost, or a scope that it ignored.
+- An incident that applies twice is listed where it first does. Seconds are listed as a plain number,
+  so `+0300` is `300`.
+- A second `closed_late` with the same proposal cell is refused even if it has the same seconds.
+- A section's totals and circles are always the real count's, whatever its incidents.
