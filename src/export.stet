@@ -10,7 +10,7 @@ import ./timeline { Change }
 pub data Export { members: Text, proposals: Text, votes: Text, delegations: Text, announced: Text }
 
 pub data InvalidExport { file: Text, detail: Text }
-type InvalidRow { message: Text }
+pub data InvalidRow { message: Text }
 
 type Name = Text where not it.is_empty(), "can't be blank"
 
@@ -49,7 +49,7 @@ pub fn parse(export: Export, now: Moment) -> History {
   take loader.history
 }
 
-fn each_row<Row: csv.Csv + Owned>(file: Str, text: Str, add: fn(Row) fails InvalidRow) {
+pub fn each_row<Row: csv.Csv + Owned>(file: Str, text: Str, add: fn(Row) fails InvalidRow) {
   {
     var reader = csv.named_reader(text, ',')
     reader.rename_columns(name => name.trim())
@@ -89,8 +89,8 @@ type Loader {
   }
   claim every proposal in @history.proposals { proposal.closed_at <= @now }
 
-fn Loader.member_id(self, name: Str) -> MemberId {
-  @member_ids.get(name) else fail InvalidRow { message: "\"{name}\" isn't in members.csv" }
+pub fn member_id(member_ids: Map<Text, MemberId>, name: Str) -> MemberId {
+  member_ids.get(name) else fail InvalidRow { message: "\"{name}\" isn't in members.csv" }
 }
 
 fn Loader.check_proposal(self, name: Str) {
@@ -140,15 +140,15 @@ fn Loader.add_proposal(edit self, row: ProposalRow) {
 }
 
 fn Loader.add_vote(edit self, row: VoteRow) {
-  id = @member_id(row.member)
+  id = member_id(@member_ids, row.member)
   @check_proposal(row.proposal)
   change = Change { at: row.at.moment(), value: row.choice }
   @history.members[id].votes.get_or_insert(row.proposal, []).push(change)
 }
 
 fn Loader.add_delegation(edit self, row: DelegationRow) {
-  id = @member_id(row.member)
-  delegate: MemberId? = if row.delegate is some(name) { @member_id(name) } else { none }
+  id = member_id(@member_ids, row.member)
+  delegate: MemberId? = if row.delegate is some(name) { member_id(@member_ids, name) } else { none }
   change = Change { at: row.at.moment(), value: delegate }
   match (row.scope, row.target) {
     (:everything, none) => @history.members[id].for_everything.push(change)
