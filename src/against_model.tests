@@ -71,6 +71,7 @@ test "a recount with no mistakes changes nothing" (world: World) {
   past = export.parse(world.export(), today())
   for proposal in past.proposals {
     count = counting.count(past.members, proposal)
-    expect recount.shifts(past.members, proposal, count, []).is_empty()
+    base = recount.Baseline { outcomes: count.outcomes }
+    expect recount.shifts(past.members, proposal, base, []).is_empty()
   }
 }

@@ -3,7 +3,7 @@ part audit_proofs, contradictions
 
 import ./counting { Count }
 import ./history { Choice, History, Member, Proposal }
-import ./recount { Mistake, Shift }
+import ./recount { Baseline, Mistake, Shift }
 import ./totals { Total, Totals, total_for }
 
 // `contradicted_by` names the first proposal that agrees, and whose totals the mistakes would have
@@ -56,20 +56,20 @@ spec fn is_candidate(mistakes: [Mistake]) -> Bool {
 fn known_shifts(
   members: [Member],
   proposal: Proposal,
-  count: Count,
+  base: Baseline,
   mistakes: [Mistake],
 ) -> List<Shift>? {
-  recount.shifts(members, proposal, count, mistakes)
+  recount.shifts(members, proposal, base, mistakes)
 }
 
 spec fn recounted(
   past: History,
   proposal: Proposal,
-  count: Count,
+  base: Baseline,
   by_choice: Totals,
   mistakes: [Mistake],
 ) -> Explanation? {
-  shifts = try known_shifts(past.members, proposal, count, mistakes)
+  shifts = try known_shifts(past.members, proposal, base, mistakes)
   fits = closes_every_gap(by_choice, shifts)
   Explanation {
     mistakes,
@@ -104,18 +104,18 @@ spec fn are_equally_good(by_choice: Totals, shown: [Explanation]) -> Bool {
 spec fn are_the_best(
   past: History,
   proposal: Proposal,
-  count: Count,
+  base: Baseline,
   by_choice: Totals,
   shown: [Explanation],
 ) -> Bool {
   are_equally_good(by_choice, shown)
     and (every each in shown {
       is_candidate(each.mistakes)
-        and recounted(past, proposal, count, by_choice, each.mistakes) == each
+        and recounted(past, proposal, base, by_choice, each.mistakes) == each
     })
     and every mistakes: List<Mistake> {
       if is_candidate(mistakes)
-          and recounted(past, proposal, count, by_choice, mistakes) is some(rival) {
+          and recounted(past, proposal, base, by_choice, mistakes) is some(rival) {
         is_shown_or_beaten(by_choice, shown, rival)
       }
     }
@@ -202,12 +202,12 @@ fn Search.consider(edit self, by_choice: Totals, take candidate: Explanation) {
 fn best_explanations(
   edit evidence: Evidence,
   proposal: Proposal,
-  count: Count,
+  base: Baseline,
   by_choice: Totals,
 ) -> List<Explanation> {
   spec past = (old evidence).past
   claim identical(evidence.past, past)
-  claim are_the_best(past, proposal, count, by_choice, result)
+  claim are_the_best(past, proposal, base, by_choice, result)
 
   var search = Search {}
   all = candidates()
@@ -215,11 +215,11 @@ fn best_explanations(
     invariant search.is_sound(by_choice)
     invariant every each in search.best {
       all[..position].has(each.mistakes)
-        and recounted(past, proposal, count, by_choice, each.mistakes) == each
+        and recounted(past, proposal, base, by_choice, each.mistakes) == each
     }
 
     invariant every tried in all[..position] {
-      recounted(past, proposal, count, by_choice, tried) is some(rival)
+      recounted(past, proposal, base, by_choice, tried) is some(rival)
         and is_shown_or_beaten(by_choice, search.best, rival)
     }
 
@@ -237,7 +237,7 @@ fn best_explanations(
       break
     }
 
-    shifts = recount.shifts(evidence.past.members, proposal, count, mistakes)
+    shifts = recount.shifts(evidence.past.members, proposal, base, mistakes)
     contradicted_by = if is_complete(by_choice, shifts) {
       evidence.first_contradiction(mistakes)
     } else {
@@ -245,7 +245,7 @@ fn best_explanations(
     }
 
     candidate = Explanation { mistakes, shifts, contradicted_by }
-    prove recounted(past, proposal, count, by_choice, mistakes) == candidate
+    prove recounted(past, proposal, base, by_choice, mistakes) == candidate
     search.consider(by_choice, candidate)
   }
 
@@ -283,6 +283,7 @@ fn pairs_of_mistakes() -> List<List<Mistake>> {
 
 pub fn audit(edit evidence: Evidence, proposal: Proposal, count: Count) -> Audit {
   spec past = (old evidence).past
+  spec start = Baseline { outcomes: count.outcomes }
   claim identical(evidence.past, past)
   claim result.totals == totals.add_up(count.outcomes, proposal.announced)
   claim (result.verdict is :not_announced) == proposal.announced.is_empty()
@@ -304,7 +305,7 @@ pub fn audit(edit evidence: Evidence, proposal: Proposal, count: Count) -> Audit
   }
 
   claim if result.verdict is :explained | :unexplained {
-    are_the_best(past, proposal, count, result.totals, result.explanations)
+    are_the_best(past, proposal, start, result.totals, result.explanations)
   } else {
     result.explanations.is_empty()
   }
@@ -314,7 +315,7 @@ pub fn audit(edit evidence: Evidence, proposal: Proposal, count: Count) -> Audit
   claim if result.verdict is :unexplained {
     every mistakes: List<Mistake> {
       if is_candidate(mistakes)
-          and known_shifts(past.members, proposal, count, mistakes) is some(shifts)
+          and known_shifts(past.members, proposal, start, mistakes) is some(shifts)
           and closes_every_gap(result.totals, shifts) {
         any other in past.proposals { contradicts(past.members, other, mistakes) }
       }
@@ -324,7 +325,7 @@ pub fn audit(edit evidence: Evidence, proposal: Proposal, count: Count) -> Audit
   // Nor if the platform made the same one or two mistakes on every proposal, and no others.
   claim every mistakes: List<Mistake> {
     if is_candidate(mistakes)
-        and known_shifts(past.members, proposal, count, mistakes) is some(shifts)
+        and known_shifts(past.members, proposal, start, mistakes) is some(shifts)
         and closes_every_gap(result.totals, shifts)
         and every other in past.proposals {
           other.announced.is_empty() or is_fit(past.members, other, mistakes)
@@ -337,7 +338,8 @@ pub fn audit(edit evidence: Evidence, proposal: Proposal, count: Count) -> Audit
   if proposal.announced.is_empty() { return Audit { totals: by_choice, verdict: :not_announced } }
   if is_complete(by_choice, []) { return Audit { totals: by_choice, verdict: :agrees } }
 
-  explanations = best_explanations(edit evidence, proposal, count, by_choice)
+  base = Baseline { outcomes: count.outcomes }
+  explanations = best_explanations(edit evidence, proposal, base, by_choice)
   is_explained = explanations.size > 0 and explanations.all(found => found.explains(by_choice))
   prove every rival: Explanation {
     if is_shown_or_beaten(by_choice, explanations, rival)

@@ -4,9 +4,12 @@ import ./audit { Explanation, Verdict }
 import ./counting
 import ./export
 import ./helpers { today }
+import ./incidents
 import ./model { replay }
 import ./recount { Mistake, Shift }
-import ./worlds { Answer, Event, Motion, Person, World, busy_world }
+import ./worlds {
+  Answer, Event, Motion, Note, Person, World, busy_world, incidents_file, some_notes,
+}
 
 fn singles_and_pairs() -> List<List<Mistake>> {
   var all = List<List<Mistake>>()
@@ -20,8 +23,13 @@ fn singles_and_pairs() -> List<List<Mistake>> {
   all
 }
 
-fn expected_shifts(world: World, motion: Motion, mistakes: [Mistake]) -> List<Shift> {
-  (right, wrong) = (replay(world, motion), replay(world, motion, mistakes))
+fn expected_shifts(
+  world: World,
+  motion: Motion,
+  mistakes: [Mistake],
+  notes: [Note] = [],
+) -> List<Shift> {
+  (right, wrong) = (replay(world, motion, [], notes), replay(world, motion, mistakes, notes))
   var shifts = List<Shift>()
   for member, person in Person.all {
     (removed, added) = (right.answer(person), wrong.answer(person))
@@ -119,14 +127,34 @@ test "every recount changes the votes that the model's does" {
     world = busy_world(u64(seed))
     past = export.parse(world.export(), today())
     count = counting.count(past.members, past.proposals[0])
+    base = recount.baseline(past.members, past.proposals[0], count, Set())
     for mistakes in singles_and_pairs() {
-      shifts = recount.shifts(past.members, past.proposals[0], count, mistakes)
+      shifts = recount.shifts(past.members, past.proposals[0], base, mistakes)
       expect shifts == expected_shifts(world, :park, mistakes)
       if mistakes is [only] and not shifts.is_empty() { mattered.add(only) }
     }
   }
 
   expect mattered == Set.of(Mistake.all)
+}
+
+test "so does every recount on top of incidents" (seed: u64) {
+  (world, notes) = (busy_world(seed), some_notes(seed))
+  past = export.parse(world.export(), today())
+  log = incidents.parse("known.csv", incidents_file(notes), past)
+  for position, proposal in past.proposals {
+    motion = Motion.all[position]
+    count = counting.count(past.members, proposal)
+    base = recount.baseline(past.members, proposal, count, log.on(proposal))
+    for id, person in Person.all {
+      expect base.outcomes[id].choice() == replay(world, motion, [], notes).answer(person)?.name
+    }
+
+    for mistakes in singles_and_pairs() {
+      expect recount.shifts(past.members, proposal, base, mistakes)
+        == expected_shifts(world, motion, mistakes, notes)
+    }
+  }
 }
 
 test "a platform with one or two mistakes is never left unexplained" (

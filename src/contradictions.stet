@@ -11,7 +11,10 @@ spec fn is_agreeing(members: [Member], proposal: Proposal) -> Bool {
 spec fn is_fit(members: [Member], proposal: Proposal, mistakes: [Mistake]) -> Bool {
   count = counting.count(members, proposal)
   by_choice = totals.add_up(count.outcomes, proposal.announced)
-  closes_every_gap(by_choice, recount.shifts(members, proposal, count, mistakes))
+  closes_every_gap(
+    by_choice,
+    recount.shifts(members, proposal, Baseline { outcomes: count.outcomes }, mistakes),
+  )
 }
 
 spec fn contradicts(members: [Member], proposal: Proposal, mistakes: [Mistake]) -> Bool {
@@ -62,6 +65,7 @@ fn agrees(members: [Member], proposal: Proposal) -> Bool {
 }
 
 fn changes_a_total(members: [Member], proposal: Proposal, mistakes: [Mistake]) -> Bool {
-  shifts = recount.shifts(members, proposal, counting.count(members, proposal), mistakes)
+  base = recount.baseline(members, proposal, counting.count(members, proposal), Set())
+  shifts = recount.shifts(members, proposal, base, mistakes)
   gains(shifts).any((_, votes) => votes != 0)
 }

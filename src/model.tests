@@ -1,29 +1,55 @@
 // A slow model of the archive, written from SPEC.md, NOTES.md and README.md. It replays a world's
 // events day by day, and takes nothing from the program but the names of the mistakes.
 import ./recount { Mistake }
-import ./worlds { Action, Answer, Event, Motion, Person, Target, World, stamp }
+import ./worlds { Action, Answer, Event, Mishap, Motion, Note, Person, Target, World, stamp }
 
-// How things stood when one motion closed, as seen by a platform with these mistakes.
+// How things stood when one motion closed, as seen by a platform with these incidents and mistakes.
 pub type Model {
   world: World,
   motion: Motion,
   mistakes: List<Mistake>,
+  mishaps: List<Mishap>,
   gone: Set<Person> = Set(),
   votes: Map<Person, Answer?> = Map(),
   delegates: Map<(Person, Target), Person?> = Map(),
 }
 
-pub fn replay(world: World, motion: Motion, mistakes: [Mistake] = []) -> Model {
-  var model = Model { world, motion, mistakes }
+pub fn mishaps_on(motion: Motion, notes: [Note]) -> List<Mishap> {
+  has_own_closing = notes.any(note => note.on == motion and note.mishap is :closed_late(_))
+  var mishaps = List<Mishap>()
+  for note in notes {
+    is_replaced = has_own_closing and note.mishap is :closed_late(_)
+    if note.on == motion or (note.on is none and not is_replaced) {
+      mishaps.push_unique(note.mishap)
+    }
+  }
+
+  mishaps
+}
+
+pub fn replay(world: World, motion: Motion, mistakes: [Mistake] = [], notes: [Note] = []) -> Model {
+  var model = Model { world, motion, mistakes, mishaps: mishaps_on(motion, notes) }
   for event in world.events.sorted_by(event => event.day) {
-    if model.takes_in(event) { model.apply(event.who, event.action) }
+    if model.sees(event) and model.takes_in(event) { model.apply(event.who, event.action) }
   }
 
   model
 }
 
+fn Model.sees(self, event: Event) -> Bool {
+  scope = match event.action {
+    :vote(_, _) => return not @mishaps.has(:lost_vote(event.who))
+    :delegate(target, _) => target.scope
+    :delegate_all(_) => Target.everything.scope
+    :leave | :rejoin => return true
+  }
+
+  not @mishaps.has(:lost_delegations(event.who)) and not @mishaps.has(:ignored_scope(scope))
+}
+
 fn Model.takes_in(self, event: Event) -> Bool {
-  event.day < @motion.closing_day or match event.action {
+  days_late = @mishaps.sum(mishap => if mishap is :closed_late(days) { days } else { 0 })
+  event.day < @motion.closing_day + days_late or match event.action {
     :vote(_, _) => @mistakes.has(:late_votes) and event.day <= (@world.announced_on else 99)
     :delegate(_, _) | :delegate_all(_) =>
       @mistakes.has(:late_delegations) and event.day <= (@world.announced_on else 0)

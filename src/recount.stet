@@ -4,6 +4,7 @@ import time
 import ./chains { MemberId }
 import ./counting { Count, Outcome }
 import ./history { Choice, Delegation, Member, Proposal, Scope, Stance }
+import ./incidents { Incident }
 import ./timeline { Change, in_force }
 
 pub table Mistake     | description: Str {
@@ -25,10 +26,25 @@ pub table Mistake     | description: Str {
 // How one member's vote differs in a recount. A second vote is added without removing the first.
 pub data Shift { member: MemberId, removed: Choice?, added: Choice? }
 
+// A proposal's votes with its incidents, and no mistakes. Mistakes are tried on top of it.
+pub data Baseline { incidents: Set<Incident> = Set(), outcomes: List<Outcome> }
+
+// `actual` is the proposal's real count.
+pub fn baseline(
+  members: [Member],
+  proposal: Proposal,
+  take actual: Count,
+  take incidents: Set<Incident>,
+) -> Baseline {
+  if incidents.is_empty() { return Baseline { outcomes: take actual.outcomes } }
+  outcomes = Platform.new(proposal, incidents, []).count(members)
+  Baseline { incidents, outcomes }
+}
+
 // What a voter is also counted for: their delegate's vote, if one more step is within the limit.
-spec fn Platform.doubled(self, member: Member, recounted: [Outcome]) -> Choice? {
+spec fn Platform.doubled(self, id: MemberId, member: Member, recounted: [Outcome]) -> Choice? {
   if not @mistakes.has(:counted_twice) { return none }
-  (choice, steps) = match try recounted.get((try @delegation(member)).delegate) {
+  (choice, steps) = match try recounted.get((try @delegation(id, member)).delegate) {
     :personal(own) => (own, 0)
     :delegated(vote) => (vote.choice, Int(vote.steps))
     :too_far(_, _) | :dead_end(_) | :circle | :absent => return none
@@ -41,46 +57,46 @@ spec fn Platform.doubled(self, member: Member, recounted: [Outcome]) -> Choice? 
 spec fn Platform.shifts_up_to(
   self,
   members: [Member],
-  actual: [Outcome],
+  base: [Outcome],
   recounted: [Outcome],
   size: Int,
 ) -> [Shift] {
   decreases max(size, 0)
 
   id = MemberId.of(size - 1) else return []
-  if id >= members.size or id >= actual.size or id >= recounted.size { return [] }
-  var found = @shifts_up_to(members, actual, recounted, id)
-  change = Shift { member: id, removed: actual[id].choice(), added: recounted[id].choice() }
+  if id >= members.size or id >= base.size or id >= recounted.size { return [] }
+  var found = @shifts_up_to(members, base, recounted, id)
+  change = Shift { member: id, removed: base[id].choice(), added: recounted[id].choice() }
   if change.removed != change.added { found = found + [change] }
-  if recounted[id] is :personal(_) and @doubled(members[id], recounted) is some(choice) {
+  if recounted[id] is :personal(_) and @doubled(id, members[id], recounted) is some(choice) {
     found = found + [Shift { member: id, removed: none, added: choice }]
   }
 
   found
 }
 
-// `actual` is the proposal's real count.
 pub fn shifts(
   members: [Member],
   proposal: Proposal,
-  actual: Count,
+  base: Baseline,
   mistakes: [Mistake],
 ) -> List<Shift> {
   // Every vote that the mistakes would change is named once, and no other is.
-  spec faulty = Platform.new(proposal, mistakes)
-  claim result == faulty.shifts_up_to(members, actual.outcomes, faulty.count(members), members.size)
+  spec faulty = Platform.new(proposal, base.incidents, mistakes)
+  claim result == faulty.shifts_up_to(members, base.outcomes, faulty.count(members), members.size)
 
-  platform = Platform.new(proposal, mistakes)
+  platform = Platform.new(proposal, base.incidents, mistakes)
   recounted = platform.count(members)
 
   var found = List<Shift>()
   for id, member in members {
-    invariant found == platform.shifts_up_to(members, actual.outcomes, recounted, id)
+    invariant found == platform.shifts_up_to(members, base.outcomes, recounted, id)
 
-    removed = actual.outcomes[id].choice()
+    removed = base.outcomes[id].choice()
     added = recounted[id].choice()
     if removed != added { found.push(Shift { member: id, removed, added }) }
-    if recounted[id] is :personal(_) and platform.second_vote(member, recounted) is some(choice) {
+    if recounted[id] is :personal(_)
+        and platform.second_vote(id, member, recounted) is some(choice) {
       found.push(Shift { member: id, removed: none, added: choice })
     }
   }
@@ -88,10 +104,12 @@ pub fn shifts(
   found
 }
 
-// The rules that a platform with these mistakes would have applied to one proposal.
+// The rules that a platform with these incidents and mistakes would have applied to one proposal.
 type Platform {
   proposal: read Proposal,
+  incidents: read Set<Incident>,
   mistakes: [Mistake],
+  closed_at: Moment,
   votes_until: Moment,
   delegations_until: Moment,
   chain_limit: Size?,
@@ -100,14 +118,17 @@ type Platform {
 // Later than any time that an export can hold.
 const end_of_time = Moment.from_ms(time.max_millis + 1)
 
-// Nothing done after the announcement can have been in it. If its time isn't known, any late vote
-// on the proposal is suspect, but no late delegation is, since those go on changing for years.
-fn Platform.new(proposal: Proposal, mistakes: [Mistake]) -> Platform {
-  closed_at = proposal.closed_at
-  after_announcement = proposal.announced_at.map(at => at + 1us)
+// Nothing done after the announcement can have been in it, unless an incident moves the closing
+// past it. If its time isn't known, any late vote on the proposal is suspect, but no late
+// delegation is, since those go on changing for years.
+fn Platform.new(proposal: Proposal, incidents: Set<Incident>, mistakes: [Mistake]) -> Platform {
+  closed_at = moved_closing(proposal, incidents)
+  after_announcement = proposal.announced_at.map(at => max(at + 1us, closed_at))
   Platform {
     proposal,
+    incidents,
     mistakes,
+    closed_at,
     votes_until: if mistakes.has(:late_votes) {
       after_announcement else end_of_time
     } else {
@@ -122,6 +143,14 @@ fn Platform.new(proposal: Proposal, mistakes: [Mistake]) -> Platform {
   }
 }
 
+fn moved_closing(proposal: Proposal, incidents: Set<Incident>) -> Moment {
+  for incident in incidents {
+    if incident is :closed_late(seconds) { return proposal.closed_at + 1s * seconds }
+  }
+
+  proposal.closed_at
+}
+
 fn mistaken_limit(limit: Size?, mistakes: [Mistake]) -> Size? {
   if mistakes.has(:no_delegations) { return 0 }
   if mistakes.has(:one_step) { return 1 }
@@ -134,28 +163,27 @@ fn mistaken_limit(limit: Size?, mistakes: [Mistake]) -> Size? {
 }
 
 fn Platform.count(self, members: [Member]) -> List<Outcome> {
-  spec stances = members.map(member => @stance(member))
+  spec stances = List.filled_by(members.size, id => @stance(id, members[id]))
   claim result.size == members.size
   claim every id, outcome in result { counting.is_fair(stances, @chain_limit, id, outcome) }
 
-  counting.resolve(members.map(member => @stance(member)), @chain_limit)
+  counting.resolve(List.filled_by(members.size, id => @stance(id, members[id])), @chain_limit)
 }
 
-fn Platform.stance(self, member: Member) -> Stance {
-  if not @mistakes.has(:non_members) and not member.is_eligible(@proposal.closed_at) {
-    return :not_a_member
-  }
+fn Platform.stance(self, id: MemberId, member: Member) -> Stance {
+  if not @mistakes.has(:non_members) and not member.is_eligible(@closed_at) { return :not_a_member }
 
-  vote = @vote(member)
+  vote = @vote(id, member)
   if (vote is none or @mistakes.has(:delegation_first))
-      and @delegation(member) is some(delegation) {
+      and @delegation(id, member) is some(delegation) {
     return :delegated(delegation)
   }
 
   :voted(vote else return :silent)
 }
 
-fn Platform.vote(self, member: Member) -> Choice? {
+fn Platform.vote(self, id: MemberId, member: Member) -> Choice? {
+  if @incidents.has(:lost_vote(id)) { return none }
   changes = member.vote_changes(@proposal)
   if not @mistakes.has(:first_vote) { return in_force(changes, @votes_until) }
   cast = without_withdrawals(changes)
@@ -163,10 +191,12 @@ fn Platform.vote(self, member: Member) -> Choice? {
   if first.at < @votes_until { first.value } else { none }
 }
 
-fn Platform.delegation(self, member: Member) -> Delegation? {
+fn Platform.delegation(self, id: MemberId, member: Member) -> Delegation? {
+  if @incidents.has(:lost_delegations(id)) { return none }
   var scopes = [Scope.proposal, :topic, :everything]
   if @mistakes.has(:broadest_first) { scopes.reverse() }
   for scope in scopes {
+    if @incidents.has(:ignored_scope(scope)) { continue }
     changes = member.delegation_changes(@proposal, scope)
     standing = if @mistakes.has(:revocations_ignored) {
       in_force(without_withdrawals(changes), @delegations_until)
@@ -181,9 +211,9 @@ fn Platform.delegation(self, member: Member) -> Delegation? {
 }
 
 // The vote that a member who voted is also given through their delegate.
-fn Platform.second_vote(self, member: Member, outcomes: [Outcome]) -> Str? {
+fn Platform.second_vote(self, id: MemberId, member: Member, outcomes: [Outcome]) -> Str? {
   if not @mistakes.has(:counted_twice) { return none }
-  through = outcomes[(try @delegation(member)).delegate]
+  through = outcomes[(try @delegation(id, member)).delegate]
   steps = 1 + if through is :delegated(vote) { vote.steps } else { 0 }
   if @chain_limit is some(most) and steps > most { none } else { through.choice() }
 }
@@ -192,42 +222,49 @@ fn without_withdrawals<T: Copy>(changes: [Change<T>]) -> List<Change<T>> {
   changes.filter(change => change.value is not none)
 }
 
-// A recount departs from the real rules only where one of its mistakes says so. So nothing else can
-// creep into it, and be blamed on them.
+// A recount departs from the real rules only where one of its incidents or mistakes says so. So
+// nothing else can creep into it, and be blamed on them.
 pub proof fn only_the_named_mistakes_are_made(
+  id: MemberId,
   member: Member,
   proposal: Proposal,
+  incidents: Set<Incident>,
   mistakes: [Mistake],
   outcomes: [Outcome],
 ) {
-  spec platform = Platform.new(proposal, mistakes)
+  spec platform = Platform.new(proposal, incidents, mistakes)
+  spec moved = Proposal { ..proposal, closed_at: moved_closing(proposal, incidents) }
   spec keeps_votes = not mistakes.any(mistake => mistake is :late_votes | :first_vote)
+    and not incidents.has(:lost_vote(id))
   spec keeps_delegations = not mistakes.any(
     mistake => mistake is :late_delegations | :revocations_ignored | :broadest_first
   )
+    and not incidents.has(:lost_delegations(id))
+    and not Scope.all.any(scope => incidents.has(:ignored_scope(scope)))
 
-  claim if keeps_votes { platform.vote(member) == member.vote(proposal) }
-  claim if keeps_delegations { platform.delegation(member) == member.delegation(proposal) }
+  claim if incidents.is_empty() { moved.closed_at == proposal.closed_at }
+  claim if keeps_votes { platform.vote(id, member) == member.vote(moved) }
+  claim if keeps_delegations { platform.delegation(id, member) == member.delegation(moved) }
   claim if keeps_votes
       and keeps_delegations
       and not mistakes.any(mistake => mistake is :non_members | :delegation_first) {
-    platform.stance(member) == member.stance(proposal)
+    platform.stance(id, member) == member.stance(moved)
   }
 
   // These hold whatever else is mistaken.
-  claim (platform.stance(member) is :not_a_member)
-    == not (member.is_eligible(proposal.closed_at) or mistakes.has(:non_members))
-  claim match platform.stance(member) {
+  claim (platform.stance(id, member) is :not_a_member)
+    == not (member.is_eligible(moved.closed_at) or mistakes.has(:non_members))
+  claim match platform.stance(id, member) {
     :not_a_member => true
-    :voted(choice) => platform.vote(member) == choice
-    :delegated(delegation) => platform.delegation(member) == delegation
-      and (platform.vote(member) is none or mistakes.has(:delegation_first))
-    :silent => platform.vote(member) is none and platform.delegation(member) is none
+    :voted(choice) => platform.vote(id, member) == choice
+    :delegated(delegation) => platform.delegation(id, member) == delegation
+      and (platform.vote(id, member) is none or mistakes.has(:delegation_first))
+    :silent => platform.vote(id, member) is none and platform.delegation(id, member) is none
   }
 
   claim platform.chain_limit == proposal.chain_limit or any mistake in mistakes {
     mistake is :no_delegations | :one_step | :no_chain_limit | :limit_too_long | :limit_too_short
   }
 
-  claim platform.second_vote(member, outcomes) is none or mistakes.has(:counted_twice)
+  claim platform.second_vote(id, member, outcomes) is none or mistakes.has(:counted_twice)
 }

@@ -1,8 +1,14 @@
 import ./helpers { day, park, person }
 
 // Each shift is written as "member removed>added".
-fn recounted(members: [Member], mistakes: [Mistake], proposal: Proposal = park()) -> Text {
-  shifts(members, proposal, counting.count(members, proposal), mistakes)
+fn recounted(
+  members: [Member],
+  mistakes: [Mistake],
+  proposal: Proposal = park(),
+  known: [Incident] = [],
+) -> Text {
+  base = baseline(members, proposal, counting.count(members, proposal), Set.of(known))
+  shifts(members, proposal, base, mistakes)
     .map(shift => "{members[shift.member].name} {shift.removed else ""}>{shift.added else ""}")
     .join(", ")
 }
@@ -69,4 +75,28 @@ test "each mistake about the chain limit" {
   expect recounted(members, [], proposal) == ""
   expect recounted(members, [:limit_too_long], proposal) == "4 >yes"
   expect recounted(members, [:no_chain_limit], proposal) == "4 >yes, 5 >yes"
+}
+
+test "late changes are taken in up to the announcement, but never stop before a moved closing" {
+  members = [
+    ann(),
+    person("bo", votes: [(9, "no")]),
+    person("cy", votes: [(12, "no")]),
+    person("dee", delegates: [(9, 0)]),
+    person("eli", delegates: [(12, 0)]),
+  ]
+  late = [Mistake.late_votes, :late_delegations]
+  expect recounted(members, late, announced_on(11), [:closed_late(3 * 86_400)]) == ""
+  expect recounted(members, late, announced_on(11), [:closed_late(-86_400)]) == "bo >no, dee >yes"
+  expect recounted(members, late, known: [:closed_late(-86_400)]) == "bo >no, cy >no"
+}
+
+test "no mistake brings back what an incident lost" {
+  members = [
+    ann(),
+    person("bo", votes: [(1, "no"), (2, "yes"), (11, "abstain")]),
+    person("cy", votes: [(1, "no")], delegates: [(1, 0), (2, none), (3, 0), (11, 1)]),
+  ]
+  lost = each(Incident.lost_delegations(2), Incident.ignored_scope(:everything))
+  expect recounted(members, [each(Mistake.all)], announced_on(12), [:lost_vote(1), lost]) == ""
 }

@@ -140,6 +140,50 @@ pub fn busy_world(seed: u64) -> World {
   world
 }
 
+// A closing moves by whole days, so that it often ties with an event.
+pub type Mishap =
+  | closed_late(days: Int)
+  | lost_vote(Person)
+  | lost_delegations(Person)
+  | ignored_scope(Text)
+
+// A row of the incidents file.
+pub data Note { on: Motion?, mishap: Mishap }
+
+// The incident and its detail, as the file and the report give them.
+pub fn Mishap.cells(self) -> List<Text> {
+  match self {
+    :closed_late(days) => ["closed_late", "{days * 86_400}"]
+    :lost_vote(person) => ["lost_vote", person.name]
+    :lost_delegations(person) => ["lost_delegations", person.name]
+    :ignored_scope(scope) => ["ignored_scope", scope]
+  }
+}
+
+pub fn incidents_file(notes: [Note]) -> Text {
+  rows = notes.map(note => "{note.on?.name else ""},{note.mishap.cells().join(",")}\n")
+  "proposal,incident,detail\n{rows.join("")}"
+}
+
+// One to six rows, with no second `closed_late` for a cell, since the program refuses that.
+pub fn some_notes(seed: u64) -> List<Note> {
+  var rng = random.new(~seed), notes = List<Note>(), moved = List<Motion?>()
+  for _ in 0..1 + rng.below(6) {
+    on = Motion.all.get(rng.below(6))
+    mishap: Mishap = match rng.below(7) {
+      0..=2 if not moved.has(on) => :closed_late(rng.below(7) - 3)
+      0..=4 => :lost_vote(pick(edit rng, Person.all))
+      5 => :lost_delegations(pick(edit rng, Person.all))
+      else => :ignored_scope(pick(edit rng, Target.all).scope)
+    }
+
+    if mishap is :closed_late(_) { moved.push(on) }
+    notes.push(Note { on, mishap })
+  }
+
+  notes
+}
+
 fn pick<T: Copy + Owned>(edit rng: random.Rng, choices: [T]) -> T {
   choices[rng.below(choices.size)]
 }
