@@ -1,8 +1,10 @@
-// Looks for the mistakes that account for the differences from one proposal's announced totals.
+// Looks for the incidents and mistakes that account for the differences from one proposal's
+// announced totals.
 part audit_proofs, contradictions
 
 import ./counting { Count }
 import ./history { Choice, History, Member, Proposal }
+import ./incidents { Incident, IncidentLog }
 import ./recount { Baseline, Mistake, Shift }
 import ./totals { Total, Totals, total_for }
 
@@ -12,11 +14,18 @@ pub data Explanation { mistakes: List<Mistake>, shifts: List<Shift>, contradicte
 
 pub fn Explanation.is_contradicted(self) -> Bool { @contradicted_by is not none }
 
-pub type Verdict = not_announced | agrees | explained | unexplained
+pub type Verdict = not_announced | agrees | explained_by_incidents | explained | unexplained
 
 // The explanations are equally good, so the totals can't tell them apart. If the verdict is
 // `unexplained`, there are none, or they account for only a part, or they're all contradicted.
-pub data Audit { totals: Totals, verdict: Verdict, explanations: List<Explanation> = [] }
+// Their shifts come on top of the incidents'. Only a proposal that differs has either.
+pub data Audit {
+  totals: Totals,
+  verdict: Verdict,
+  incidents: List<Incident> = [],
+  incident_shifts: List<Shift> = [],
+  explanations: List<Explanation> = [],
+}
 
 // How many more votes the choice has after these shifts.
 spec fn gain(shifts: [Shift], choice: Text) -> Int {
@@ -206,7 +215,8 @@ fn best_explanations(
   by_choice: Totals,
 ) -> List<Explanation> {
   spec past = (old evidence).past
-  claim identical(evidence.past, past)
+  spec log = (old evidence).log
+  claim identical(evidence.past, past) and identical(evidence.log, log)
   claim are_the_best(past, proposal, base, by_choice, result)
 
   var search = Search {}
@@ -283,17 +293,23 @@ fn pairs_of_mistakes() -> List<List<Mistake>> {
 
 pub fn audit(edit evidence: Evidence, proposal: Proposal, count: Count) -> Audit {
   spec past = (old evidence).past
-  spec start = Baseline { outcomes: count.outcomes }
-  claim identical(evidence.past, past)
+  spec log = (old evidence).log
+  spec start = recount.baseline(past.members, proposal, count, log.on(proposal))
+  spec start_totals = totals.add_up(start.outcomes, proposal.announced)
+  claim identical(evidence.past, past) and identical(evidence.log, log)
   claim result.totals == totals.add_up(count.outcomes, proposal.announced)
   claim (result.verdict is :not_announced) == proposal.announced.is_empty()
   claim (result.verdict is :agrees)
     == (not proposal.announced.is_empty() and closes_every_gap(result.totals, []))
 
   // Nobody is told that a difference is explained unless the votes that are named add up to it.
+  claim if result.verdict is :explained_by_incidents {
+    closes_every_gap(result.totals, result.incident_shifts)
+  }
+
   claim if result.verdict is :explained {
     result.explanations.size > 0 and every explanation in result.explanations {
-      closes_every_gap(result.totals, explanation.shifts)
+      closes_every_gap(result.totals, result.incident_shifts + explanation.shifts)
     }
   }
 
@@ -304,8 +320,13 @@ pub fn audit(edit evidence: Evidence, proposal: Proposal, count: Count) -> Audit
     }
   }
 
+  // If the platform did just what the incidents say, they explain any difference.
+  claim if not proposal.announced.is_empty() and closes_every_gap(start_totals, []) {
+    result.verdict is :agrees | :explained_by_incidents
+  }
+
   claim if result.verdict is :explained | :unexplained {
-    are_the_best(past, proposal, start, result.totals, result.explanations)
+    are_the_best(past, proposal, start, start_totals, result.explanations)
   } else {
     result.explanations.is_empty()
   }
@@ -316,7 +337,7 @@ pub fn audit(edit evidence: Evidence, proposal: Proposal, count: Count) -> Audit
     every mistakes: List<Mistake> {
       if is_candidate(mistakes)
           and known_shifts(past.members, proposal, start, mistakes) is some(shifts)
-          and closes_every_gap(result.totals, shifts) {
+          and closes_every_gap(start_totals, shifts) {
         any other in past.proposals { contradicts(past.members, other, mistakes) }
       }
     }
@@ -326,7 +347,7 @@ pub fn audit(edit evidence: Evidence, proposal: Proposal, count: Count) -> Audit
   claim every mistakes: List<Mistake> {
     if is_candidate(mistakes)
         and known_shifts(past.members, proposal, start, mistakes) is some(shifts)
-        and closes_every_gap(result.totals, shifts)
+        and closes_every_gap(start_totals, shifts)
         and every other in past.proposals {
           other.announced.is_empty() or is_fit(past.members, other, mistakes)
         } {
@@ -338,22 +359,28 @@ pub fn audit(edit evidence: Evidence, proposal: Proposal, count: Count) -> Audit
   if proposal.announced.is_empty() { return Audit { totals: by_choice, verdict: :not_announced } }
   if is_complete(by_choice, []) { return Audit { totals: by_choice, verdict: :agrees } }
 
-  base = Baseline { outcomes: count.outcomes }
-  explanations = best_explanations(edit evidence, proposal, base, by_choice)
-  is_explained = explanations.size > 0 and explanations.all(found => found.explains(by_choice))
+  base = recount.baseline(evidence.past.members, proposal, count, evidence.log.on(proposal))
+  base_totals = totals.add_up(base.outcomes, proposal.announced)
+  found = Audit {
+    totals: by_choice,
+    verdict: :explained_by_incidents,
+    incidents: base.incidents.keys(),
+    incident_shifts: base.shifts_from(count),
+  }
+
+  if is_complete(base_totals, []) { return found }
+
+  explanations = best_explanations(edit evidence, proposal, base, base_totals)
+  is_explained = explanations.size > 0 and explanations.all(each => each.explains(base_totals))
   prove every rival: Explanation {
-    if is_shown_or_beaten(by_choice, explanations, rival)
-        and closes_every_gap(by_choice, rival.shifts)
+    if is_shown_or_beaten(base_totals, explanations, rival)
+        and closes_every_gap(base_totals, rival.shifts)
         and not rival.is_contradicted() {
       is_explained
     }
   } by {
-    only_a_fit_beats_a_fit(by_choice, explanations, rival)
+    only_a_fit_beats_a_fit(base_totals, explanations, rival)
   }
 
-  Audit {
-    totals: by_choice,
-    verdict: if is_explained { :explained } else { :unexplained },
-    explanations,
-  }
+  Audit { ..found, verdict: if is_explained { :explained } else { :unexplained }, explanations }
 }

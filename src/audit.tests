@@ -13,7 +13,8 @@ fn members() -> List<Member> {
 fn audit_of(group: [Member], announced: [(Text, Size)]) -> (Verdict, List<List<Mistake>>) {
   proposal = Proposal { ..park(), announced: Map.of_pairs(announced) }
   past = History { members: group, proposals: [proposal] }
-  var evidence = Evidence(past)
+  log = IncidentLog {}
+  var evidence = Evidence(past, log)
   found = audit(edit evidence, proposal, counting.count(group, proposal))
   (found.verdict, found.explanations.map(explanation => explanation.mistakes))
 }

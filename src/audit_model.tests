@@ -98,7 +98,8 @@ pub fn expected_audit(world: World, motion: Motion) -> (Verdict, List<Explanatio
 // Returns an audit for each motion.
 fn audits(world: World) -> List<audit.Audit> {
   past = export.parse(world.export(), today())
-  var evidence = audit.Evidence(past)
+  log = incidents.IncidentLog {}
+  var evidence = audit.Evidence(past, log)
   past.proposals.map(
     proposal => audit.audit(edit evidence, proposal, counting.count(past.members, proposal))
   )

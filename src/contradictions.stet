@@ -29,6 +29,7 @@ spec fn first_to_contradict(past: History, mistakes: [Mistake]) -> Text? {
 // then it's kept, or every proposal that differs would count all the others again.
 pub type Evidence {
   past: read History,
+  log: read IncidentLog,
   agreement: List<Bool> = [],  // For as many of the first proposals as have been needed.
   answers: Map<List<Mistake>, Text?> = Map(),
 }
@@ -37,11 +38,11 @@ pub type Evidence {
   }
   claim every mistakes, answer in @answers { answer == first_to_contradict(@past, mistakes) }
 
-pub fn Evidence.new(past: History) -> Evidence { Evidence { past } }
+pub fn Evidence.new(past: History, log: IncidentLog) -> Evidence { Evidence { past, log } }
 
 // Returns the name of the first proposal that contradicts the mistakes.
 fn Evidence.first_contradiction(edit self, mistakes: [Mistake]) -> Text? {
-  claim identical(@past, old @past)
+  claim identical(@past, old @past) and identical(@log, old @log)
   claim result == first_to_contradict(@past, mistakes)
 
   if @answers.get(mistakes) is some(known) { return known }

@@ -1,4 +1,4 @@
-// direct-votes EXPORT ARCHIVE
+// direct-votes EXPORT ARCHIVE [--incidents FILE]
 //
 // This is the only module that touches files.
 import cli
@@ -9,6 +9,7 @@ import ./audit { Verdict }
 import ./counting { Count }
 import ./export { Export, InvalidExport }
 import ./history { History, Member, Proposal }
+import ./incidents { IncidentLog }
 import ./records
 import ./report
 import ./votes_file
@@ -26,11 +27,14 @@ claim before file_trees.save_tree_with(_, options, _) {
 
 // Turns a platform's votes and delegations into one direct vote for each member and proposal.
 data Options {
-  export: cli.File,   // the folder with the old platform's CSV files
-  archive: cli.File,  // the folder to create
+  export: cli.File,      // the folder with the old platform's CSV files
+  archive: cli.File,     // the folder to create
+  incidents: cli.File?,  // a CSV file of what you know went wrong on the old platform
 }
 
-Options is cli.Cli { export as "EXPORT", archive as "ARCHIVE" }
+Options is cli.Cli {
+  export as "EXPORT", archive as "ARCHIVE", incidents as "--incidents FILE"
+}
 
 const exit_unexplained: u8 = 1
 const exit_bad_input: u8 = 2
@@ -48,9 +52,14 @@ fn load(folder: Path) -> History {
   export.parse(texts, Clock.now())
 }
 
+fn load_incidents(file: cli.File?, past: History) -> IncidentLog {
+  given = file else return IncidentLog {}
+  incidents.parse("{given}", io.read_text(given.path()), past)
+}
+
 // The folder appears whole or not at all, and only if its name is free. Returns each proposal's
 // verdict.
-fn save(folder: Path, past: History) -> List<Verdict> {
+fn save(folder: Path, past: History, log: IncidentLog) -> List<Verdict> {
   proved require past.has_unique_names()
 
   var verdicts = List<Verdict>()
@@ -60,7 +69,7 @@ fn save(folder: Path, past: History) -> List<Verdict> {
     add_records(edit tree, "uncounted.csv", records.uncounted_header, past, records.uncounted_rows)
     add_records(edit tree, "totals.csv", records.totals_header, past, records.total_rows)
     tree.add_file("report.txt", fill: add => {
-      var evidence = audit.Evidence(past)
+      var evidence = audit.Evidence(past, log)
       for proposal in past.proposals {
         count = counting.count(past.members, proposal)
         found = audit.audit(edit evidence, proposal, count)
@@ -99,14 +108,18 @@ fn main() -> u8 {
   claim file_trees.save_tree_with.calls.size <= 1
 
   options = cli.read<Options>("direct-votes") catch e { return cli.report(e) }
-  past = load(options.export.path()) catch e {
+  (past, log) = {
+    loaded = load(options.export.path())
+    known = load_incidents(options.incidents, loaded)
+    (loaded, known)
+  } catch e {
     return match e {
       io.Error(reason) => stop(exit_bad_input, "{reason}")
       InvalidExport(invalid) => stop(exit_bad_input, "{invalid.file}: {invalid.detail}")
     }
   }
 
-  verdicts = save(options.archive.path(), past) catch e {
+  verdicts = save(options.archive.path(), past, log) catch e {
     return stop(exit_not_saved, "couldn't create {options.archive}: {e}")
   }
 

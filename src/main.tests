@@ -530,3 +530,165 @@ test "a pair can be contradicted too" with scenarios {
       """
   })
 }
+
+// An export as in the cases of the ticket on incidents. Each field has a file's rows.
+data SmallExport {
+  announced: Text,
+  votes: List<Text>,
+  delegations: List<Text> = [],
+  members: List<Text>,
+  proposals: List<Text> = [park_row, buses_row],
+}
+
+const park_row = "park,,2024-01-11T00:00:00Z,,2024-01-11T02:00:00Z"
+const buses_row = "buses,,2024-01-21T00:00:00Z,,2024-01-21T02:00:00Z"
+
+fn write_rows(path: Str, header: Str, rows: [Text]) {
+  write_file(path, "{header}\n{rows.join("\n")}")
+}
+
+fn run_with_incidents(rows: [Text]) -> CommandResult {
+  write_rows("known.csv", "proposal,incident,detail", rows)
+  run_command("old new --incidents known.csv")
+}
+
+fn SmallExport.run(self, known: [Text]) -> CommandResult {
+  write_rows("old/members.csv", "member,joined_at,left_at", @members)
+  write_rows("old/proposals.csv", "proposal,topic,closed_at,chain_limit,announced_at", @proposals)
+  write_rows("old/votes.csv", "at,member,proposal,choice", @votes)
+  write_rows("old/delegations.csv", "at,member,scope,target,delegate", @delegations)
+  write_file("old/announced.csv", "proposal,choice,votes\n{@announced}")
+  run_with_incidents(known)
+}
+
+fn founders(names: [Text]) -> List<Text> { names.map(name => "{name},2024-01-01T00:00:00Z,") }
+
+// Each vote is a member and their choice, and is cast at the start of this day in January.
+fn votes_on(proposal: Str, day: Int, votes: [(Text, Text)]) -> List<Text> {
+  votes.map(
+    ((member, choice)) => "2024-01-{day.zero_pad(2)}T00:00:00Z,{member},{proposal},{choice}"
+  )
+}
+
+fn from_the_start(delegations: [Text]) -> List<Text> {
+  delegations.map(cells => "2024-01-02T00:00:00Z,{cells}")
+}
+
+const by_incidents = "differs from the announced totals, explained by incidents"
+
+test "a lost vote lets the member's delegation apply" with scenarios {
+  votes: List<(Text, Text)> = [("ann", "yes"), ("cy", "no"), ("di", "yes")]
+  files = SmallExport {
+    members: founders(["ann", "bo", "cy", "di"]),
+    votes: votes_on("park", 6, votes) + votes_on("buses", 16, votes),
+    delegations: from_the_start(["bo,everything,,ann", "ann,everything,,cy"]),
+    announced: yes_and_no("park", 3, 1) + yes_and_no("buses", 1, 3),
+  }
+
+  stdout = "Proposals archived: 2\n  agrees with the announced totals: 1\n  {by_incidents}: 1\n"
+  scenarios.run(main, autostart: false, () => {
+    expect files.run(["buses,lost_vote,ann"]) == CommandResult { stdout }
+    expect section_on("buses") == """
+      buses: differs from the announced totals, explained by incidents
+        Closed at 2024-01-21T00:00:00Z, with 4 votes from 4 eligible.
+        "yes": 3 (2 personal, 1 delegated), but announced as 1
+        "no": 1 (1 personal, 0 delegated), but announced as 3
+        Incident: lost_vote ann
+          ann: -1 "yes", +1 "no"
+          bo: -1 "yes", +1 "no"
+      """
+  })
+}
+
+test "a moved closing applies to votes, delegations and membership" with scenarios {
+  files = SmallExport {
+    members: founders(["ann", "bo", "cy", "di"]) + ["eli,2024-01-11T00:01:40Z,"],
+    votes: [
+      "2024-01-06T00:00:00Z,ann,park,yes",
+      "2024-01-11T00:04:59Z,bo,park,no",
+      "2024-01-11T00:05:00Z,cy,park,no",
+      "2024-01-11T00:03:20Z,eli,park,yes",
+      "2024-01-20T22:59:59Z,ann,buses,yes",
+      "2024-01-20T23:00:00Z,bo,buses,no",
+      "2024-01-21T00:00:10Z,cy,buses,abstain",
+    ],
+    delegations: ["2024-01-11T00:01:00Z,di,everything,,ann"],
+    announced: yes_and_no("park", 3, 1) + "buses,yes,2\n",
+  }
+
+  scenarios.run(main, autostart: false, () => {
+    expect files.run([",closed_late,300", "buses,closed_late,-3600"])
+      == CommandResult { stdout: "Proposals archived: 2\n  {by_incidents}: 2\n" }
+    expect findings_on("park")
+      == "Incident: closed_late 300\n  bo: +1 \"no\"\n  di: +1 \"yes\"\n  eli: +1 \"yes\""
+    expect findings_on("buses") == "Incident: closed_late -3600\n  bo: -1 \"no\""
+  })
+}
+
+test "an ignored scope and lost delegations add together, each once" with scenarios {
+  votes: List<(Text, Text)> = [("ann", "yes"), ("cy", "no")]
+  files = SmallExport {
+    members: founders(["ann", "bo", "cy", "di", "eli"]),
+    proposals: [
+      "park,green,2024-01-11T00:00:00Z,,2024-01-11T02:00:00Z",
+      "buses,green,2024-01-21T00:00:00Z,,2024-01-21T02:00:00Z",
+      "fees,,2024-01-31T00:00:00Z,,2024-01-31T02:00:00Z",
+    ],
+    votes: votes_on("park", 6, votes) + votes_on("buses", 16, votes) + votes_on("fees", 26, votes),
+    delegations: from_the_start([
+      "bo,everything,,ann", "bo,topic,green,cy", "di,topic,green,cy", "eli,everything,,ann",
+      "eli,proposal,buses,cy",
+    ]),
+    announced: yes_and_no("park", 3, 1) + yes_and_no("buses", 2, 1),
+  }
+
+  stdout = "Proposals archived: 3\n  no totals were announced: 1\n  {by_incidents}: 2\n"
+  scenarios.run(main, autostart: false, () => {
+    expect files.run([
+      ",ignored_scope,topic", "buses,lost_delegations,eli", "park,ignored_scope,topic",
+    ]) == CommandResult { stdout }
+    expect findings_on("park")
+      == "Incident: ignored_scope topic\n  bo: -1 \"no\", +1 \"yes\"\n  di: -1 \"no\""
+    expect findings_on("buses") == """
+      Incident: ignored_scope topic
+      Incident: lost_delegations eli
+        bo: -1 "no", +1 "yes"
+        di: -1 "no"
+        eli: -1 "no"
+      """
+    expect findings_on("fees") == ""
+  })
+}
+
+fn three_voters() -> SmallExport {
+  SmallExport {
+    members: founders(["ann", "bo", "cy"]),
+    proposals: [park_row],
+    votes: votes_on("park", 6, [("ann", "yes"), ("bo", "no"), ("cy", "abstain")]),
+    announced: "park,yes,1\npark,abstain,1\n",
+  }
+}
+
+test "incidents are taken together, though one alone would explain the difference" with scenarios {
+  stdout = "Proposals archived: 1\n  differs from the announced totals, UNEXPLAINED: 1\n"
+  scenarios.run(main, autostart: false, () => {
+    expect three_voters().run(["park,lost_vote,bo", "park,lost_vote,cy"])
+      == CommandResult { exit_code: 1, stdout }
+    expect section_on("park").ends_with("these:\n    \"abstain\": 1 more announced")
+  })
+}
+
+test "bad incidents write nothing" with scenarios {
+  stderr = "direct-votes: known.csv: \"zed\" isn't in members.csv, on line 3\n"
+  scenarios.run(main, autostart: false, () => {
+    expect three_voters().run(["park,lost_vote,bo", "park,lost_vote,zed"])
+      == CommandResult { exit_code: 2, stderr }
+    write_file("binary.csv", [0xff])
+    for file in ["missing.csv", "binary.csv", "old"] {
+      run = run_command("old new --incidents {file}")
+      expect run.exit_code == 2 and run.stdout == "" and run.stderr.contains(file)
+    }
+
+    expect read_file("new/votes.csv") is none
+  })
+}

@@ -41,6 +41,17 @@ pub fn baseline(
   Baseline { incidents, outcomes }
 }
 
+// The votes that the incidents together change. `actual` is the proposal's real count.
+pub fn Baseline.shifts_from(self, actual: Count) -> List<Shift> {
+  var found = List<Shift>()
+  for id, outcome in @outcomes {
+    (removed, added) = (actual.outcomes[id].choice(), outcome.choice())
+    if removed != added { found.push(Shift { member: id, removed, added }) }
+  }
+
+  found
+}
+
 // What a voter is also counted for: their delegate's vote, if one more step is within the limit.
 spec fn Platform.doubled(self, id: MemberId, member: Member, recounted: [Outcome]) -> Choice? {
   if not @mistakes.has(:counted_twice) { return none }

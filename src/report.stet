@@ -5,7 +5,9 @@ import ./audit { Audit, Explanation, Verdict }
 import ./chains
 import ./counting { Count }
 import ./history { History, Member, Proposal }
-import ./totals { Total }
+import ./incidents { Incident }
+import ./recount { Shift }
+import ./totals { Total, total_for }
 
 // A name from the export can't start a line of its own, or act on a terminal.
 fn join_lines(lines: [Text]) -> Text {
@@ -29,6 +31,11 @@ pub fn section(members: [Member], proposal: Proposal, count: Count, found: Audit
     lines.push("  Nobody voted in the circle {names.join(" > ")} > {names[0]}.")
   }
 
+  for incident in found.incidents {
+    lines.push("  Incident: {describe_incident(members, incident)}")
+  }
+
+  lines.append(shift_lines(members, found.incident_shifts))
   for position, explanation in found.explanations {
     lines.append(explanation_lines(members, explanation, found.verdict, is_first: position == 0))
   }
@@ -40,16 +47,35 @@ pub fn section(members: [Member], proposal: Proposal, count: Count, found: Audit
 }
 
 table headline(verdict: Verdict) -> Str {
-  :not_announced => "no totals were announced"
-  :agrees        => "agrees with the announced totals"
-  :explained     => "differs from the announced totals, explained"
-  :unexplained   => "differs from the announced totals, UNEXPLAINED"
+  :not_announced          => "no totals were announced"
+  :agrees                 => "agrees with the announced totals"
+  :explained_by_incidents => "differs from the announced totals, explained by incidents"
+  :explained              => "differs from the announced totals, explained"
+  :unexplained            => "differs from the announced totals, UNEXPLAINED"
 }
 
 fn describe_total(total: Total, verdict: Verdict) -> Text {
   counted = "{total.counted()} ({total.personal} personal, {total.delegated} delegated)"
   if verdict is :not_announced or total.difference() == 0 { return counted }
   "{counted}, but announced as {total.announced}"
+}
+
+fn describe_incident(members: [Member], incident: Incident) -> Text {
+  match incident {
+    :closed_late(seconds) => "closed_late {seconds}"
+    :lost_vote(id) => "lost_vote {members[id].name}"
+    :lost_delegations(id) => "lost_delegations {members[id].name}"
+    :ignored_scope(scope) => "ignored_scope {scope.name}"
+  }
+}
+
+fn shift_lines(members: [Member], shifts: [Shift]) -> List<Text> {
+  shifts.map(shift => {
+    var changes = List<Text>()
+    if shift.removed is some(choice) { changes.push("-1 \"{choice}\"") }
+    if shift.added is some(choice) { changes.push("+1 \"{choice}\"") }
+    "    {members[shift.member].name}: {changes.join(", ")}"
+  })
 }
 
 fn explanation_lines(
@@ -68,13 +94,7 @@ fn explanation_lines(
 
   mistakes = explanation.mistakes.map(mistake => "{mistake.description}").join(", and ")
   var lines: List<Text> = ["  {opening} if {mistakes}:"]
-  for shift in explanation.shifts {
-    var changes = List<Text>()
-    if shift.removed is some(choice) { changes.push("-1 \"{choice}\"") }
-    if shift.added is some(choice) { changes.push("+1 \"{choice}\"") }
-    lines.push("    {members[shift.member].name}: {changes.join(", ")}")
-  }
-
+  lines.append(shift_lines(members, explanation.shifts))
   if explanation.contradicted_by is some(name) {
     lines.push("  But that would have changed the totals of {name}, which agree.")
   }
@@ -82,9 +102,9 @@ fn explanation_lines(
   lines
 }
 
-// What's left of each difference after the first explanation, if there is one.
+// What's left of each difference after the incidents, and the first explanation if there is one.
 fn remainder_lines(found: Audit) -> List<Text> {
-  gained = if found.explanations.first() is some(first) { audit.gains(first.shifts) } else { Map() }
+  gained = audit.gains(found.incident_shifts + (found.explanations.first()?.shifts else []))
   var lines: List<Text> = [
     if found.explanations.is_empty() {
       "  No recount accounts for these:"
@@ -92,8 +112,10 @@ fn remainder_lines(found: Audit) -> List<Text> {
       "  After the first recount above, these remain:"
     },
   ]
-  for choice, total in found.totals {
-    left = total.difference() - (gained.get(choice) else 0)
+
+  // An incident can give votes to a choice that was neither counted nor announced.
+  for choice in Set.of(found.totals.keys() + gained.keys()) {
+    left = total_for(found.totals, choice).difference() - (gained.get(choice) else 0)
     if left == 0 { continue }
     lines.push("    \"{choice}\": {left.abs()} {if left > 0 { "more" } else { "fewer" }} announced")
   }

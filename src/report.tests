@@ -1,11 +1,20 @@
 import ./helpers { day, park, person }
 import ./timeline { Change }
 
-fn section_for(members: [Member], announced: [(Text, Size)], others: [Proposal] = []) -> Text {
+fn section_for(
+  members: [Member],
+  announced: [(Text, Size)],
+  others: [Proposal] = [],
+  known: [Incident] = [],
+) -> Text {
   proposal = Proposal { ..park(), announced: Map.of_pairs(announced) }
   count = counting.count(members, proposal)
   past = History { members, proposals: [proposal].list() + others }
-  var evidence = audit.Evidence(past)
+  log = incidents.IncidentLog {
+    everywhere: known.map(incident => incidents.Entry { position: 0, incident }),
+  }
+
+  var evidence = audit.Evidence(past, log)
   section(members, proposal, count, audit.audit(edit evidence, proposal, count))
 }
 
@@ -71,6 +80,37 @@ test "a recount that only comes closer is shown the same, whatever other proposa
   alone = section_for(members, [("yes", 5)])
   expect alone.contains("comes closer")
   expect section_for(members, [("yes", 5)], [unvoted("pool", 8)]) == alone
+}
+
+test "incidents follow the circles, and a lead and what remains are measured from them" {
+  members = [
+    person("ann", votes: [(1, "no"), (2, "yes")]),
+    person("bo", votes: [(1, "yes"), (10, "abstain")]),
+    person("cy", delegates: [(1, 2)]),
+  ]
+  expect section_for(members, [("no", 3)], known: [:closed_late(1), :lost_vote(2)]) == """
+    park: differs from the announced totals, UNEXPLAINED
+      Closed at 1970-01-11T00:00:00Z, with 2 votes from 3 eligible.
+      "no": 0 (0 personal, 0 delegated), but announced as 3
+      "yes": 2 (2 personal, 0 delegated), but announced as 0
+      Nobody voted in the circle cy > cy.
+      Incident: closed_late 1
+      Incident: lost_vote cy
+        bo: -1 "yes", +1 "abstain"
+      A recount comes closer to the announced totals if a member's first vote stood, though they changed or withdrew it:
+        ann: -1 "yes", +1 "no"
+        bo: -1 "abstain", +1 "yes"
+      After the first recount above, these remain:
+        "no": 2 more announced
+        "yes": 1 fewer announced
+
+
+    """
+}
+
+test "what remains can be a choice that only an incident gives a vote" {
+  text = section_for([person("ann", votes: [(10, "no")])], [("yes", 1)], known: [:closed_late(1)])
+  expect text.ends_with("these:\n    \"yes\": 1 more announced\n    \"no\": 1 fewer announced\n\n")
 }
 
 test "a choice can't forge a line or act on a terminal" {
