@@ -14,7 +14,13 @@ pub data Explanation { mistakes: List<Mistake>, shifts: List<Shift>, contradicte
 
 pub fn Explanation.is_contradicted(self) -> Bool { @contradicted_by is not none }
 
-pub type Verdict = not_announced | agrees | explained_by_incidents | explained | unexplained
+pub type Verdict =
+  | not_announced
+  | agrees
+  | agrees_despite_incidents  // They'd give other totals, so they're set aside.
+  | explained_by_incidents
+  | explained
+  | unexplained
 
 // The explanations are equally good, so the totals can't tell them apart. If the verdict is
 // `unexplained`, there are none, or they account for only a part, or they're all contradicted.
@@ -291,6 +297,29 @@ fn pairs_of_mistakes() -> List<List<Mistake>> {
   pairs
 }
 
+// The verdict, unless it takes a search for mistakes. `by_choice` has the totals of `count`.
+fn plain_verdict(
+  members: [Member],
+  proposal: Proposal,
+  count: Count,
+  by_choice: Totals,
+  incidents: Set<Incident>,
+) -> Verdict? {
+  if proposal.announced.is_empty() { return :not_announced }
+  does_agree = is_complete(by_choice, [])
+  if incidents.is_empty() {
+    return if does_agree { :agrees } else { none }
+  }
+
+  base = recount.baseline(members, proposal, count, incidents)
+  match (does_agree, is_complete(totals.add_up(base.outcomes, proposal.announced), [])) {
+    (true, true) => :agrees
+    (true, false) => :agrees_despite_incidents
+    (false, true) => :explained_by_incidents
+    (false, false) => none
+  }
+}
+
 pub fn audit(edit evidence: Evidence, proposal: Proposal, count: Count) -> Audit {
   spec past = (old evidence).past
   spec log = (old evidence).log
@@ -299,8 +328,12 @@ pub fn audit(edit evidence: Evidence, proposal: Proposal, count: Count) -> Audit
   claim identical(evidence.past, past) and identical(evidence.log, log)
   claim result.totals == totals.add_up(count.outcomes, proposal.announced)
   claim (result.verdict is :not_announced) == proposal.announced.is_empty()
-  claim (result.verdict is :agrees)
+  claim (result.verdict is :agrees | :agrees_despite_incidents)
     == (not proposal.announced.is_empty() and closes_every_gap(result.totals, []))
+
+  claim if result.verdict is :agrees | :agrees_despite_incidents {
+    (result.verdict is :agrees) == closes_every_gap(start_totals, [])
+  }
 
   // Nobody is told that a difference is explained unless the votes that are named add up to it.
   claim if result.verdict is :explained_by_incidents {
@@ -356,11 +389,13 @@ pub fn audit(edit evidence: Evidence, proposal: Proposal, count: Count) -> Audit
   }
 
   by_choice = totals.add_up(count.outcomes, proposal.announced)
-  if proposal.announced.is_empty() { return Audit { totals: by_choice, verdict: :not_announced } }
-  if is_complete(by_choice, []) { return Audit { totals: by_choice, verdict: :agrees } }
+  incidents = evidence.log.on(proposal)
+  plain = plain_verdict(evidence.past.members, proposal, count, by_choice, incidents)
+  if plain is some(verdict) and verdict is not :explained_by_incidents {
+    return Audit { totals: by_choice, verdict }
+  }
 
-  base = recount.baseline(evidence.past.members, proposal, count, evidence.log.on(proposal))
-  base_totals = totals.add_up(base.outcomes, proposal.announced)
+  base = recount.baseline(evidence.past.members, proposal, count, incidents)
   found = Audit {
     totals: by_choice,
     verdict: :explained_by_incidents,
@@ -368,8 +403,9 @@ pub fn audit(edit evidence: Evidence, proposal: Proposal, count: Count) -> Audit
     incident_shifts: base.shifts_from(count),
   }
 
-  if is_complete(base_totals, []) { return found }
+  if plain is not none { return found }
 
+  base_totals = totals.add_up(base.outcomes, proposal.announced)
   explanations = best_explanations(edit evidence, proposal, base, base_totals)
   is_explained = explanations.size > 0 and explanations.all(each => each.explains(base_totals))
   prove every rival: Explanation {

@@ -36,7 +36,7 @@ Options is cli.Cli {
   export as "EXPORT", archive as "ARCHIVE", incidents as "--incidents FILE"
 }
 
-const exit_unexplained: u8 = 1
+const exit_needs_attention: u8 = 1
 const exit_bad_input: u8 = 2
 const exit_not_saved: u8 = 3
 
@@ -124,5 +124,9 @@ fn main() -> u8 {
   }
 
   Console.print(report.summary(past, verdicts).trim_end())
-  if verdicts.has(:unexplained) { exit_unexplained } else { 0 }
+  if verdicts.any(verdict => verdict is :unexplained | :agrees_despite_incidents) {
+    exit_needs_attention
+  } else {
+    0
+  }
 }

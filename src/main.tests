@@ -692,3 +692,25 @@ test "bad incidents write nothing" with scenarios {
     expect read_file("new/votes.csv") is none
   })
 }
+
+test "a proposal that agrees, but wouldn't with its incidents, is pointed out" with scenarios {
+  votes: List<(Text, Text)> = [("ann", "yes"), ("bo", "no")]
+  files = SmallExport {
+    members: founders(["ann", "bo"]),
+    votes: votes_on("park", 6, votes) + votes_on("buses", 16, votes),
+    announced: yes_and_no("park", 1, 1) + "buses,yes,1\n",
+  }
+
+  stdout = """
+    Proposals archived: 2
+      agrees with the announced totals: 1
+      differs from the announced totals, explained by incidents: 1
+    Agrees, but wouldn't with its incidents: park
+
+    """
+  scenarios.run(main, autostart: false, () => {
+    expect files.run([",lost_vote,bo"]) == CommandResult { exit_code: 1, stdout }
+    expect section_on("park").starts_with("park: agrees with") and findings_on("park") == ""
+    expect contents_of("new/report.txt").ends_with("\n\n{stdout}")
+  })
+}

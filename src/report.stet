@@ -47,11 +47,11 @@ pub fn section(members: [Member], proposal: Proposal, count: Count, found: Audit
 }
 
 table headline(verdict: Verdict) -> Str {
-  :not_announced          => "no totals were announced"
-  :agrees                 => "agrees with the announced totals"
-  :explained_by_incidents => "differs from the announced totals, explained by incidents"
-  :explained              => "differs from the announced totals, explained"
-  :unexplained            => "differs from the announced totals, UNEXPLAINED"
+  :not_announced                       => "no totals were announced"
+  :agrees or :agrees_despite_incidents => "agrees with the announced totals"
+  :explained_by_incidents              => "differs from the announced totals, explained by incidents"
+  :explained                           => "differs from the announced totals, explained"
+  :unexplained                         => "differs from the announced totals, UNEXPLAINED"
 }
 
 fn describe_total(total: Total, verdict: Verdict) -> Text {
@@ -126,14 +126,24 @@ fn remainder_lines(found: Audit) -> List<Text> {
 // `verdicts` has one for each closed proposal.
 pub fn summary(past: History, verdicts: [Verdict]) -> Text {
   var lines: List<Text> = ["Proposals archived: {verdicts.size}"]
+  var by_headline = Map<Text, Int>()
   for verdict in Verdict.all {
-    proposals = verdicts.count(each => each == verdict)
-    if proposals > 0 { lines.push("  {headline(verdict)}: {proposals}") }
+    by_headline.get_or_insert(headline(verdict), 0) += verdicts.count(each => each == verdict)
+  }
+
+  for words, proposals in by_headline {
+    if proposals > 0 { lines.push("  {words}: {proposals}") }
   }
 
   for name in past.still_open { lines.push("Left out, since it hasn't closed: {name}") }
   for topic in unused_topics(past) {
     lines.push("Delegated, but the topic of no closed proposal: {topic}")
+  }
+
+  for position, verdict in verdicts {
+    if verdict is :agrees_despite_incidents {
+      lines.push("Agrees, but wouldn't with its incidents: {past.proposals[position].name}")
+    }
   }
 
   join_lines(lines)

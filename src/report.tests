@@ -127,3 +127,21 @@ test "a delegated topic that no proposal has is pointed out" {
 
     """
 }
+
+test "the summary ends with the proposals whose incidents are set aside" {
+  past = History {
+    members: [Member { name: "ann", for_topics: Map.of_pairs([("money", [])]) }],
+    proposals: [park(), unvoted("pool", 8), unvoted("hall", 7)],
+    still_open: ["library"],
+  }
+
+  expect summary(past, [:agrees_despite_incidents, :agrees, :agrees_despite_incidents]) == """
+    Proposals archived: 3
+      agrees with the announced totals: 3
+    Left out, since it hasn't closed: library
+    Delegated, but the topic of no closed proposal: money
+    Agrees, but wouldn't with its incidents: park
+    Agrees, but wouldn't with its incidents: hall
+
+    """
+}
