@@ -8,9 +8,14 @@ import ./incidents { Incident, IncidentLog }
 import ./recount { Baseline, Mistake, Shift }
 import ./totals { Total, Totals, total_for }
 
-// `contradicted_by` names the first proposal that agrees, and whose totals the mistakes would have
-// changed. It's only looked for if the recount gives the announced totals.
-pub data Explanation { mistakes: List<Mistake>, shifts: List<Shift>, contradicted_by: Text? = none }
+// `contradicted_by` is the first proposal that agrees, or that its incidents explain, and whose
+// totals the mistakes would have changed. It's only looked for if the recount gives the announced
+// totals.
+pub data Explanation {
+  mistakes: List<Mistake>,
+  shifts: List<Shift>,
+  contradicted_by: Contradiction? = none,
+}
 
 pub fn Explanation.is_contradicted(self) -> Bool { @contradicted_by is not none }
 
@@ -79,6 +84,7 @@ fn known_shifts(
 
 spec fn recounted(
   past: History,
+  log: IncidentLog,
   proposal: Proposal,
   base: Baseline,
   by_choice: Totals,
@@ -89,7 +95,7 @@ spec fn recounted(
   Explanation {
     mistakes,
     shifts,
-    contradicted_by: if fits { first_to_contradict(past, mistakes) } else { none },
+    contradicted_by: if fits { first_to_contradict(past, log, mistakes) } else { none },
   }
 }
 
@@ -118,6 +124,7 @@ spec fn are_equally_good(by_choice: Totals, shown: [Explanation]) -> Bool {
 // They're real recounts, and they're all of the best ones.
 spec fn are_the_best(
   past: History,
+  log: IncidentLog,
   proposal: Proposal,
   base: Baseline,
   by_choice: Totals,
@@ -126,11 +133,11 @@ spec fn are_the_best(
   are_equally_good(by_choice, shown)
     and (every each in shown {
       is_candidate(each.mistakes)
-        and recounted(past, proposal, base, by_choice, each.mistakes) == each
+        and recounted(past, log, proposal, base, by_choice, each.mistakes) == each
     })
     and every mistakes: List<Mistake> {
       if is_candidate(mistakes)
-          and recounted(past, proposal, base, by_choice, mistakes) is some(rival) {
+          and recounted(past, log, proposal, base, by_choice, mistakes) is some(rival) {
         is_shown_or_beaten(by_choice, shown, rival)
       }
     }
@@ -223,7 +230,7 @@ fn best_explanations(
   spec past = (old evidence).past
   spec log = (old evidence).log
   claim identical(evidence.past, past) and identical(evidence.log, log)
-  claim are_the_best(past, proposal, base, by_choice, result)
+  claim are_the_best(past, log, proposal, base, by_choice, result)
 
   var search = Search {}
   all = candidates()
@@ -231,11 +238,11 @@ fn best_explanations(
     invariant search.is_sound(by_choice)
     invariant every each in search.best {
       all[..position].has(each.mistakes)
-        and recounted(past, proposal, base, by_choice, each.mistakes) == each
+        and recounted(past, log, proposal, base, by_choice, each.mistakes) == each
     }
 
     invariant every tried in all[..position] {
-      recounted(past, proposal, base, by_choice, tried) is some(rival)
+      recounted(past, log, proposal, base, by_choice, tried) is some(rival)
         and is_shown_or_beaten(by_choice, search.best, rival)
     }
 
@@ -261,7 +268,7 @@ fn best_explanations(
     }
 
     candidate = Explanation { mistakes, shifts, contradicted_by }
-    prove recounted(past, proposal, base, by_choice, mistakes) == candidate
+    prove recounted(past, log, proposal, base, by_choice, mistakes) == candidate
     search.consider(by_choice, candidate)
   }
 
@@ -346,10 +353,13 @@ pub fn audit(edit evidence: Evidence, proposal: Proposal, count: Count) -> Audit
     }
   }
 
-  // Nor by mistakes that would have changed the totals of a proposal that agrees.
+  // Nor by mistakes that would have changed the totals of a proposal that agrees, or that its
+  // incidents explain.
   claim if result.verdict is :explained {
     every explanation in result.explanations {
-      every other in past.proposals { not contradicts(past.members, other, explanation.mistakes) }
+      every other in past.proposals {
+        not contradicts(past.members, log, other, explanation.mistakes)
+      }
     }
   }
 
@@ -359,7 +369,7 @@ pub fn audit(edit evidence: Evidence, proposal: Proposal, count: Count) -> Audit
   }
 
   claim if result.verdict is :explained | :unexplained {
-    are_the_best(past, proposal, start, start_totals, result.explanations)
+    are_the_best(past, log, proposal, start, start_totals, result.explanations)
   } else {
     result.explanations.is_empty()
   }
@@ -371,18 +381,19 @@ pub fn audit(edit evidence: Evidence, proposal: Proposal, count: Count) -> Audit
       if is_candidate(mistakes)
           and known_shifts(past.members, proposal, start, mistakes) is some(shifts)
           and closes_every_gap(start_totals, shifts) {
-        any other in past.proposals { contradicts(past.members, other, mistakes) }
+        any other in past.proposals { contradicts(past.members, log, other, mistakes) }
       }
     }
   }
 
-  // Nor if the platform made the same one or two mistakes on every proposal, and no others.
+  // Nor if the platform made the same one or two mistakes on every proposal, on top of the
+  // incidents that aren't set aside, and no others.
   claim every mistakes: List<Mistake> {
     if is_candidate(mistakes)
         and known_shifts(past.members, proposal, start, mistakes) is some(shifts)
         and closes_every_gap(start_totals, shifts)
         and every other in past.proposals {
-          other.announced.is_empty() or is_fit(past.members, other, mistakes)
+          other.announced.is_empty() or is_fit(past.members, log, other, mistakes)
         } {
       result.verdict is not :unexplained
     }

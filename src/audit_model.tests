@@ -1,6 +1,6 @@
 // Has the model play a faulty platform and announce its totals. The program's audit of them is then
 // compared with a search that tries every recount in the model.
-import ./audit { Explanation, Verdict }
+import ./audit { Contradiction, Explanation, Verdict }
 import ./counting
 import ./export
 import ./helpers { today }
@@ -89,7 +89,12 @@ pub fn expected_audit(world: World, motion: Motion) -> (Verdict, List<Explanatio
     .map(mistakes => Explanation {
       mistakes,
       shifts: expected_shifts(world, motion, mistakes),
-      contradicted_by: if least == 0 { contradiction(world, mistakes)?.name } else { none },
+      contradicted_by: if least == 0 {
+        contradiction(world, mistakes)
+          .map(other => Contradiction { proposal: other.name, is_explained_by_incidents: false })
+      } else {
+        none
+      },
     })
 
   (if standing.is_empty() { :unexplained } else { :explained }, explanations)
@@ -205,7 +210,7 @@ test "so do busy worlds, which have whole, partial and contradicted explanations
         kinds.add(
           (found.verdict, first.mistakes.size, found.explanations.size > 1, first.is_contradicted())
         )
-        if first.contradicted_by is some(name) { contradictors.add(name) }
+        if first.contradicted_by is some(other) { contradictors.add(other.proposal) }
       }
     }
   }

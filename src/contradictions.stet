@@ -1,5 +1,8 @@
-// Tries a recount's mistakes on the proposals that agree with their announced totals.
+// Tries a recount's mistakes on the proposals that agree with their announced totals, or that their
+// incidents explain.
 part of audit
+
+pub data Contradiction { proposal: Text, is_explained_by_incidents: Bool }
 
 spec fn is_agreeing(members: [Member], proposal: Proposal) -> Bool {
   count = counting.count(members, proposal)
@@ -7,22 +10,50 @@ spec fn is_agreeing(members: [Member], proposal: Proposal) -> Bool {
     and closes_every_gap(totals.add_up(count.outcomes, proposal.announced), [])
 }
 
-// A recount with these mistakes gives the proposal's announced totals.
-spec fn is_fit(members: [Member], proposal: Proposal, mistakes: [Mistake]) -> Bool {
+// A count with these incidents, and no mistakes, gives the proposal's announced totals.
+spec fn is_given_by(members: [Member], proposal: Proposal, incidents: Set<Incident>) -> Bool {
+  base = recount.baseline(members, proposal, counting.count(members, proposal), incidents)
+  not proposal.announced.is_empty()
+    and closes_every_gap(totals.add_up(base.outcomes, proposal.announced), [])
+}
+
+// A recount with these mistakes, on top of the proposal's incidents unless they're set aside, gives
+// its announced totals.
+spec fn is_fit(
+  members: [Member],
+  log: IncidentLog,
+  proposal: Proposal,
+  mistakes: [Mistake],
+) -> Bool {
+  own = log.on(proposal)
+  are_set_aside = is_agreeing(members, proposal) and not is_given_by(members, proposal, own)
   count = counting.count(members, proposal)
-  by_choice = totals.add_up(count.outcomes, proposal.announced)
-  closes_every_gap(
-    by_choice,
-    recount.shifts(members, proposal, Baseline { outcomes: count.outcomes }, mistakes),
-  )
+  base = recount.baseline(members, proposal, count, if are_set_aside { Set() } else { own })
+  by_choice = totals.add_up(base.outcomes, proposal.announced)
+  closes_every_gap(by_choice, recount.shifts(members, proposal, base, mistakes))
 }
 
-spec fn contradicts(members: [Member], proposal: Proposal, mistakes: [Mistake]) -> Bool {
-  is_agreeing(members, proposal) and not is_fit(members, proposal, mistakes)
+spec fn contradicts(
+  members: [Member],
+  log: IncidentLog,
+  proposal: Proposal,
+  mistakes: [Mistake],
+) -> Bool {
+  (is_agreeing(members, proposal) or is_given_by(members, proposal, log.on(proposal)))
+    and not is_fit(members, log, proposal, mistakes)
 }
 
-spec fn first_to_contradict(past: History, mistakes: [Mistake]) -> Text? {
-  past.proposals.first_where(proposal => contradicts(past.members, proposal, mistakes))?.name
+spec fn first_to_contradict(
+  past: History,
+  log: IncidentLog,
+  mistakes: [Mistake],
+) -> Contradiction? {
+  first =
+    try past.proposals.first_where(proposal => contradicts(past.members, log, proposal, mistakes))
+  Contradiction {
+    proposal: first.name,
+    is_explained_by_incidents: not is_agreeing(past.members, first),
+  }
 }
 
 // What a history's proposals say about the mistakes. Nothing is worked out until an audit asks, and
@@ -30,27 +61,42 @@ spec fn first_to_contradict(past: History, mistakes: [Mistake]) -> Text? {
 pub type Evidence {
   past: read History,
   log: read IncidentLog,
-  agreement: List<Bool> = [],  // For as many of the first proposals as have been needed.
-  answers: Map<List<Mistake>, Text?> = Map(),
+  verdicts: List<Verdict?> = [],  // For as many of the first proposals as have been needed.
+  answers: Map<List<Mistake>, Contradiction?> = Map(),
 }
-  claim @agreement.size <= @past.proposals.size and every position, does_agree in @agreement {
-    does_agree == is_agreeing(@past.members, @past.proposals[position])
+  claim @verdicts.size <= @past.proposals.size and every position, verdict in @verdicts {
+    verdict == plain_verdict_on(@past.members, @log, @past.proposals[position])
   }
-  claim every mistakes, answer in @answers { answer == first_to_contradict(@past, mistakes) }
+  claim every mistakes, answer in @answers { answer == first_to_contradict(@past, @log, mistakes) }
 
 pub fn Evidence.new(past: History, log: IncidentLog) -> Evidence { Evidence { past, log } }
 
-// Returns the name of the first proposal that contradicts the mistakes.
-fn Evidence.first_contradiction(edit self, mistakes: [Mistake]) -> Text? {
+// Returns the first proposal that contradicts the mistakes.
+fn Evidence.first_contradiction(edit self, mistakes: [Mistake]) -> Contradiction? {
   claim identical(@past, old @past) and identical(@log, old @log)
-  claim result == first_to_contradict(@past, mistakes)
+  claim result == first_to_contradict(@past, @log, mistakes)
 
   if @answers.get(mistakes) is some(known) { return known }
-  var answer: Text? = none
+  var answer: Contradiction? = none
   for position, proposal in @past.proposals {
-    if position == @agreement.size { @agreement.push(agrees(@past.members, proposal)) }
-    if @agreement[position] and changes_a_total(@past.members, proposal, mistakes) {
-      answer = proposal.name
+    if position == @verdicts.size {
+      @verdicts.push(plain_verdict_on(@past.members, @log, proposal))
+    }
+
+    verdict = @verdicts[position] else continue
+    if verdict is :not_announced { continue }
+    incidents = if verdict is :agrees_despite_incidents {
+      Set<Incident>()
+    } else {
+      @log.on(proposal)
+    }
+
+    if changes_a_total(@past.members, proposal, incidents, mistakes) {
+      answer = Contradiction {
+        proposal: proposal.name,
+        is_explained_by_incidents: verdict is :explained_by_incidents,
+      }
+
       break
     }
   }
@@ -59,14 +105,19 @@ fn Evidence.first_contradiction(edit self, mistakes: [Mistake]) -> Text? {
   answer
 }
 
-fn agrees(members: [Member], proposal: Proposal) -> Bool {
-  if proposal.announced.is_empty() { return false }
+fn plain_verdict_on(members: [Member], log: IncidentLog, proposal: Proposal) -> Verdict? {
+  if proposal.announced.is_empty() { return :not_announced }
   count = counting.count(members, proposal)
-  is_complete(totals.add_up(count.outcomes, proposal.announced), [])
+  by_choice = totals.add_up(count.outcomes, proposal.announced)
+  plain_verdict(members, proposal, count, by_choice, log.on(proposal))
 }
 
-fn changes_a_total(members: [Member], proposal: Proposal, mistakes: [Mistake]) -> Bool {
-  base = recount.baseline(members, proposal, counting.count(members, proposal), Set())
-  shifts = recount.shifts(members, proposal, base, mistakes)
-  gains(shifts).any((_, votes) => votes != 0)
+fn changes_a_total(
+  members: [Member],
+  proposal: Proposal,
+  incidents: Set<Incident>,
+  mistakes: [Mistake],
+) -> Bool {
+  base = recount.baseline(members, proposal, counting.count(members, proposal), incidents)
+  gains(recount.shifts(members, proposal, base, mistakes)).any((_, votes) => votes != 0)
 }

@@ -222,8 +222,8 @@ fn expected_recount_lines(explanations: [audit.Explanation]) -> List<Text> {
       lines.push("    {Person.all[shift.member].name}: {changes.join(", ")}")
     }
 
-    if found.contradicted_by is some(name) {
-      lines.push("  But that would have changed the totals of {name}, which agree.")
+    if found.contradicted_by is some(other) {
+      lines.push("  But that would have changed the totals of {other.proposal}, which agree.")
     }
   }
 
@@ -712,5 +712,67 @@ test "a proposal that agrees, but wouldn't with its incidents, is pointed out" w
     expect files.run([",lost_vote,bo"]) == CommandResult { exit_code: 1, stdout }
     expect section_on("park").starts_with("park: agrees with") and findings_on("park") == ""
     expect contents_of("new/report.txt").ends_with("\n\n{stdout}")
+  })
+}
+
+test "a mistake is tried on top of incidents, on the proposal that agrees too" with scenarios {
+  files = SmallExport {
+    members: founders(["ann", "bo", "cy"]) + ["di,2024-01-01T00:00:00Z,2024-01-04T00:00:00Z"],
+    votes: votes_on("park", 3, [("ann", "yes"), ("di", "no")])
+      + votes_on("buses", 16, [("ann", "yes"), ("bo", "yes"), ("cy", "no"), ("di", "abstain")]),
+    announced: "park,yes,1\n{yes_and_no("buses", 1, 1)}buses,abstain,1\n",
+  }
+
+  scenarios.run(main, autostart: false, () => {
+    expect files.run(["park,lost_vote,di", "buses,lost_vote,bo"])
+      == CommandResult { stdout: one_explained }
+    expect section_on("buses").ends_with("""
+      but announced as 1
+        Incident: lost_vote bo
+          bo: -1 "yes"
+        A recount gives the announced totals if people who weren't members at closing took part:
+          di: +1 "abstain"
+      """)
+  })
+}
+
+test "a proposal that its incidents explain contradicts a mistake" with scenarios {
+  files = SmallExport {
+    members: founders(["ann", "bo", "cy", "di"]),
+    votes: votes_on("park", 6, [("ann", "yes"), ("cy", "no"), ("di", "no")])
+      + votes_on("buses", 16, [("ann", "yes"), ("cy", "no")]),
+    delegations: from_the_start(["bo,everything,,ann"]),
+    announced: yes_and_no("park", 2, 1) + yes_and_no("buses", 1, 1),
+  }
+
+  stdout = """
+    Proposals archived: 2
+      differs from the announced totals, explained by incidents: 1
+      differs from the announced totals, UNEXPLAINED: 1
+
+    """
+  scenarios.run(main, autostart: false, () => {
+    expect files.run(["park,lost_vote,di"]) == CommandResult { exit_code: 1, stdout }
+    expect findings_on("buses") == """
+      A recount gives the announced totals if only personal votes were counted:
+        bo: -1 "yes"
+      But that would have changed the totals of park, which its incidents explain.
+      """
+  })
+}
+
+test "a proposal whose incidents are set aside is tried without them" with scenarios {
+  votes: List<(Text, Text)> = [("ann", "yes"), ("cy", "no")]
+  files = SmallExport {
+    members: founders(["ann", "bo", "cy"]),
+    votes: votes_on("park", 6, votes) + votes_on("buses", 16, votes),
+    delegations: from_the_start(["bo,everything,,ann"]),
+    announced: yes_and_no("park", 2, 1) + yes_and_no("buses", 1, 1),
+  }
+
+  stdout = "{one_unexplained}Agrees, but wouldn't with its incidents: park\n"
+  scenarios.run(main, autostart: false, () => {
+    expect files.run(["park,lost_delegations,bo"]) == CommandResult { exit_code: 1, stdout }
+    expect findings_on("buses").ends_with("the totals of park, which agree.")
   })
 }

@@ -95,8 +95,9 @@ fn explanation_lines(
   mistakes = explanation.mistakes.map(mistake => "{mistake.description}").join(", and ")
   var lines: List<Text> = ["  {opening} if {mistakes}:"]
   lines.append(shift_lines(members, explanation.shifts))
-  if explanation.contradicted_by is some(name) {
-    lines.push("  But that would have changed the totals of {name}, which agree.")
+  if explanation.contradicted_by is some(other) {
+    standing = if other.is_explained_by_incidents { "its incidents explain" } else { "agree" }
+    lines.push("  But that would have changed the totals of {other.proposal}, which {standing}.")
   }
 
   lines
