@@ -5,7 +5,7 @@ import ./counting
 import ./export
 import ./helpers { today }
 import ./incidents
-import ./model { replay }
+import ./model { Model, replay }
 import ./recount { Mistake, Shift }
 import ./worlds {
   Answer, Event, Motion, Note, Person, World, busy_world, incidents_file, some_notes,
@@ -29,7 +29,10 @@ fn expected_shifts(
   mistakes: [Mistake],
   notes: [Note] = [],
 ) -> List<Shift> {
-  (right, wrong) = (replay(world, motion, [], notes), replay(world, motion, mistakes, notes))
+  shifts_between(replay(world, motion, [], notes), replay(world, motion, mistakes, notes))
+}
+
+pub fn shifts_between(right: Model, wrong: Model) -> List<Shift> {
   var shifts = List<Shift>()
   for member, person in Person.all {
     (removed, added) = (right.answer(person), wrong.answer(person))
@@ -47,8 +50,8 @@ fn expected_shifts(
 
 // By how many votes a recount misses the announced totals. It's none if it moves one the wrong way,
 // or too far.
-fn miss(world: World, motion: Motion, mistakes: [Mistake]) -> Int? {
-  (right, wrong) = (replay(world, motion), replay(world, motion, mistakes))
+fn miss(world: World, motion: Motion, mistakes: [Mistake], notes: [Note]) -> Int? {
+  (right, wrong) = (replay(world, motion, [], notes), replay(world, motion, mistakes, notes))
   announced = world.announced_for(motion)
   var votes = 0
   for answer in Answer.all {
@@ -60,67 +63,83 @@ fn miss(world: World, motion: Motion, mistakes: [Mistake]) -> Int? {
   votes
 }
 
-// The first motion that agrees, and to which the mistakes would give other totals.
-fn contradiction(world: World, mistakes: [Mistake]) -> Motion? {
-  Motion.all.first_where(motion => {
-    not world.announced_for(motion).is_empty()
-      and miss(world, motion, []) == 0
-      and miss(world, motion, mistakes) != 0
-  })
+// The first motion that agrees, or that its incidents explain, and to which the mistakes would give
+// other totals.
+fn contradiction(world: World, mistakes: [Mistake], notes: [Note]) -> Contradiction? {
+  for motion in Motion.all {
+    if world.announced_for(motion).is_empty() { continue }
+    (agrees, has_fit) = (miss(world, motion, [], []) == 0, miss(world, motion, [], notes) == 0)
+    if (agrees or has_fit)
+        and miss(world, motion, mistakes, if has_fit { notes } else { [] }) != 0 {
+      return Contradiction { proposal: motion.name, is_explained_by_incidents: not agrees }
+    }
+  }
+
+  none
 }
 
 fn shortest(recounts: [List<Mistake>]) -> List<List<Mistake>> {
   recounts.filter(mistakes => recounts.all(other => mistakes.size <= other.size))
 }
 
-pub fn expected_audit(world: World, motion: Motion) -> (Verdict, List<Explanation>) {
+pub fn expected_audit(
+  world: World,
+  motion: Motion,
+  notes: [Note] = [],
+) -> (Verdict, List<Explanation>) {
   if world.announced_for(motion).is_empty() { return (:not_announced, []) }
-  if miss(world, motion, []) == 0 { return (:agrees, []) }
+  has_fit = miss(world, motion, [], notes) == 0
+  if miss(world, motion, [], []) == 0 {
+    return (if has_fit { :agrees } else { :agrees_despite_incidents }, [])
+  }
+
+  if has_fit { return (:explained_by_incidents, []) }
 
   // A recount has to do better than the one with no mistakes.
   misses = (singles_and_pairs() + [List<Mistake>()]).filter_map(
-    mistakes => (try miss(world, motion, mistakes), copy mistakes)
+    mistakes => (try miss(world, motion, mistakes, notes), copy mistakes)
   )
   least = misses.map(entry => entry.0).sorted()[0]
   nearest = misses.filter(entry => entry.0 == least).map(entry => entry.1)
-  standing = nearest.filter(mistakes => least == 0 and contradiction(world, mistakes) is none)
+  standing =
+    nearest.filter(mistakes => least == 0 and contradiction(world, mistakes, notes) is none)
   explanations = shortest(if standing.is_empty() { nearest } else { standing })
     .filter(mistakes => not mistakes.is_empty())
     .map(mistakes => Explanation {
       mistakes,
-      shifts: expected_shifts(world, motion, mistakes),
-      contradicted_by: if least == 0 {
-        contradiction(world, mistakes)
-          .map(other => Contradiction { proposal: other.name, is_explained_by_incidents: false })
-      } else {
-        none
-      },
+      shifts: expected_shifts(world, motion, mistakes, notes),
+      contradicted_by: if least == 0 { contradiction(world, mistakes, notes) } else { none },
     })
 
   (if standing.is_empty() { :unexplained } else { :explained }, explanations)
 }
 
 // Returns an audit for each motion.
-fn audits(world: World) -> List<audit.Audit> {
+fn audits(world: World, notes: [Note] = []) -> List<audit.Audit> {
   past = export.parse(world.export(), today())
-  log = incidents.IncidentLog {}
+  log = incidents.parse("known.csv", incidents_file(notes), past)
   var evidence = audit.Evidence(past, log)
   past.proposals.map(
     proposal => audit.audit(edit evidence, proposal, counting.count(past.members, proposal))
   )
 }
 
-fn checked_audits(world: World) -> List<audit.Audit> {
-  found = audits(world)
+fn checked_audits(world: World, notes: [Note] = []) -> List<audit.Audit> {
+  found = audits(world, notes)
   expect found.map(each => (each.verdict, each.explanations))
-    == Motion.all.map(motion => expected_audit(world, motion))
+    == Motion.all.map(motion => expected_audit(world, motion, notes))
   found
 }
 
-// The platform makes these mistakes on these motions, and no others.
-pub fn announced_with(world: World, mistakes: [Mistake], on: [Motion] = Motion.all) -> World {
+// The platform makes these mistakes on these motions, and no others, on top of the incidents.
+pub fn announced_with(
+  world: World,
+  mistakes: [Mistake],
+  on: [Motion] = Motion.all,
+  notes: [Note] = [],
+) -> World {
   announced = Map.of(Motion.all, motion => {
-    platform = if on.has(motion) { replay(world, motion, mistakes) } else { replay(world, motion) }
+    platform = replay(world, motion, if on.has(motion) { mistakes } else { [] }, notes)
     (motion, Map.of(Answer.all, answer => (answer, worlds.Votes(platform.total(answer)))))
   })
 
@@ -231,4 +250,59 @@ test "a first vote stands, though it was withdrawn while a delegation hid it" {
   world.announced[:park] = Map.of_pairs([(Answer.yes, 1)])
   expect checked_audits(world)[Int(Motion.park)].explanations.map(found => found.mistakes)
     == [[:first_vote, :delegation_first]]
+}
+
+test "if the platform did just what the incidents say, they explain every difference" (seed: u64) {
+  notes = some_notes(seed)
+  for found in checked_audits(announced_with(busy_world(seed), [], notes: notes), notes) {
+    expect found.verdict is :agrees | :explained_by_incidents
+  }
+}
+
+test "one or two mistakes on top of incidents are explained, unless incidents are set aside" (
+  seed: u64,
+  first: Mistake,
+  second: Mistake,
+) {
+  notes = some_notes(seed)
+  world = announced_with(busy_world(seed), [first, second], notes: notes)
+  verdicts = checked_audits(world, notes).map(found => found.verdict)
+  expect not verdicts.has(:unexplained) or verdicts.has(:agrees_despite_incidents)
+}
+
+// This is the open question in NOTES.md.
+test "incidents that a mistake hides are set aside, and then the mistake is contradicted" {
+  events = [
+    Event { day: 1, who: :ann, action: :vote(:park, :yes) },
+    Event { day: 5, who: :bo, action: :vote(:park, :yes) },
+    Event { day: 5, who: :bo, action: :vote(:pool, :no) },
+  ]
+  notes = [Note { on: :park, mishap: :lost_vote(:ann) }]
+  world = announced_with(World { events, limit: none }, [:late_votes], notes: notes)
+  expect checked_audits(world, notes).map(found => found.verdict)
+    == [:agrees_despite_incidents, :agrees, :unexplained]
+}
+
+test "true and false incidents get the model's verdicts, and both kinds of contradiction" {
+  var verdicts = Set<Verdict>(), kinds = Set<Bool>()
+  candidates = singles_and_pairs()
+  for seed in 0..4 * candidates.size {
+    (world, notes) = (busy_world(u64(seed)), some_notes(u64(seed)))
+    mistakes = candidates[seed % candidates.size]
+    faulty = [Motion.all[seed % Motion.all.size]]
+    for announced in [
+      world,
+      announced_with(world, mistakes, faulty),
+      announced_with(world, mistakes, faulty, notes),
+    ] {
+      for found in checked_audits(announced, notes) {
+        verdicts.add(found.verdict)
+        if found.explanations.first()?.contradicted_by is some(other) {
+          kinds.add(other.is_explained_by_incidents)
+        }
+      }
+    }
+  }
+
+  expect verdicts == Set.of(Verdict.all) and kinds.size == 2
 }

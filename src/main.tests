@@ -4,10 +4,12 @@ import server/scenarios {
   write_file,
 }
 import time
-import ./audit_model { announced_with, expected_audit }
-import ./model { replay }
-import ./recount { Mistake }
-import ./worlds { Answer, Motion, Person, World, busy_world, stamp }
+import ./audit_model { announced_with, expected_audit, shifts_between }
+import ./model { mishaps_on, replay }
+import ./recount { Mistake, Shift }
+import ./worlds {
+  Answer, Motion, Note, Person, World, busy_world, incidents_file, some_notes, stamp,
+}
 
 const example = embed "../example/"
 
@@ -209,37 +211,56 @@ test "a damaged export is refused or archived" (file: u8, position: u16, new_byt
   })
 }
 
+fn expected_shift_lines(shifts: [Shift]) -> List<Text> {
+  shifts.map(shift => {
+    changes = [("-1", shift.removed), ("+1", shift.added)].filter_map(
+      ((votes, choice)) => "{votes} \"{try choice}\""
+    )
+    "    {Person.all[shift.member].name}: {changes.join(", ")}"
+  })
+}
+
+fn expected_incident_lines(world: World, motion: Motion, notes: [Note]) -> List<Text> {
+  mishaps_on(motion, notes).map(mishap => "  Incident: {mishap.cells().join(" ")}")
+    + expected_shift_lines(shifts_between(replay(world, motion), replay(world, motion, [], notes)))
+}
+
 // The report's lines on each recount: its mistakes, the votes that they change, and what
 // contradicts them.
 fn expected_recount_lines(explanations: [audit.Explanation]) -> List<Text> {
   var lines = List<Text>()
   for found in explanations {
     lines.push(found.mistakes.map(mistake => "{mistake.description}").join(", and ") + ":")
-    for shift in found.shifts {
-      changes = [("-1", shift.removed), ("+1", shift.added)].filter_map(
-        ((votes, choice)) => "{votes} \"{try choice}\""
-      )
-      lines.push("    {Person.all[shift.member].name}: {changes.join(", ")}")
-    }
-
+    lines.append(expected_shift_lines(found.shifts))
     if found.contradicted_by is some(other) {
-      lines.push("  But that would have changed the totals of {other.proposal}, which agree.")
+      ending = if other.is_explained_by_incidents {
+        "which its incidents explain"
+      } else {
+        "which agree"
+      }
+
+      lines.push("  But that would have changed the totals of {other.proposal}, {ending}.")
     }
   }
 
   lines
 }
 
-fn expected_remainder_lines(world: World, motion: Motion, mistakes: [Mistake]) -> List<Text> {
+fn expected_remainder_lines(
+  world: World,
+  motion: Motion,
+  mistakes: [Mistake],
+  notes: [Note],
+) -> List<Text> {
   announced = world.announced_for(motion)
   var lines = List<Text>()
   for answer in Answer.all {
-    left = (announced.get(answer) else 0) - replay(world, motion, mistakes).total(answer)
+    left = (announced.get(answer) else 0) - replay(world, motion, mistakes, notes).total(answer)
     if left > 0 { lines.push("    \"{answer.name}\": {left} more announced") }
     if left < 0 { lines.push("    \"{answer.name}\": {-left} fewer announced") }
   }
 
-  if announced.is_empty() { [] } else { lines.sorted() }
+  lines.sorted()
 }
 
 fn write_export(world: World) {
@@ -251,17 +272,26 @@ fn write_export(world: World) {
   write_file("old/announced.csv", files.announced)
 }
 
-fn check_whole_run(world: World) {
+fn check_whole_run(world: World, notes: [Note] = []) {
   write_export(world)
-  is_unexplained = Motion.all.any(motion => expected_audit(world, motion).0 is :unexplained)
-  expect run_command("old new").exit_code == if is_unexplained { 1 } else { 0 }
+  write_file("known.csv", incidents_file(notes))
+  run = run_command(if notes.is_empty() { "old new" } else { "old new --incidents known.csv" })
+  verdicts = Motion.all.map(motion => expected_audit(world, motion, notes).0)
+  needs_attention = verdicts.has(:unexplained) or verdicts.has(:agrees_despite_incidents)
+  expect run.exit_code == if needs_attention { 1 } else { 0 }
+  expect run.stdout.lines()
+      .filter_map(line => line.strip_prefix("Agrees, but wouldn't with its incidents: "))
+    == Motion.all
+      .filter(motion => verdicts[Int(motion)] is :agrees_despite_incidents)
+      .map(motion => motion.name)
 
+  // These are replayed without the incidents.
   models = Motion.all.map(motion => replay(world, motion))
   expect contents_of("new/votes.csv").cut('\n').1 == models.map(one => one.vote_rows()).join("")
   expect contents_of("new/uncounted.csv").cut('\n').1
     == models.map(one => one.uncounted_rows()).join("")
   expect contents_of("new/totals.csv").cut('\n').1 == models.map(one => one.total_rows()).join("")
-  for motion in Motion.all { check_section(world, motion) }
+  for motion in Motion.all { check_section(world, motion, notes) }
 }
 
 fn section_on(proposal: Str) -> Text {
@@ -269,22 +299,30 @@ fn section_on(proposal: Str) -> Text {
     else panic("the report has no section on {proposal}")
 }
 
-fn check_section(world: World, motion: Motion) {
-  (_, explanations) = expected_audit(world, motion)
+fn check_section(world: World, motion: Motion, notes: [Note]) {
+  (verdict, explanations) = expected_audit(world, motion, notes)
   var recounts = List<Text>(), remainders = List<Text>()
   for line in section_on(motion.name).lines() {
     if line.starts_with("    \"") {
       remainders.push(line)
-    } else if line.starts_with("    ") or line.starts_with("  But ") {
+    } else if line.starts_with("    ")
+        or line.starts_with("  But ")
+        or line.starts_with("  Incident") {
       recounts.push(line)
     } else if line.cut_text(" if ").1 is some(mistakes) {
       recounts.push(mistakes)
     }
   }
 
-  expect recounts == expected_recount_lines(explanations)
+  if verdict is :not_announced | :agrees | :agrees_despite_incidents {
+    expect recounts.is_empty() and remainders.is_empty()
+    return
+  }
+
+  expect recounts
+    == expected_incident_lines(world, motion, notes) + expected_recount_lines(explanations)
   expect remainders.sorted()
-    == expected_remainder_lines(world, motion, explanations.first()?.mistakes else [])
+    == expected_remainder_lines(world, motion, explanations.first()?.mistakes else [], notes)
 }
 
 test "a whole run gives the model's files, findings and exit code" (
@@ -297,6 +335,23 @@ test "a whole run gives the model's files, findings and exit code" (
     faulty = Motion.all.filter(motion => not spared.has(motion))
     check_whole_run(
       if mistakes is some(made) { announced_with(world, made, faulty) } else { world }
+    )
+  })
+}
+
+test "so does one with incidents, true or false, which change no CSV file" (
+  seed: u64,
+  mistakes: List<Mistake>?,
+  spared: Set<Motion>,
+  are_true: Bool,
+) with scenarios {
+  (world, notes) = (busy_world(seed), some_notes(seed))
+  scenarios.run(main, autostart: false, () => {
+    faulty = Motion.all.filter(motion => not spared.has(motion))
+    real = if are_true { notes } else { List<Note>() }
+    check_whole_run(
+      if mistakes is some(made) { announced_with(world, made, faulty, real) } else { world },
+      notes,
     )
   })
 }
