@@ -181,6 +181,12 @@ fn Platform.count(self, members: [Member]) -> List<Outcome> {
   counting.resolve(List.filled_by(members.size, id => @stance(id, members[id])), @chain_limit)
 }
 
+// This is asked several times for each member in each recount, and mostly there are no incidents,
+// so it's worth not hashing one then.
+inline fn Platform.had(self, incident: Incident) -> Bool {
+  not @incidents.is_empty() and @incidents.has(incident)
+}
+
 fn Platform.stance(self, id: MemberId, member: Member) -> Stance {
   if not @mistakes.has(:non_members) and not member.is_eligible(@closed_at) { return :not_a_member }
 
@@ -194,8 +200,8 @@ fn Platform.stance(self, id: MemberId, member: Member) -> Stance {
 }
 
 fn Platform.vote(self, id: MemberId, member: Member) -> Choice? {
-  if @incidents.has(:lost_vote(id)) { return none }
   changes = member.vote_changes(@proposal)
+  if changes.is_empty() or @had(:lost_vote(id)) { return none }
   if not @mistakes.has(:first_vote) { return in_force(changes, @votes_until) }
   cast = without_withdrawals(changes)
   first = try cast.min_by(change => change.at)
@@ -203,12 +209,12 @@ fn Platform.vote(self, id: MemberId, member: Member) -> Choice? {
 }
 
 fn Platform.delegation(self, id: MemberId, member: Member) -> Delegation? {
-  if @incidents.has(:lost_delegations(id)) { return none }
+  if @had(:lost_delegations(id)) { return none }
   var scopes = [Scope.proposal, :topic, :everything]
   if @mistakes.has(:broadest_first) { scopes.reverse() }
   for scope in scopes {
-    if @incidents.has(:ignored_scope(scope)) { continue }
     changes = member.delegation_changes(@proposal, scope)
+    if changes.is_empty() or @had(:ignored_scope(scope)) { continue }
     standing = if @mistakes.has(:revocations_ignored) {
       in_force(without_withdrawals(changes), @delegations_until)
     } else {
