@@ -51,6 +51,19 @@ grep -qx "free,chain1,yes,delegated,chain$size,$((size - 1)),chain2,everything" 
 grep -q "gives the announced totals if the chain limit wasn't applied" new/report.txt
 grep -q 'UNEXPLAINED: 1' summary
 
+# Every recount is tried again on top of an incident for each member of the circle.
+awk -v size=$size 'BEGIN {
+  print "proposal,incident,detail"
+  for (i = 1; i <= size; i++) print ",lost_delegations,ring" i
+}' > known.csv
+
+code=0
+"$PROGRAM" old known --incidents known.csv > known_summary || code=$?
+test $code = 1
+diff summary known_summary
+test "$(grep -c '^  Incident: ' known/report.txt)" -eq $((2 * size))
+for file in votes uncounted totals; do cmp new/$file.csv known/$file.csv; done
+
 # A second run leaves the archive alone.
 code=0
 "$PROGRAM" old new 2> error || code=$?

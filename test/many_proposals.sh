@@ -44,3 +44,14 @@ grep -qx "  differs from the announced totals, UNEXPLAINED: $half" summary
 line='  But that would have changed the totals of last, which agree.'
 test "$(grep -cxF "$line" second/report.txt)" -eq $half
 grep -v '^last,' second/votes.csv | cmp - first/votes.csv
+
+# Each proposal that differs gets its own incident. Searching the whole file for each would be slow.
+awk -v half=$half 'BEGIN {
+  print "proposal,incident,detail\n,closed_late,300"
+  for (i = 1; i <= 2 * half; i += 2) print "p" i ",lost_delegations,bo"
+}' > known.csv
+
+"$PROGRAM" --incidents known.csv old third > summary
+grep -qx "  differs from the announced totals, explained by incidents: $half" summary
+test "$(grep -cx '  Incident: lost_delegations bo' third/report.txt)" -eq $half
+for file in votes uncounted totals; do cmp second/$file.csv third/$file.csv; done
