@@ -5,7 +5,7 @@ part audit_proofs, contradictions
 import ./counting { Count }
 import ./history { Choice, History, Member, Proposal }
 import ./incidents { Incident, IncidentLog }
-import ./recount { Baseline, Mistake, Shift }
+import ./recount { Baseline, Mistake, Shift, gain }
 import ./totals { Total, Totals, total_for }
 
 // `contradicted_by` is the first proposal that agrees, or that its incidents explain, and whose
@@ -36,11 +36,6 @@ pub data Audit {
   incidents: List<Incident> = [],
   incident_shifts: List<Shift> = [],
   explanations: List<Explanation> = [],
-}
-
-// How many more votes the choice has after these shifts.
-spec fn gain(shifts: [Shift], choice: Text) -> Int {
-  shifts.count(shift => shift.added == choice) - shifts.count(shift => shift.removed == choice)
 }
 
 spec fn closes_every_gap(by_choice: Totals, shifts: [Shift]) -> Bool {
@@ -304,6 +299,22 @@ fn pairs_of_mistakes() -> List<List<Mistake>> {
   pairs
 }
 
+// Whether the best recounts explain the difference. They do if any recount would.
+fn all_explain(by_choice: Totals, best: [Explanation]) -> Bool {
+  proved require not closes_every_gap(by_choice, []), are_equally_good(by_choice, best)
+  claim every rival: Explanation {
+    if is_shown_or_beaten(by_choice, best, rival)
+        and closes_every_gap(by_choice, rival.shifts)
+        and not rival.is_contradicted() {
+      result
+    }
+  } by {
+    only_a_fit_beats_a_fit(by_choice, best, rival)
+  }
+
+  best.size > 0 and best.all(found => found.explains(by_choice))
+}
+
 // The verdict, unless it takes a search for mistakes. `by_choice` has the totals of `count`.
 fn plain_verdict(
   members: [Member],
@@ -363,6 +374,14 @@ pub fn audit(edit evidence: Evidence, proposal: Proposal, count: Count) -> Audit
     }
   }
 
+  // A proposal that differs is shown with all its incidents, and the votes that they change.
+  claim if result.verdict is :explained_by_incidents | :explained | :unexplained {
+    result.incidents == log.on(proposal).keys()
+      and result.incident_shifts == start.shifts_from(count)
+  } else {
+    result.incidents.is_empty() and result.incident_shifts.is_empty()
+  }
+
   // If the platform did just what the incidents say, they explain any difference.
   claim if not proposal.announced.is_empty() and closes_every_gap(start_totals, []) {
     result.verdict is :agrees | :explained_by_incidents
@@ -414,20 +433,11 @@ pub fn audit(edit evidence: Evidence, proposal: Proposal, count: Count) -> Audit
     incident_shifts: base.shifts_from(count),
   }
 
+  base_totals = totals.add_up(base.outcomes, proposal.announced)
+  proof shifts_carry_on(found.totals, found.incident_shifts, base_totals)
   if plain is not none { return found }
 
-  base_totals = totals.add_up(base.outcomes, proposal.announced)
   explanations = best_explanations(edit evidence, proposal, base, base_totals)
-  is_explained = explanations.size > 0 and explanations.all(each => each.explains(base_totals))
-  prove every rival: Explanation {
-    if is_shown_or_beaten(base_totals, explanations, rival)
-        and closes_every_gap(base_totals, rival.shifts)
-        and not rival.is_contradicted() {
-      is_explained
-    }
-  } by {
-    only_a_fit_beats_a_fit(base_totals, explanations, rival)
-  }
-
+  is_explained = all_explain(base_totals, explanations)
   Audit { ..found, verdict: if is_explained { :explained } else { :unexplained }, explanations }
 }

@@ -1,4 +1,5 @@
-// Proves that ranking recounts by their merit puts those that give the announced totals first.
+// Proves that ranking recounts by their merit puts those that give the announced totals first, and
+// that a recount's shifts carry on from the incidents'.
 part of audit
 
 spec fn votes_at_issue(entries: [MapEntry<Choice, Total>]) -> Int {
@@ -27,5 +28,17 @@ proof fn only_a_fit_beats_a_fit(by_choice: Totals, shown: [Explanation], rival: 
   a_fit_has_the_most_merit(by_choice, rival.shifts)
   prove every each in shown { closes_every_gap(by_choice, each.shifts) } by {
     a_fit_has_the_most_merit(by_choice, each.shifts)
+  }
+}
+
+// `first` leads from the totals `before` to those `after`.
+proof fn shifts_carry_on(before: Totals, first: [Shift], after: Totals) {
+  require every choice: Text {
+    gap_of(total_for(after, choice)) == gap_of(total_for(before, choice)) - gain(first, choice)
+  }
+
+  claim closes_every_gap(after, []) == closes_every_gap(before, first)
+  claim every more: List<Shift> {
+    closes_every_gap(after, more) == closes_every_gap(before, first + more)
   }
 }

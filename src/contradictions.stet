@@ -39,6 +39,7 @@ spec fn contradicts(
   proposal: Proposal,
   mistakes: [Mistake],
 ) -> Bool {
+  opaque
   (is_agreeing(members, proposal) or is_given_by(members, proposal, log.on(proposal)))
     and not is_fit(members, log, proposal, mistakes)
 }
@@ -56,6 +57,17 @@ spec fn first_to_contradict(
   }
 }
 
+spec fn is_plain_verdict_of(
+  members: [Member],
+  log: IncidentLog,
+  proposal: Proposal,
+  verdict: Verdict?,
+) -> Bool {
+  (verdict is some(:agrees | :agrees_despite_incidents)) == is_agreeing(members, proposal)
+    and (verdict is some(:agrees | :explained_by_incidents))
+      == is_given_by(members, proposal, log.on(proposal))
+}
+
 // What a history's proposals say about the mistakes. Nothing is worked out until an audit asks, and
 // then it's kept, or every proposal that differs would count all the others again.
 pub type Evidence {
@@ -65,7 +77,7 @@ pub type Evidence {
   answers: Map<List<Mistake>, Contradiction?> = Map(),
 }
   claim @verdicts.size <= @past.proposals.size and every position, verdict in @verdicts {
-    verdict == plain_verdict_on(@past.members, @log, @past.proposals[position])
+    is_plain_verdict_of(@past.members, @log, @past.proposals[position], verdict)
   }
   claim every mistakes, answer in @answers { answer == first_to_contradict(@past, @log, mistakes) }
 
@@ -79,22 +91,20 @@ fn Evidence.first_contradiction(edit self, mistakes: [Mistake]) -> Contradiction
   if @answers.get(mistakes) is some(known) { return known }
   var answer: Contradiction? = none
   for position, proposal in @past.proposals {
+    invariant answer is none and position <= @verdicts.size
+    invariant every other in @past.proposals[..position] {
+      not contradicts(@past.members, @log, other, mistakes)
+    }
+
     if position == @verdicts.size {
       @verdicts.push(plain_verdict_on(@past.members, @log, proposal))
     }
 
-    verdict = @verdicts[position] else continue
-    if verdict is :not_announced { continue }
-    incidents = if verdict is :agrees_despite_incidents {
-      Set<Incident>()
-    } else {
-      @log.on(proposal)
-    }
-
-    if changes_a_total(@past.members, proposal, incidents, mistakes) {
+    verdict = @verdicts[position]
+    if does_contradict(@past.members, @log, proposal, verdict, mistakes) {
       answer = Contradiction {
         proposal: proposal.name,
-        is_explained_by_incidents: verdict is :explained_by_incidents,
+        is_explained_by_incidents: verdict is some(:explained_by_incidents),
       }
 
       break
@@ -106,18 +116,30 @@ fn Evidence.first_contradiction(edit self, mistakes: [Mistake]) -> Contradiction
 }
 
 fn plain_verdict_on(members: [Member], log: IncidentLog, proposal: Proposal) -> Verdict? {
+  claim is_plain_verdict_of(members, log, proposal, result)
+
   if proposal.announced.is_empty() { return :not_announced }
   count = counting.count(members, proposal)
   by_choice = totals.add_up(count.outcomes, proposal.announced)
   plain_verdict(members, proposal, count, by_choice, log.on(proposal))
 }
 
-fn changes_a_total(
+fn does_contradict(
   members: [Member],
+  log: IncidentLog,
   proposal: Proposal,
-  incidents: Set<Incident>,
+  verdict: Verdict?,
   mistakes: [Mistake],
 ) -> Bool {
+  proved require is_plain_verdict_of(members, log, proposal, verdict)
+  claim result == contradicts(members, log, proposal, mistakes)
+
+  incidents: Set<Incident> = match verdict {
+    some(:agrees | :explained_by_incidents) => log.on(proposal)
+    some(:agrees_despite_incidents) => Set()
+    some(:not_announced | :explained | :unexplained) | none => return false
+  }
+
   base = recount.baseline(members, proposal, counting.count(members, proposal), incidents)
   gains(recount.shifts(members, proposal, base, mistakes)).any((_, votes) => votes != 0)
 }

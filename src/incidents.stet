@@ -30,6 +30,14 @@ fn IncidentLog.own_entries(self, proposal: Proposal) -> [Entry] {
 
 // The incidents that apply to the proposal, in the file's order.
 pub fn IncidentLog.on(self, proposal: Proposal) -> Set<Incident> {
+  claim every incident: Incident {
+    is_own = @own_entries(proposal).any(entry => entry.incident == incident)
+    is_common = @everywhere.any(entry => entry.incident == incident)
+    has_own_closing = @own_entries(proposal).any(entry => entry.incident is :closed_late(_))
+    result.has(incident)
+      == (is_own or (is_common and not (has_own_closing and incident is :closed_late(_))))
+  }
+
   own = @own_entries(proposal)
   is_replaced = moves_closing(own)
   common = @everywhere.filter(entry => not (is_replaced and entry.incident is :closed_late(_)))

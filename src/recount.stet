@@ -26,6 +26,16 @@ pub table Mistake     | description: Str {
 // How one member's vote differs in a recount. A second vote is added without removing the first.
 pub data Shift { member: MemberId, removed: Choice?, added: Choice? }
 
+// How many more votes the choice has after these shifts.
+pub spec fn gain(shifts: [Shift], choice: Text) -> Int {
+  shifts.count(shift => shift.added == choice) - shifts.count(shift => shift.removed == choice)
+}
+
+spec fn votes_for(outcomes: [Outcome], choice: Text) -> Int {
+  outcomes.count(outcome => outcome is :personal(chosen) and chosen == choice)
+    + outcomes.count(outcome => outcome is :delegated(vote) and vote.choice == choice)
+}
+
 // A proposal's votes with its incidents, and no mistakes. Mistakes are tried on top of it.
 pub data Baseline { incidents: Set<Incident> = Set(), outcomes: List<Outcome> }
 
@@ -36,6 +46,14 @@ pub fn baseline(
   take actual: Count,
   take incidents: Set<Incident>,
 ) -> Baseline {
+  spec known = old incidents
+  claim result.incidents == known
+  claim if known.is_empty() {
+    result.outcomes == (old actual).outcomes
+  } else {
+    result.outcomes == Platform.new(proposal, known, []).count(members)
+  }
+
   if incidents.is_empty() { return Baseline { outcomes: take actual.outcomes } }
   outcomes = Platform.new(proposal, incidents, []).count(members)
   Baseline { incidents, outcomes }
@@ -43,8 +61,29 @@ pub fn baseline(
 
 // The votes that the incidents together change. `actual` is the proposal's real count.
 pub fn Baseline.shifts_from(self, actual: Count) -> List<Shift> {
+  require actual.outcomes.size == @outcomes.size
+
+  claim every choice: Text {
+    votes_for(actual.outcomes, choice) + gain(result, choice) == votes_for(@outcomes, choice)
+  }
+
+  // Every vote that differs is named once, and no other is.
+  claim result
+    == range_list(0, @outcomes.size)
+      .map(id => Shift {
+        member: id,
+        removed: actual.outcomes[id].choice(),
+        added: @outcomes[id].choice(),
+      })
+      .filter(shift => shift.removed != shift.added)
+
   var found = List<Shift>()
   for id, outcome in @outcomes {
+    invariant every choice: Text {
+      votes_for(actual.outcomes[..id], choice) + gain(found, choice)
+        == votes_for(@outcomes[..id], choice)
+    }
+
     (removed, added) = (actual.outcomes[id].choice(), outcome.choice())
     if removed != added { found.push(Shift { member: id, removed, added }) }
   }
@@ -284,4 +323,48 @@ pub proof fn only_the_named_mistakes_are_made(
   }
 
   claim platform.second_vote(id, member, outcomes) is none or mistakes.has(:counted_twice)
+}
+
+// Each incident does what it says, whatever the mistakes.
+pub proof fn incidents_are_taken_as_fact(
+  id: MemberId,
+  member: Member,
+  proposal: Proposal,
+  incidents: Set<Incident>,
+  mistakes: [Mistake],
+) {
+  spec platform = Platform.new(proposal, incidents, mistakes)
+  spec closing = moved_closing(proposal, incidents)
+
+  claim if incidents.any(incident => incident is :closed_late(_)) {
+    any incident in incidents {
+      incident is :closed_late(seconds) and closing == proposal.closed_at + 1s * seconds
+    }
+  } else {
+    closing == proposal.closed_at
+  }
+
+  claim if incidents.has(:lost_vote(id)) { platform.vote(id, member) is none }
+  claim if incidents.has(:lost_delegations(id)) { platform.delegation(id, member) is none }
+  claim if platform.delegation(id, member) is some(chosen) {
+    not incidents.has(:ignored_scope(chosen.scope))
+  }
+
+  // Of the scopes that aren't ignored, the most specific with a delegation in force wins.
+  claim if mistakes.is_empty() and not incidents.has(:lost_delegations(id)) {
+    seen = [Scope.proposal, :topic, :everything].filter(
+      scope => not incidents.has(:ignored_scope(scope))
+    )
+    platform.delegation(id, member)
+      == seen
+        .filter_map(scope => Delegation {
+          scope,
+          delegate: try in_force(member.delegation_changes(proposal, scope), closing),
+        })
+        .first()
+  }
+
+  // Taking in late changes never drops one that the moved closing let in.
+  claim platform.delegations_until >= closing
+  claim platform.votes_until >= min(closing, end_of_time)
 }
