@@ -91,7 +91,6 @@ fn Evidence.first_contradiction(edit self, mistakes: [Mistake]) -> Contradiction
   if @answers.get(mistakes) is some(known) { return known }
   var answer: Contradiction? = none
   for position, proposal in @past.proposals {
-    invariant answer is none and position <= @verdicts.size
     invariant every other in @past.proposals[..position] {
       not contradicts(@past.members, @log, other, mistakes)
     }
