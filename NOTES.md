@@ -22,8 +22,8 @@ The owner has settled these, which SPEC.md left open. The first five, 9 and 11 c
    those totals. It has the incidents that I reported and, if they aren't enough, mistakes that a
    platform could have made and that no proposal contradicts. README.md has the rule.
 7. **What do the two platforms' files look like?** Both sides are plain CSV, as README.md describes.
-8. **How late can a vote be, and still explain a difference?** Up to `announced_at`, and without
-   limit if that's blank, so a vote cast years later can.
+8. **How late can a vote be, and still explain a difference?** Up to `announced_at`, or a moved
+   closing if that's later. There's no limit if `announced_at` is blank, so a vote cast years later can.
 9. **When was the export made?** It doesn't say, and nobody is asked. One that was made before a
    proposal closed, and is read after, gives that proposal's votes so far as final.
 10. **Will the CSV files be opened in a spreadsheet?** They hold names and choices exactly as given, so

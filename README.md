@@ -9,13 +9,14 @@ explains the differences from the totals that were announced.
     cat tmp/archive/report.txt
 
 The first argument is the export's folder. The second is a new folder, which appears whole or not at
-all. NOTES.md has the counting rules, and the answers to what SPEC.md left open.
+all. If you know what went wrong on the old platform, add `--incidents FILE`, as described below.
+NOTES.md has the counting rules, and the answers to what SPEC.md left open.
 
 | Exit code | Meaning |
 |-|-|
 | 0 | The archive was written, and every difference is explained. |
-| 1 | The archive was written, but a difference is unexplained. |
-| 2 | The command line or the export is wrong. Nothing was written. |
+| 1 | The archive was written, but a difference is unexplained, or a proposal agrees that wouldn't with its incidents. |
+| 2 | The command line, the export or the incidents file is wrong. Nothing was written. |
 | 3 | The archive couldn't be saved, as when the folder already exists. |
 
 If the summary can't be printed, 101 takes the place of 0, and a closed pipe gives 141. The archive is
@@ -42,7 +43,7 @@ after the proposals have closed, since nothing in it says when it was made. Time
 | votes.csv | The direct votes. `kind` is `personal` or `delegated`. `cast_by` is who voted, `steps` how many delegations away they were, and `delegate` and `scope` give the first of those. |
 | uncounted.csv | Each vote or delegation that came to nothing, and why: `circle`, `chain_limit`, `dead_end`, `not_a_member` or, for a vote, `too_late`. |
 | totals.csv | Each choice's total beside the announced one. `difference` is announced minus total. |
-| report.txt | Each proposal's totals, circles and explanations, and then the summary that's also printed. |
+| report.txt | Each proposal's totals, circles, incidents and explanations, and then the summary that's also printed. |
 
 Import the CSV files into a spreadsheet as text, and don't just open them. They hold names and choices
 exactly as given, so a spreadsheet may run one that starts with `=` as a formula, or turn one such as
@@ -60,10 +61,10 @@ with each pair of them:
 - counting a voter a second time through their delegate
 - ignoring delegations, following only one step, or having no chain limit or one that's off by one
 
-A proposal **contradicts** a recount if it agrees with its own announced totals, and the same mistakes,
-taken together, would give it other totals. It may have closed earlier or later. One that differs, has
-no announced totals or hasn't closed contradicts nothing. Nor does one whose votes the mistakes would
-change, but not its totals.
+A proposal **contradicts** a recount if it agrees with its own announced totals, or its incidents explain
+them, and the same mistakes, taken together, would give it other totals. It may have closed earlier or
+later. One that otherwise differs, has no announced totals or hasn't closed contradicts nothing. Nor does
+one whose votes the mistakes would change, but not its totals.
 
 | Recounts that give the announced totals | The difference is | The report shows |
 |-|-|-|
@@ -83,6 +84,47 @@ Totals can't prove a cause, so the rule has limits:
 
 With 10,000 members and 200 proposals, a run took 42 s and 110 MB when every proposal needed every
 recount.
+
+## Saying what you know went wrong
+Say that the platform closed every proposal five minutes late. Put that in known.csv:
+
+    proposal,incident,detail
+    ,closed_late,300
+
+After `tmp/main example tmp/checked --incidents known.csv`, the report has:
+
+    buses: differs from the announced totals, explained by incidents
+      Closed at 2024-04-01T18:00:00Z, with 5 votes from 7 eligible.
+      "yes": 2 (1 personal, 1 delegated), but announced as 3
+      "no": 3 (1 personal, 2 delegated)
+      Incident: closed_late 300
+        gus: +1 "yes"
+
+**Incidents are taken on trust.** Nothing checks that they happened, and with enough of them you can
+explain a difference that had another cause. They change only the report, the summary and the exit code,
+and never which proposals are archived, or the three CSV files.
+
+The file is read as the export's are. A blank proposal means every closed one.
+
+| Incident | Detail | The old platform |
+|-|-|-|
+| `closed_late` | whole seconds, negative for early, at most 31536000 either way | judged votes, delegations and membership that long after closing |
+| `lost_vote` | a member | saw none of their votes on the proposal, so their delegation applied |
+| `lost_delegations` | a member | saw none of the delegations they made |
+| `ignored_scope` | `everything`, `topic` or `proposal` | saw no delegation of that scope, so the next most specific won |
+
+A proposal's own `closed_late` replaces a blank proposal's. Other incidents add together, and one that
+applies twice counts once. An unknown name, a proposal that hasn't closed, bad seconds or a second
+`closed_late` with the same proposal cell is refused, with its line and value.
+
+- A proposal that differs is recounted with all its incidents together. The report lists them, and each
+  member whose vote they change. If that gives the announced totals, it's **explained by incidents**.
+- Otherwise mistakes are tried on top of them. Recounts, leads and what remains are then measured from
+  the count with incidents. Taking in late changes never stops before the moved closing.
+- To see whether a proposal contradicts a mistake, it's tried with its own incidents.
+- If a proposal agrees, but its incidents alone would give other totals, it still agrees, and they're
+  **set aside** for it. The summary ends with a line such as `Agrees, but wouldn't with its incidents:
+  park`, and the exit code is 1.
 
 ## What's proved, and what's tested
 The proofs are about runs that finish. They don't rule out a panic, or running out of memory.
@@ -115,26 +157,40 @@ picking out the rows that bear on a proposal. So are the text of uncounted.csv a
 That those bytes are what's saved under that name is only tested.
 
 **The explanations** are proved up to the point where they're put into words:
-- Each names exactly the votes that differ between the real count and the recount with its mistakes.
+- The incidents that apply to a proposal are its own and the blank proposal's, less a `closed_late` that's
+  replaced. One that differs is given all of them, and exactly the votes that they together change.
+- Each recount names exactly the votes that differ between the count with incidents and that with its
+  mistakes too.
 - A recount reads votes, delegations, membership and the limit by the real rule, and puts a personal
-  vote first, unless one of its mistakes is about that rule. It follows chains as the real count does.
+  vote first, unless one of its incidents or mistakes is about that rule. It follows chains as the real
+  count does.
+- A recount's closing is moved by the seconds given. Whatever its mistakes, it sees no vote or delegation
+  that was lost, and no scope that was ignored. With no mistakes, the next most specific scope wins.
+- If the count with incidents gives the announced totals, the proposal agrees or is explained by incidents.
+  It's called explained by incidents only if the votes listed for them add up to the difference.
+- Incidents are set aside exactly when the proposal agrees, and wouldn't with them.
 - A difference is never called explained by mistakes that would have changed the totals of a proposal
-  that agrees.
+  that agrees, or that its incidents explain, when tried with the incidents that aren't set aside.
 - If a recount with one or two mistakes gives the announced totals, and nothing contradicts it, the
-  difference isn't called unexplained. So none is, if the platform made the same one or two everywhere.
+  difference isn't called unexplained. So none is, if the platform made the same one or two everywhere,
+  on top of the incidents that aren't set aside.
 - Of all recounts with one or two mistakes, those shown are all that account for the most votes with
   the fewest mistakes, except that one which explains the difference beats any that's contradicted.
 - A recount that gives the announced totals is said to be contradicted exactly when it is, and the
   proposal that's named is the first to do so.
 
-It's checked on every run that a difference is called explained only if the votes that are named add
-up to it. Just how each mistake bends its rule is only tested. So are the text of report.txt, its list
-of circles, the exit code, and that main hands the whole history and the real count to the audit, and
-the real count to the two other CSV files.
+It's checked on every run that a difference is called explained only if a recount's votes add up to what
+the incidents left of it. It's proved that the two lists then add up to the whole difference.
+
+Just how each mistake bends its rule is only tested. So are reading the incidents file, the order in which
+incidents are listed, the text of report.txt, its list of circles, the exit code, and that main hands the
+whole history, the incidents and the real count to the audit, and the real count to the two other CSV
+files. That incidents change no CSV file is tested too, and the code that writes those is never given them.
 
 **Saving.** It's proved that the command writes files only by one call that saves a whole folder, and
 never asks it to replace anything. That the folder is whole or absent, through crashes, disk faults and
 two runs at once, is only tested.
 
-**The model** in src/model.tests replays small generated exports slowly, and can make each mistake.
-Tests compare it with all three CSV files, every recount, the explanations in the report, and the exit code.
+**The model** in src/model.tests replays small generated exports slowly, and can make each mistake and
+have each incident. Tests compare it with all three CSV files, every recount, the incidents and
+explanations in the report, and the exit code.

@@ -121,6 +121,39 @@ test "the example's report" with scenarios {
   })
 }
 
+test "the example with README.md's incident" with scenarios {
+  with_example(() => {
+    expect run_with_incidents([",closed_late,300"]).exit_code == 0
+    expect section_on("buses") == """
+      buses: differs from the announced totals, explained by incidents
+        Closed at 2024-04-01T18:00:00Z, with 5 votes from 7 eligible.
+        "yes": 2 (1 personal, 1 delegated), but announced as 3
+        "no": 3 (1 personal, 2 delegated)
+        Incident: closed_late 300
+          gus: +1 "yes"
+      """
+    expect contents_of("new/report.txt").ends_with("""
+      Proposals archived: 3
+        agrees with the announced totals: 1
+        differs from the announced totals, explained by incidents: 1
+        differs from the announced totals, explained: 1
+      Left out, since it hasn't closed: library
+
+      """)
+  })
+}
+
+test "a proposal is archived though an incident moves its closing into the future" with scenarios {
+  with_example(() => {
+    move_clock(time.Timestamp.parse("2024-05-03T00:00:00Z").moment() - Clock.now())
+    expect run_command("old plain").exit_code == 0
+    expect run_with_incidents([",closed_late,31536000"]).stdout.starts_with("Proposals archived: 3")
+    for file in ["votes.csv", "uncounted.csv", "totals.csv"] {
+      expect contents_of("new/{file}") == contents_of("plain/{file}")
+    }
+  })
+}
+
 test "an unexplained difference exits with 1, and changes no vote" with scenarios {
   with_example(() => {
     expect run_command("old first").exit_code == 0
