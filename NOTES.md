@@ -1,10 +1,7 @@
 # Notes
 
 ## Open questions
-- **Should incidents be set aside when a mistake only hides them?** Say that a platform lost one "yes"
-  on a proposal, and took in a late one. The proposal agrees, so its incident is set aside, as the owner
-  asked. It then contradicts "late votes were taken in", though that's what happened, and other
-  proposals can be left unexplained. The summary names it. This is the exception in rule 9.
+There are none.
 
 The owner has settled these, which SPEC.md left open. The first five, 9 and 11 can change a total.
 
@@ -30,6 +27,8 @@ The owner has settled these, which SPEC.md left open. The first five, 9 and 11 c
     that the files match. No cell is marked, and README.md says to import them as text.
 11. **Are times finer than a microsecond?** Further digits are dropped, so two times within one
     microsecond are a tie, under questions 1 and 5.
+12. **Are incidents set aside when a mistake only hides them?** Yes. This is the exception in rule 9,
+    and README.md gives it as a limit.
 
 ## Rules that must always hold
 1. I have at most one vote on a proposal, and none if I wasn't a member when it closed.
@@ -39,11 +38,12 @@ The owner has settled these, which SPEC.md left open. The first five, 9 and 11 c
    and otherwise none. So a circle in which nobody voted yields no votes.
 5. A proposal is archived only once it has closed, and nothing that anyone did after that changes its
    votes.
-6. Every difference from the announced totals is shown, and no vote is changed to make them agree.
+6. Every difference from an archived proposal's announced totals is shown, and no vote is changed to
+   make them agree.
 7. An archive is written whole or not at all, and never over anything else.
 8. A difference is never called explained by mistakes that would have changed the totals of a proposal
    that agrees, or that its incidents explain. Each is tried with its own incidents, unless they're set
-   aside because it agrees and wouldn't with them.
+   aside because it agrees and wouldn't with them. That includes proposals that `--only` doesn't name.
 9. If the platform made the same one or two listed mistakes on every proposal, on top of my incidents,
    and no others, every difference is explained. Incidents that are set aside count as not having
    happened.
@@ -52,6 +52,9 @@ The owner has settled these, which SPEC.md left open. The first five, 9 and 11 c
 12. A difference is called explained only if the votes listed for its incidents add up to it, together
     with those of each recount in turn, where recounts are shown.
 13. If the platform did just what my incidents say, every difference is explained by incidents.
+14. Each proposal that I name with `--only` has exactly the rows, in the three CSV files, that it has
+    without the option.
+15. No other proposal has a row or a section in that archive.
 
 ## Other rules
 - Eligibility is judged only at closing. A vote or a delegation that was made before joining, or
@@ -71,7 +74,10 @@ The owner has settled these, which SPEC.md left open. The first five, 9 and 11 c
 - In a recount that counts voters twice, the second vote is their delegate's, if one more step is within
   the limit. That holds even if the chain leads back to themselves.
 - A delegation that was made or revoked at or after closing gets no row in uncounted.csv.
-- Only the first problem in an export is reported, and the incidents are read only if it has none.
+- Only the first problem is reported. The export is checked first, then the incidents, and then the
+  names after `--only`, in the order given.
+- Spaces around a name after `--only` aren't dropped, and a blank name is refused like any unknown one.
+  The argument after `--only` is the name even if it starts with a dash.
 - A change stamped exactly at a moved closing is too late, as it is at the real one.
 - If `announced_at` is blank, a recount takes in no delegation from after the moved closing, even if
   that's earlier than the real one.
