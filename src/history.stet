@@ -20,6 +20,14 @@ pub spec fn History.has_unique_names(self) -> Bool {
     }
 }
 
+pub fn History.closed_names(self) -> Set<Text> { Set.of(@proposals.map(proposal => proposal.name)) }
+
+// The message for a name that no closed proposal has.
+pub fn History.why_not_closed(self, name: Str) -> Text {
+  problem = if @still_open.has(name) { "hasn't closed" } else { "isn't in proposals.csv" }
+  "\"{name}\" {problem}"
+}
+
 pub data Proposal {
   name: Text,
   topic: Text? = none,

@@ -53,13 +53,12 @@ IncidentRow is csv.Csv
 pub fn parse(file: Str, text: Str, past: History) -> IncidentLog {
   var member_ids = Map<Text, MemberId>()
   for id, member in past.members { member_ids[member.name] = id }
-  closed = Set.of(past.proposals.map(proposal => proposal.name))
+  closed = past.closed_names()
 
   var log = IncidentLog {}, position: Size = 0
   export.each_row<IncidentRow>(file, text, row => {
     if row.proposal is some(name) and not closed.has(name) {
-      problem = if past.still_open.has(name) { "hasn't closed" } else { "isn't in proposals.csv" }
-      fail InvalidRow { message: "\"{name}\" {problem}" }
+      fail InvalidRow { message: past.why_not_closed(name) }
     }
 
     log.add(row, Entry { position, incident: row.read_incident(member_ids) })
