@@ -11,14 +11,16 @@ pub data History {
 }
 
 // The archive knows members and proposals only by name, so two with one name would vote twice.
-pub spec fn History.has_unique_names(self) -> Bool {
-  (every i, member in @members {
-    every j in 0..i { @members[j].name != member.name }
+pub spec fn have_unique_names(members: [Member], proposals: [Proposal]) -> Bool {
+  (every i, member in members {
+    every j in 0..i { members[j].name != member.name }
   })
-    and every i, proposal in @proposals {
-      every j in 0..i { @proposals[j].name != proposal.name }
+    and every i, proposal in proposals {
+      every j in 0..i { proposals[j].name != proposal.name }
     }
 }
+
+pub spec fn History.has_unique_names(self) -> Bool { have_unique_names(@members, @proposals) }
 
 pub fn History.closed_names(self) -> Set<Text> { Set.of(@proposals.map(proposal => proposal.name)) }
 

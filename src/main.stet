@@ -1,4 +1,4 @@
-// direct-votes EXPORT ARCHIVE [--incidents FILE]
+// direct-votes EXPORT ARCHIVE [--incidents FILE] [--only NAME]...
 //
 // This is the only module that touches files.
 import cli
@@ -12,6 +12,7 @@ import ./history { History, Member, Proposal }
 import ./incidents { IncidentLog }
 import ./records
 import ./report
+import ./selection { InvalidName }
 import ./votes_file
 
 // Nothing is written but one new folder, which never takes the place of another.
@@ -27,13 +28,14 @@ claim before file_trees.save_tree_with(_, options, _) {
 
 // Turns a platform's votes and delegations into one direct vote for each member and proposal.
 data Options {
-  export: cli.File,      // the folder with the old platform's CSV files
-  archive: cli.File,     // the folder to create
-  incidents: cli.File?,  // a CSV file of what you know went wrong on the old platform
+  export: cli.File,         // the folder with the old platform's CSV files
+  archive: cli.File,        // the folder to create
+  incidents: cli.File?,     // a CSV file of what you know went wrong on the old platform
+  only: List<cli.AnyText>,  // archive just this proposal, and any others that are named this way
 }
 
 Options is cli.Cli {
-  export as "EXPORT", archive as "ARCHIVE", incidents as "--incidents FILE"
+  export as "EXPORT", archive as "ARCHIVE", incidents as "--incidents FILE", only as "--only NAME"
 }
 
 const exit_needs_attention: u8 = 1
@@ -57,27 +59,41 @@ fn load_incidents(file: cli.File?, past: History) -> IncidentLog {
   incidents.parse("{given}", io.read_text(given.path()), past)
 }
 
-// The folder appears whole or not at all, and only if its name is free. Returns each proposal's
-// verdict.
-fn save(folder: Path, past: History, log: IncidentLog) -> List<Verdict> {
-  proved require past.has_unique_names()
+// An argument comes with some characters escaped, and a name has to be compared as it was typed.
+fn as_typed(name: cli.AnyText) -> Text {
+  system.raw_name_bytes(name.text()).into_text()
+    else fail InvalidName { message: "\"{name.text()}\" isn't UTF-8, so it isn't in proposals.csv" }
+}
 
+// The folder appears whole or not at all, and only if its name is free. Returns each chosen
+// proposal's verdict.
+fn save(folder: Path, past: History, log: IncidentLog, chosen: [Proposal]) -> List<Verdict> {
+  proved require history.have_unique_names(past.members, chosen)
+
+  members = past.members
   var verdicts = List<Verdict>()
   options = system.TreeOptions { max_total_bytes: Size.largest(), mode: 0o666 }
   file_trees.save_tree_with(folder, options, (edit tree) => {
-    tree.add_file("votes.csv", fill: add => votes_file.write(past, add))
-    add_records(edit tree, "uncounted.csv", records.uncounted_header, past, records.uncounted_rows)
-    add_records(edit tree, "totals.csv", records.totals_header, past, records.total_rows)
+    tree.add_file("votes.csv", fill: add => votes_file.write(members, chosen, add))
+    add_records(
+      edit tree,
+      "uncounted.csv",
+      records.uncounted_header,
+      members,
+      chosen,
+      records.uncounted_rows,
+    )
+    add_records(edit tree, "totals.csv", records.totals_header, members, chosen, records.total_rows)
     tree.add_file("report.txt", fill: add => {
-      var evidence = audit.Evidence(past, log)
-      for proposal in past.proposals {
-        count = counting.count(past.members, proposal)
+      var evidence = audit.Evidence(past, log)  // Every closed proposal, chosen or not.
+      for proposal in chosen {
+        count = counting.count(members, proposal)
         found = audit.audit(edit evidence, proposal, count)
         verdicts.push(found.verdict)
-        add(report.section(past.members, proposal, count, found))
+        add(report.section(members, proposal, count, found))
       }
 
-      add(report.summary(past, verdicts))
+      add(report.summary(past, chosen, verdicts))
     })
   })
 
@@ -89,13 +105,14 @@ fn add_records(
   edit tree: file_trees.TreeWriter,
   name: Str,
   header: Str,
-  past: History,
+  members: [Member],
+  proposals: [Proposal],
   rows: fn([Member], Proposal, Count) -> Text,
 ) {
   tree.add_file(name, fill: add => {
     add(header)
-    for proposal in past.proposals {
-      add(rows(past.members, proposal, counting.count(past.members, proposal)))
+    for proposal in proposals {
+      add(rows(members, proposal, counting.count(members, proposal)))
     }
   })
 }
@@ -108,22 +125,24 @@ fn main() -> u8 {
   claim file_trees.save_tree_with.calls.size <= 1
 
   options = cli.read<Options>("direct-votes") catch e { return cli.report(e) }
-  (past, log) = {
+  (past, log, chosen) = {
     loaded = load(options.export.path())
     known = load_incidents(options.incidents, loaded)
-    (loaded, known)
+    named = selection.choose(loaded, options.only.map(as_typed))
+    (loaded, known, named)
   } catch e {
     return match e {
       io.Error(reason) => stop(exit_bad_input, "{reason}")
       InvalidExport(invalid) => stop(exit_bad_input, "{invalid.file}: {invalid.detail}")
+      InvalidName(invalid) => stop(exit_bad_input, "--only: {invalid.message}")
     }
   }
 
-  verdicts = save(options.archive.path(), past, log) catch e {
+  verdicts = save(options.archive.path(), past, log, chosen) catch e {
     return stop(exit_not_saved, "couldn't create {options.archive}: {e}")
   }
 
-  Console.print(report.summary(past, verdicts).trim_end())
+  Console.print(report.summary(past, chosen, verdicts).trim_end())
   if verdicts.any(verdict => verdict is :unexplained | :agrees_despite_incidents) {
     exit_needs_attention
   } else {

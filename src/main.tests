@@ -640,12 +640,16 @@ fn run_with_incidents(rows: [Text]) -> CommandResult {
   run_command("old new --incidents known.csv")
 }
 
-fn SmallExport.run(self, known: [Text]) -> CommandResult {
+fn SmallExport.write(self) {
   write_rows("old/members.csv", "member,joined_at,left_at", @members)
   write_rows("old/proposals.csv", "proposal,topic,closed_at,chain_limit,announced_at", @proposals)
   write_rows("old/votes.csv", "at,member,proposal,choice", @votes)
   write_rows("old/delegations.csv", "at,member,scope,target,delegate", @delegations)
   write_file("old/announced.csv", "proposal,choice,votes\n{@announced}")
+}
+
+fn SmallExport.run(self, known: [Text]) -> CommandResult {
+  @write()
   run_with_incidents(known)
 }
 
@@ -862,5 +866,177 @@ test "a proposal whose incidents are set aside is tried without them" with scena
   scenarios.run(main, autostart: false, () => {
     expect files.run(["park,lost_delegations,bo"]) == CommandResult { exit_code: 1, stdout }
     expect findings_on("buses").ends_with("the totals of park, which agree.")
+  })
+}
+
+// The export in the cases of the ticket on --only. The park agrees, a late vote explains the buses,
+// and nothing explains the fees.
+fn three_closed() -> SmallExport {
+  votes: List<(Text, Text)> = [("ann", "yes"), ("cy", "no")]
+  SmallExport {
+    members: founders(["ann", "bo", "cy", "di"]),
+    proposals: [
+      "park,green,2024-01-11T00:00:00Z,,2024-01-11T02:00:00Z",
+      "buses,transport,2024-01-21T00:00:00Z,,2024-01-21T02:00:00Z",
+      "\"fees, 2024\",,2024-01-31T00:00:00Z,,2024-01-31T02:00:00Z",
+      "library,,,,",
+    ],
+    votes: votes_on("park", 6, votes)
+      + votes_on("buses", 16, votes)
+      + ["2024-01-21T00:02:00Z,di,buses,yes", "2024-01-26T00:00:00Z,ann,\"fees, 2024\",yes"],
+    delegations: from_the_start(["bo,everything,,ann", "di,topic,green,cy"]),
+    announced: yes_and_no("park", 2, 2) + yes_and_no("buses", 3, 1) + "\"fees, 2024\",yes,9\n",
+  }
+}
+
+fn with_export(files: SmallExport, scene: fn()) {
+  scenarios.run(main, autostart: false, () => {
+    files.write()
+    scene()
+  })
+}
+
+test "--only archives just that proposal, and the others don't set the exit code" with scenarios {
+  stdout = """
+    Proposals archived: 1
+      agrees with the announced totals: 1
+    Not asked for: 2
+    Left out, since it hasn't closed: library
+
+    """
+  with_export(three_closed(), () => {
+    expect run_command("old new --only park") == CommandResult { stdout }
+    expect contents_of("new/uncounted.csv") == "proposal,member,reason,detail\n"
+    expect contents_of("new/totals.csv") == """
+      proposal,choice,personal,delegated,total,announced,difference
+      park,yes,1,1,2,2,0
+      park,no,1,1,2,2,0
+
+      """
+    expect contents_of("new/votes.csv") == """
+      proposal,member,choice,kind,cast_by,steps,delegate,scope
+      park,ann,yes,personal,ann,0,,
+      park,bo,yes,delegated,ann,1,ann,everything
+      park,cy,no,personal,cy,0,,
+      park,di,no,delegated,cy,1,cy,topic
+
+      """
+    expect contents_of("new/report.txt") == """
+      park: agrees with the announced totals
+        Closed at 2024-01-11T00:00:00Z, with 4 votes from 4 eligible.
+        "yes": 2 (1 personal, 1 delegated)
+        "no": 2 (1 personal, 1 delegated)
+
+      {stdout}
+      """
+  })
+}
+
+test "a comma is part of a name, and a name given twice counts once" with scenarios {
+  stdout = """
+    Proposals archived: 2
+      differs from the announced totals, explained: 1
+      differs from the announced totals, UNEXPLAINED: 1
+    Not asked for: 1
+    Left out, since it hasn't closed: library
+
+    """
+  with_export(three_closed(), () => {
+    expect run_command("old new --only 'fees, 2024' --only buses --only buses")
+      == CommandResult { exit_code: 1, stdout }
+  })
+}
+
+test "naming every closed proposal is the same as naming none" with scenarios {
+  stdout = """
+    Proposals archived: 3
+      agrees with the announced totals: 1
+      differs from the announced totals, explained: 1
+      differs from the announced totals, UNEXPLAINED: 1
+    Left out, since it hasn't closed: library
+
+    """
+  with_export(three_closed(), () => {
+    expect run_command("old new --only buses --only 'fees, 2024' --only park")
+      == CommandResult { exit_code: 1, stdout }
+    expect run_command("old all") == CommandResult { exit_code: 1, stdout }
+    for file in ["votes.csv", "uncounted.csv", "totals.csv", "report.txt"] {
+      expect contents_of("new/{file}") == contents_of("all/{file}")
+    }
+  })
+}
+
+test "the topic of a proposal that isn't named is still in use" with scenarios {
+  var files = three_closed()
+  files.delegations.append(from_the_start(["cy,topic,trees,ann"]))
+  stdout = """
+    Proposals archived: 1
+      differs from the announced totals, explained: 1
+    Not asked for: 2
+    Left out, since it hasn't closed: library
+    Delegated, but the topic of no closed proposal: trees
+
+    """
+  with_export(files, () => {
+    expect run_command("old new --only buses") == CommandResult { stdout }
+  })
+}
+
+test "an incident on a proposal that isn't named is no error, even if it's set aside"
+    with scenarios {
+  stdout = """
+    Proposals archived: 1
+      differs from the announced totals, explained by incidents: 1
+    Not asked for: 2
+    Left out, since it hasn't closed: library
+
+    """
+  with_export(three_closed(), () => {
+    write_file("known.csv", "proposal,incident,detail\nbuses,closed_late,300\npark,lost_vote,ann\n")
+    expect run_command("old new --incidents known.csv --only buses") == CommandResult { stdout }
+  })
+}
+
+fn expect_refusal(options: Str, message: Str) {
+  expect run_command("old new {options}")
+    == CommandResult { exit_code: 2, stderr: "direct-votes: {message}\n" }
+  expect read_file("new/votes.csv") is none
+}
+
+test "a name that's unknown, or hasn't closed, writes nothing" with scenarios {
+  with_export(three_closed(), () => {
+    expect_refusal("--only park --only library", `--only: "library" hasn't closed`)
+    expect_refusal("--only Park", `--only: "Park" isn't in proposals.csv`)
+    expect_refusal("--only ''", `--only: "" isn't in proposals.csv`)
+  })
+}
+
+test "the rows of a proposal that isn't named still have to be valid" with scenarios {
+  var files = three_closed()
+  files.votes.append(votes_on("buses", 16, [("zed", "no")]))
+  with_export(files, () => {
+    expect_refusal("--only park", `votes.csv: "zed" isn't in members.csv, on line 8`)
+    three_closed().write()
+    write_file("known.csv", "proposal,incident,detail\nbuses,lost_vote,zed\n")
+    expect_refusal(
+      "--only park --incidents known.csv",
+      `known.csv: "zed" isn't in members.csv, on line 2`,
+    )
+  })
+}
+
+test "a proposal that isn't named still contradicts a mistake" with scenarios {
+  files = TwoProposals { announced: yes_and_no("park", 2, 1) + yes_and_no("buses", 1, 1) }
+  stdout = """
+    Proposals archived: 1
+      differs from the announced totals, UNEXPLAINED: 1
+    Not asked for: 1
+
+    """
+  scenarios.run(main, autostart: false, () => {
+    _ = files.run()
+    expect section_on("buses").ends_with("the totals of park, which agree.")
+    expect run_command("old one --only buses") == CommandResult { exit_code: 1, stdout }
+    expect contents_of("one/report.txt") == "{section_on("buses")}\n\n{stdout}"
   })
 }

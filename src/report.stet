@@ -124,8 +124,8 @@ fn remainder_lines(found: Audit) -> List<Text> {
   lines
 }
 
-// `verdicts` has one for each closed proposal.
-pub fn summary(past: History, verdicts: [Verdict]) -> Text {
+// `verdicts` has one for each chosen proposal.
+pub fn summary(past: History, chosen: [Proposal], verdicts: [Verdict]) -> Text {
   var lines: List<Text> = ["Proposals archived: {verdicts.size}"]
   var by_headline = Map<Text, Int>()
   for verdict in Verdict.all {
@@ -136,6 +136,8 @@ pub fn summary(past: History, verdicts: [Verdict]) -> Text {
     if proposals > 0 { lines.push("  {words}: {proposals}") }
   }
 
+  not_asked_for = past.proposals.size - chosen.size
+  if not_asked_for > 0 { lines.push("Not asked for: {not_asked_for}") }
   for name in past.still_open { lines.push("Left out, since it hasn't closed: {name}") }
   for topic in unused_topics(past) {
     lines.push("Delegated, but the topic of no closed proposal: {topic}")
@@ -143,7 +145,7 @@ pub fn summary(past: History, verdicts: [Verdict]) -> Text {
 
   for position, verdict in verdicts {
     if verdict is :agrees_despite_incidents {
-      lines.push("Agrees, but wouldn't with its incidents: {past.proposals[position].name}")
+      lines.push("Agrees, but wouldn't with its incidents: {chosen[position].name}")
     }
   }
 

@@ -120,7 +120,8 @@ test "a choice can't forge a line or act on a terminal" {
 
 test "a delegated topic that no proposal has is pointed out" {
   ann = Member { name: "ann", for_topics: Map.of_pairs([("green", []), ("Green", [])]) }
-  expect summary(History { members: [ann, ann], proposals: [park()] }, [:not_announced]) == """
+  past = History { members: [ann, ann], proposals: [park()] }
+  expect summary(past, past.proposals, [:not_announced]) == """
     Proposals archived: 1
       no totals were announced: 1
     Delegated, but the topic of no closed proposal: Green
@@ -135,7 +136,8 @@ test "the summary ends with the proposals whose incidents are set aside" {
     still_open: ["library"],
   }
 
-  expect summary(past, [:agrees_despite_incidents, :agrees, :agrees_despite_incidents]) == """
+  verdicts: List<Verdict> = [:agrees_despite_incidents, :agrees, :agrees_despite_incidents]
+  expect summary(past, past.proposals, verdicts) == """
     Proposals archived: 3
       agrees with the announced totals: 3
     Left out, since it hasn't closed: library

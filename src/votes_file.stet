@@ -4,7 +4,7 @@ part votes_file_proofs
 import csv
 import ./chains { MemberId }
 import ./counting { Count, is_count_of, is_later_export }
-import ./history { History, Member, Proposal }
+import ./history { Member, Proposal, have_unique_names }
 
 type Row = List<Text>
 
@@ -125,20 +125,20 @@ pub fn vote_rows(members: [Member], proposal: Proposal) -> Text {
 }
 
 // Rows are written a proposal at a time, since delegation can make them far larger than the export.
-pub fn write<E>(past: History, add: fn([u8]) fails E) {
-  proved require past.has_unique_names()
+pub fn write<E>(members: [Member], proposals: [Proposal], add: fn([u8]) fails E) {
+  proved require have_unique_names(members, proposals)
 
   var first_line = ""
   add_row(edit first_line, header)
   add(first_line)
-  for proposal in past.proposals { add(vote_rows(past.members, proposal)) }
+  for proposal in proposals { add(vote_rows(members, proposal)) }
 }
 
 // All that `write` adds, in one piece, so that claims and tests can speak of the whole file.
-pub fn contents(past: History) -> List<u8> {
-  proved require past.has_unique_names()
-  claim every proposal in past.proposals { known_count(past.members, proposal) is not none }
-  claim reads_as(result, [header] + all_rows(past.members, past.proposals))
+pub fn contents(members: [Member], proposals: [Proposal]) -> List<u8> {
+  proved require have_unique_names(members, proposals)
+  claim every proposal in proposals { known_count(members, proposal) is not none }
+  claim reads_as(result, [header] + all_rows(members, proposals))
 
   // Below the header, no two rows have the same proposal and member.
   spec found = csv.table_of(result, ',')
@@ -149,12 +149,11 @@ pub fn contents(past: History) -> List<u8> {
   }
 
   var file = List<u8>()
-  write(past, piece => file.extend(piece))
+  write(members, proposals, piece => file.extend(piece))
 
   // The header is followed by each proposal's text, once and in order.
-  prove file
-    == as_csv([header]) + past.proposals.flat_map(proposal => text_on(past.members, proposal))
-  proof the_file_reads_back(past.members, past.proposals, file)
-  proof no_vote_is_repeated(past, past.proposals.size)
+  prove file == as_csv([header]) + proposals.flat_map(proposal => text_on(members, proposal))
+  proof the_file_reads_back(members, proposals, file)
+  proof no_vote_is_repeated(members, proposals, proposals.size)
   file
 }

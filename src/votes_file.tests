@@ -8,7 +8,7 @@ test "names and choices are written exactly" {
 test "a name or a choice can't forge a row" {
   (name, choice) = ("bo,no\npark,ann", "no\"\r\npark,ann,no")
   members = [person("ann", votes: [(1, choice)]), person(name, delegates: [(1, 0)])]
-  file = contents(History { members, proposals: [park()] }).utf8_lossy()
+  file = contents(members, [park()]).utf8_lossy()
   expect csv.rows(file, ',').map(row => (row[1], row[2]))
     == [("member", "choice"), ("ann", choice), (name, choice)]
 }

@@ -3,19 +3,17 @@ part of votes_file
 
 // A member has a row with a choice exactly when the count gave them that choice.
 pub proof fn the_rows_are_the_votes(
-  past: History,
+  members: [Member],
   proposal: Proposal,
   count: Count,
   id: MemberId,
   choice: Text,
 ) {
-  require past.has_unique_names(),
-    is_count_of(past.members, proposal, count),
-    id < past.members.size
+  require have_unique_names(members, []), is_count_of(members, proposal, count), id < members.size
 
   claim (count.outcomes[id].choice() == choice)
-    == any row in rows_for(past.members, proposal, count, past.members.size) {
-      row[1] == past.members[id].name and row[2] == choice
+    == any row in rows_for(members, proposal, count, members.size) {
+      row[1] == members[id].name and row[2] == choice
     }
 }
 
@@ -50,21 +48,21 @@ spec fn has_no_repeats(rows: [Row]) -> Bool {
   }
 }
 
-proof fn no_member_is_repeated(past: History, proposal: Proposal, count: Count, size: Int) {
-  require past.has_unique_names(), 0 <= size <= past.members.size
-  claim has_no_repeats(rows_for(past.members, proposal, count, size))
+proof fn no_member_is_repeated(members: [Member], proposal: Proposal, count: Count, size: Int) {
+  require have_unique_names(members, []), 0 <= size <= members.size
+  claim has_no_repeats(rows_for(members, proposal, count, size))
   decreases size
 
-  if size > 0 { no_member_is_repeated(past, proposal, count, size - 1) }
+  if size > 0 { no_member_is_repeated(members, proposal, count, size - 1) }
 }
 
 // This is about the first `size` proposals.
-proof fn no_vote_is_repeated(past: History, size: Int) {
-  require past.has_unique_names(), 0 <= size <= past.proposals.size
+proof fn no_vote_is_repeated(members: [Member], proposals: [Proposal], size: Int) {
+  require have_unique_names(members, proposals), 0 <= size <= proposals.size
 
-  spec rows = all_rows(past.members, past.proposals[..size])
+  spec rows = all_rows(members, proposals[..size])
   claim every row in rows {
-    any i in 0..size { row.get(0) == past.proposals[i].name }
+    any i in 0..size { row.get(0) == proposals[i].name }
   }
 
   claim has_no_repeats(rows)
@@ -72,10 +70,10 @@ proof fn no_vote_is_repeated(past: History, size: Int) {
   decreases size
 
   if size == 0 { return }
-  last = past.proposals[size - 1]
-  no_vote_is_repeated(past, size - 1)
-  if known_count(past.members, last) is some(count) {
-    no_member_is_repeated(past, last, count, past.members.size)
+  last = proposals[size - 1]
+  no_vote_is_repeated(members, proposals, size - 1)
+  if known_count(members, last) is some(count) {
+    no_member_is_repeated(members, last, count, members.size)
   }
 }
 
