@@ -305,26 +305,34 @@ fn write_export(world: World) {
   write_file("old/announced.csv", files.announced)
 }
 
-fn check_whole_run(world: World, notes: [Note] = []) {
+// `only` has the names to give after --only.
+fn check_whole_run(world: World, notes: [Note] = [], only: [Motion] = []) {
   write_export(world)
   write_file("known.csv", incidents_file(notes))
-  run = run_command(if notes.is_empty() { "old new" } else { "old new --incidents known.csv" })
-  verdicts = Motion.all.map(motion => expected_audit(world, motion, notes).0)
+  command = if notes.is_empty() { "old new" } else { "old new --incidents known.csv" }
+  run = run_command(command + only.map(motion => " --only {motion.name}").join(""))
+  archived = Motion.all.filter(motion => only.is_empty() or only.has(motion))
+  verdicts = archived.map(motion => expected_audit(world, motion, notes).0)
   needs_attention = verdicts.has(:unexplained) or verdicts.has(:agrees_despite_incidents)
   expect run.exit_code == if needs_attention { 1 } else { 0 }
   expect run.stdout.lines()
       .filter_map(line => line.strip_prefix("Agrees, but wouldn't with its incidents: "))
-    == Motion.all
-      .filter(motion => verdicts[Int(motion)] is :agrees_despite_incidents)
+    == archived
+      .filter(motion => expected_audit(world, motion, notes).0 is :agrees_despite_incidents)
       .map(motion => motion.name)
+  expect run.stdout.lines()[0] == "Proposals archived: {archived.size}"
+  expect run.stdout.lines().filter_map(line => line.strip_prefix("Not asked for: ")?.to_int())
+    == [Motion.all.size - archived.size].filter(others => others > 0)
 
   // These are replayed without the incidents.
-  models = Motion.all.map(motion => replay(world, motion))
+  models = archived.map(motion => replay(world, motion))
   expect contents_of("new/votes.csv").cut('\n').1 == models.map(one => one.vote_rows()).join("")
   expect contents_of("new/uncounted.csv").cut('\n').1
     == models.map(one => one.uncounted_rows()).join("")
   expect contents_of("new/totals.csv").cut('\n').1 == models.map(one => one.total_rows()).join("")
-  for motion in Motion.all { check_section(world, motion, notes) }
+  expect contents_of("new/report.txt")
+    == archived.map(motion => "{section_on(motion.name)}\n\n").join("") + run.stdout
+  for motion in archived { check_section(world, motion, notes) }
 }
 
 fn section_on(proposal: Str) -> Text {
@@ -386,6 +394,30 @@ test "so does one with incidents, true or false, which change no CSV file" (
       if mistakes is some(made) { announced_with(world, made, faulty, real) } else { world },
       notes,
     )
+  })
+}
+
+test "so does one with --only, whose sections are those of a run without it" (
+  seed: u64,
+  mistakes: List<Mistake>?,
+  spared: Set<Motion>,
+  are_true: Bool,
+  first: Motion,
+  others: List<Motion>,
+) with scenarios {
+  (world, notes) = (busy_world(seed), some_notes(seed))
+  only = [first].list() + others.first_items(2)
+  scenarios.run(main, autostart: false, () => {
+    faulty = Motion.all.filter(motion => not spared.has(motion))
+    real = if are_true { notes } else { List<Note>() }
+    check_whole_run(
+      if mistakes is some(made) { announced_with(world, made, faulty, real) } else { world },
+      notes,
+      only,
+    )
+    _ = run_command("old all --incidents known.csv")
+    sections = contents_of("all/report.txt").split_text("\n\n").list()
+    for motion in only { expect sections[Int(motion)] == section_on(motion.name) }
   })
 }
 
@@ -1008,6 +1040,10 @@ test "a name that's unknown, or hasn't closed, writes nothing" with scenarios {
     expect_refusal("--only park --only library", `--only: "library" hasn't closed`)
     expect_refusal("--only Park", `--only: "Park" isn't in proposals.csv`)
     expect_refusal("--only ''", `--only: "" isn't in proposals.csv`)
+    expect_refusal(
+      "--only {system.decode_file_name([0xff])}",
+      `--only: "\x{ff}" isn't UTF-8, so it isn't in proposals.csv`,
+    )
   })
 }
 
@@ -1038,5 +1074,35 @@ test "a proposal that isn't named still contradicts a mistake" with scenarios {
     expect section_on("buses").ends_with("the totals of park, which agree.")
     expect run_command("old one --only buses") == CommandResult { exit_code: 1, stdout }
     expect contents_of("one/report.txt") == "{section_on("buses")}\n\n{stdout}"
+  })
+}
+
+test "the summary names the right proposal whose incidents are set aside" with scenarios {
+  files = TwoProposals { announced: yes_and_no("park", 2, 1) + yes_and_no("buses", 2, 1) }
+  stdout = """
+    Proposals archived: 1
+      agrees with the announced totals: 1
+    Not asked for: 1
+    Agrees, but wouldn't with its incidents: buses
+
+    """
+  scenarios.run(main, autostart: false, () => {
+    _ = files.run()
+    write_file("known.csv", "proposal,incident,detail\n,lost_vote,cy\n")
+    expect run_command("old one --only buses --incidents known.csv")
+      == CommandResult { exit_code: 1, stdout }
+  })
+}
+
+// The last has a character that the command line uses to escape a byte that isn't UTF-8.
+test "any name can be asked for" with scenarios {
+  name = each("-north", "--help", "a=b", "café", "\u{10feff}")
+  var files = three_closed()
+  files.proposals.push("{name},,2024-01-11T00:00:00Z,,")
+  files.votes.append(votes_on(name, 6, [("cy", "no")]))
+  with_export(files, () => {
+    // The simulated machine takes its arguments already escaped.
+    expect run_command("old new --only '{system.decode_file_name(name)}'").exit_code == 0
+    expect contents_of("new/totals.csv").lines()[1..] == ["{name},no,1,0,1,,"]
   })
 }
