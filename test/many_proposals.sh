@@ -55,3 +55,14 @@ awk -v half=$half 'BEGIN {
 grep -qx "  differs from the announced totals, explained by incidents: $half" summary
 test "$(grep -cx '  Incident: lost_delegations bo' third/report.txt)" -eq $half
 for file in votes uncounted totals; do cmp second/$file.csv third/$file.csv; done
+
+# Those that aren't named still contradict a mistake. The names are given in reverse order.
+code=0
+"$PROGRAM" old fourth $(seq -f '--only=p%.0f' 20000 -1 1) > summary || code=$?
+test $code = 1
+grep -qx "Not asked for: $((2 * half + 1 - 20000))" summary
+test "$(grep -cxF "$line" fourth/report.txt)" -eq 10000
+for file in votes uncounted totals; do
+  awk -F, 'NR == 1 || ($1 != "last" && substr($1, 2) + 0 <= 20000)' second/$file.csv |
+    cmp - fourth/$file.csv
+done
