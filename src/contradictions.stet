@@ -83,6 +83,10 @@ pub type Evidence {
 
 pub fn Evidence.new(past: History, log: IncidentLog) -> Evidence { Evidence { past, log } }
 
+pub spec fn Evidence.is_of(self, past: History, log: IncidentLog) -> Bool {
+  identical(@past, past) and identical(@log, log)
+}
+
 // Returns the first proposal that contradicts the mistakes.
 fn Evidence.first_contradiction(edit self, mistakes: [Mistake]) -> Contradiction? {
   claim identical(@past, old @past) and identical(@log, old @log)

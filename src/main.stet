@@ -70,6 +70,10 @@ fn as_typed(name: cli.AnyText) -> Text {
 fn save(folder: Path, past: History, log: IncidentLog, chosen: [Proposal]) -> List<Verdict> {
   proved require history.have_unique_names(past.members, chosen)
 
+  // No other proposal gets a section, and leaving one out doesn't stop it being evidence.
+  claim before report.section(_, proposal, _, _) { chosen.has(proposal) }
+  claim before audit.audit(evidence, _, _) { evidence.is_of(past, log) }
+
   members = past.members
   var verdicts = List<Verdict>()
   options = system.TreeOptions { max_total_bytes: Size.largest(), mode: 0o666 }

@@ -5,6 +5,7 @@ import csv
 import ./chains { MemberId }
 import ./counting { Count, is_count_of, is_later_export }
 import ./history { Member, Proposal, have_unique_names }
+import ./selection { named }
 
 type Row = List<Text>
 

@@ -40,6 +40,29 @@ pub proof fn later_changes_leave_the_rows(
   }
 }
 
+spec fn is_on_one_of(row: Row, names: [Text]) -> Bool { row.size > 0 and names.has(row[0]) }
+
+// The file for some names is the whole file, less the rows that start with any other name.
+pub proof fn naming_only_drops_other_rows(members: [Member], proposals: [Proposal], names: [Text]) {
+  claim all_rows(members, named(proposals, names))
+    == all_rows(members, proposals).filter(row => is_on_one_of(row, names))
+
+  last = proposals.last() else return
+  others = proposals[..proposals.size - 1]
+  naming_only_drops_other_rows(members, others, names)
+
+  own = rows_on(members, last)
+  filter_join(all_rows(members, others), own, row => is_on_one_of(row, names))
+  prove all_rows(members, proposals) == all_rows(members, others) + own
+  if names.has(last.name) {
+    filter_all(own, row => is_on_one_of(row, names))
+    prove identical(named(proposals, names), named(others, names) + [last])
+  } else {
+    filter_none(own, row => is_on_one_of(row, names))
+    prove identical(named(proposals, names), named(others, names))
+  }
+}
+
 spec fn has_no_repeats(rows: [Row]) -> Bool {
   every i in 0..rows.size {
     every j in 0..i {
