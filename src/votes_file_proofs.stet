@@ -52,14 +52,10 @@ pub proof fn naming_only_drops_other_rows(members: [Member], proposals: [Proposa
   naming_only_drops_other_rows(members, others, names)
 
   own = rows_on(members, last)
-  filter_join(all_rows(members, others), own, row => is_on_one_of(row, names))
-  prove all_rows(members, proposals) == all_rows(members, others) + own
   if names.has(last.name) {
     filter_all(own, row => is_on_one_of(row, names))
-    prove identical(named(proposals, names), named(others, names) + [last])
   } else {
     filter_none(own, row => is_on_one_of(row, names))
-    prove identical(named(proposals, names), named(others, names))
   }
 }
 
