@@ -75,7 +75,7 @@ The owner has settled these, which SPEC.md left open. The first five, 9 and 11 c
   the limit. That holds even if the chain leads back to themselves.
 - A delegation that was made or revoked at or after closing gets no row in uncounted.csv.
 - Only the first problem is reported. The export is checked first, then the incidents, and then the
-  names after `--only`, in the order given.
+  names after `--only`.
 - Spaces around a name after `--only` aren't dropped, and a blank name is refused like any unknown one.
   The argument after `--only` is the name even if it starts with a dash.
 - A change stamped exactly at a moved closing is too late, as it is at the real one.

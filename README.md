@@ -9,13 +9,14 @@ explains the differences from the totals that were announced.
     cat tmp/archive/report.txt
 
 The first argument is the export's folder. The second is a new folder, which appears whole or not at
-all. If you know what went wrong on the old platform, add `--incidents FILE`, as described below.
-NOTES.md has the counting rules, and the answers to what SPEC.md left open.
+all. If you know what went wrong on the old platform, add `--incidents FILE`, and to archive a few
+proposals at a time, `--only NAME`. Both are described below. NOTES.md has the counting rules, and the
+answers to what SPEC.md left open.
 
 | Exit code | Meaning |
 |-|-|
-| 0 | The archive was written, and every difference is explained. |
-| 1 | The archive was written, but a difference is unexplained, or a proposal agrees that wouldn't with its incidents. |
+| 0 | The archive was written, and every difference in it is explained. |
+| 1 | The archive was written, but a difference in it is unexplained, or a proposal in it agrees that wouldn't with its incidents. |
 | 2 | The command line, the export or the incidents file is wrong. Nothing was written. |
 | 3 | The archive couldn't be saved, as when the folder already exists. |
 
@@ -126,6 +127,33 @@ applies twice counts once. An unknown name, a proposal that hasn't closed, bad s
   **set aside** for it. The summary ends with a line such as `Agrees, but wouldn't with its incidents:
   park`, and the exit code is 1.
 
+That last rule has a limit: incidents are set aside even when a mistake only hides them. Say that the
+platform lost one "yes" on a proposal, as you reported, and took in a late one. The proposal agrees, so
+its incident is set aside. It then contradicts the taking in of late votes, though that's what happened,
+and other proposals can be left UNEXPLAINED.
+
+## Archiving only some proposals
+Give `--only NAME` for each one that you want. `tmp/main example tmp/some --only fees --only park` prints:
+
+    Proposals archived: 2
+      agrees with the announced totals: 1
+      differs from the announced totals, explained: 1
+    Not asked for: 1
+    Left out, since it hasn't closed: library
+
+- The archive has just their rows and sections, as they are without the option, in the order of
+  proposals.csv. The summary's counts, its `Agrees, but wouldn't` lines and exit code 1 are about them
+  alone. `Not asked for` counts the other closed proposals.
+- A name is compared exactly, and a comma is part of it. One that's given twice counts once. One that
+  isn't in proposals.csv, or hasn't closed, is refused with exit code 2.
+- The whole export and incidents file still have to be valid, and the `Left out` and `Delegated, but`
+  lines are still about the whole export.
+- **A proposal that you didn't name can still contradict a recount,** so a section may mention it. If its
+  incidents were set aside, the summary says so only when you name it too.
+
+With 10,000 members and 200 proposals that all differ, asking for one took under a second, where all of
+them took 9 to 30 s.
+
 ## What's proved, and what's tested
 The proofs are about runs that finish. They don't rule out a panic, or running out of memory.
 
@@ -156,6 +184,16 @@ picking out the rows that bear on a proposal. So are the text of uncounted.csv a
 
 That those bytes are what's saved under that name is only tested.
 
+**`--only`** is proved from the list of names onward:
+- The proposals that are chosen are exactly the closed ones that are named, each once and in order, or all
+  if none is. The names are refused exactly when one isn't a closed proposal's.
+- The votes.csv rows for those are the rows for all, less those of every other proposal.
+- No proposal that wasn't chosen gets a section, and every audit is given the whole history and all the
+  incidents. So what's proved below covers contradictions by proposals that weren't named.
+
+Reading the names from the command line, the message for a bad one, the summary, that each chosen proposal
+gets its section, and that main hands the chosen ones to the writers of the CSV files are only tested.
+
 **The explanations** are proved up to the point where they're put into words:
 - The incidents that apply to a proposal are its own and the blank proposal's, less a `closed_late` that's
   replaced. One that differs is given all of them, and exactly the votes that they together change.
@@ -184,8 +222,8 @@ the incidents left of it. It's proved that the two lists then add up to the whol
 
 Just how each mistake bends its rule is only tested. So are reading the incidents file, the order in which
 incidents are listed, the text of report.txt, its list of circles, the exit code, and that main hands the
-whole history, the incidents and the real count to the audit, and the real count to the two other CSV
-files. That incidents change no CSV file is tested too, and the code that writes those is never given them.
+real count to the audit and to the two other CSV files. That incidents change no CSV file is tested too,
+and the code that writes those is never given them.
 
 **Saving.** It's proved that the command writes files only by one call that saves a whole folder, and
 never asks it to replace anything. That the folder is whole or absent, through crashes, disk faults and
@@ -193,4 +231,4 @@ two runs at once, is only tested.
 
 **The model** in src/model.tests replays small generated exports slowly, and can make each mistake and
 have each incident. Tests compare it with all three CSV files, every recount, the incidents and
-explanations in the report, and the exit code.
+explanations in the report, and the exit code, with `--only` and without.

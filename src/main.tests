@@ -143,6 +143,20 @@ test "the example with README.md's incident" with scenarios {
   })
 }
 
+test "the example with README.md's names" with scenarios {
+  stdout = """
+    Proposals archived: 2
+      agrees with the announced totals: 1
+      differs from the announced totals, explained: 1
+    Not asked for: 1
+    Left out, since it hasn't closed: library
+
+    """
+  with_example(() => {
+    expect run_command("old new --only fees --only park") == CommandResult { stdout }
+  })
+}
+
 test "a proposal is archived though an incident moves its closing into the future" with scenarios {
   with_example(() => {
     move_clock(time.Timestamp.parse("2024-05-03T00:00:00Z").moment() - Clock.now())
