@@ -184,15 +184,16 @@ picking out the rows that bear on a proposal. So are the text of uncounted.csv a
 
 That those bytes are what's saved under that name is only tested.
 
-**`--only`** is proved from the list of names onward:
+**`--only`** is proved in three parts:
 - The proposals that are chosen are exactly the closed ones that are named, each once and in order, or all
   if none is. The names are refused exactly when one isn't a closed proposal's.
 - The votes.csv rows for those are the rows for all, less those of every other proposal.
-- No proposal that wasn't chosen gets a section, and every audit is given the whole history and all the
-  incidents. So what's proved below covers contradictions by proposals that weren't named.
+- The code that saves the archive gives no section to a proposal that wasn't chosen, and gives every audit
+  the whole history and all the incidents. So what's proved below covers proposals that weren't named.
 
 Reading the names from the command line, the message for a bad one, the summary, that each chosen proposal
-gets its section, and that main hands the chosen ones to the writers of the CSV files are only tested.
+gets its section, and the rows of uncounted.csv and totals.csv are only tested. So is that main passes on
+what it read and chose unchanged, to that code and from there to the writers of the CSV files.
 
 **The explanations** are proved up to the point where they're put into words:
 - The incidents that apply to a proposal are its own and the blank proposal's, less a `closed_late` that's
