@@ -155,80 +155,78 @@ With 10,000 members and 200 proposals that all differ, asking for one took under
 them took 9 to 30 s.
 
 ## What's proved, and what's tested
-The proofs are about runs that finish. They don't rule out a panic, or running out of memory.
+The proofs are about runs that finish. They don't rule out a panic, or running out of memory. They cover
+the parts below one at a time, and the code that joins those parts up is only tested.
 
-**The count** is proved for any history, once it has been read:
+**Reading.** It's proved only that no two members or closed proposals end up with one name, and that no
+proposal is taken as closed before its time. The rest is only tested: reading the export, the incidents
+file and the command line, and picking out the rows that bear on a proposal.
+
+**The count** is proved for any export, once it has been read:
 - Each member has at most one vote on a proposal, and none if they weren't a member at closing.
 - An eligible member's own vote is always the one that counts.
-- A vote or a delegation is in force if it's the latest before closing, and the most specific
-  delegation in force wins.
-- A member who delegated gets a vote exactly when their chain reaches a voter within the limit, and
-  it's that voter's choice. A circle in which nobody voted yields no votes.
+- A vote or a delegation is in force if it's the latest before closing. Of two with the same time, that's
+  the later row. The most specific delegation in force wins.
+- An eligible member who delegated, and didn't vote, gets a vote exactly when their chain reaches a voter
+  within the limit. It's that voter's choice. A circle in which nobody voted yields no votes.
 - Anyone who had a vote or a delegation in force, and gets no vote, is given the true reason. A dead
   end is the person at whom their chain stops. The chain limit is blamed exactly when they'd have had
   a vote without it, with the right voter and distance.
-- What was done at or after closing changes nobody's vote, or where their chain ends. That includes
-  new members joining, anywhere in members.csv, and the others being listed in a new order.
+- Voting, delegating, joining or leaving at or after closing changes nobody's vote, or where their chain
+  ends. Nor does listing the members in a new order.
 - The totals that were announced change nobody's vote.
 - The totals are the sums of the votes, and are said to agree exactly when each equals the announced one.
 
-Of reading the export, it's proved only that no two members or closed proposals end up with one name,
-and that no proposal is taken as closed before its time. The rest of it is only tested, and so is
-picking out the rows that bear on a proposal. So are the text of uncounted.csv and totals.csv, and the
-`too_late` rows.
-
-**votes.csv** is proved as far as the bytes that its writer hands over to be saved:
+**votes.csv** is proved as far as the text that's handed over to be saved:
 - No two rows have the same proposal and member, whatever commas, quotes or line breaks names hold.
 - Its rows are exactly the count's votes, with their choice, kind, voter, distance and first delegate.
-- A later export with the same past gives a closed proposal the same rows, perhaps in another order.
+- A later export gives a closed proposal the same rows, perhaps in another order.
 
-That those bytes are what's saved under that name is only tested.
+Both rules about later changes need the later export to keep the proposal's row as it was, and each
+member's rows from before closing, in their order. The program can't check that. **If a proposal's topic,
+closing time or chain limit was edited after it closed, its votes can change.**
 
-**`--only`** is proved in three parts:
-- The proposals that are chosen are exactly the closed ones that are named, each once and in order, or all
-  if none is. The names are refused exactly when one isn't a closed proposal's.
-- The votes.csv rows for those are the rows for all, less those of every other proposal.
-- The code that saves the archive gives no section to a proposal that wasn't chosen, and gives every audit
-  the whole history and all the incidents. So what's proved below covers proposals that weren't named.
+**With `--only`,** it's proved that:
+- The proposals chosen are exactly the closed ones that you name, each once and in order, or all if you
+  name none. The names are refused exactly when one isn't a closed proposal's.
+- Each has the same rows in votes.csv as without the option, and no other proposal has any.
+- No other proposal gets a section in the report. That each chosen one does is only tested.
+- Recounts are still tried against every closed proposal, with all the incidents. So the rules below take
+  in the proposals that you didn't name.
 
-Reading the names from the command line, the message for a bad one, the summary, that each chosen proposal
-gets its section, and the rows of uncounted.csv and totals.csv are only tested. So is that main passes on
-what it read and chose unchanged, to that code and from there to the writers of the CSV files.
-
-**The explanations** are proved up to the point where they're put into words:
+**Incidents and explanations** are proved up to the point where they're put into words:
 - The incidents that apply to a proposal are its own and the blank proposal's, less a `closed_late` that's
-  replaced. One that differs is given all of them, and exactly the votes that they together change.
-- Each recount names exactly the votes that differ between the count with incidents and that with its
-  mistakes too.
-- A recount reads votes, delegations, membership and the limit by the real rule, and puts a personal
-  vote first, unless one of its incidents or mistakes is about that rule. It follows chains as the real
-  count does.
-- A recount's closing is moved by the seconds given. Whatever its mistakes, it sees no vote or delegation
-  that was lost, and no scope that was ignored. With no mistakes, the next most specific scope wins.
+  replaced. One that differs is shown with all of them, and exactly the votes that they together change.
+- Each incident does what its row in the table above says. No mistake brings back a vote or a delegation
+  that was lost, or a scope that was ignored.
 - If the count with incidents gives the announced totals, the proposal agrees or is explained by incidents.
   It's called explained by incidents only if the votes listed for them add up to the difference.
 - Incidents are set aside exactly when the proposal agrees, and wouldn't with them.
-- A difference is never called explained by mistakes that would have changed the totals of a proposal
-  that agrees, or that its incidents explain, when tried with the incidents that aren't set aside.
-- If a recount with one or two mistakes gives the announced totals, and nothing contradicts it, the
-  difference isn't called unexplained. So none is, if the platform made the same one or two everywhere,
-  on top of the incidents that aren't set aside.
-- Of all recounts with one or two mistakes, those shown are all that account for the most votes with
-  the fewest mistakes, except that one which explains the difference beats any that's contradicted.
+- A recount keeps each counting rule that none of its incidents or mistakes is about. Just how a mistake
+  bends its own rule is only tested.
+- Each recount names exactly the votes that its mistakes change, on top of the incidents.
+- A difference is never called explained by mistakes that a proposal contradicts.
+- A difference isn't called unexplained if one or two of the listed mistakes give the announced totals,
+  and no proposal contradicts them. So none is unexplained if the platform made just the same one or two
+  everywhere, on top of the incidents that aren't set aside.
+- The recounts that are shown are the ones that the table under "How differences are explained" calls for.
+  The nearest are those that account for the most votes, and then have the fewest mistakes.
 - A recount that gives the announced totals is said to be contradicted exactly when it is, and the
   proposal that's named is the first to do so.
 
-It's checked on every run that a difference is called explained only if a recount's votes add up to what
-the incidents left of it. It's proved that the two lists then add up to the whole difference.
+One rule is checked on every run: a difference is called explained only if the votes listed for a recount
+add up to what the incidents left of it. It's proved that the two lists then add up to the whole difference.
 
-Just how each mistake bends its rule is only tested. So are reading the incidents file, the order in which
-incidents are listed, the text of report.txt, its list of circles, the exit code, and that main hands the
-real count to the audit and to the two other CSV files. That incidents change no CSV file is tested too,
-and the code that writes those is never given them.
+**Saving.** It's proved that the command writes files only by saving one folder, and never asks to replace
+anything.
 
-**Saving.** It's proved that the command writes files only by one call that saves a whole folder, and
-never asks it to replace anything. That the folder is whole or absent, through crashes, disk faults and
-two runs at once, is only tested.
+**Only tested,** besides what's named above:
+- the text of uncounted.csv and totals.csv, with `--only` and without, and the `too_late` rows
+- the text of report.txt, its circles and the order of its incidents, the summary, the error messages and
+  the exit code
+- that incidents change no CSV file, though the code that writes those is never given them
+- that the folder has the right files, and is whole or absent, through crashes, disk faults and two runs
+  at once
 
 **The model** in src/model.tests replays small generated exports slowly, and can make each mistake and
 have each incident. Tests compare it with all three CSV files, every recount, the incidents and
