@@ -44,3 +44,70 @@ These are already settled in NOTES.md, or given in README.md, and the program do
 7. **A mistake can hide a true incident.** With one lost "yes" and one late "yes" on park, the incident is
    set aside, and a late vote on buses is UNEXPLAINED.
 8. **A choice such as `=1+1` is written as it is,** so a spreadsheet that opens the file may run it.
+
+## 2027-01-09, at 1527533
+A second review of the same code, which looked where the first didn't. **One bug, of speed. I found no
+wrong answer.**
+
+### Bug: members who never take part turn seconds into minutes
+**Input.** A platform with 100,000 accounts, of which 1,000 ever vote or delegate. It has 1,000 proposals
+with 200 votes each, and each was announced with one too many. The export is 6 MB. With `members=100000`:
+
+    mkdir old; cd old
+    awk -v members=$members 'BEGIN {
+      at = "2024-01-01T00:00:00Z"
+      print "member,joined_at,left_at" > "members.csv"
+      print "at,member,scope,target,delegate" > "delegations.csv"
+      print "proposal,topic,closed_at,chain_limit,announced_at" > "proposals.csv"
+      print "at,member,proposal,choice" > "votes.csv"
+      print "proposal,choice,votes" > "announced.csv"
+      for (m = 0; m < members; m++) print "m" m "," at "," > "members.csv"
+      for (m = 0; m < 500; m++) print at ",m" (1000 + m) ",everything,,m" m > "delegations.csv"
+      for (p = 0; p < 1000; p++) {
+        print "p" p ",,2024-03-01T00:00:00Z,3," > "proposals.csv"
+        print "p" p ",yes,201" > "announced.csv"
+        for (v = 0; v < 100; v++) print at ",m" ((p + v) % 500) ",p" p ",yes" > "votes.csv"
+      }
+    }'
+
+**The right answer** is the archive in seconds, as with `members=1500`. The added members have no vote or
+delegation, and nobody delegates to them. So they can't change a count or a recount, and the two archives
+are the same but for the report's number of eligible members.
+
+**What it did.** It took over three and a half minutes, and printed nothing meanwhile.
+
+| Run | 1,500 members | 100,000 members |
+|-|-|-|
+| As above | 3.4 s | 218 s |
+| With 200 announced, so that all agree | 0.2 s | 9.5 s |
+| `--only p7` | 0.03 s | 0.25 s |
+
+Random exports show it too. With 14,000 members, 3,500 proposals and 140 voters on each, a run took 33 s
+when all agreed, 116 s when a tenth differed, and 266 s when all did, with three runs sharing four cores.
+At README.md's size, of 10,000 members and 200 proposals, it took at most 23 s.
+
+### What else I tried
+All of it ran through the built program, and showed no bug.
+- 2,500 random exports of up to 30 members, with incidents, mixed offsets and shuffled columns, against a
+  model of my own, for the output that the first review doesn't list. uncounted.csv, totals.csv, and the
+  report's circles and counts all matched. The listed votes and what remains added up to each difference.
+- The 24 given cases' exit codes and summaries.
+- Extra columns named almost like real ones, choices such as `NULL` and `\N`, numbers such as `3,000` and
+  `3.000`, leap seconds, other ways to write a time, UTF-16, a file repeated within itself, and the line
+  numbers in messages after blank lines and cells of several lines.
+- Odd names for the archive, options in odd places, and an archive given as the export.
+- The archive's name taken during a run, the export removed during one, SIGINT, SIGTERM and SIGHUP, and a
+  link in place of the archive or of its hidden folder. Nothing was overwritten or removed.
+
+### For the owner to decide
+The names are from example/. These are new, and the eight above still stand.
+
+9. **Should a member's overlapping periods be refused?** They add up, with no warning. So an old row with
+   no `left_at`, kept beside its correction, undoes the leaving. Add `gus,2024-01-01T00:00:00Z,` to
+   members.csv, and fees gains three "no" votes from gus, who had left. The exit code is 0.
+10. **Should a proposal's topic be pointed out when nobody ever delegated it?** A misspelled one shows only
+    if no other closed proposal has the right spelling. Make park's topic `Green` and buses' `green`, and
+    dee's vote on park goes from "no" to "yes", with no `Delegated, but` line. Only announced totals show it.
+11. **Should a no-break space be dropped like a space?** NOTES.md says that spaces around a cell are, but
+    that's only plain spaces and tabs. Make bo's choice on fees a lone U+00A0, as pasted text can have. It
+    looks like a withdrawal, but bo, cy and dee are archived as voting for it. Only announced totals show it.
