@@ -1120,3 +1120,67 @@ test "any name can be asked for" with scenarios {
     expect contents_of("new/totals.csv").lines()[1..] == ["{name},no,1,0,1,,"]
   })
 }
+
+// The export in the cases of the ticket on slips. Gus leaves between the park and the fees.
+fn park_and_fees() -> SmallExport {
+  SmallExport {
+    members: founders(["ann", "bo", "cy"]) + ["gus,2024-01-01T00:00:00Z,2024-03-16T00:00:00Z"],
+    proposals: ["park,green,2024-03-01T00:00:00Z,,", "fees,,2024-04-30T00:00:00Z,,"],
+    votes: [
+      "2024-02-20T00:00:00Z,ann,park,yes",
+      "2024-02-21T00:00:00Z,gus,park,no",
+      "2024-03-11T00:00:00Z,gus,fees,no",
+      "2024-04-20T00:00:00Z,bo,fees,yes",
+      "2024-04-21T00:00:00Z,ann,fees,abstain",
+    ],
+    delegations: [
+      "2024-01-10T00:00:00Z,bo,everything,,ann", "2024-01-11T00:00:00Z,cy,topic,green,gus",
+    ],
+    announced: yes_and_no("park", 2, 2) + "fees,yes,1\nfees,abstain,1\n",
+  }
+}
+
+const both_agree = "Proposals archived: 2\n  agrees with the announced totals: 2\n"
+
+test "a stale row in members.csv is refused, and doesn't let a former member vote" with scenarios {
+  var files = park_and_fees()
+  files.members.push("gus,2024-01-01T00:00:00Z,")
+  with_export(files, () => {
+    expect_refusal("", `members.csv: "gus" has a period on line 5 inside the one on line 6`)
+  })
+}
+
+test "so is a period inside another, wherever their rows are, and with --only" with scenarios {
+  members: List<Text> = [
+    "cy,2024-01-31T00:00:00Z,2024-05-30T02:00:00+02:00",
+    "ann,2024-01-01T00:00:00Z,",
+    "cy,2024-07-19T00:00:00Z,",
+    "bo,2024-01-01T00:00:00Z,",
+    "gus,2024-01-01T00:00:00Z,2024-03-16T00:00:00Z",
+    "cy,2024-01-01T00:00:00Z,2024-05-30T00:00:00Z",
+  ]
+  with_export(SmallExport { ..park_and_fees(), members }, () => {
+    expect_refusal(
+      "--only park",
+      `members.csv: "cy" has a period on line 2 inside the one on line 7`,
+    )
+  })
+}
+
+test "periods that are the same, touch or overlap in part add up" with scenarios {
+  members: List<Text> = [
+    "ann,2024-01-01T00:00:00Z,",
+    "bo,2024-01-01T00:00:00Z,2024-04-10T00:00:00Z",
+    "cy,2024-01-01T00:00:00Z,2024-01-31T00:00:00Z",
+    "gus,2024-01-01T01:00:00+01:00,2024-03-15T19:00:00-05:00",
+    "bo,2024-03-31T00:00:00Z,",
+    "cy,2024-01-31T00:00:00Z,",
+    "idle,2024-01-01T00:00:00Z,",
+    "gus,2024-01-01T00:00:00Z,2024-03-16T00:00:00Z",
+  ]
+  with_export(SmallExport { ..park_and_fees(), members }, () => {
+    expect run_command("old new") == CommandResult { stdout: both_agree }
+    expect section_on("park").contains("with 4 votes from 5 eligible")
+    expect section_on("fees").contains("with 2 votes from 4 eligible")
+  })
+}
