@@ -36,6 +36,9 @@ AnnouncedRow is csv.Csv
 
 pub fn parse(export: Export, now: Moment) -> History {
   claim if succeeds { result.has_unique_names() }
+  claim if succeeds {
+    every member in result.members { not history.has_nesting(member.periods) }
+  }
 
   // Whatever is done from now on comes too late to change a vote in the archive.
   claim if succeeds { result.proposals.all(proposal => proposal.closed_at <= now) }

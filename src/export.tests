@@ -58,6 +58,45 @@ test "a second row for a member is another period" {
   expect parsed.members.map(member => member.periods.size) == [2, 1]
 }
 
+type Day = Int where 1 <= it <= 4
+
+// A row of members.csv. Its times are written with an offset of some hours.
+data Stay { is_cy: Bool, joined: Day, left: Day?, offset: Day } where joined <= (left else joined)
+
+fn Stay.name(self) -> Str {
+  if @is_cy { "cy" } else { "dee" }
+}
+
+fn Stay.time(self, day: Day) -> Text { "2024-01-0{day}T0{@offset}:00:00+0{@offset}:00" }
+
+fn Stay.row(self) -> Text {
+  "{@name()},{@time(@joined)},{@left.map(day => @time(day)) else ""}\n"
+}
+
+// Its days, from the first to the last. One that never ends has a day more than any that does.
+fn Stay.days(self) -> Set<Int> { Set.of([1, 2, 3, 4, 5][@joined - 1..(@left else 5)]) }
+
+test "members are refused exactly when a period lies inside another, and the lines are such a pair" (
+  drawn: List<Stay>,
+) {
+  stays = drawn.first_items(each(2, 3, 5, 12))
+  var allowed = List<Text>()
+  for i, inner in stays {
+    for j, outer in stays {
+      if inner.is_cy == outer.is_cy
+          and outer.days().has_all(inner.days())
+          and outer.days() != inner.days() {
+        allowed.push(
+          "members.csv: \"{inner.name()}\" has a period on line {i + 4} inside the one on line {j + 4}"
+        )
+      }
+    }
+  }
+
+  answer = refusal(with_member(stays.map(stay => stay.row()).join("")))
+  expect if allowed.is_empty() { answer == "accepted" } else { allowed.has(answer) }
+}
+
 test "spaces or quotes around a name don't make a second member or proposal" {
   (before, after) = each((" ", " "), ("\t", ""), ("\"", "\""), ("\" ", " \""))
   expect parse(with_member("{before}ann{after},2020-01-01T00:00:00Z,"), today()).members.size == 2

@@ -41,6 +41,23 @@ pub data Proposal {
 
 pub data Period { joined_at: Moment, left_at: Moment? = none }
 
+// It starts no earlier, ends no later, and isn't the same period. One of the two rows is then
+// likely to be stale, and the longer would let someone vote who wasn't a member.
+pub spec fn lies_inside(inner: Period, outer: Period) -> Bool {
+  ends_no_later = match outer.left_at {
+    some(last) => inner.left_at is some(left_at) and left_at <= last
+    none => true
+  }
+
+  inner.joined_at >= outer.joined_at and ends_no_later and inner != outer
+}
+
+pub spec fn has_nesting(periods: [Period]) -> Bool {
+  any inner in periods {
+    any outer in periods { lies_inside(inner, outer) }
+  }
+}
+
 pub data Member {
   name: Text,
   periods: List<Period> = [],

@@ -69,6 +69,7 @@ fn as_typed(name: cli.AnyText) -> Text {
 // proposal's verdict.
 fn save(folder: Path, past: History, log: IncidentLog, chosen: [Proposal]) -> List<Verdict> {
   proved require history.have_unique_names(past.members, chosen)
+  proved require every member in past.members { not history.has_nesting(member.periods) }
 
   // No other proposal gets a section, and leaving one out doesn't stop it being evidence.
   claim before report.section(_, proposal, _, _) { chosen.has(proposal) }
