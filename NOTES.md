@@ -55,10 +55,13 @@ The owner has settled these, which SPEC.md left open. The first five, 9 and 11 c
 14. Each proposal that I name with `--only` has exactly the rows, in the three CSV files, that it has
     without the option.
 15. No other proposal has a row or a section in that archive.
+16. An export in which one of a member's periods lies inside another is never archived.
 
 ## Other rules
 - Eligibility is judged only at closing. A vote or a delegation that was made before joining, or
   during an earlier period of membership, counts if it was never withdrawn.
+- A period of no length lies inside another that it touches, so it's refused. Periods are compared to
+  the microsecond, once every row of members.csv has been read, so a malformed row is reported first.
 - Delegating to yourself is a circle of one. It overrides a broader delegation, and yields no vote.
 - Names, topics and choices are compared exactly, after spaces around them are dropped. So `Yes` and
   `yes` are two choices. An abstention is a choice like any other, and is passed down a chain.

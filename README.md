@@ -38,6 +38,11 @@ after the proposals have closed, since nothing in it says when it was made. Time
 | delegations.csv | at, member, scope, target?, delegate? | a delegation that was made or changed. A blank delegate revokes it. `scope` is `everything`, `topic` or `proposal`, and `target` names the topic or the proposal. |
 | announced.csv | proposal, choice, votes | a total that was announced at the time. |
 
+**A member's period can't lie inside another of theirs,** as when an old row is kept beside its
+correction. That's one that starts no earlier, ends no later and isn't the same period, where a blank
+`left_at` ends after any time. The export is refused, with the member and both lines. Periods that are
+the same, touch or overlap in part add up, so a stale row of that kind isn't noticed.
+
 ## The archive
 | File | What's in it |
 |-|-|
@@ -158,8 +163,9 @@ them took 9 to 30 s.
 The proofs are about runs that finish. They don't rule out a panic, or running out of memory. They cover
 the parts below one at a time, and the code that joins those parts up is only tested.
 
-**Reading.** It's proved only that no two members or closed proposals end up with one name, and that no
-proposal is taken as closed before its time. The rest is only tested: reading the export, the incidents
+**Reading.** It's proved that no two members or closed proposals end up with one name, and that no
+proposal is taken as closed before its time. The members' periods, once read, are refused exactly when one
+lies inside another, and such an export is never saved. The rest is only tested: reading the export, the incidents
 file and the command line, and picking out the rows that bear on a proposal.
 
 **The count** is proved for any export, once it has been read:

@@ -44,15 +44,21 @@ pub fn parse(export: Export, now: Moment) -> History {
   claim if succeeds { result.proposals.all(proposal => proposal.closed_at <= now) }
 
   var loader = Loader { now }
-  each_row<MemberRow>("members.csv", export.members, row => loader.add_member(row))
-  each_row<ProposalRow>("proposals.csv", export.proposals, row => loader.add_proposal(row))
-  each_row<VoteRow>("votes.csv", export.votes, row => loader.add_vote(row))
-  each_row<DelegationRow>("delegations.csv", export.delegations, row => loader.add_delegation(row))
-  each_row<AnnouncedRow>("announced.csv", export.announced, row => loader.add_announced(row))
+  each_row<MemberRow>("members.csv", export.members, (row, line) => loader.add_member(row, line))
+  loader.check_periods()
+  each_row<ProposalRow>("proposals.csv", export.proposals, (row, _) => loader.add_proposal(row))
+  each_row<VoteRow>("votes.csv", export.votes, (row, _) => loader.add_vote(row))
+  each_row<DelegationRow>(
+    "delegations.csv",
+    export.delegations,
+    (row, _) => loader.add_delegation(row),
+  )
+  each_row<AnnouncedRow>("announced.csv", export.announced, (row, _) => loader.add_announced(row))
   take loader.history
 }
 
-pub fn each_row<Row: csv.Csv + Owned>(file: Str, text: Str, add: fn(Row) fails InvalidRow) {
+// `add` is given each row, and the line on which it starts.
+pub fn each_row<Row: csv.Csv + Owned>(file: Str, text: Str, add: fn(Row, Size) fails InvalidRow) {
   {
     var reader = csv.named_reader(text, ',')
     reader.rename_columns(name => name.trim())
@@ -66,7 +72,7 @@ pub fn each_row<Row: csv.Csv + Owned>(file: Str, text: Str, add: fn(Row) fails I
 
     while reader.next() {
       row = reader.decode<Row>(csv.RecordOptions { trim_cells: true })
-      add(row) catch e {
+      add(row, reader.line) catch e {
         fail InvalidExport { file, detail: "{e.message}, on line {reader.line}" }
       }
     }
@@ -83,6 +89,7 @@ type Loader {
   now: Moment,
   history: History = History {},
   member_ids: Map<Text, MemberId> = Map(),
+  period_lines: Map<(MemberId, Period), Size> = Map(),
   proposal_names: Set<Text> = Set(),
   closed_positions: Map<Text, Size> = Map(),
 }
@@ -103,7 +110,7 @@ fn Loader.check_proposal(self, name: Str) {
 }
 
 // Someone who left and came back has a row for each period.
-fn Loader.add_member(edit self, row: MemberRow) {
+fn Loader.add_member(edit self, row: MemberRow, line: Size) {
   if row.left_at is some(left_at) and left_at < row.joined_at {
     fail InvalidRow { message: "left_at is before joined_at" }
   }
@@ -113,8 +120,23 @@ fn Loader.add_member(edit self, row: MemberRow) {
     @history.members.push(Member { name: row.member })
   }
 
+  id = @member_ids[row.member]
   period = Period { joined_at: row.joined_at.moment(), left_at: row.left_at?.moment() }
-  @history.members[@member_ids[row.member]].periods.push(period)
+  @history.members[id].periods.push(period)
+  @period_lines[(id, period)] = line
+}
+
+fn Loader.check_periods(self) {
+  claim fails == any member in @history.members { history.has_nesting(member.periods) }
+
+  for id, member in @history.members {
+    (inner, outer) = history.find_nesting(member.periods) else continue
+    (inner_line, outer_line) = (@period_lines[(id, inner)], @period_lines[(id, outer)])
+    fail InvalidExport {
+      file: "members.csv",
+      detail: "\"{member.name}\" has a period on line {inner_line} inside the one on line {outer_line}",
+    }
+  }
 }
 
 fn Loader.add_proposal(edit self, row: ProposalRow) {

@@ -99,7 +99,7 @@ test "members are refused exactly when a period lies inside another, and the lin
 
 test "spaces or quotes around a name don't make a second member or proposal" {
   (before, after) = each((" ", " "), ("\t", ""), ("\"", "\""), ("\" ", " \""))
-  expect parse(with_member("{before}ann{after},2020-01-01T00:00:00Z,"), today()).members.size == 2
+  expect parse(with_member("{before}ann{after},2024-01-01T00:00:00Z,"), today()).members.size == 2
   expect refusal(with_proposal("{before}park{after},,,,"))
     == `proposals.csv: "park" is listed twice, on line 4`
 }

@@ -58,6 +58,37 @@ pub spec fn has_nesting(periods: [Period]) -> Bool {
   }
 }
 
+// Returns a period that lies inside another, and that other.
+pub fn find_nesting(periods: [Period]) -> (Period, Period)? {
+  claim (result is not none) == has_nesting(periods)
+  claim if result is some((inner, outer)) {
+    periods.has(inner) and periods.has(outer) and lies_inside(inner, outer)
+  }
+
+  // Taken in order, each that isn't a repeat has to start and end after the one before it.
+  ordered = periods.sorted_by(period => period.joined_at)
+  for next in 1..ordered.size {
+    invariant every i in 0..min(next, ordered.size) {
+      every j in 0..i {
+        ordered[j] == ordered[i]
+          or (ordered[j].joined_at < ordered[i].joined_at and ordered[j].ends_before(ordered[i]))
+      }
+    }
+
+    (first, second) = (ordered[next - 1], ordered[next])
+    if first == second { continue }
+    if not first.ends_before(second) { return (second, first) }
+    if first.joined_at == second.joined_at { return (first, second) }
+  }
+
+  none
+}
+
+fn Period.ends_before(self, other: Period) -> Bool {
+  left_at = @left_at else return false
+  left_at < (other.left_at else return true)
+}
+
 pub data Member {
   name: Text,
   periods: List<Period> = [],

@@ -56,7 +56,7 @@ pub fn parse(file: Str, text: Str, past: History) -> IncidentLog {
   closed = past.closed_names()
 
   var log = IncidentLog {}, position: Size = 0
-  export.each_row<IncidentRow>(file, text, row => {
+  export.each_row<IncidentRow>(file, text, (row, _) => {
     if row.proposal is some(name) and not closed.has(name) {
       fail InvalidRow { message: past.why_not_closed(name) }
     }

@@ -52,16 +52,21 @@ pub fn stamp(day: Int) -> Text { "2024-01-0{day}T00:00:00Z" }
 fn World.members_file(self) -> Text {
   var text = "member,joined_at,left_at\n"
   for person in Person.all {
-    var joined: Text? = "2023-01-01T00:00:00Z"
+    var joined: Text? = "2023-01-01T00:00:00Z", periods = List<(Text, Text)>()
     for event in @events.sorted_by(event => event.day) {
       if event.who != person { continue }
       if event.action is :rejoin and joined is none { joined = stamp(event.day) }
       if event.action is :leave and joined.take() is some(since) {
-        text.add("{person.name},{since},{stamp(event.day)}\n")
+        periods.push((since, stamp(event.day)))
       }
     }
 
-    if joined is some(since) { text.add("{person.name},{since},\n") }
+    if joined is some(since) { periods.push((since, "")) }
+    for (since, until) in periods {
+      // A period of no length at either end of another lies inside it, and would be refused.
+      is_inside = since == until and periods.any(((a, b)) => a != b and (a == since or b == since))
+      if not is_inside { text.add("{person.name},{since},{until}\n") }
+    }
   }
 
   text
