@@ -1184,3 +1184,20 @@ test "periods that are the same, touch or overlap in part add up" with scenarios
     expect section_on("fees").contains("with 2 votes from 4 eligible")
   })
 }
+
+test "a second --incidents is refused, however it's written" with scenarios {
+  options = each(
+    "--incidents a.csv --incidents b.csv",
+    "--incidents=a.csv --only park --incidents b.csv",
+    "--incidents a.csv --incidents=a.csv",
+    "--incidents missing.csv --incidents b.csv",
+  )
+  with_export(park_and_fees(), () => {
+    write_file("a.csv", "proposal,incident,detail\npark,lost_vote,ann\n")
+    write_file("b.csv", "proposal,incident,detail\nfees,closed_late,300\n")
+    run = run_command("old new {options}")
+    expect run.exit_code == 2 and run.stdout == ""
+    expect run.stderr.contains("--incidents was given twice")
+    expect read_file("new/votes.csv") is none
+  })
+}
