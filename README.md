@@ -110,7 +110,8 @@ After `tmp/main example tmp/checked --incidents known.csv`, the report has:
 explain a difference that had another cause. They change only the report, the summary and the exit code,
 and never which proposals are archived, or the three CSV files.
 
-The file is read as the export's are. A blank proposal means every closed one.
+The file is read as the export's are. A blank proposal means every closed one. Put all your incidents in
+one file, since a second `--incidents` is refused.
 
 | Incident | Detail | The old platform |
 |-|-|-|

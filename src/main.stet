@@ -129,7 +129,7 @@ fn stop(exit_code: u8, message: Str) -> u8 {
 fn main() -> u8 {
   claim file_trees.save_tree_with.calls.size <= 1
 
-  options = cli.read<Options>("direct-votes") catch e { return cli.report(e) }
+  options = cli.read<Options>("direct-votes", reject_repeats: true) catch e { return cli.report(e) }
   (past, log, chosen) = {
     loaded = load(options.export.path())
     known = load_incidents(options.incidents, loaded)
