@@ -56,6 +56,7 @@ The owner has settled these, which SPEC.md left open. The first five, 9 and 11 c
     without the option.
 15. No other proposal has a row or a section in that archive.
 16. An export in which one of a member's periods lies inside another is never archived.
+17. Adding members who never take part changes nothing in the archive but the numbers of eligible members.
 
 ## Other rules
 - Eligibility is judged only at closing. A vote or a delegation that was made before joining, or

@@ -3,6 +3,7 @@ import server/scenarios {
   CommandResult, check_all_or_nothing, check_concurrent, move_clock, read_file, run_command,
   write_file,
 }
+import random
 import time
 import ./audit_model { announced_with, expected_audit, shifts_between }
 import ./model { mishaps_on, replay }
@@ -432,6 +433,43 @@ test "so does one with --only, whose sections are those of a run without it" (
     _ = run_command("old all --incidents known.csv")
     sections = contents_of("all/report.txt").split_text("\n\n").list()
     for motion in only { expect sections[Int(motion)] == section_on(motion.name) }
+  })
+}
+
+// Each idle member joins on one day and leaves so many days later, if ever. Their rows go anywhere.
+test "members who never take part change nothing but the numbers who were eligible" (
+  seed: u64,
+  mistakes: List<Mistake>,
+  idle: List<(worlds.Day, worlds.Limit?)>,
+) with scenarios {
+  notes = some_notes(seed)
+  world = announced_with(busy_world(seed), mistakes.first_items(2), notes: notes)
+  var rows = world.export().members.lines().map(line => "{line}\n"), rng = random.new(seed)
+  for number, (joined, days) in idle {
+    left_at = days.map(some_days => stamp(joined + some_days)) else ""
+    rows.insert(1 + rng.below(rows.size), "idle{number},{stamp(joined)},{left_at}\n")
+  }
+
+  scenarios.run(main, autostart: false, () => {
+    write_export(world)
+    write_file("known.csv", incidents_file(notes))
+    without = run_command("old without --incidents known.csv")
+    write_file("old/members.csv", rows.join(""))
+    expect run_command("old new --incidents known.csv") == without
+    for file in ["votes.csv", "uncounted.csv", "totals.csv"] {
+      expect contents_of("new/{file}") == contents_of("without/{file}")
+    }
+
+    var sections = contents_of("without/report.txt").split_text("\n\n").map(text => "{text}")
+    for position, motion in Motion.all {
+      (closing, active) = (motion.closing_day, replay(world, motion).eligible())
+      more = idle.count(((joined, days)) => joined < closing <= joined + (days else 99))
+      expect sections[position].contains(" from {active} eligible")
+      sections[position] =
+        sections[position].replace(" from {active} eligible", " from {active + more} eligible")
+    }
+
+    expect contents_of("new/report.txt") == sections.join("\n\n")
   })
 }
 

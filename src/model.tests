@@ -123,6 +123,8 @@ pub fn Model.second_answer(self, person: Person) -> Answer? {
   if @allows(steps + 1) { answer } else { none }
 }
 
+pub fn Model.eligible(self) -> Int { Person.all.size - @gone.size }
+
 pub fn Model.total(self, answer: Answer) -> Int {
   Person.all.count(person => @answer(person) == answer)
     + Person.all.count(person => @second_answer(person) == answer)
