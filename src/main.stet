@@ -8,6 +8,7 @@ import system
 import ./audit { Verdict }
 import ./counting { Count }
 import ./export { Export, InvalidExport }
+import ./headcount { Headcount }
 import ./history { History, Member, Proposal }
 import ./incidents { IncidentLog }
 import ./records
@@ -72,7 +73,7 @@ fn save(folder: Path, past: History, log: IncidentLog, chosen: [Proposal]) -> Li
   proved require every member in past.members { not history.has_nesting(member.periods) }
 
   // No other proposal gets a section, and leaving one out doesn't stop it being evidence.
-  claim before report.section(_, proposal, _, _) { chosen.has(proposal) }
+  claim before report.section(_, _, proposal, _, _) { chosen.has(proposal) }
   claim before audit.audit(evidence, _, _) { evidence.is_of(past, log) }
 
   members = past.members
@@ -91,11 +92,12 @@ fn save(folder: Path, past: History, log: IncidentLog, chosen: [Proposal]) -> Li
     add_records(edit tree, "totals.csv", records.totals_header, members, chosen, records.total_rows)
     tree.add_file("report.txt", fill: add => {
       var evidence = audit.Evidence(past, log)  // Every closed proposal, chosen or not.
+      headcount = Headcount(members)
       for proposal in chosen {
         count = counting.count(members, proposal)
         found = audit.audit(edit evidence, proposal, count)
         verdicts.push(found.verdict)
-        add(report.section(members, proposal, count, found))
+        add(report.section(members, headcount, proposal, count, found))
       }
 
       add(report.summary(past, chosen, verdicts))

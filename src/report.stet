@@ -4,6 +4,7 @@ import time { Timestamp }
 import ./audit { Audit, Explanation, Verdict }
 import ./chains
 import ./counting { Count }
+import ./headcount { Headcount }
 import ./history { History, Member, Proposal }
 import ./incidents { Incident }
 import ./recount { Shift }
@@ -14,8 +15,14 @@ fn join_lines(lines: [Text]) -> Text {
   lines.map(line => printf.replace_control_chars(line.replace("\n", " ")) + "\n").join("")
 }
 
-pub fn section(members: [Member], proposal: Proposal, count: Count, found: Audit) -> Text {
-  eligible = count.stances.count(stance => stance is not :not_a_member)
+pub fn section(
+  members: [Member],
+  headcount: Headcount,
+  proposal: Proposal,
+  count: Count,
+  found: Audit,
+) -> Text {
+  eligible = headcount.at(proposal.closed_at)
   votes = count.outcomes.count(outcome => outcome.choice() is not none)
   var lines: List<Text> = [
     "{proposal.name}: {headline(found.verdict)}",

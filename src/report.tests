@@ -15,7 +15,7 @@ fn section_for(
   }
 
   var evidence = audit.Evidence(past, log)
-  section(members, proposal, count, audit.audit(edit evidence, proposal, count))
+  section(members, Headcount(members), proposal, count, audit.audit(edit evidence, proposal, count))
 }
 
 test "a partial explanation, an alternative to it, and what remains" {
