@@ -1,0 +1,66 @@
+// Finds the members who bear on a proposal, so that the others cost its counts nothing.
+import ./chains { MemberId }
+import ./history { Member, Proposal, Scope }
+
+// A member's position on a roll.
+pub type Place = Size
+
+// Some of the members, in the order of members.csv.
+pub type Roll {
+  pub readonly member_count: Size,  // Whether they're on the roll or not.
+  pub readonly ids: List<MemberId>,
+  places: Map<MemberId, Place>,
+}
+
+// The ids may be in any order, and repeat.
+pub fn Roll.new(member_count: Size, take ids: List<MemberId>) -> Roll {
+  ids.sort()
+  ids.dedup()
+  var places = Map<MemberId, Place>()
+  places.reserve(ids.size)
+  for place, id in ids { places[id] = place }
+  Roll { member_count, ids, places }
+}
+
+pub fn Roll.place_of(self, id: MemberId) -> Place? {
+  require id < @member_count
+
+  @places.get(id)
+}
+
+// All the members, with lists of those who have a row about each proposal, about each topic, and
+// about everything.
+pub type Register {
+  pub readonly members: List<Member>,
+  by_proposal: Map<Text, List<MemberId>>,
+  by_topic: Map<Text, List<MemberId>>,
+  for_everything: List<MemberId>,
+}
+
+pub fn Register.new(take members: List<Member>) -> Register {
+  var by_proposal = Map<Text, List<MemberId>>(), by_topic = Map<Text, List<MemberId>>()
+  var for_everything = List<MemberId>()
+  for id, member in members {
+    list_under(edit by_proposal, member.votes, id)
+    list_under(edit by_proposal, member.for_proposals, id)
+    list_under(edit by_topic, member.for_topics, id)
+    if not member.for_everything.is_empty() { for_everything.push(id) }
+  }
+
+  Register { members, by_proposal, by_topic, for_everything }
+}
+
+fn list_under<T>(edit lists: Map<Text, List<MemberId>>, changes: Map<Text, T>, id: MemberId) {
+  for name, _ in changes { lists.get_or_insert(name, []).push(id) }
+}
+
+fn listed(lists: Map<Text, List<MemberId>>, name: Str?) -> [MemberId] {
+  lists.get(name else return []) else return []
+}
+
+// Those who ever voted on the proposal, or made or revoked a delegation that covers it, in time or
+// not. Nobody else can have a vote in any count of it, whatever its incidents and mistakes.
+pub fn Register.roll(self, proposal: Proposal) -> Roll {
+  ids = @for_everything + listed(@by_topic, proposal.topic) + listed(@by_proposal, proposal.name)
+  Roll(@members.size, ids)
+}
