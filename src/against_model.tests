@@ -15,11 +15,12 @@ fn check_rows(world: World) -> Text {
   var uncounted = ""
   for motion in Motion.all {
     proposal = past.proposals[Int(motion)]
-    count = counting.count(past.members, proposal)
+    count = counting.count(past.register, proposal)
     expected = model.replay(world, motion)
-    expect votes_file.vote_rows(past.members, proposal) == expected.vote_rows()
-    expect records.uncounted_rows(past.members, proposal, count) == expected.uncounted_rows()
-    expect records.total_rows(past.members, proposal, count) == expected.total_rows()
+    expect votes_file.vote_rows(past.register, proposal) == expected.vote_rows()
+    expect records.uncounted_rows(past.register.members, proposal, count)
+      == expected.uncounted_rows()
+    expect records.total_rows(past.register.members, proposal, count) == expected.total_rows()
     uncounted.add(expected.uncounted_rows())
   }
 
@@ -41,7 +42,7 @@ test "they are in busy worlds too, which have every reason for a lost vote" {
 
 fn votes_on_the_park(files: Export) -> Text {
   past = export.parse(files, today())
-  votes_file.vote_rows(past.members, past.proposals[0])
+  votes_file.vote_rows(past.register, past.proposals[0])
 }
 
 fn export_at_closing(world: World) -> Export { world.as_of(Motion.park.closing_day).export() }
@@ -70,8 +71,8 @@ test "newcomers change no vote, wherever they and the others are listed" (seed: 
 test "a recount with no mistakes changes nothing" (world: World) {
   past = export.parse(world.export(), today())
   for proposal in past.proposals {
-    count = counting.count(past.members, proposal)
-    base = recount.Baseline { outcomes: count.outcomes }
-    expect recount.shifts(past.members, proposal, base, []).is_empty()
+    count = counting.count(past.register, proposal)
+    base = recount.Baseline { roll: count.roll, outcomes: count.outcomes }
+    expect recount.shifts(past.register.members, proposal, base, []).is_empty()
   }
 }

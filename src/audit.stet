@@ -6,6 +6,7 @@ import ./counting { Count }
 import ./history { Choice, History, Member, Proposal }
 import ./incidents { Incident, IncidentLog }
 import ./recount { Baseline, Mistake, Shift, gain }
+import ./register { Register }
 import ./totals { Total, Totals, total_for }
 
 // `contradicted_by` is the first proposal that agrees, or that its incidents explain, and whose
@@ -85,7 +86,7 @@ spec fn recounted(
   by_choice: Totals,
   mistakes: [Mistake],
 ) -> Explanation? {
-  shifts = try known_shifts(past.members, proposal, base, mistakes)
+  shifts = try known_shifts(past.register.members, proposal, base, mistakes)
   fits = closes_every_gap(by_choice, shifts)
   Explanation {
     mistakes,
@@ -255,7 +256,7 @@ fn best_explanations(
       break
     }
 
-    shifts = recount.shifts(evidence.past.members, proposal, base, mistakes)
+    shifts = recount.shifts(evidence.past.register.members, proposal, base, mistakes)
     contradicted_by = if is_complete(by_choice, shifts) {
       evidence.first_contradiction(mistakes)
     } else {
@@ -341,7 +342,7 @@ fn plain_verdict(
 pub fn audit(edit evidence: Evidence, proposal: Proposal, count: Count) -> Audit {
   spec past = (old evidence).past
   spec log = (old evidence).log
-  spec start = recount.baseline(past.members, proposal, count, log.on(proposal))
+  spec start = recount.baseline(past.register.members, proposal, count, log.on(proposal))
   spec start_totals = totals.add_up(start.outcomes, proposal.announced)
   claim identical(evidence.past, past) and identical(evidence.log, log)
   claim result.totals == totals.add_up(count.outcomes, proposal.announced)
@@ -369,7 +370,7 @@ pub fn audit(edit evidence: Evidence, proposal: Proposal, count: Count) -> Audit
   claim if result.verdict is :explained {
     every explanation in result.explanations {
       every other in past.proposals {
-        not contradicts(past.members, log, other, explanation.mistakes)
+        not contradicts(past.register, log, other, explanation.mistakes)
       }
     }
   }
@@ -398,9 +399,9 @@ pub fn audit(edit evidence: Evidence, proposal: Proposal, count: Count) -> Audit
   claim if result.verdict is :unexplained {
     every mistakes: List<Mistake> {
       if is_candidate(mistakes)
-          and known_shifts(past.members, proposal, start, mistakes) is some(shifts)
+          and known_shifts(past.register.members, proposal, start, mistakes) is some(shifts)
           and closes_every_gap(start_totals, shifts) {
-        any other in past.proposals { contradicts(past.members, log, other, mistakes) }
+        any other in past.proposals { contradicts(past.register, log, other, mistakes) }
       }
     }
   }
@@ -409,10 +410,10 @@ pub fn audit(edit evidence: Evidence, proposal: Proposal, count: Count) -> Audit
   // incidents that aren't set aside, and no others.
   claim every mistakes: List<Mistake> {
     if is_candidate(mistakes)
-        and known_shifts(past.members, proposal, start, mistakes) is some(shifts)
+        and known_shifts(past.register.members, proposal, start, mistakes) is some(shifts)
         and closes_every_gap(start_totals, shifts)
         and every other in past.proposals {
-          other.announced.is_empty() or is_fit(past.members, log, other, mistakes)
+          other.announced.is_empty() or is_fit(past.register, log, other, mistakes)
         } {
       result.verdict is not :unexplained
     }
@@ -420,12 +421,12 @@ pub fn audit(edit evidence: Evidence, proposal: Proposal, count: Count) -> Audit
 
   by_choice = totals.add_up(count.outcomes, proposal.announced)
   incidents = evidence.log.on(proposal)
-  plain = plain_verdict(evidence.past.members, proposal, count, by_choice, incidents)
+  plain = plain_verdict(evidence.past.register.members, proposal, count, by_choice, incidents)
   if plain is some(verdict) and verdict is not :explained_by_incidents {
     return Audit { totals: by_choice, verdict }
   }
 
-  base = recount.baseline(evidence.past.members, proposal, count, incidents)
+  base = recount.baseline(evidence.past.register.members, proposal, count, incidents)
   found = Audit {
     totals: by_choice,
     verdict: :explained_by_incidents,

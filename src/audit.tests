@@ -12,10 +12,10 @@ fn members() -> List<Member> {
 
 fn audit_of(group: [Member], announced: [(Text, Size)]) -> (Verdict, List<List<Mistake>>) {
   proposal = Proposal { ..park(), announced: Map.of_pairs(announced) }
-  past = History { members: group, proposals: [proposal] }
+  past = History { register: Register(group), proposals: [proposal] }
   log = IncidentLog {}
   var evidence = Evidence(past, log)
-  found = audit(edit evidence, proposal, counting.count(group, proposal))
+  found = audit(edit evidence, proposal, counting.count(past.register, proposal))
   (found.verdict, found.explanations.map(explanation => explanation.mistakes))
 }
 

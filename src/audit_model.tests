@@ -120,7 +120,7 @@ fn audits(world: World, notes: [Note] = []) -> List<audit.Audit> {
   log = incidents.parse("known.csv", incidents_file(notes), past)
   var evidence = audit.Evidence(past, log)
   past.proposals.map(
-    proposal => audit.audit(edit evidence, proposal, counting.count(past.members, proposal))
+    proposal => audit.audit(edit evidence, proposal, counting.count(past.register, proposal))
   )
 }
 
@@ -151,10 +151,10 @@ test "every recount changes the votes that the model's does" {
   for seed in 0..1000 {
     world = busy_world(u64(seed))
     past = export.parse(world.export(), today())
-    count = counting.count(past.members, past.proposals[0])
-    base = recount.baseline(past.members, past.proposals[0], count, Set())
+    count = counting.count(past.register, past.proposals[0])
+    base = recount.baseline(past.register.members, past.proposals[0], count, Set())
     for mistakes in singles_and_pairs() {
-      shifts = recount.shifts(past.members, past.proposals[0], base, mistakes)
+      shifts = recount.shifts(past.register.members, past.proposals[0], base, mistakes)
       expect shifts == expected_shifts(world, :park, mistakes)
       if mistakes is [only] and not shifts.is_empty() { mattered.add(only) }
     }
@@ -169,14 +169,20 @@ test "so does every recount on top of incidents" (seed: u64) {
   log = incidents.parse("known.csv", incidents_file(notes), past)
   for position, proposal in past.proposals {
     motion = Motion.all[position]
-    count = counting.count(past.members, proposal)
-    base = recount.baseline(past.members, proposal, count, log.on(proposal))
+    count = counting.count(past.register, proposal)
+    base = recount.baseline(past.register.members, proposal, count, log.on(proposal))
     for id, person in Person.all {
-      expect base.outcomes[id].choice() == replay(world, motion, [], notes).answer(person)?.name
+      choice = if base.roll.place_of(id) is some(place) {
+        base.outcomes[place].choice()
+      } else {
+        none
+      }
+
+      expect choice == replay(world, motion, [], notes).answer(person)?.name
     }
 
     for mistakes in singles_and_pairs() {
-      expect recount.shifts(past.members, proposal, base, mistakes)
+      expect recount.shifts(past.register.members, proposal, base, mistakes)
         == expected_shifts(world, motion, mistakes, notes)
     }
   }

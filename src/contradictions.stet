@@ -4,15 +4,15 @@ part of audit
 
 pub data Contradiction { proposal: Text, is_explained_by_incidents: Bool }
 
-spec fn is_agreeing(members: [Member], proposal: Proposal) -> Bool {
-  count = counting.count(members, proposal)
+spec fn is_agreeing(register: Register, proposal: Proposal) -> Bool {
+  count = counting.count(register, proposal)
   not proposal.announced.is_empty()
     and closes_every_gap(totals.add_up(count.outcomes, proposal.announced), [])
 }
 
 // A count with these incidents, and no mistakes, gives the proposal's announced totals.
-spec fn is_given_by(members: [Member], proposal: Proposal, incidents: Set<Incident>) -> Bool {
-  base = recount.baseline(members, proposal, counting.count(members, proposal), incidents)
+spec fn is_given_by(register: Register, proposal: Proposal, incidents: Set<Incident>) -> Bool {
+  base = recount.baseline(register.members, proposal, counting.count(register, proposal), incidents)
   not proposal.announced.is_empty()
     and closes_every_gap(totals.add_up(base.outcomes, proposal.announced), [])
 }
@@ -20,28 +20,29 @@ spec fn is_given_by(members: [Member], proposal: Proposal, incidents: Set<Incide
 // A recount with these mistakes, on top of the proposal's incidents unless they're set aside, gives
 // its announced totals.
 spec fn is_fit(
-  members: [Member],
+  register: Register,
   log: IncidentLog,
   proposal: Proposal,
   mistakes: [Mistake],
 ) -> Bool {
   own = log.on(proposal)
-  are_set_aside = is_agreeing(members, proposal) and not is_given_by(members, proposal, own)
-  count = counting.count(members, proposal)
-  base = recount.baseline(members, proposal, count, if are_set_aside { Set() } else { own })
+  are_set_aside = is_agreeing(register, proposal) and not is_given_by(register, proposal, own)
+  count = counting.count(register, proposal)
+  base =
+    recount.baseline(register.members, proposal, count, if are_set_aside { Set() } else { own })
   by_choice = totals.add_up(base.outcomes, proposal.announced)
-  closes_every_gap(by_choice, recount.shifts(members, proposal, base, mistakes))
+  closes_every_gap(by_choice, recount.shifts(register.members, proposal, base, mistakes))
 }
 
 spec fn contradicts(
-  members: [Member],
+  register: Register,
   log: IncidentLog,
   proposal: Proposal,
   mistakes: [Mistake],
 ) -> Bool {
   opaque
-  (is_agreeing(members, proposal) or is_given_by(members, proposal, log.on(proposal)))
-    and not is_fit(members, log, proposal, mistakes)
+  (is_agreeing(register, proposal) or is_given_by(register, proposal, log.on(proposal)))
+    and not is_fit(register, log, proposal, mistakes)
 }
 
 spec fn first_to_contradict(
@@ -50,22 +51,22 @@ spec fn first_to_contradict(
   mistakes: [Mistake],
 ) -> Contradiction? {
   first =
-    try past.proposals.first_where(proposal => contradicts(past.members, log, proposal, mistakes))
+    try past.proposals.first_where(proposal => contradicts(past.register, log, proposal, mistakes))
   Contradiction {
     proposal: first.name,
-    is_explained_by_incidents: not is_agreeing(past.members, first),
+    is_explained_by_incidents: not is_agreeing(past.register, first),
   }
 }
 
 spec fn is_plain_verdict_of(
-  members: [Member],
+  register: Register,
   log: IncidentLog,
   proposal: Proposal,
   verdict: Verdict?,
 ) -> Bool {
-  (verdict is some(:agrees | :agrees_despite_incidents)) == is_agreeing(members, proposal)
+  (verdict is some(:agrees | :agrees_despite_incidents)) == is_agreeing(register, proposal)
     and (verdict is some(:agrees | :explained_by_incidents))
-      == is_given_by(members, proposal, log.on(proposal))
+      == is_given_by(register, proposal, log.on(proposal))
 }
 
 // What a history's proposals say about the mistakes. Nothing is worked out until an audit asks, and
@@ -77,7 +78,7 @@ pub type Evidence {
   answers: Map<List<Mistake>, Contradiction?> = Map(),
 }
   claim @verdicts.size <= @past.proposals.size and every position, verdict in @verdicts {
-    is_plain_verdict_of(@past.members, @log, @past.proposals[position], verdict)
+    is_plain_verdict_of(@past.register, @log, @past.proposals[position], verdict)
   }
   claim every mistakes, answer in @answers { answer == first_to_contradict(@past, @log, mistakes) }
 
@@ -96,15 +97,15 @@ fn Evidence.first_contradiction(edit self, mistakes: [Mistake]) -> Contradiction
   var answer: Contradiction? = none
   for position, proposal in @past.proposals {
     invariant every other in @past.proposals[..position] {
-      not contradicts(@past.members, @log, other, mistakes)
+      not contradicts(@past.register, @log, other, mistakes)
     }
 
     if position == @verdicts.size {
-      @verdicts.push(plain_verdict_on(@past.members, @log, proposal))
+      @verdicts.push(plain_verdict_on(@past.register, @log, proposal))
     }
 
     verdict = @verdicts[position]
-    if does_contradict(@past.members, @log, proposal, verdict, mistakes) {
+    if does_contradict(@past.register, @log, proposal, verdict, mistakes) {
       answer = Contradiction {
         proposal: proposal.name,
         is_explained_by_incidents: verdict is some(:explained_by_incidents),
@@ -118,24 +119,24 @@ fn Evidence.first_contradiction(edit self, mistakes: [Mistake]) -> Contradiction
   answer
 }
 
-fn plain_verdict_on(members: [Member], log: IncidentLog, proposal: Proposal) -> Verdict? {
-  claim is_plain_verdict_of(members, log, proposal, result)
+fn plain_verdict_on(register: Register, log: IncidentLog, proposal: Proposal) -> Verdict? {
+  claim is_plain_verdict_of(register, log, proposal, result)
 
   if proposal.announced.is_empty() { return :not_announced }
-  count = counting.count(members, proposal)
+  count = counting.count(register, proposal)
   by_choice = totals.add_up(count.outcomes, proposal.announced)
-  plain_verdict(members, proposal, count, by_choice, log.on(proposal))
+  plain_verdict(register.members, proposal, count, by_choice, log.on(proposal))
 }
 
 fn does_contradict(
-  members: [Member],
+  register: Register,
   log: IncidentLog,
   proposal: Proposal,
   verdict: Verdict?,
   mistakes: [Mistake],
 ) -> Bool {
-  proved require is_plain_verdict_of(members, log, proposal, verdict)
-  claim result == contradicts(members, log, proposal, mistakes)
+  proved require is_plain_verdict_of(register, log, proposal, verdict)
+  claim result == contradicts(register, log, proposal, mistakes)
 
   incidents: Set<Incident> = match verdict {
     some(:agrees | :explained_by_incidents) => log.on(proposal)
@@ -143,6 +144,6 @@ fn does_contradict(
     some(:not_announced | :explained | :unexplained) | none => return false
   }
 
-  base = recount.baseline(members, proposal, counting.count(members, proposal), incidents)
-  gains(recount.shifts(members, proposal, base, mistakes)).any((_, votes) => votes != 0)
+  base = recount.baseline(register.members, proposal, counting.count(register, proposal), incidents)
+  gains(recount.shifts(register.members, proposal, base, mistakes)).any((_, votes) => votes != 0)
 }

@@ -1,8 +1,9 @@
 // Turns the members' stances on one proposal into at most one vote each.
-part later_changes
+part counting_proofs, later_changes
 
 import ./chains { MemberId, reached }
 import ./history { Choice, Member, Proposal, Stance, have_same_past, moved_stance, new_id }
+import ./register { Place, Register, Roll }
 
 pub data DelegatedVote { choice: Choice, cast_by: MemberId, steps: Size }
 
@@ -22,11 +23,28 @@ pub fn Outcome.choice(self) -> Str? {
   }
 }
 
-// Both lists have an item for each member.
-pub data Count { stances: List<Stance>, outcomes: List<Outcome> }
+// Both lists have an item for each place on the roll. The members that those name are given by id.
+pub data Count { roll: Roll, stances: List<Stance>, outcomes: List<Outcome> }
 
-// Only a member who didn't vote passes their say on.
-pub fn delegates(stances: [Stance]) -> List<MemberId?> {
+// Any member's outcome, given those of the members on the roll.
+pub spec fn outcome_for(roll: Roll, outcomes: [Outcome], id: Int) -> Outcome {
+  place = roll.ids.find_where(each => each == id) else return :absent
+  outcomes.get(place) else :absent
+}
+
+pub spec fn Count.outcome(self, id: Int) -> Outcome { outcome_for(@roll, @outcomes, id) }
+
+// Where each member's delegate is on the roll. It's none for a delegate who isn't on it.
+pub fn next_places(roll: Roll, stances: [Stance]) -> List<Place?> {
+  stances.map(stance => {
+    :delegated(delegation) = stance else return none
+    roll.place_of(delegation.delegate)
+  })
+}
+
+// Only a member who didn't vote passes their say on. The rules below are about all the members, so
+// their `stances` are by id.
+spec fn delegates(stances: [Stance]) -> [MemberId?] {
   claim result.size == stances.size
   claim every member, stance in stances {
     match stance {
@@ -82,85 +100,106 @@ pub spec fn has_right_reason(
   }
 }
 
-fn outcome_of(stances: [Stance], limit: Size?, member: MemberId, end: chains.End) -> Outcome {
-  match stances[member] {
+// `stances` has those of the members on the roll, and nobody else in `all` has spoken.
+pub spec fn is_excerpt(all: [Stance], roll: Roll, stances: [Stance]) -> Bool {
+  all.size == roll.member_count
+    and stances.size == roll.ids.size
+    and (every place, id in roll.ids { id < all.size and stances[place] == all[id] })
+    and every id, stance in all { roll.ids.has(id) or stance is :not_a_member | :silent }
+}
+
+// `end` is where the chain leads among the places on the roll.
+fn outcome_at(
+  roll: Roll,
+  stances: [Stance],
+  limit: Size?,
+  place: Place,
+  end: chains.End,
+) -> Outcome {
+  match stances[place] {
     :not_a_member | :silent => :absent
     :voted(choice) => :personal(choice)
     :delegated(_) => {
       :stops(last, steps) = end else return :circle
-      :voted(choice) = stances[last] else return :dead_end(last)
-      if limit is some(most) and steps > most { return :too_far(last, steps) }
-      :delegated(DelegatedVote { choice, cast_by: last, steps })
+      id = roll.ids[last]
+      match stances[last] {
+        :not_a_member | :silent => :dead_end(id)
+        :delegated(off_the_roll) => :dead_end(off_the_roll.delegate)
+        :voted(_) if limit is some(most) and steps > most => :too_far(id, steps)
+        :voted(choice) => :delegated(DelegatedVote { choice, cast_by: id, steps })
+      }
     }
   }
 }
 
-pub fn resolve(stances: [Stance], limit: Size?) -> List<Outcome> {
+// Takes and returns an item for each place on the roll.
+pub fn resolve(roll: Roll, stances: [Stance], limit: Size?) -> List<Outcome> {
   claim result.size == stances.size
-  claim every member, outcome in result { is_fair(stances, limit, member, outcome) }
-  claim every member, outcome in result { has_right_reason(stances, limit, member, outcome) }
-
-  ends = chains.follow(delegates(stances))
-  var outcomes = List<Outcome>()
-  for member, end in ends {
-    invariant outcomes.size == member
-
-    outcome = outcome_of(stances, limit, member, end)
-    prove every vote: DelegatedVote {
-      if leads_to_vote(stances, limit, member, vote) { end == :stops(vote.cast_by, vote.steps) }
-    } by {
-      chains.has_one_end(delegates(stances), member, end, vote.cast_by, vote.steps)
-    }
-
-    outcomes.push(outcome)
+  claim every all: List<Stance> {
+    if is_excerpt(all, roll, stances) { follows_the_rules(all, limit, roll, result) }
   }
 
-  outcomes
+  ends = chains.follow(next_places(roll, stances))
+  List.filled_by(stances.size, place => outcome_at(roll, stances, limit, place, ends[place]))
 }
 
-fn stances_on(members: [Member], proposal: Proposal) -> List<Stance> {
+// Every member's outcome is right, whether they're on the roll or not.
+pub spec fn follows_the_rules(
+  all: [Stance],
+  limit: Size?,
+  roll: Roll,
+  outcomes: [Outcome],
+) -> Bool {
+  every id in 0..all.size {
+    is_fair(all, limit, id, outcome_for(roll, outcomes, id))
+      and has_right_reason(all, limit, id, outcome_for(roll, outcomes, id))
+  }
+}
+
+pub spec fn stances_on(members: [Member], proposal: Proposal) -> [Stance] {
   members.map(member => member.stance(proposal))
 }
 
 pub spec fn is_count_of(members: [Member], proposal: Proposal, counted: Count) -> Bool {
-  counted.stances.size == members.size
-    and counted.outcomes.size == members.size
-    and (every id, member in members { counted.stances[id] == member.stance(proposal) })
-    and every id, outcome in counted.outcomes {
-      is_fair(counted.stances, proposal.chain_limit, id, outcome)
-        and has_right_reason(counted.stances, proposal.chain_limit, id, outcome)
-    }
+  all = stances_on(members, proposal)
+  counted.roll.covers(members, proposal)
+    and is_excerpt(all, counted.roll, counted.stances)
+    and counted.outcomes.size == counted.stances.size
+    and follows_the_rules(all, proposal.chain_limit, counted.roll, counted.outcomes)
 }
 
-pub fn count(members: [Member], proposal: Proposal) -> Count {
+pub fn count(register: Register, proposal: Proposal) -> Count {
+  spec members = register.members
   claim is_count_of(members, proposal, result)
-  claim result.outcomes == resolve(stances_on(members, proposal), proposal.chain_limit)
 
   // No outsider gets a say, nobody's own vote is overruled, and no vote comes from nowhere.
   claim every id, member in members {
     if not member.is_eligible(proposal.closed_at) {
-      result.outcomes[id].choice() is none
+      result.outcome(id).choice() is none
     } else if member.vote(proposal) is some(choice) {
-      result.outcomes[id] == :personal(choice)
+      result.outcome(id) == :personal(choice)
     }
   }
 
   claim every outcome in result.outcomes {
-    if outcome is :delegated(vote) { result.outcomes[vote.cast_by] == :personal(vote.choice) }
+    if outcome is :delegated(vote) { result.outcome(vote.cast_by) == :personal(vote.choice) }
   }
 
-  stances = stances_on(members, proposal)
-  Count { outcomes: resolve(stances, proposal.chain_limit), stances }
+  roll = register.roll(proposal)
+  stances = roll.ids.map(id => register.members[id].stance(proposal))
+  Count { outcomes: resolve(roll, stances, proposal.chain_limit), roll, stances }
 }
 
 // A count is given no other proposal, so these are the only totals that could sway it.
 pub proof fn announced_totals_change_no_vote(
-  members: [Member],
+  register: Register,
   proposal: Proposal,
   announced: Map<Choice, Size>,
 ) {
   spec reannounced = Proposal { ..proposal, announced }
-  claim count(members, reannounced).outcomes == count(members, proposal).outcomes
+  claim every id: Int {
+    count(register, reannounced).outcome(id) == count(register, proposal).outcome(id)
+  }
 }
 
 // A group whose members all delegate within it has no votes. That covers a circle, with or without

@@ -4,6 +4,7 @@ import csv
 import time { Timestamp }
 import ./chains { MemberId }
 import ./history { History, Member, Period, Proposal, Scope }
+import ./register { Register }
 import ./timeline { Change }
 
 // The text of each file.
@@ -37,7 +38,7 @@ AnnouncedRow is csv.Csv
 pub fn parse(export: Export, now: Moment) -> History {
   claim if succeeds { result.has_unique_names() }
   claim if succeeds {
-    every member in result.members { not history.has_nesting(member.periods) }
+    every member in result.register.members { not history.has_nesting(member.periods) }
   }
 
   // Whatever is done from now on comes too late to change a vote in the archive.
@@ -54,7 +55,11 @@ pub fn parse(export: Export, now: Moment) -> History {
     (row, _) => loader.add_delegation(row),
   )
   each_row<AnnouncedRow>("announced.csv", export.announced, (row, _) => loader.add_announced(row))
-  take loader.history
+  History {
+    register: Register(take loader.members),
+    proposals: take loader.proposals,
+    still_open: take loader.still_open,
+  }
 }
 
 // `add` is given each row, and the line on which it starts.
@@ -87,17 +92,19 @@ pub fn each_row<Row: csv.Csv + Owned>(file: Str, text: Str, add: fn(Row, Size) f
 
 type Loader {
   now: Moment,
-  history: History = History {},
+  members: List<Member> = [],
+  proposals: List<Proposal> = [],
+  still_open: List<Text> = [],
   member_ids: Map<Text, MemberId> = Map(),
   period_lines: Map<(MemberId, Period), Size> = Map(),
   proposal_names: Set<Text> = Set(),
   closed_positions: Map<Text, Size> = Map(),
 }
-  claim every id, member in @history.members { @member_ids.get(member.name) == id }
-  claim every position, proposal in @history.proposals {
+  claim every id, member in @members { @member_ids.get(member.name) == id }
+  claim every position, proposal in @proposals {
     @proposal_names.has(proposal.name) and @closed_positions.get(proposal.name) == position
   }
-  claim every proposal in @history.proposals { proposal.closed_at <= @now }
+  claim every proposal in @proposals { proposal.closed_at <= @now }
 
 pub fn member_id(member_ids: Map<Text, MemberId>, name: Str) -> MemberId {
   member_ids.get(name) else fail InvalidRow { message: "\"{name}\" isn't in members.csv" }
@@ -116,20 +123,20 @@ fn Loader.add_member(edit self, row: MemberRow, line: Size) {
   }
 
   if not @member_ids.has(row.member) {
-    @member_ids[row.member] = @history.members.size
-    @history.members.push(Member { name: row.member })
+    @member_ids[row.member] = @members.size
+    @members.push(Member { name: row.member })
   }
 
   id = @member_ids[row.member]
   period = Period { joined_at: row.joined_at.moment(), left_at: row.left_at?.moment() }
-  @history.members[id].periods.push(period)
+  @members[id].periods.push(period)
   @period_lines[(id, period)] = line
 }
 
 fn Loader.check_periods(self) {
-  claim fails == any member in @history.members { history.has_nesting(member.periods) }
+  claim fails == any member in @members { history.has_nesting(member.periods) }
 
-  for id, member in @history.members {
+  for id, member in @members {
     (inner, outer) = history.find_nesting(member.periods) else continue
     (inner_line, outer_line) = (@period_lines[(id, inner)], @period_lines[(id, outer)])
     fail InvalidExport {
@@ -150,12 +157,12 @@ fn Loader.add_proposal(edit self, row: ProposalRow) {
   }
 
   if closing is not some(closed_at) or closed_at > @now {
-    @history.still_open.push(name)
+    @still_open.push(name)
     return
   }
 
-  @closed_positions[name] = @history.proposals.size
-  @history.proposals.push(Proposal {
+  @closed_positions[name] = @proposals.size
+  @proposals.push(Proposal {
     name,
     topic: row.topic,
     closed_at,
@@ -168,7 +175,7 @@ fn Loader.add_vote(edit self, row: VoteRow) {
   id = member_id(@member_ids, row.member)
   @check_proposal(row.proposal)
   change = Change { at: row.at.moment(), value: row.choice }
-  @history.members[id].votes.get_or_insert(row.proposal, []).push(change)
+  @members[id].votes.get_or_insert(row.proposal, []).push(change)
 }
 
 fn Loader.add_delegation(edit self, row: DelegationRow) {
@@ -176,11 +183,11 @@ fn Loader.add_delegation(edit self, row: DelegationRow) {
   delegate: MemberId? = if row.delegate is some(name) { member_id(@member_ids, name) } else { none }
   change = Change { at: row.at.moment(), value: delegate }
   match (row.scope, row.target) {
-    (:everything, none) => @history.members[id].for_everything.push(change)
-    (:topic, some(topic)) => @history.members[id].for_topics.get_or_insert(topic, []).push(change)
+    (:everything, none) => @members[id].for_everything.push(change)
+    (:topic, some(topic)) => @members[id].for_topics.get_or_insert(topic, []).push(change)
     (:proposal, some(proposal)) => {
       @check_proposal(proposal)
-      @history.members[id].for_proposals.get_or_insert(proposal, []).push(change)
+      @members[id].for_proposals.get_or_insert(proposal, []).push(change)
     }
     (:everything, some(_)) => fail InvalidRow {
       message: "a delegation for everything has no target",
@@ -195,7 +202,7 @@ fn Loader.add_announced(edit self, row: AnnouncedRow) {
   @check_proposal(row.proposal)
   position = @closed_positions.get(row.proposal)
     else fail InvalidRow { message: "\"{row.proposal}\" has totals, but hasn't closed" }
-  edit announced = @history.proposals[position].announced
+  edit announced = @proposals[position].announced
   if announced.has(row.choice) {
     fail InvalidRow { message: "\"{row.choice}\" has a second total for \"{row.proposal}\"" }
   }

@@ -33,7 +33,7 @@ fn with_total(row: Str) -> Export { Export { ..valid(), announced: valid().annou
 
 fn ann_on_park(export: Export) -> history.Stance {
   parsed = parse(export, today())
-  parsed.members[0].stance(parsed.proposals[0])
+  parsed.register.members[0].stance(parsed.proposals[0])
 }
 
 test "a proposal with no closing time is set aside" {
@@ -55,7 +55,7 @@ test "so is one that closes later, and it can't have totals yet" {
 
 test "a second row for a member is another period" {
   parsed = parse(with_member("ann,2020-01-01T00:00:00Z,2021-01-01T00:00:00Z"), today())
-  expect parsed.members.map(member => member.periods.size) == [2, 1]
+  expect parsed.register.members.map(member => member.periods.size) == [2, 1]
 }
 
 type Day = Int where 1 <= it <= 4
@@ -99,7 +99,10 @@ test "members are refused exactly when a period lies inside another, and the lin
 
 test "spaces or quotes around a name don't make a second member or proposal" {
   (before, after) = each((" ", " "), ("\t", ""), ("\"", "\""), ("\" ", " \""))
-  expect parse(with_member("{before}ann{after},2024-01-01T00:00:00Z,"), today()).members.size == 2
+  expect parse(
+    with_member("{before}ann{after},2024-01-01T00:00:00Z,"),
+    today(),
+  ).register.members.size == 2
   expect refusal(with_proposal("{before}park{after},,,,"))
     == `proposals.csv: "park" is listed twice, on line 4`
 }

@@ -1,11 +1,12 @@
 // What the old platform recorded, and where each member stood on a proposal when it closed.
 import ./chains { MemberId }
+import ./register { Register }
 import ./timeline { Change, in_force, only_the_past_matters, past, values_leave_the_order }
 
 pub type Choice = Text
 
 pub data History {
-  members: List<Member> = [],
+  register: Register,
   proposals: List<Proposal> = [],  // Only those that have closed.
   still_open: List<Text> = [],
 }
@@ -20,7 +21,9 @@ pub spec fn have_unique_names(members: [Member], proposals: [Proposal]) -> Bool 
     }
 }
 
-pub spec fn History.has_unique_names(self) -> Bool { have_unique_names(@members, @proposals) }
+pub spec fn History.has_unique_names(self) -> Bool {
+  have_unique_names(@register.members, @proposals)
+}
 
 pub fn History.closed_names(self) -> Set<Text> { Set.of(@proposals.map(proposal => proposal.name)) }
 
@@ -122,6 +125,12 @@ pub fn Member.delegation_changes(self, proposal: Proposal, scope: Scope) -> [Cha
     :topic => @for_topics.get(proposal.topic else return []) else return []
     :everything => @for_everything
   }
+}
+
+// Whether any of the member's rows bears on the proposal, whatever its time.
+pub spec fn Member.has_rows_on(self, proposal: Proposal) -> Bool {
+  @vote_changes(proposal).size > 0
+    or any scope: Scope { @delegation_changes(proposal, scope).size > 0 }
 }
 
 // The member's own vote at closing.

@@ -52,7 +52,7 @@ IncidentRow is csv.Csv
 // `file` is the name to give in a failure.
 pub fn parse(file: Str, text: Str, past: History) -> IncidentLog {
   var member_ids = Map<Text, MemberId>()
-  for id, member in past.members { member_ids[member.name] = id }
+  for id, member in past.register.members { member_ids[member.name] = id }
   closed = past.closed_names()
 
   var log = IncidentLog {}, position: Size = 0

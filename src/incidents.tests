@@ -1,8 +1,9 @@
 import ./helpers { park, person }
+import ./register { Register }
 
 fn past() -> History {
   History {
-    members: [person("ann"), person("bo")],
+    register: Register([person("ann"), person("bo")]),
     proposals: [park(), Proposal { ..park(), name: "buses" }],
     still_open: ["library"],
   }

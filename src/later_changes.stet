@@ -42,33 +42,35 @@ pub proof fn later_changes_leave_the_count(
   require is_later_export(earlier, later, moved, proposal)
   require is_count_of(earlier, proposal, was), is_count_of(later, proposal, now)
 
+  spec old_stances = stances_on(earlier, proposal)
+  spec new_stances = stances_on(later, proposal)
   claim every id in 0..earlier.size {
-    now.stances[moved[id]] == moved_stance(moved, was.stances[id])
+    new_stances[moved[id]] == moved_stance(moved, old_stances[id])
   }
 
   claim every id in 0..earlier.size {
-    now.outcomes[moved[id]] == moved_outcome(moved, was.outcomes[id])
+    now.outcome(moved[id]) == moved_outcome(moved, was.outcome(id))
   }
 
-  claim every id in 0..later.size { moved.has(id) or now.outcomes[id] is :absent }
+  claim every id in 0..later.size { moved.has(id) or now.outcome(id) is :absent }
 
   prove every id in 0..earlier.size {
-    now.stances[moved[id]] == moved_stance(moved, was.stances[id])
+    new_stances[moved[id]] == moved_stance(moved, old_stances[id])
   } by {
     history.later_changes_leave_the_stance(earlier[id], later[moved[id]], proposal, moved)
   }
 
   prove every id in 0..earlier.size {
-    now.outcomes[moved[id]] == moved_outcome(moved, was.outcomes[id])
+    now.outcome(moved[id]) == moved_outcome(moved, was.outcome(id))
   } by {
     the_outcome_moves(
-      was.stances,
-      now.stances,
+      old_stances,
+      new_stances,
       moved,
       proposal.chain_limit,
       id,
-      was.outcomes[id],
-      now.outcomes[moved[id]],
+      was.outcome(id),
+      now.outcome(moved[id]),
     )
   }
 }

@@ -12,6 +12,7 @@ import ./headcount { Headcount }
 import ./history { History, Member, Proposal }
 import ./incidents { IncidentLog }
 import ./records
+import ./register { Register }
 import ./report
 import ./selection { InvalidName }
 import ./votes_file
@@ -69,35 +70,42 @@ fn as_typed(name: cli.AnyText) -> Text {
 // The folder appears whole or not at all, and only if its name is free. Returns each chosen
 // proposal's verdict.
 fn save(folder: Path, past: History, log: IncidentLog, chosen: [Proposal]) -> List<Verdict> {
-  proved require history.have_unique_names(past.members, chosen)
-  proved require every member in past.members { not history.has_nesting(member.periods) }
+  proved require history.have_unique_names(past.register.members, chosen)
+  proved require every member in past.register.members { not history.has_nesting(member.periods) }
 
   // No other proposal gets a section, and leaving one out doesn't stop it being evidence.
   claim before report.section(_, _, proposal, _, _) { chosen.has(proposal) }
   claim before audit.audit(evidence, _, _) { evidence.is_of(past, log) }
 
-  members = past.members
+  register = past.register
   var verdicts = List<Verdict>()
   options = system.TreeOptions { max_total_bytes: Size.largest(), mode: 0o666 }
   file_trees.save_tree_with(folder, options, (edit tree) => {
-    tree.add_file("votes.csv", fill: add => votes_file.write(members, chosen, add))
+    tree.add_file("votes.csv", fill: add => votes_file.write(register, chosen, add))
     add_records(
       edit tree,
       "uncounted.csv",
       records.uncounted_header,
-      members,
+      register,
       chosen,
       records.uncounted_rows,
     )
-    add_records(edit tree, "totals.csv", records.totals_header, members, chosen, records.total_rows)
+    add_records(
+      edit tree,
+      "totals.csv",
+      records.totals_header,
+      register,
+      chosen,
+      records.total_rows,
+    )
     tree.add_file("report.txt", fill: add => {
       var evidence = audit.Evidence(past, log)  // Every closed proposal, chosen or not.
-      headcount = Headcount(members)
+      headcount = Headcount(register.members)
       for proposal in chosen {
-        count = counting.count(members, proposal)
+        count = counting.count(register, proposal)
         found = audit.audit(edit evidence, proposal, count)
         verdicts.push(found.verdict)
-        add(report.section(members, headcount, proposal, count, found))
+        add(report.section(register.members, headcount, proposal, count, found))
       }
 
       add(report.summary(past, chosen, verdicts))
@@ -112,14 +120,14 @@ fn add_records(
   edit tree: file_trees.TreeWriter,
   name: Str,
   header: Str,
-  members: [Member],
+  register: Register,
   proposals: [Proposal],
   rows: fn([Member], Proposal, Count) -> Text,
 ) {
   tree.add_file(name, fill: add => {
     add(header)
     for proposal in proposals {
-      add(rows(members, proposal, counting.count(members, proposal)))
+      add(rows(register.members, proposal, counting.count(register, proposal)))
     }
   })
 }

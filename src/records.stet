@@ -1,9 +1,9 @@
 // The archive's uncounted.csv and totals.csv. Each function returns the rows for one proposal.
 import csv
 import time { Timestamp }
-import ./chains { MemberId }
 import ./counting { Count }
 import ./history { Member, Proposal }
+import ./register { Place }
 import ./totals
 
 // Names are written exactly as they are, so that they match votes.csv.
@@ -14,8 +14,9 @@ pub const uncounted_header = "proposal,member,reason,detail\n"
 // Answers a member who asks why their vote or their delegation isn't in the archive.
 pub fn uncounted_rows(members: [Member], proposal: Proposal, count: Count) -> Text {
   var rows = writer()
-  for id, member in members {
-    if loss(members, proposal, count, id) is some((reason, detail)) {
+  for place, id in count.roll.ids {
+    member = members[id]
+    if loss(members, proposal, count, place) is some((reason, detail)) {
       rows.write_row([proposal.name, member.name, reason.name, detail])
     }
 
@@ -33,39 +34,40 @@ pub fn uncounted_rows(members: [Member], proposal: Proposal, count: Count) -> Te
 type Reason = circle | chain_limit | dead_end | not_a_member | too_late
 
 // Why the member has no vote, though they had voted or delegated in time.
-fn loss(members: [Member], proposal: Proposal, count: Count, id: MemberId) -> (Reason, Text)? {
+fn loss(members: [Member], proposal: Proposal, count: Count, place: Place) -> (Reason, Text)? {
   // Everyone who spoke in time and has no vote is told why. Only an outsider is called one.
-  spec member = members[id]
+  spec member = members[count.roll.ids[place]]
   spec has_spoken = member.vote(proposal) is not none or member.delegation(proposal) is not none
   claim if counting.is_count_of(members, proposal, count) {
-    (result is not none) == (has_spoken and count.outcomes[id].choice() is none)
+    (result is not none) == (has_spoken and count.outcomes[place].choice() is none)
   }
 
   claim if counting.is_count_of(members, proposal, count) and result is some((reason, _)) {
     match reason {
-      :circle => count.outcomes[id] is :circle
-      :chain_limit => count.outcomes[id] is :too_far(_, _)
-      :dead_end => count.outcomes[id] is :dead_end(_)
+      :circle => count.outcomes[place] is :circle
+      :chain_limit => count.outcomes[place] is :too_far(_, _)
+      :dead_end => count.outcomes[place] is :dead_end(_)
       :not_a_member => not member.is_eligible(proposal.closed_at)
       :too_late => false
     }
   }
 
-  match count.outcomes[id] {
+  match count.outcomes[place] {
     :personal(_) | :delegated(_) => none
     :circle => (:circle, "the chain runs into a circle in which nobody voted")
     :too_far(voter, steps) =>
       (:chain_limit, "{members[voter].name} voted, but is {steps.with_noun("step", "steps")} away")
     :dead_end(last) => {
-      why = if count.stances[last] is :not_a_member {
-        "wasn't a member"
-      } else {
+      why = if members[last].is_eligible(proposal.closed_at) {
         "had no vote or delegate"
+      } else {
+        "wasn't a member"
       }
 
       (:dead_end, "the chain stops at {members[last].name}, who {why} at closing")
     }
     :absent => {
+      id = count.roll.ids[place]
       if members[id].vote(proposal) is some(choice) { return (:not_a_member, "had voted {choice}") }
       delegation = try members[id].delegation(proposal)
       (:not_a_member, "had delegated to {members[delegation.delegate].name}")

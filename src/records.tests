@@ -1,4 +1,5 @@
 import ./helpers { park, person }
+import ./register { Register }
 
 test "a silent member, a former member's delegation and a late withdrawal" {
   members = [
@@ -8,7 +9,7 @@ test "a silent member, a former member's delegation and a late withdrawal" {
     Member { ..person("dee", delegates: [(1, 0)]), periods: [] },
     Member { name: "eli" },
   ]
-  expect uncounted_rows(members, park(), counting.count(members, park())) == """
+  expect uncounted_rows(members, park(), counting.count(Register(members), park())) == """
     park,bo,dead_end,"the chain stops at ann, who had no vote or delegate at closing"
     park,cy,too_late,withdrew their vote at 1970-01-11T00:00:00Z
     park,dee,not_a_member,had delegated to ann

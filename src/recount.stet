@@ -5,6 +5,7 @@ import ./chains { MemberId }
 import ./counting { Count, Outcome }
 import ./history { Choice, Delegation, Member, Proposal, Scope, Stance }
 import ./incidents { Incident }
+import ./register { Roll }
 import ./timeline { Change, in_force }
 
 pub table Mistake     | description: Str {
@@ -36,8 +37,9 @@ spec fn votes_for(outcomes: [Outcome], choice: Text) -> Int {
     + outcomes.count(outcome => outcome is :delegated(vote) and vote.choice == choice)
 }
 
-// A proposal's votes with its incidents, and no mistakes. Mistakes are tried on top of it.
-pub data Baseline { incidents: Set<Incident> = Set(), outcomes: List<Outcome> }
+// A proposal's votes with its incidents, and no mistakes. Mistakes are tried on top of it. There's
+// an outcome for each place on the roll.
+pub data Baseline { incidents: Set<Incident> = Set(), roll: Roll, outcomes: List<Outcome> }
 
 // `actual` is the proposal's real count.
 pub fn baseline(
@@ -47,21 +49,24 @@ pub fn baseline(
   take incidents: Set<Incident>,
 ) -> Baseline {
   spec known = old incidents
-  claim result.incidents == known
+  claim result.incidents == known and identical(result.roll, (old actual).roll)
   claim if known.is_empty() {
     result.outcomes == (old actual).outcomes
   } else {
-    result.outcomes == Platform.new(proposal, known, []).count(members)
+    result.outcomes == Platform.new(proposal, known, []).count(members, (old actual).roll)
   }
 
-  if incidents.is_empty() { return Baseline { outcomes: take actual.outcomes } }
-  outcomes = Platform.new(proposal, incidents, []).count(members)
-  Baseline { incidents, outcomes }
+  if incidents.is_empty() {
+    return Baseline { roll: take actual.roll, outcomes: take actual.outcomes }
+  }
+
+  outcomes = Platform.new(proposal, incidents, []).count(members, actual.roll)
+  Baseline { incidents, roll: take actual.roll, outcomes }
 }
 
 // The votes that the incidents together change. `actual` is the proposal's real count.
 pub fn Baseline.shifts_from(self, actual: Count) -> List<Shift> {
-  require actual.outcomes.size == @outcomes.size
+  require actual.outcomes.size == @outcomes.size, @roll.ids.size == @outcomes.size
 
   claim every choice: Text {
     votes_for(actual.outcomes, choice) + gain(result, choice) == votes_for(@outcomes, choice)
@@ -70,31 +75,43 @@ pub fn Baseline.shifts_from(self, actual: Count) -> List<Shift> {
   // Every vote that differs is named once, and no other is.
   claim result
     == range_list(0, @outcomes.size)
-      .map(id => Shift {
-        member: id,
-        removed: actual.outcomes[id].choice(),
-        added: @outcomes[id].choice(),
+      .map(place => Shift {
+        member: @roll.ids[place],
+        removed: actual.outcomes[place].choice(),
+        added: @outcomes[place].choice(),
       })
       .filter(shift => shift.removed != shift.added)
 
   var found = List<Shift>()
-  for id, outcome in @outcomes {
+  for place, outcome in @outcomes {
     invariant every choice: Text {
-      votes_for(actual.outcomes[..id], choice) + gain(found, choice)
-        == votes_for(@outcomes[..id], choice)
+      votes_for(actual.outcomes[..place], choice) + gain(found, choice)
+        == votes_for(@outcomes[..place], choice)
     }
 
-    (removed, added) = (actual.outcomes[id].choice(), outcome.choice())
-    if removed != added { found.push(Shift { member: id, removed, added }) }
+    (removed, added) = (actual.outcomes[place].choice(), outcome.choice())
+    if removed != added {
+      found.push(Shift { member: @roll.ids[place], removed, added })
+    }
   }
 
   found
 }
 
 // What a voter is also counted for: their delegate's vote, if one more step is within the limit.
-spec fn Platform.doubled(self, id: MemberId, member: Member, recounted: [Outcome]) -> Choice? {
+spec fn Platform.doubled(
+  self,
+  id: MemberId,
+  member: Member,
+  roll: Roll,
+  recounted: [Outcome],
+) -> Choice? {
   if not @mistakes.has(:counted_twice) { return none }
-  (choice, steps) = match try recounted.get((try @delegation(id, member)).delegate) {
+  (choice, steps) = match counting.outcome_for(
+    roll,
+    recounted,
+    (try @delegation(id, member)).delegate,
+  ) {
     :personal(own) => (own, 0)
     :delegated(vote) => (vote.choice, Int(vote.steps))
     :too_far(_, _) | :dead_end(_) | :circle | :absent => return none
@@ -103,22 +120,29 @@ spec fn Platform.doubled(self, id: MemberId, member: Member, recounted: [Outcome
   if @chain_limit is some(most) and steps >= most { none } else { choice }
 }
 
-// For each of the first `size` members, any change to their vote, and then any second vote.
+// For each of the first `size` on the roll, any change to their vote, and then any second vote.
 spec fn Platform.shifts_up_to(
   self,
   members: [Member],
-  base: [Outcome],
+  base: Baseline,
   recounted: [Outcome],
   size: Int,
 ) -> [Shift] {
   decreases max(size, 0)
 
-  id = MemberId.of(size - 1) else return []
-  if id >= members.size or id >= base.size or id >= recounted.size { return [] }
-  var found = @shifts_up_to(members, base, recounted, id)
-  change = Shift { member: id, removed: base[id].choice(), added: recounted[id].choice() }
+  place = size - 1
+  id = base.roll.ids.get(place) else return []
+  if id >= members.size or place >= base.outcomes.size or place >= recounted.size { return [] }
+  var found = @shifts_up_to(members, base, recounted, place)
+  change = Shift {
+    member: id,
+    removed: base.outcomes[place].choice(),
+    added: recounted[place].choice(),
+  }
+
   if change.removed != change.added { found = found + [change] }
-  if recounted[id] is :personal(_) and @doubled(id, members[id], recounted) is some(choice) {
+  if recounted[place] is :personal(_)
+      and @doubled(id, members[id], base.roll, recounted) is some(choice) {
     found = found + [Shift { member: id, removed: none, added: choice }]
   }
 
@@ -133,20 +157,21 @@ pub fn shifts(
 ) -> List<Shift> {
   // Every vote that the mistakes would change is named once, and no other is.
   spec faulty = Platform.new(proposal, base.incidents, mistakes)
-  claim result == faulty.shifts_up_to(members, base.outcomes, faulty.count(members), members.size)
+  claim result
+    == faulty.shifts_up_to(members, base, faulty.count(members, base.roll), base.roll.ids.size)
 
   platform = Platform.new(proposal, base.incidents, mistakes)
-  recounted = platform.count(members)
+  recounted = platform.count(members, base.roll)
 
   var found = List<Shift>()
-  for id, member in members {
-    invariant found == platform.shifts_up_to(members, base.outcomes, recounted, id)
+  for place, id in base.roll.ids {
+    invariant found == platform.shifts_up_to(members, base, recounted, place)
 
-    removed = base.outcomes[id].choice()
-    added = recounted[id].choice()
+    removed = base.outcomes[place].choice()
+    added = recounted[place].choice()
     if removed != added { found.push(Shift { member: id, removed, added }) }
-    if recounted[id] is :personal(_)
-        and platform.second_vote(id, member, recounted) is some(choice) {
+    if recounted[place] is :personal(_)
+        and platform.second_vote(id, members[id], base.roll, recounted) is some(choice) {
       found.push(Shift { member: id, removed: none, added: choice })
     }
   }
@@ -212,12 +237,16 @@ fn mistaken_limit(limit: Size?, mistakes: [Mistake]) -> Size? {
   if mistakes.has(:limit_too_short) and steps > 0 { steps - 1 } else { steps }
 }
 
-fn Platform.count(self, members: [Member]) -> List<Outcome> {
-  spec stances = List.filled_by(members.size, id => @stance(id, members[id]))
-  claim result.size == members.size
-  claim every id, outcome in result { counting.is_fair(stances, @chain_limit, id, outcome) }
+fn Platform.count(self, members: [Member], roll: Roll) -> List<Outcome> {
+  spec all = range_list(0, members.size).map(id => @stance(id, members[id]))
+  claim result.size == roll.ids.size
 
-  counting.resolve(List.filled_by(members.size, id => @stance(id, members[id])), @chain_limit)
+  // No incident or mistake gives a say to anyone who isn't on the proposal's roll.
+  claim if roll.covers(members, @proposal) {
+    counting.follows_the_rules(all, @chain_limit, roll, result)
+  }
+
+  counting.resolve(roll, roll.ids.map(id => @stance(id, members[id])), @chain_limit)
 }
 
 // This is asked several times for each member in each recount, and mostly there are no incidents,
@@ -267,9 +296,15 @@ fn Platform.delegation(self, id: MemberId, member: Member) -> Delegation? {
 }
 
 // The vote that a member who voted is also given through their delegate.
-fn Platform.second_vote(self, id: MemberId, member: Member, outcomes: [Outcome]) -> Str? {
+fn Platform.second_vote(
+  self,
+  id: MemberId,
+  member: Member,
+  roll: Roll,
+  outcomes: [Outcome],
+) -> Str? {
   if not @mistakes.has(:counted_twice) { return none }
-  through = outcomes[(try @delegation(id, member)).delegate]
+  through = outcomes[try roll.place_of((try @delegation(id, member)).delegate)]
   steps = 1 + if through is :delegated(vote) { vote.steps } else { 0 }
   if @chain_limit is some(most) and steps > most { none } else { through.choice() }
 }
@@ -286,6 +321,7 @@ pub proof fn only_the_named_mistakes_are_made(
   proposal: Proposal,
   incidents: Set<Incident>,
   mistakes: [Mistake],
+  roll: Roll,
   outcomes: [Outcome],
 ) {
   spec platform = Platform.new(proposal, incidents, mistakes)
@@ -322,7 +358,7 @@ pub proof fn only_the_named_mistakes_are_made(
     mistake is :no_delegations | :one_step | :no_chain_limit | :limit_too_long | :limit_too_short
   }
 
-  claim platform.second_vote(id, member, outcomes) is none or mistakes.has(:counted_twice)
+  claim platform.second_vote(id, member, roll, outcomes) is none or mistakes.has(:counted_twice)
 }
 
 // Each incident does what it says, whatever the mistakes.

@@ -1,4 +1,5 @@
 import ./helpers { day, park, person }
+import ./register { Register }
 
 // Each shift is written as "member removed>added".
 fn recounted(
@@ -7,7 +8,7 @@ fn recounted(
   proposal: Proposal = park(),
   known: [Incident] = [],
 ) -> Text {
-  base = baseline(members, proposal, counting.count(members, proposal), Set.of(known))
+  base = baseline(members, proposal, counting.count(Register(members), proposal), Set.of(known))
   shifts(members, proposal, base, mistakes)
     .map(shift => "{members[shift.member].name} {shift.removed else ""}>{shift.added else ""}")
     .join(", ")

@@ -1,6 +1,6 @@
 // Finds the members who bear on a proposal, so that the others cost its counts nothing.
 import ./chains { MemberId }
-import ./history { Member, Proposal, Scope }
+import ./history { Member, Proposal }
 
 // A member's position on a roll.
 pub type Place = Size
@@ -26,6 +26,13 @@ pub fn Roll.place_of(self, id: MemberId) -> Place? {
   require id < @member_count
 
   @places.get(id)
+}
+
+// Nobody is left off who has a row that bears on the proposal.
+pub spec fn Roll.covers(self, members: [Member], proposal: Proposal) -> Bool {
+  @member_count == members.size and every id, member in members {
+    if member.has_rows_on(proposal) { @ids.has(id) }
+  }
 }
 
 // All the members, with lists of those who have a row about each proposal, about each topic, and

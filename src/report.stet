@@ -33,8 +33,8 @@ pub fn section(
     lines.push("  \"{choice}\": {describe_total(total, found.verdict)}")
   }
 
-  for circle in chains.circles(counting.delegates(count.stances)) {
-    names = circle.map(id => members[id].name)
+  for circle in chains.circles(counting.next_places(count.roll, count.stances)) {
+    names = circle.map(place => members[count.roll.ids[place]].name)
     lines.push("  Nobody voted in the circle {names.join(" > ")} > {names[0]}.")
   }
 
@@ -162,5 +162,5 @@ pub fn summary(past: History, chosen: [Proposal], verdicts: [Verdict]) -> Text {
 // These may be misspelled, in which case delegations were missed.
 fn unused_topics(past: History) -> List<Text> {
   used = Set.of(past.proposals.filter_map(proposal => proposal.topic))
-  Set.of(past.members.flat_map(member => member.for_topics.keys())).difference(used).keys()
+  Set.of(past.register.members.flat_map(member => member.for_topics.keys())).difference(used).keys()
 }

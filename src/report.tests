@@ -1,4 +1,5 @@
 import ./helpers { day, park, person }
+import ./register { Register }
 import ./timeline { Change }
 
 fn section_for(
@@ -8,8 +9,8 @@ fn section_for(
   known: [Incident] = [],
 ) -> Text {
   proposal = Proposal { ..park(), announced: Map.of_pairs(announced) }
-  count = counting.count(members, proposal)
-  past = History { members, proposals: [proposal].list() + others }
+  count = counting.count(Register(members), proposal)
+  past = History { register: Register(members), proposals: [proposal].list() + others }
   log = incidents.IncidentLog {
     everywhere: known.map(incident => incidents.Entry { position: 0, incident }),
   }
@@ -120,7 +121,7 @@ test "a choice can't forge a line or act on a terminal" {
 
 test "a delegated topic that no proposal has is pointed out" {
   ann = Member { name: "ann", for_topics: Map.of_pairs([("green", []), ("Green", [])]) }
-  past = History { members: [ann, ann], proposals: [park()] }
+  past = History { register: Register([ann, ann]), proposals: [park()] }
   expect summary(past, past.proposals, [:not_announced]) == """
     Proposals archived: 1
       no totals were announced: 1
@@ -131,7 +132,7 @@ test "a delegated topic that no proposal has is pointed out" {
 
 test "the summary ends with the proposals whose incidents are set aside" {
   past = History {
-    members: [Member { name: "ann", for_topics: Map.of_pairs([("money", [])]) }],
+    register: Register([Member { name: "ann", for_topics: Map.of_pairs([("money", [])]) }]),
     proposals: [park(), unvoted("pool", 8), unvoted("hall", 7)],
     still_open: ["library"],
   }

@@ -15,7 +15,7 @@ pub fn choose(past: History, names: [Text]) -> List<Proposal> {
     identical(result, if names.is_empty() { past.proposals } else { named(past.proposals, names) })
   }
 
-  claim if succeeds and past.has_unique_names() { have_unique_names(past.members, result) }
+  claim if succeeds and past.has_unique_names() { have_unique_names(past.register.members, result) }
 
   closed = past.closed_names()
   for name in names {

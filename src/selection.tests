@@ -1,8 +1,10 @@
 import ./helpers { park }
+import ./register { Register }
 
 fn chosen(names: [Text]) -> List<Text> {
   closed: List<Text> = ["park", "buses", "fees, 2024"]
   past = History {
+    register: Register([]),
     proposals: closed.map(name => Proposal { ..park(), name }),
     still_open: ["library"],
   }

@@ -5,6 +5,7 @@ import csv
 import ./chains { MemberId }
 import ./counting { Count, is_count_of, is_later_export }
 import ./history { Member, Proposal, have_unique_names }
+import ./register { Register }
 import ./selection { named }
 
 type Row = List<Text>
@@ -18,10 +19,10 @@ spec fn name_of(members: [Member], id: Int) -> Text { members.get(id)?.name else
 // A member's row, if they have a vote.
 spec fn row_for(members: [Member], proposal: Proposal, count: Count, id: Int) -> Row? {
   name = name_of(members, id)
-  match try count.outcomes.get(id) {
+  match count.outcome(id) {
     :personal(choice) => [proposal.name, name, choice, "personal", name, "0", "", ""]
     :delegated(vote) => {
-      some(:delegated(first)) = count.stances.get(id) else return none
+      some(:delegated(first)) = members.get(id)?.stance(proposal) else return none
       (voter, delegate) = (name_of(members, vote.cast_by), name_of(members, first.delegate))
       [
         proposal.name,
@@ -38,45 +39,48 @@ spec fn row_for(members: [Member], proposal: Proposal, count: Count, id: Int) ->
   }
 }
 
-// The rows of the first `size` members.
+// The rows of the first `size` members on the roll.
 spec fn rows_for(members: [Member], proposal: Proposal, count: Count, size: Int) -> [Row] {
   claim every row in result { row.size == header.size and row[0] == proposal.name }
   claim every row in result {
-    any id in 0..size { row_for(members, proposal, count, id) == row }
+    any place in 0..min(size, count.roll.ids.size) {
+      row_for(members, proposal, count, count.roll.ids[place]) == row
+    }
   }
 
-  claim every id in 0..size {
-    if row_for(members, proposal, count, id) is some(row) { result.has(row) }
+  claim every place in 0..min(size, count.roll.ids.size) {
+    if row_for(members, proposal, count, count.roll.ids[place]) is some(row) { result.has(row) }
   }
 
   decreases max(size, 0)
 
   if size <= 0 { return [] }
   before = rows_for(members, proposal, count, size - 1)
-  if row_for(members, proposal, count, size - 1) is some(row) { before + [row] } else { before }
+  id = count.roll.ids.get(size - 1) else return before
+  if row_for(members, proposal, count, id) is some(row) { before + [row] } else { before }
 }
 
 // To a proof, this is none if the count doesn't return.
-fn known_count(members: [Member], proposal: Proposal) -> Count? {
-  counting.count(members, proposal)
+fn known_count(register: Register, proposal: Proposal) -> Count? {
+  counting.count(register, proposal)
 }
 
-spec fn rows_on(members: [Member], proposal: Proposal) -> [Row] {
-  count = known_count(members, proposal) else return []
-  rows_for(members, proposal, count, members.size)
+spec fn rows_on(register: Register, proposal: Proposal) -> [Row] {
+  count = known_count(register, proposal) else return []
+  rows_for(register.members, proposal, count, count.roll.ids.size)
 }
 
-spec fn all_rows(members: [Member], proposals: [Proposal]) -> [Row] {
-  proposals.flat_map(proposal => rows_on(members, proposal))
+spec fn all_rows(register: Register, proposals: [Proposal]) -> [Row] {
+  proposals.flat_map(proposal => rows_on(register, proposal))
 }
 
 spec fn as_csv(rows: [Row]) -> [u8] {
   rows.flat_map(row => csv.format_row(row, row.size, ',') + "\n")
 }
 
-spec fn text_on(members: [Member], proposal: Proposal) -> [u8] {
+spec fn text_on(register: Register, proposal: Proposal) -> [u8] {
   opaque
-  as_csv(rows_on(members, proposal))
+  as_csv(rows_on(register, proposal))
 }
 
 // A reader of CSV finds exactly these cells in the text, whatever commas, quotes or line breaks
@@ -93,20 +97,22 @@ fn add_row(edit text: Text, row: [Text]) {
   csv.add_exact_row(edit text, row, ',', line_ending: :lf)
 }
 
-pub fn vote_rows(members: [Member], proposal: Proposal) -> Text {
-  claim result == text_on(members, proposal) and known_count(members, proposal) is not none
+pub fn vote_rows(register: Register, proposal: Proposal) -> Text {
+  claim result == text_on(register, proposal) and known_count(register, proposal) is not none
 
-  count = counting.count(members, proposal)
+  count = counting.count(register, proposal)
+  members = register.members
   var text = ""
-  for id, member in members {
-    invariant text == as_csv(rows_for(members, proposal, count, id))
+  for place, id in count.roll.ids {
+    invariant text == as_csv(rows_for(members, proposal, count, place))
 
-    name = member.name
-    match count.outcomes[id] {
+    name = members[id].name
+    match count.outcomes[place] {
       :personal(choice) =>
         add_row(edit text, [proposal.name, name, choice, "personal", name, "0", "", ""])
       :delegated(vote) => {
-        :delegated(delegation) = count.stances[id] else panic("a delegated vote has a delegation")
+        :delegated(delegation) =
+          count.stances[place] else panic("a delegated vote has a delegation")
         add_row(edit text, [
           proposal.name,
           name,
@@ -126,20 +132,20 @@ pub fn vote_rows(members: [Member], proposal: Proposal) -> Text {
 }
 
 // Rows are written a proposal at a time, since delegation can make them far larger than the export.
-pub fn write<E>(members: [Member], proposals: [Proposal], add: fn([u8]) fails E) {
-  proved require have_unique_names(members, proposals)
+pub fn write<E>(register: Register, proposals: [Proposal], add: fn([u8]) fails E) {
+  proved require have_unique_names(register.members, proposals)
 
   var first_line = ""
   add_row(edit first_line, header)
   add(first_line)
-  for proposal in proposals { add(vote_rows(members, proposal)) }
+  for proposal in proposals { add(vote_rows(register, proposal)) }
 }
 
 // All that `write` adds, in one piece, so that claims and tests can speak of the whole file.
-pub fn contents(members: [Member], proposals: [Proposal]) -> List<u8> {
-  proved require have_unique_names(members, proposals)
-  claim every proposal in proposals { known_count(members, proposal) is not none }
-  claim reads_as(result, [header] + all_rows(members, proposals))
+pub fn contents(register: Register, proposals: [Proposal]) -> List<u8> {
+  proved require have_unique_names(register.members, proposals)
+  claim every proposal in proposals { known_count(register, proposal) is not none }
+  claim reads_as(result, [header] + all_rows(register, proposals))
 
   // Below the header, no two rows have the same proposal and member.
   spec found = csv.table_of(result, ',')
@@ -150,11 +156,11 @@ pub fn contents(members: [Member], proposals: [Proposal]) -> List<u8> {
   }
 
   var file = List<u8>()
-  write(members, proposals, piece => file.extend(piece))
+  write(register, proposals, piece => file.extend(piece))
 
   // The header is followed by each proposal's text, once and in order.
-  prove file == as_csv([header]) + proposals.flat_map(proposal => text_on(members, proposal))
-  proof the_file_reads_back(members, proposals, file)
-  proof no_vote_is_repeated(members, proposals, proposals.size)
+  prove file == as_csv([header]) + proposals.flat_map(proposal => text_on(register, proposal))
+  proof the_file_reads_back(register, proposals, file)
+  proof no_vote_is_repeated(register, proposals, proposals.size)
   file
 }

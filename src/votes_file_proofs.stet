@@ -11,8 +11,8 @@ pub proof fn the_rows_are_the_votes(
 ) {
   require have_unique_names(members, []), is_count_of(members, proposal, count), id < members.size
 
-  claim (count.outcomes[id].choice() == choice)
-    == any row in rows_for(members, proposal, count, members.size) {
+  claim (count.outcome(id).choice() == choice)
+    == any row in rows_for(members, proposal, count, count.roll.ids.size) {
       row[1] == members[id].name and row[2] == choice
     }
 }
@@ -29,8 +29,8 @@ pub proof fn later_changes_leave_the_rows(
   require is_later_export(earlier, later, moved, proposal)
   require is_count_of(earlier, proposal, was), is_count_of(later, proposal, now)
 
-  spec old_rows = rows_for(earlier, proposal, was, earlier.size)
-  spec new_rows = rows_for(later, proposal, now, later.size)
+  spec old_rows = rows_for(earlier, proposal, was, was.roll.ids.size)
+  spec new_rows = rows_for(later, proposal, now, now.roll.ids.size)
   claim every row in old_rows { new_rows.has(row) }
   claim every row in new_rows { old_rows.has(row) }
 
@@ -43,15 +43,19 @@ pub proof fn later_changes_leave_the_rows(
 spec fn is_on_one_of(row: Row, names: [Text]) -> Bool { row.size > 0 and names.has(row[0]) }
 
 // The file for some names is the whole file, less the rows that start with any other name.
-pub proof fn naming_only_drops_other_rows(members: [Member], proposals: [Proposal], names: [Text]) {
-  claim all_rows(members, named(proposals, names))
-    == all_rows(members, proposals).filter(row => is_on_one_of(row, names))
+pub proof fn naming_only_drops_other_rows(
+  register: Register,
+  proposals: [Proposal],
+  names: [Text],
+) {
+  claim all_rows(register, named(proposals, names))
+    == all_rows(register, proposals).filter(row => is_on_one_of(row, names))
 
   last = proposals.last() else return
   others = proposals[..proposals.size - 1]
-  naming_only_drops_other_rows(members, others, names)
+  naming_only_drops_other_rows(register, others, names)
 
-  own = rows_on(members, last)
+  own = rows_on(register, last)
   if names.has(last.name) {
     filter_all(own, row => is_on_one_of(row, names))
   } else {
@@ -68,7 +72,8 @@ spec fn has_no_repeats(rows: [Row]) -> Bool {
 }
 
 proof fn no_member_is_repeated(members: [Member], proposal: Proposal, count: Count, size: Int) {
-  require have_unique_names(members, []), 0 <= size <= members.size
+  require have_unique_names(members, []), count.roll.member_count == members.size
+  require 0 <= size <= count.roll.ids.size
   claim has_no_repeats(rows_for(members, proposal, count, size))
   decreases size
 
@@ -76,10 +81,10 @@ proof fn no_member_is_repeated(members: [Member], proposal: Proposal, count: Cou
 }
 
 // This is about the first `size` proposals.
-proof fn no_vote_is_repeated(members: [Member], proposals: [Proposal], size: Int) {
-  require have_unique_names(members, proposals), 0 <= size <= proposals.size
+proof fn no_vote_is_repeated(register: Register, proposals: [Proposal], size: Int) {
+  require have_unique_names(register.members, proposals), 0 <= size <= proposals.size
 
-  spec rows = all_rows(members, proposals[..size])
+  spec rows = all_rows(register, proposals[..size])
   claim every row in rows {
     any i in 0..size { row.get(0) == proposals[i].name }
   }
@@ -90,9 +95,9 @@ proof fn no_vote_is_repeated(members: [Member], proposals: [Proposal], size: Int
 
   if size == 0 { return }
   last = proposals[size - 1]
-  no_vote_is_repeated(members, proposals, size - 1)
-  if known_count(members, last) is some(count) {
-    no_member_is_repeated(members, last, count, members.size)
+  no_vote_is_repeated(register, proposals, size - 1)
+  if known_count(register, last) is some(count) {
+    no_member_is_repeated(register.members, last, count, count.roll.ids.size)
   }
 }
 
@@ -112,21 +117,21 @@ proof fn rows_read_back(rows: [Row]) {
 
 proof fn texts_join(a: [Row], b: [Row]) { claim as_csv(a + b) == as_csv(a) + as_csv(b) }
 
-proof fn pieces_join(members: [Member], proposals: [Proposal]) {
-  claim proposals.flat_map(proposal => text_on(members, proposal))
-    == as_csv(all_rows(members, proposals))
-  claim every row in all_rows(members, proposals) { row.size == header.size }
+proof fn pieces_join(register: Register, proposals: [Proposal]) {
+  claim proposals.flat_map(proposal => text_on(register, proposal))
+    == as_csv(all_rows(register, proposals))
+  claim every row in all_rows(register, proposals) { row.size == header.size }
 
   last = proposals.last() else return
   others = proposals[..proposals.size - 1]
-  pieces_join(members, others)
-  texts_join(all_rows(members, others), rows_on(members, last))
+  pieces_join(register, others)
+  texts_join(all_rows(register, others), rows_on(register, last))
 }
 
-proof fn the_file_reads_back(members: [Member], proposals: [Proposal], file: [u8]) {
-  require file == as_csv([header]) + proposals.flat_map(proposal => text_on(members, proposal))
-  claim reads_as(file, [header] + all_rows(members, proposals))
+proof fn the_file_reads_back(register: Register, proposals: [Proposal], file: [u8]) {
+  require file == as_csv([header]) + proposals.flat_map(proposal => text_on(register, proposal))
+  claim reads_as(file, [header] + all_rows(register, proposals))
 
-  pieces_join(members, proposals)
-  rows_read_back([header] + all_rows(members, proposals))
+  pieces_join(register, proposals)
+  rows_read_back([header] + all_rows(register, proposals))
 }
