@@ -20,7 +20,7 @@ fn check_rows(world: World) -> Text {
     expect votes_file.vote_rows(past.register, proposal) == expected.vote_rows()
     expect records.uncounted_rows(past.register.members, proposal, count)
       == expected.uncounted_rows()
-    expect records.total_rows(past.register.members, proposal, count) == expected.total_rows()
+    expect records.total_rows(proposal, count) == expected.total_rows()
     uncounted.add(expected.uncounted_rows())
   }
 

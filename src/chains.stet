@@ -104,15 +104,17 @@ pub fn follow(next: [MemberId?]) -> List<End> {
   // A member counts as circling until their chain is seen to stop. So a walk that runs into itself
   // needs no case of its own.
   var ends = List.filled(next.size, End.circles), is_seen = List.filled(next.size, false)
+  var path = List<MemberId>()  // The walks share it, so that each needn't allocate.
   for start in 0..next.size {
     // Between walks, everyone who has been seen has the right end.
+    invariant path.is_empty()
     invariant every m in 0..next.size {
       if is_seen[m] {
         agrees(next, ends, m) and if next[m] is some(d) { is_seen[d] }
       }
     }
 
-    var at: MemberId = start, path = List<MemberId>()
+    var at: MemberId = start
     while not is_seen[at] {
       invariant (every m in 0..start { is_seen[m] }) and (is_seen[start] or at == start)
       invariant every m in 0..next.size { is_seen[m] or ends[m] is :circles }

@@ -114,15 +114,22 @@ pub fn Member.is_eligible(self, time: Moment) -> Bool {
   @periods.any(period => period.joined_at < time <= (period.left_at else time))
 }
 
+// Every recount asks this for each member on the roll, and many of their maps are empty, so it's
+// worth not hashing the name then.
+inline fn changes_under<T>(changes: Map<Text, List<Change<T>>>, name: Str) -> [Change<T>] {
+  if changes.is_empty() { return [] }
+  changes.get(name) else return []
+}
+
 pub fn Member.vote_changes(self, proposal: Proposal) -> [Change<Choice>] {
-  @votes.get(proposal.name) else return []
+  changes_under(@votes, proposal.name)
 }
 
 // The changes to the one delegation of this scope that bears on the proposal.
 pub fn Member.delegation_changes(self, proposal: Proposal, scope: Scope) -> [Change<MemberId>] {
   match scope {
-    :proposal => @for_proposals.get(proposal.name) else return []
-    :topic => @for_topics.get(proposal.topic else return []) else return []
+    :proposal => changes_under(@for_proposals, proposal.name)
+    :topic => changes_under(@for_topics, proposal.topic else return [])
     :everything => @for_everything
   }
 }

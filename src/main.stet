@@ -6,13 +6,12 @@ import file_trees
 import io
 import system
 import ./audit { Verdict }
-import ./counting { Count }
+import ./counting
 import ./export { Export, InvalidExport }
 import ./headcount { Headcount }
-import ./history { History, Member, Proposal }
+import ./history { History, Proposal }
 import ./incidents { IncidentLog }
 import ./records
-import ./register { Register }
 import ./report
 import ./selection { InvalidName }
 import ./votes_file
@@ -78,58 +77,41 @@ fn save(folder: Path, past: History, log: IncidentLog, chosen: [Proposal]) -> Li
   claim before audit.audit(evidence, _, _) { evidence.is_of(past, log) }
 
   register = past.register
+  members = register.members
   var verdicts = List<Verdict>()
   options = system.TreeOptions { max_total_bytes: Size.largest(), mode: 0o666 }
   file_trees.save_tree_with(folder, options, (edit tree) => {
     tree.add_file("votes.csv", fill: add => votes_file.write(register, chosen, add))
-    add_records(
-      edit tree,
-      "uncounted.csv",
-      records.uncounted_header,
-      register,
-      chosen,
-      records.uncounted_rows,
-    )
-    add_records(
-      edit tree,
-      "totals.csv",
-      records.totals_header,
-      register,
-      chosen,
-      records.total_rows,
-    )
+
+    // Rows are written a proposal at a time, since delegation can make them far larger than the
+    // export.
+    tree.add_file("uncounted.csv", fill: add => {
+      add(records.uncounted_header)
+      for proposal in chosen {
+        add(records.uncounted_rows(members, proposal, counting.count(register, proposal)))
+      }
+    })
+
+    // The totals have only a row for each choice, so they're kept from the report's counts.
+    var totals = copy records.totals_header
     tree.add_file("report.txt", fill: add => {
       var evidence = audit.Evidence(past, log)  // Every closed proposal, chosen or not.
-      headcount = Headcount(register.members)
+      headcount = Headcount(members)
       for proposal in chosen {
         count = counting.count(register, proposal)
+        totals.add(records.total_rows(proposal, count))
         found = audit.audit(edit evidence, proposal, count)
         verdicts.push(found.verdict)
-        add(report.section(register.members, headcount, proposal, count, found))
+        add(report.section(members, headcount, proposal, count, found))
       }
 
       add(report.summary(past, chosen, verdicts))
     })
+
+    tree.add_file("totals.csv", fill: add => add(totals))
   })
 
   verdicts
-}
-
-// Rows are written a proposal at a time, since delegation can make them far larger than the export.
-fn add_records(
-  edit tree: file_trees.TreeWriter,
-  name: Str,
-  header: Str,
-  register: Register,
-  proposals: [Proposal],
-  rows: fn([Member], Proposal, Count) -> Text,
-) {
-  tree.add_file(name, fill: add => {
-    add(header)
-    for proposal in proposals {
-      add(rows(register.members, proposal, counting.count(register, proposal)))
-    }
-  })
 }
 
 fn stop(exit_code: u8, message: Str) -> u8 {

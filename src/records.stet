@@ -77,7 +77,7 @@ fn loss(members: [Member], proposal: Proposal, count: Count, place: Place) -> (R
 
 pub const totals_header = "proposal,choice,personal,delegated,total,announced,difference\n"
 
-pub fn total_rows(_members: [Member], proposal: Proposal, count: Count) -> Text {
+pub fn total_rows(proposal: Proposal, count: Count) -> Text {
   var rows = writer()
   for choice, total in totals.add_up(count.outcomes, proposal.announced) {
     rows.write_cell(proposal.name)

@@ -9,23 +9,36 @@ pub type Place = Size
 pub type Roll {
   pub readonly member_count: Size,  // Whether they're on the roll or not.
   pub readonly ids: List<MemberId>,
-  places: Map<MemberId, Place>,
+  places: Places,
 }
+
+// A list by id is quicker, but it has an item for every member. So it's for a roll that has at
+// least a quarter of them.
+type Places = listed(List<Place?>) | hashed(Map<MemberId, Place>)
 
 // The ids may be in any order, and repeat.
 pub fn Roll.new(member_count: Size, take ids: List<MemberId>) -> Roll {
   ids.sort()
   ids.dedup()
-  var places = Map<MemberId, Place>()
-  places.reserve(ids.size)
-  for place, id in ids { places[id] = place }
-  Roll { member_count, ids, places }
+  if ids.size >= member_count / 4 {
+    var listed = List<Place?>.filled(member_count, none)
+    for place, id in ids { listed[id] = place }
+    return Roll { member_count, ids, places: :listed(listed) }
+  }
+
+  var hashed = Map<MemberId, Place>()
+  hashed.reserve(ids.size)
+  for place, id in ids { hashed[id] = place }
+  Roll { member_count, ids, places: :hashed(hashed) }
 }
 
 pub fn Roll.place_of(self, id: MemberId) -> Place? {
   require id < @member_count
 
-  @places.get(id)
+  match @places {
+    :listed(listed) => listed[id]
+    :hashed(hashed) => hashed.get(id)
+  }
 }
 
 // Nobody is left off who has a row that bears on the proposal.
@@ -61,13 +74,15 @@ fn list_under<T>(edit lists: Map<Text, List<MemberId>>, changes: Map<Text, T>, i
   for name, _ in changes { lists.get_or_insert(name, []).push(id) }
 }
 
-fn listed(lists: Map<Text, List<MemberId>>, name: Str?) -> [MemberId] {
+fn ids_under(lists: Map<Text, List<MemberId>>, name: Str?) -> [MemberId] {
   lists.get(name else return []) else return []
 }
 
 // Those who ever voted on the proposal, or made or revoked a delegation that covers it, in time or
 // not. Nobody else can have a vote in any count of it, whatever its incidents and mistakes.
 pub fn Register.roll(self, proposal: Proposal) -> Roll {
-  ids = @for_everything + listed(@by_topic, proposal.topic) + listed(@by_proposal, proposal.name)
+  ids = @for_everything
+    + ids_under(@by_topic, proposal.topic)
+    + ids_under(@by_proposal, proposal.name)
   Roll(@members.size, ids)
 }

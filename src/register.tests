@@ -25,3 +25,13 @@ test "a roll has everyone with a row that bears on the proposal, once and in ord
 test "it leaves out those whose rows are about other proposals and topics" {
   expect register().roll(Proposal { name: "fees", closed_at: day(10) }).ids == [4]
 }
+
+type SmallId = Int where 0 <= it < 8
+
+test "each member's place is found, whether the roll has few of the members or most" (
+  ids: List<SmallId>,
+) {
+  roll = Roll(each(8, 100), ids.map(id => MemberId(id)))
+  expect roll.ids == Set.of(ids).keys().sorted().map(id => MemberId(id))
+  for id in 0..roll.member_count { expect roll.place_of(id) == roll.ids.find(id) }
+}
