@@ -440,5 +440,12 @@ pub fn audit(edit evidence: Evidence, proposal: Proposal, count: Count) -> Audit
 
   explanations = best_explanations(edit evidence, proposal, base, base_totals)
   is_explained = all_explain(base_totals, explanations)
+  prove every mistakes: List<Mistake> {
+    (first_to_contradict(past, log, mistakes) is not none)
+      == any other in past.proposals { contradicts(past.register, log, other, mistakes) }
+  } by {
+    any_contradiction_is_named(past, log, mistakes)
+  }
+
   Audit { ..found, verdict: if is_explained { :explained } else { :unexplained }, explanations }
 }

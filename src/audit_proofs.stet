@@ -42,3 +42,8 @@ proof fn shifts_carry_on(before: Totals, first: [Shift], after: Totals) {
     closes_every_gap(after, more) == closes_every_gap(before, first + more)
   }
 }
+
+proof fn any_contradiction_is_named(past: History, log: IncidentLog, mistakes: [Mistake]) {
+  claim (first_to_contradict(past, log, mistakes) is not none)
+    == any other in past.proposals { contradicts(past.register, log, other, mistakes) }
+}

@@ -198,6 +198,42 @@ proof fn nothing_is_past_a_stop(next: [MemberId?], member: Int, steps: Int, more
   }
 }
 
+// A chain that stops meets nobody twice.
+pub proof fn stops_soon(next: [MemberId?], member: Int, last: MemberId, steps: Size) {
+  require is_end_of(next, member, :stops(last, steps))
+  claim steps < next.size
+
+  prove every taken in 0..=steps {
+    reached(next, member, taken) is some(between) and reached(next, between, steps - taken) == last
+  } by {
+    the_rest_follows(next, member, taken, steps)
+  }
+
+  prove every i in 0..=steps {
+    every j in 0..i { reached(next, member, i) != reached(next, member, j) }
+  } by {
+    nothing_is_past_a_stop(next, reached(next, member, i) else 0, steps - i, steps - j)
+  }
+
+  pigeonhole_in_range(
+    range_list(0, steps + 1),
+    taken => reached(next, member, taken) else 0,
+    0,
+    next.size,
+  )
+}
+
+proof fn the_rest_follows(next: [MemberId?], member: Int, taken: Int, steps: Int) {
+  require 0 <= taken <= steps, reached(next, member, steps) is not none
+  claim reached(next, member, taken) is some(between)
+    and reached(next, between, steps - taken) == reached(next, member, steps)
+  decreases taken
+
+  if taken > 0 and next[member] is some(delegate) {
+    the_rest_follows(next, delegate, taken - 1, steps - 1)
+  }
+}
+
 pub proof fn stays_in_group(next: [MemberId?], group: [MemberId], member: MemberId, steps: Size) {
   require every id in group {
     id < next.size and next[id] is some(delegate) and group.has(delegate)

@@ -4,15 +4,20 @@ part of audit
 
 pub data Contradiction { proposal: Text, is_explained_by_incidents: Bool }
 
+// To a proof, this is none if the count with incidents doesn't return.
+fn known_baseline(register: Register, proposal: Proposal, incidents: Set<Incident>) -> Baseline? {
+  recount.baseline(register.members, proposal, counting.count(register, proposal), incidents)
+}
+
 spec fn is_agreeing(register: Register, proposal: Proposal) -> Bool {
-  count = counting.count(register, proposal)
+  count = counting.known_count(register, proposal) else return false
   not proposal.announced.is_empty()
     and closes_every_gap(totals.add_up(count.outcomes, proposal.announced), [])
 }
 
 // A count with these incidents, and no mistakes, gives the proposal's announced totals.
 spec fn is_given_by(register: Register, proposal: Proposal, incidents: Set<Incident>) -> Bool {
-  base = recount.baseline(register.members, proposal, counting.count(register, proposal), incidents)
+  base = known_baseline(register, proposal, incidents) else return false
   not proposal.announced.is_empty()
     and closes_every_gap(totals.add_up(base.outcomes, proposal.announced), [])
 }
@@ -27,9 +32,8 @@ spec fn is_fit(
 ) -> Bool {
   own = log.on(proposal)
   are_set_aside = is_agreeing(register, proposal) and not is_given_by(register, proposal, own)
-  count = counting.count(register, proposal)
   base =
-    recount.baseline(register.members, proposal, count, if are_set_aside { Set() } else { own })
+    known_baseline(register, proposal, if are_set_aside { Set() } else { own }) else return false
   by_choice = totals.add_up(base.outcomes, proposal.announced)
   closes_every_gap(by_choice, recount.shifts(register.members, proposal, base, mistakes))
 }

@@ -36,6 +36,8 @@ pub spec fn Count.outcome(self, id: Int) -> Outcome { outcome_for(@roll, @outcom
 
 // Where each member's delegate is on the roll. It's none for a delegate who isn't on it.
 pub fn next_places(roll: Roll, stances: [Stance]) -> List<Place?> {
+  claim are_next_places(roll, stances, result)
+
   stances.map(stance => {
     :delegated(delegation) = stance else return none
     roll.place_of(delegation.delegate)
@@ -139,8 +141,17 @@ pub fn resolve(roll: Roll, stances: [Stance], limit: Size?) -> List<Outcome> {
     if is_excerpt(all, roll, stances) { follows_the_rules(all, limit, roll, result) }
   }
 
-  ends = chains.follow(next_places(roll, stances))
-  List.filled_by(stances.size, place => outcome_at(roll, stances, limit, place, ends[place]))
+  next = next_places(roll, stances)
+  ends = chains.follow(next)
+  outcomes =
+    List.filled_by(stances.size, place => outcome_at(roll, stances, limit, place, ends[place]))
+  prove every all: List<Stance> {
+    if is_excerpt(all, roll, stances) { follows_the_rules(all, limit, roll, outcomes) }
+  } by {
+    the_roll_is_enough(all, roll, stances, limit, next, ends, outcomes)
+  }
+
+  outcomes
 }
 
 // Every member's outcome is right, whether they're on the roll or not.
@@ -189,6 +200,9 @@ pub fn count(register: Register, proposal: Proposal) -> Count {
   stances = roll.ids.map(id => register.members[id].stance(proposal))
   Count { outcomes: resolve(roll, stances, proposal.chain_limit), roll, stances }
 }
+
+// To a proof, this is none if the count doesn't return.
+pub fn known_count(register: Register, proposal: Proposal) -> Count? { count(register, proposal) }
 
 // A count is given no other proposal, so these are the only totals that could sway it.
 pub proof fn announced_totals_change_no_vote(

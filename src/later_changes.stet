@@ -1,9 +1,9 @@
-// Proves that a later export gives a closed proposal the same votes, whoever has joined since, and
-// in whatever order it lists the members.
+// Proves that a later export gives a closed proposal the same votes, whoever has joined since,
+// whatever idle members it adds, and in whatever order it lists the members.
 part of counting
 
 // Each member of `earlier` is in `later`, at `moved[id]`, and had done the same things by closing.
-// Everyone else in `later` joined at or after closing.
+// Everyone else in `later` has no row that bears on the proposal, or joined at or after closing.
 pub spec fn is_later_export(
   earlier: [Member],
   later: [Member],
@@ -17,7 +17,9 @@ pub spec fn is_later_export(
         and have_same_past(member, later[moved[id]], proposal, moved)
     })
     and every id, member in later {
-      moved.has(id) or every period in member.periods { period.joined_at >= proposal.closed_at }
+      moved.has(id)
+        or not member.has_rows_on(proposal)
+        or every period in member.periods { period.joined_at >= proposal.closed_at }
     }
 }
 

@@ -11,13 +11,31 @@ pub type Roll {
   pub readonly ids: List<MemberId>,
   places: Places,
 }
+  claim every place, id in @ids {
+    id < @member_count and every earlier in 0..place { @ids[earlier] < id }
+  }
+  claim every place, id in @ids { @places.find(id) == place }
+  claim every id: MemberId {
+    if @places.find(id) is some(place) { @ids.get(place) == id }
+  }
 
 // A list by id is quicker, but it has an item for every member. So it's for a roll that has at
 // least a quarter of them.
 type Places = listed(List<Place?>) | hashed(Map<MemberId, Place>)
 
+spec fn Places.find(self, id: MemberId) -> Place? {
+  match self {
+    :listed(listed) => try listed.get(id)
+    :hashed(hashed) => hashed.get(id)
+  }
+}
+
 // The ids may be in any order, and repeat.
 pub fn Roll.new(member_count: Size, take ids: List<MemberId>) -> Roll {
+  proved require every id in ids { id < member_count }
+  claim result.member_count == member_count
+  claim every id: MemberId { result.ids.has(id) == (old ids).has(id) }
+
   ids.sort()
   ids.dedup()
   if ids.size >= member_count / 4 {
@@ -34,6 +52,10 @@ pub fn Roll.new(member_count: Size, take ids: List<MemberId>) -> Roll {
 
 pub fn Roll.place_of(self, id: MemberId) -> Place? {
   require id < @member_count
+  claim match result {
+    some(place) => @ids.get(place) == id
+    none => not @ids.has(id)
+  }
 
   match @places {
     :listed(listed) => listed[id]
@@ -56,8 +78,21 @@ pub type Register {
   by_topic: Map<Text, List<MemberId>>,
   for_everything: List<MemberId>,
 }
+  claim every id: MemberId, name: Text {
+    ids_under(@by_proposal, name).has(id)
+      == (id < @members.size
+        and (@members[id].votes.has(name) or @members[id].for_proposals.has(name)))
+  }
+  claim every id: MemberId, name: Text {
+    ids_under(@by_topic, name).has(id) == (id < @members.size and @members[id].for_topics.has(name))
+  }
+  claim every id: MemberId {
+    @for_everything.has(id) == (id < @members.size and @members[id].for_everything.size > 0)
+  }
 
 pub fn Register.new(take members: List<Member>) -> Register {
+  claim identical(result.members, old members)
+
   var by_proposal = Map<Text, List<MemberId>>(), by_topic = Map<Text, List<MemberId>>()
   var for_everything = List<MemberId>()
   for id, member in members {
@@ -71,7 +106,20 @@ pub fn Register.new(take members: List<Member>) -> Register {
 }
 
 fn list_under<T>(edit lists: Map<Text, List<MemberId>>, changes: Map<Text, T>, id: MemberId) {
-  for name, _ in changes { lists.get_or_insert(name, []).push(id) }
+  claim every other: MemberId, name: Text {
+    ids_under(lists, name).has(other)
+      == (ids_under(old lists, name).has(other) or (other == id and changes.has(name)))
+  }
+
+  for key, _ in changes {
+    invariant every other: MemberId, name: Text {
+      ids_under(lists, name).has(other)
+        == (ids_under(old lists, name).has(other)
+          or (other == id and changes.has(name) and not _rest.has(name)))
+    }
+
+    lists.get_or_insert(key, []).push(id)
+  }
 }
 
 fn ids_under(lists: Map<Text, List<MemberId>>, name: Str?) -> [MemberId] {
@@ -81,6 +129,8 @@ fn ids_under(lists: Map<Text, List<MemberId>>, name: Str?) -> [MemberId] {
 // Those who ever voted on the proposal, or made or revoked a delegation that covers it, in time or
 // not. Nobody else can have a vote in any count of it, whatever its incidents and mistakes.
 pub fn Register.roll(self, proposal: Proposal) -> Roll {
+  claim result.covers(@members, proposal)
+
   ids = @for_everything
     + ids_under(@by_topic, proposal.topic)
     + ids_under(@by_proposal, proposal.name)

@@ -3,7 +3,7 @@ part votes_file_proofs
 
 import csv
 import ./chains { MemberId }
-import ./counting { Count, is_count_of, is_later_export }
+import ./counting { Count, is_count_of, is_later_export, known_count }
 import ./history { Member, Proposal, have_unique_names }
 import ./register { Register }
 import ./selection { named }
@@ -58,11 +58,6 @@ spec fn rows_for(members: [Member], proposal: Proposal, count: Count, size: Int)
   before = rows_for(members, proposal, count, size - 1)
   id = count.roll.ids.get(size - 1) else return before
   if row_for(members, proposal, count, id) is some(row) { before + [row] } else { before }
-}
-
-// To a proof, this is none if the count doesn't return.
-fn known_count(register: Register, proposal: Proposal) -> Count? {
-  counting.count(register, proposal)
 }
 
 spec fn rows_on(register: Register, proposal: Proposal) -> [Row] {
