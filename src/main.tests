@@ -512,6 +512,7 @@ fn TwoProposals.run(self) -> CommandResult {
       bo,2024-01-01T00:00:00Z,
       cy,2024-01-01T00:00:00Z,
       {@members}
+
       """,
   )
   write_file(
@@ -520,6 +521,7 @@ fn TwoProposals.run(self) -> CommandResult {
       proposal,topic,closed_at,chain_limit,announced_at
       park,,2024-01-11T00:00:00Z,,2024-01-12T00:00:00Z
       buses,,2024-01-21T00:00:00Z,,2024-01-22T00:00:00Z
+
       """,
   )
   write_file(
@@ -531,9 +533,10 @@ fn TwoProposals.run(self) -> CommandResult {
       2024-01-16T00:00:00Z,ann,buses,yes
       2024-01-16T00:00:00Z,cy,buses,no
       {@votes}
+
       """,
   )
-  write_file("old/delegations.csv", "at,member,scope,target,delegate\n{@delegations}")
+  write_file("old/delegations.csv", "at,member,scope,target,delegate\n{@delegations}\n")
   write_file("old/announced.csv", "proposal,choice,votes\n{@announced}")
   run_command("old new")
 }
@@ -716,7 +719,7 @@ const park_row = "park,,2024-01-11T00:00:00Z,,2024-01-11T02:00:00Z"
 const buses_row = "buses,,2024-01-21T00:00:00Z,,2024-01-21T02:00:00Z"
 
 fn write_rows(path: Str, header: Str, rows: [Text]) {
-  write_file(path, "{header}\n{rows.join("\n")}")
+  write_file(path, "{header}\n{rows.map(row => "{row}\n").join("")}")
 }
 
 fn run_with_incidents(rows: [Text]) -> CommandResult {
@@ -1237,5 +1240,49 @@ test "a second --incidents is refused, however it's written" with scenarios {
     expect run.exit_code == 2 and run.stdout == ""
     expect run.stderr.contains("--incidents was given twice")
     expect read_file("new/votes.csv") is none
+  })
+}
+
+fn cut_warning(file: Str) -> Text {
+  "May be cut short, since it has no final line break: {file}\n"
+}
+
+test "a file that was cut short is archived as it is, and pointed out" with scenarios {
+  stdout = """
+    Proposals archived: 2
+      no totals were announced: 1
+      agrees with the announced totals: 1
+    May be cut short, since it has no final line break: votes.csv
+
+    """
+  with_export(SmallExport { ..park_and_fees(), announced: yes_and_no("park", 2, 2) }, () => {
+    write_file("old/votes.csv", contents_of("old/votes.csv").trim_suffix("abstain\n"))
+    expect run_command("old new") == CommandResult { stdout }
+    expect contents_of("new/report.txt").ends_with("\n\n{stdout}")
+    expect not contents_of("new/votes.csv").contains("fees,ann")
+  })
+}
+
+test "such files come last in the summary, in order, and the incidents file isn't one"
+    with scenarios {
+  stdout = """
+    Proposals archived: 1
+      agrees with the announced totals: 1
+    Not asked for: 1
+    Agrees, but wouldn't with its incidents: park
+
+    """
+    + cut_warning("members.csv")
+    + cut_warning("delegations.csv")
+    + cut_warning("announced.csv")
+  with_export(park_and_fees(), () => {
+    for file in ["members.csv", "delegations.csv", "announced.csv"] {
+      write_file("old/{file}", contents_of("old/{file}").trim_end())
+    }
+
+    write_file("old/votes.csv", contents_of("old/votes.csv").replace("\n", "\r\n"))
+    write_file("known.csv", "proposal,incident,detail\npark,lost_vote,ann")
+    expect run_command("old new --incidents known.csv --only park")
+      == CommandResult { exit_code: 1, stdout }
   })
 }

@@ -92,6 +92,7 @@ pub fn World.export(self) -> Export {
     park,green,{stamp(Motion.park.closing_day)},{limit},{announced_at}
     fees,money,{stamp(Motion.fees.closing_day)},,
     pool,green,{stamp(Motion.pool.closing_day)},{limit},{announced_at}
+
     """
   var announced = "proposal,choice,votes\n"
   for motion, totals in @announced {
