@@ -1286,3 +1286,47 @@ test "such files come last in the summary, in order, and the incidents file isn'
       == CommandResult { exit_code: 1, stdout }
   })
 }
+
+const export_files = [
+  "members.csv", "proposals.csv", "votes.csv", "delegations.csv", "announced.csv",
+]
+
+// Only a cut between rows can't be seen.
+test "wherever a file is cut within a row, the export is refused or the file is pointed out"
+    with scenarios {
+  (file, ending) = (each(export_files), each("\n", "\r\n"))
+  with_export(park_and_fees(), () => {
+    whole = contents_of("old/{file}").replace("\n", ending)
+    for size in 0..=whole.size {
+      kept = whole.first_bytes(size)
+      write_file("old/{file}", kept)
+      run = run_command("old new{size}")
+      if run.exit_code == 2 { continue }
+      expect run.stdout.lines().filter(line => line.starts_with("May be")).map(line => "{line}\n")
+        == [cut_warning(file)].filter(_ => not kept.ends_with(ending))
+    }
+  })
+}
+
+test "whole files with no final line break only add their lines to the summary" (
+  seed: u64,
+  is_bare: [Bool; 5],
+) with scenarios {
+  scenarios.run(main, autostart: false, () => {
+    write_export(busy_world(seed))
+    whole = run_command("old whole")
+    var warnings = ""
+    for position, file in export_files {
+      if not is_bare[position] { continue }
+      write_file("old/{file}", contents_of("old/{file}").trim_end())
+      warnings.add(cut_warning(file))
+    }
+
+    expect run_command("old new")
+      == CommandResult { exit_code: whole.exit_code, stdout: whole.stdout + warnings }
+    expect contents_of("new/report.txt") == contents_of("whole/report.txt") + warnings
+    for file in ["votes.csv", "uncounted.csv", "totals.csv"] {
+      expect contents_of("new/{file}") == contents_of("whole/{file}")
+    }
+  })
+}
