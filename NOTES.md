@@ -78,6 +78,8 @@ The owner has settled these, which SPEC.md left open. The first five, 9 and 11 c
 - In a recount that counts voters twice, the second vote is their delegate's, if one more step is within
   the limit. That holds even if the chain leads back to themselves.
 - A delegation that was made or revoked at or after closing gets no row in uncounted.csv.
+- A file that ends inside quotes, or between a CR and its LF, is refused as malformed. It doesn't just get
+  a `May be cut short` line.
 - Only the first problem is reported. The export is checked first, then the incidents, and then the
   names after `--only`.
 - Spaces around a name after `--only` aren't dropped, and a blank name is refused like any unknown one.

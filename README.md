@@ -43,6 +43,14 @@ correction. That's one that starts no earlier, ends no later and isn't the same 
 `left_at` ends after any time. The export is refused, with the member and both lines. Periods that are
 the same, touch or overlap in part add up, so a stale row of that kind isn't noticed.
 
+**A file with no final line break may have been cut short.** It's still read, since some programs write
+whole files that way, and the exit code and the CSV files are the same. But after all its other lines, the
+summary has one for each such file, in the order above:
+
+    May be cut short, since it has no final line break: votes.csv
+
+**A cut between rows can't be seen.** The incidents file gets no such line.
+
 ## The archive
 | File | What's in it |
 |-|-|
@@ -130,7 +138,7 @@ applies twice counts once. An unknown name, a proposal that hasn't closed, bad s
   the count with incidents. Taking in late changes never stops before the moved closing.
 - To see whether a proposal contradicts a mistake, it's tried with its own incidents.
 - If a proposal agrees, but its incidents alone would give other totals, it still agrees, and they're
-  **set aside** for it. The summary ends with a line such as `Agrees, but wouldn't with its incidents:
+  **set aside** for it. The summary has a line such as `Agrees, but wouldn't with its incidents:
   park`, and the exit code is 1.
 
 That last rule has a limit: incidents are set aside even when a mistake only hides them. Say that the
@@ -152,8 +160,8 @@ Give `--only NAME` for each one that you want. `tmp/main example tmp/some --only
   alone. `Not asked for` counts the other closed proposals.
 - A name is compared exactly, and a comma is part of it. One that's given twice counts once. One that
   isn't in proposals.csv, or hasn't closed, is refused with exit code 2.
-- The whole export and incidents file still have to be valid, and the `Left out` and `Delegated, but`
-  lines are still about the whole export.
+- The whole export and incidents file still have to be valid, and the `Left out`, `Delegated, but`
+  and `May be cut short` lines are still about the whole export.
 - **A proposal that you didn't name can still contradict a recount,** so a section may mention it. If its
   incidents were set aside, the summary says so only when you name it too.
 

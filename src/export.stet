@@ -59,7 +59,19 @@ pub fn parse(export: Export, now: Moment) -> History {
     register: Register(take loader.members),
     proposals: take loader.proposals,
     still_open: take loader.still_open,
+    unended_files: export.unended_files(),
   }
+}
+
+fn Export.unended_files(self) -> List<Text> {
+  files: List<(Str, Str)> = [
+    ("members.csv", @members),
+    ("proposals.csv", @proposals),
+    ("votes.csv", @votes),
+    ("delegations.csv", @delegations),
+    ("announced.csv", @announced),
+  ]
+  files.filter(((_, text)) => not text.ends_with("\n")).map(((name, _)) => copy name)
 }
 
 // `add` is given each row, and the line on which it starts.

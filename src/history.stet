@@ -9,6 +9,7 @@ pub data History {
   register: Register,
   proposals: List<Proposal> = [],  // Only those that have closed.
   still_open: List<Text> = [],
+  unended_files: List<Text> = [],  // Those with no final line break, which may have been cut short.
 }
 
 // The archive knows members and proposals only by name, so two with one name would vote twice.

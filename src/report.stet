@@ -156,6 +156,10 @@ pub fn summary(past: History, chosen: [Proposal], verdicts: [Verdict]) -> Text {
     }
   }
 
+  for file in past.unended_files {
+    lines.push("May be cut short, since it has no final line break: {file}")
+  }
+
   join_lines(lines)
 }
 
