@@ -1330,3 +1330,39 @@ test "whole files with no final line break only add their lines to the summary" 
     }
   })
 }
+
+test "a choice that's a lone no-break space withdraws the vote" with scenarios {
+  var files = SmallExport {
+    ..park_and_fees(),
+    announced: yes_and_no("park", 2, 2) + "fees,abstain,2\n",
+  }
+
+  files.votes.push("2024-04-22T00:00:00Z,bo,fees,\u{a0}")
+  with_export(files, () => {
+    expect run_command("old new") == CommandResult { stdout: both_agree }
+    expect contents_of("new/votes.csv").contains("fees,bo,abstain,delegated,ann,")
+  })
+}
+
+test "other spaces are dropped around cells too, but not within one or after --only"
+    with scenarios {
+  files = SmallExport {
+    ..park_and_fees(),
+    proposals: ["park,green\u{a0} \u{202f},2024-03-01T00:00:00Z,,", "fees,,2024-04-30T00:00:00Z,,"],
+    announced: "park,no,\u{1680}2\nfees,option A,1\nfees,option\u{a0}A,1\n",
+  }
+
+  stdout = "Proposals archived: 2\n  agrees with the announced totals: 1\n  {by_incidents}: 1\n"
+  with_export(files, () => {
+    write_rows("old/votes.csv", "at,\u{3000}member,proposal,choice", [
+      "2024-02-20T00:00:00Z,ann,park,yes",
+      "2024-02-21T00:00:00Z,gus\u{2003},park,\" no\u{205f}\"",
+      "2024-03-11T00:00:00Z,gus,fees,no",
+      "2024-04-20T00:00:00Z,bo,fees,option A",
+      "2024-04-21T00:00:00Z,ann,fees,option\u{a0}A",
+    ])
+    expect_refusal("--only 'park\u{a0}'", "--only: \"park\u{a0}\" isn't in proposals.csv")
+    write_file("known.csv", "proposal,incident,detail\u{a0}\npark\u{2009},lost_vote,\u{a0}ann\n")
+    expect run_command("old new --incidents known.csv") == CommandResult { stdout }
+  })
+}
