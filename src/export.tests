@@ -1,4 +1,4 @@
-import ./helpers { today }
+import ./helpers { spaces, today }
 import ./history { Delegation }
 
 fn valid() -> Export {
@@ -128,6 +128,35 @@ test "a spreadsheet's file is read, with its columns in any order" {
 test "a choice of only spaces withdraws the vote" {
   row = "2024-02-01T00:00:00Z,ann,park,"
   expect ann_on_park(with_vote("{row}yes\n{row}  ")) == :silent
+}
+
+test "of all characters up to U+3100, and a byte-order mark, just the spaces are dropped" {
+  for code in List.filled_by(0x3100, code => u32(code)) + [0xfeff] {
+    char = Char.of(code) else panic("these codes are all characters")
+    if char == '"' { continue }
+    choice = "{char}y{char}s{char}"
+    expect ann_on_park(with_vote("2024-02-01T00:00:00Z,ann,park,\"{choice}\""))
+      == :voted(if spaces.char_list().has(char) { "y{char}s" } else { choice })
+  }
+}
+
+test "a bad row or header is refused in the same words, whatever spaces it has" {
+  space = each(spaces.char_list())
+  at = "2024-02-01T00:00:00Z"
+  for row in ["soon_,ann,park,yes", "{at},_,park,yes", "{at},_cy,park,yes", "_", "_,_,_,_"] {
+    before = "\n{at},bo,park,\"a\nb_\"\n"
+    answer = refusal(with_vote((before + row).replace("_", "{space}")))
+    expect answer == refusal(with_vote((before + row).replace("_", " ")))
+    expect answer.ends_with("on line 5")
+  }
+
+  expect refusal(Export { ..valid(), votes: "at,member,proposal,choice,choice{space}\n" })
+    == "votes.csv: two columns have the same name, on line 1"
+}
+
+test "a column's name also loses the line breaks among its spaces" {
+  votes = "at,member,proposal,\"\u{a0}\n choice\u{a0}\r\n\"\n2024-02-01T00:00:00Z,ann,park,yes\n"
+  expect ann_on_park(Export { ..valid(), votes }) == :voted("yes")
 }
 
 test "a name that the export doesn't list is refused" {

@@ -8,6 +8,10 @@ pub fn day(number: Int) -> Moment { Moment.epoch() + 24h * number }
 // When exports are read, which is long after all that they hold.
 pub fn today() -> Moment { day(30_000) }
 
+// Each character that's dropped around a cell.
+pub const spaces = " \t\u{a0}\u{1680}\u{2000}\u{2001}\u{2002}\u{2003}\u{2004}\u{2005}\u{2006}"
+  + "\u{2007}\u{2008}\u{2009}\u{200a}\u{202f}\u{205f}\u{3000}"
+
 pub fn park() -> Proposal {
   Proposal { name: "park", topic: "green", closed_at: day(10) }
 }

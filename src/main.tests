@@ -6,6 +6,7 @@ import server/scenarios {
 import random
 import time
 import ./audit_model { announced_with, expected_audit, shifts_between }
+import ./helpers { spaces }
 import ./model { mishaps_on, replay }
 import ./recount { Mistake, Shift }
 import ./worlds {
@@ -1364,5 +1365,43 @@ test "other spaces are dropped around cells too, but not within one or after --o
     expect_refusal("--only 'park\u{a0}'", "--only: \"park\u{a0}\" isn't in proposals.csv")
     write_file("known.csv", "proposal,incident,detail\u{a0}\npark\u{2009},lost_vote,\u{a0}ann\n")
     expect run_command("old new --incidents known.csv") == CommandResult { stdout }
+  })
+}
+
+// Puts up to three spaces on each side of about half the cells, and quotes around some.
+fn padded(text: Str, edit rng: random.Rng) -> Text {
+  var out = ""
+  for line in text.lines() {
+    cells = line.split(',').map(cell => {
+      if rng.below(2) == 0 { return copy cell }
+      quote = if rng.below(4) == 0 { "\"" } else { "" }
+      "{quote}{some_spaces(edit rng)}{cell}{some_spaces(edit rng)}{quote}"
+    })
+
+    out.add("{cells.join(",")}\n")
+  }
+
+  out
+}
+
+fn some_spaces(edit rng: random.Rng) -> Text {
+  kinds = spaces.char_list()
+  List.filled_by(rng.below(4), _ => "{kinds[rng.below(kinds.size)]}").join("")
+}
+
+test "spaces around any cells or column names never change the archive" (seed: u64) with scenarios {
+  var rng = random.new(seed)
+  scenarios.run(main, autostart: false, () => {
+    write_export(busy_world(seed))
+    write_file("known.csv", incidents_file(some_notes(seed)))
+    plain = run_command("old plain --incidents known.csv")
+    for path in export_files.map(file => "old/{file}") + ["known.csv"] {
+      write_file(path, padded(contents_of(path), edit rng))
+    }
+
+    expect run_command("old new --incidents known.csv") == plain
+    for file in ["votes.csv", "uncounted.csv", "totals.csv", "report.txt"] {
+      expect contents_of("new/{file}") == contents_of("plain/{file}")
+    }
   })
 }
