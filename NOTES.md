@@ -57,6 +57,7 @@ The owner has settled these, which SPEC.md left open. The first five, 9 and 11 c
 15. No other proposal has a row or a section in that archive.
 16. An export in which one of a member's periods lies inside another is never archived.
 17. Adding members who never take part changes nothing in the archive but the numbers of eligible members.
+18. Spaces around a cell, of the kinds that README.md lists, never change the archive.
 
 ## Other rules
 - Eligibility is judged only at closing. A vote or a delegation that was made before joining, or
@@ -66,6 +67,7 @@ The owner has settled these, which SPEC.md left open. The first five, 9 and 11 c
 - Delegating to yourself is a circle of one. It overrides a broader delegation, and yields no vote.
 - Names, topics and choices are compared exactly, after spaces around them are dropped. So `Yes` and
   `yes` are two choices. An abstention is a choice like any other, and is passed down a chain.
+- Spaces are dropped just inside a cell's quotes. A space of any kind outside them is refused as malformed.
 - This machine's clock says whether a closing time has come. Totals for a proposal that hasn't closed
   make the export wrong.
 - If a proposal has any announced total, a choice that has none was announced as 0.

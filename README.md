@@ -30,6 +30,9 @@ and others are ignored, but no two may have one name. A cell marked ? may be bla
 after the proposals have closed, since nothing in it says when it was made. Times need an offset, as in
 `2024-03-01T18:00:00Z` or `2024-03-01T19:00:00+01:00`.
 
+Spaces around a cell or a column's name are dropped, and those within its text stay. That's plain spaces,
+tabs, U+00A0, U+1680, U+2000 to U+200A, U+202F, U+205F and U+3000.
+
 | File | Columns | A row is |
 |-|-|-|
 | members.csv | member, joined_at, left_at? | a period of membership. A member may have several. |

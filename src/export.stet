@@ -78,7 +78,9 @@ fn Export.unended_files(self) -> List<Text> {
 pub fn each_row<Row: csv.Csv + Owned>(file: Str, text: Str, add: fn(Row, Size) fails InvalidRow) {
   {
     var reader = csv.named_reader(text, ',')
-    reader.rename_columns(name => name.trim())
+    reader.rename_columns(
+      name => trim_where(name, char => is_space(char) or char is '\n' | '\r' | '\u{c}')
+    )
 
     // Even a column that may be blank has to be there, or a misspelled one would go unnoticed.
     for column in csv.column_names<Row>() {
@@ -88,7 +90,7 @@ pub fn each_row<Row: csv.Csv + Owned>(file: Str, text: Str, add: fn(Row, Size) f
     }
 
     while reader.next() {
-      row = reader.decode<Row>(csv.RecordOptions { trim_cells: true })
+      row = decode_trimmed<Row>(reader)
       add(row, reader.line) catch e {
         fail InvalidExport { file, detail: "{e.message}, on line {reader.line}" }
       }
@@ -100,6 +102,35 @@ pub fn each_row<Row: csv.Csv + Owned>(file: Str, text: Str, add: fn(Row, Size) f
       csv.RecordError(reason) => fail InvalidExport { file, detail: "{reason}" }
     }
   }
+}
+
+// These are dropped around a cell. Unicode's line breaks and zero-width characters aren't.
+fn is_space(char: Char) -> Bool {
+  char is ' ' | '\t' | '\u{a0}' | '\u{1680}' | '\u{2000}'..='\u{200a}' | '\u{202f}' | '\u{205f}'
+    | '\u{3000}'
+}
+
+fn trim_where(text: Str, is_dropped: fn(Char) -> Bool) -> Str {
+  var kept = text, rest = text
+  while rest.next_char() is some(char) and is_dropped(char) { kept = rest }
+  rest = kept
+  while rest.next_back() is some(char) and is_dropped(char) { kept = rest }
+  kept
+}
+
+// A reader drops only ASCII spaces, and its cells can't be changed. So a row that has others around
+// a cell is written out without them, and read again.
+fn decode_trimmed<Row: csv.Csv + Owned>(reader: csv.Reader) -> Row {
+  if reader.row.all(cell => cell.is_ascii() or trim_where(cell, is_space) == cell) {
+    return reader.decode<Row>(csv.RecordOptions { trim_cells: true })
+  }
+
+  var text = ""
+  csv.add_exact_row(edit text, reader.names, ',')
+  csv.add_exact_row(edit text, reader.row.map(cell => copy trim_where(cell, is_space)), ',')
+  var again = csv.named_reader(text, ',')
+  if not again.next() { panic("a row that was written can be read") }
+  again.decode<Row>() catch e { fail csv.RecordError { ..e, line: reader.line } }
 }
 
 type Loader {
