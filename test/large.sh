@@ -90,3 +90,20 @@ code=0
 "$PROGRAM" old unannounced >&- 2> error || code=$?
 test $code = 101
 cmp new/votes.csv unannounced/votes.csv
+
+# One member has 200,000 periods, latest first, each of which overlaps the next in part. Comparing
+# every pair would take minutes here.
+awk 'BEGIN {
+  second = "2020-01-01T00:00:00"
+  for (i = 200000; i > 0; i--) printf "often,%s.%06dZ,%s.%06dZ\n", second, i, second, i + 2
+}' >> old/members.csv
+
+timeout 30 "$PROGRAM" old renewed > summary
+cmp new/votes.csv renewed/votes.csv
+
+echo often,2020-01-01T00:00:00.200001Z,2020-01-01T00:00:00.200002Z >> old/members.csv
+code=0
+timeout 30 "$PROGRAM" old stale 2> error || code=$?
+test $code = 2
+grep -qF "line $((2 * size + 200002)) inside the one on line $((2 * size + 2))" error
+test ! -e stale
