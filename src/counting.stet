@@ -23,7 +23,7 @@ pub fn Outcome.choice(self) -> Str? {
   }
 }
 
-// Both lists have an item for each place on the roll. The members that those name are given by id.
+// Both lists have an item for each place on the roll. A stance or an outcome names members by id.
 pub data Count { roll: Roll, stances: List<Stance>, outcomes: List<Outcome> }
 
 // Any member's outcome, given those of the members on the roll.
@@ -182,6 +182,14 @@ pub spec fn is_count_of(members: [Member], proposal: Proposal, counted: Count) -
 pub fn count(register: Register, proposal: Proposal) -> Count {
   spec members = register.members
   claim is_count_of(members, proposal, result)
+  claim result.outcomes == resolve(result.roll, result.stances, proposal.chain_limit)
+
+  // Everyone who spoke in time is on the roll, so they get a vote or are told why not.
+  claim every id, member in members {
+    if member.vote(proposal) is not none or member.delegation(proposal) is not none {
+      result.roll.ids.has(id)
+    }
+  }
 
   // No outsider gets a say, nobody's own vote is overruled, and no vote comes from nowhere.
   claim every id, member in members {
