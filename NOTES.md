@@ -29,6 +29,11 @@ The owner has settled these, which SPEC.md left open. The first five, 9 and 11 c
     microsecond are a tie, under questions 1 and 5.
 12. **Are incidents set aside when a mistake only hides them?** Yes. This is the exception in rule 9,
     and README.md gives it as a limit.
+13. **Could a proposal's topic, closing time or chain limit have been edited after it closed?** The
+    export is taken as it stands. README.md gives that as a limit.
+14. **Is a proposal's topic pointed out when nobody delegated it?** No. README.md gives that as a limit.
+15. **Does `--only` point out set-aside incidents of proposals that it doesn't name?** No. README.md
+    gives that as a limit.
 
 ## Rules that must always hold
 1. I have at most one vote on a proposal, and none if I wasn't a member when it closed.

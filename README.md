@@ -27,8 +27,8 @@ whole by then, and report.txt ends with the summary. A run that's interrupted ca
 ## The export
 It's five UTF-8 CSV files, as in example/. Every column below has to be in the header, in any order,
 and others are ignored, but no two may have one name. A cell marked ? may be blank. Make the export
-after the proposals have closed, since nothing in it says when it was made. Times need an offset, as in
-`2024-03-01T18:00:00Z` or `2024-03-01T19:00:00+01:00`.
+after the proposals have closed. Nothing in it says when it was made, so an earlier one's votes are taken
+as final. Times need an offset, as in `2024-03-01T18:00:00Z` or `2024-03-01T19:00:00+01:00`.
 
 Spaces around a cell or a column's name are dropped, and those within its text stay. That's plain spaces,
 tabs, U+00A0, U+1680, U+2000 to U+200A, U+202F, U+205F and U+3000.
@@ -53,6 +53,10 @@ summary has one for each such file, in the order above:
     May be cut short, since it has no final line break: votes.csv
 
 **A cut between rows can't be seen.** The incidents file gets no such line.
+
+**A misspelled topic in proposals.csv may pass unnoticed.** The summary points out a topic that was
+delegated and that no closed proposal has, but not a proposal whose topic nobody delegated. So if another
+closed proposal has the right spelling, only the announced totals can show the slip.
 
 ## The archive
 | File | What's in it |
@@ -94,13 +98,16 @@ the archive's votes.
 
 Totals can't prove a cause, so the rule has limits:
 - A match can still be chance, above all when few proposals agree, since then little can contradict it.
+- If the platform's mistake isn't one of those listed, such as trying a broader delegation when the most
+  specific leads to no vote, a listed one that gives the same totals is blamed.
 - A later export can turn an explained difference into an unexplained one, by adding a proposal that
   contradicts it.
 - If a proposal that agrees has no `announced_at`, a vote cast on it years late can contradict the taking
   in of late votes.
 
 With 10,000 members and 200 proposals, a run took 42 s and 110 MB when every proposal needed every
-recount.
+recount. A proposal's time depends only on the members who have a vote on it or a delegation that covers
+it. With 1,000 proposals of 200 votes that all differ, 1,500 members took 1.9 s, and 100,000 took 2.1 s.
 
 ## Saying what you know went wrong
 Say that the platform closed every proposal five minutes late. Put that in known.csv:
@@ -166,7 +173,8 @@ Give `--only NAME` for each one that you want. `tmp/main example tmp/some --only
 - The whole export and incidents file still have to be valid, and the `Left out`, `Delegated, but`
   and `May be cut short` lines are still about the whole export.
 - **A proposal that you didn't name can still contradict a recount,** so a section may mention it. If its
-  incidents were set aside, the summary says so only when you name it too.
+  incidents were set aside, the summary says so only when you name it too. So `--only` can hide the sign
+  that an incident for every proposal is wrong.
 
 With 10,000 members and 200 proposals that all differ, asking for one took under a second, where all of
 them took 9 to 30 s.
@@ -175,10 +183,11 @@ them took 9 to 30 s.
 The proofs are about runs that finish. They don't rule out a panic, or running out of memory. They cover
 the parts below one at a time, and the code that joins those parts up is only tested.
 
-**Reading.** It's proved that no two members or closed proposals end up with one name, and that no
-proposal is taken as closed before its time. The members' periods, once read, are refused exactly when one
-lies inside another, and such an export is never saved. The rest is only tested: reading the export, the incidents
-file and the command line, and picking out the rows that bear on a proposal.
+**Reading.** It's proved that no two members or closed proposals end up with one name, and that no proposal
+is taken as closed before its time. The members' periods, once read, are refused exactly when one lies
+inside another, and such an export is never saved. The rest is only tested: reading the export, the
+incidents file and the command line, dropping spaces, noticing a missing final line break, and picking out
+the rows that bear on a proposal.
 
 **The count** is proved for any export, once it has been read:
 - Each member has at most one vote on a proposal, and none if they weren't a member at closing.
@@ -192,6 +201,9 @@ file and the command line, and picking out the rows that bear on a proposal.
   a vote without it, with the right voter and distance.
 - Voting, delegating, joining or leaving at or after closing changes nobody's vote, or where their chain
   ends. Nor does listing the members in a new order.
+- Adding members who never take part changes nobody's vote. Only those with a row that bears on the
+  proposal are visited, but these rules hold for every member, and so do those about recounts below.
+- The number who were eligible is that of the members at closing, each counted once.
 - The totals that were announced change nobody's vote.
 - The totals are the sums of the votes, and are said to agree exactly when each equals the announced one.
 
@@ -242,6 +254,7 @@ anything.
 - the text of uncounted.csv and totals.csv, with `--only` and without, and the `too_late` rows
 - the text of report.txt, its circles and the order of its incidents, the summary, the error messages and
   the exit code
+- that members who never take part change nothing else in the archive, and add next to no time
 - that incidents change no CSV file, though the code that writes those is never given them
 - that the folder has the right files, and is whole or absent, through crashes, disk faults and two runs
   at once

@@ -1,4 +1,6 @@
 # Reviews
+Nothing below is still open. The bug of speed and questions 1, 3, 9 and 11 are mended. The owner settled
+the other questions as the program stands, and README.md has their limits.
 
 ## 2027-01-09, at 3a1d08d
 **No bug found.** The cases that could hurt a user are below, for the owner to decide.

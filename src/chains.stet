@@ -106,7 +106,7 @@ pub fn follow(next: [MemberId?]) -> List<End> {
   var ends = List.filled(next.size, End.circles), is_seen = List.filled(next.size, false)
   var path = List<MemberId>()  // The walks share it, so that each needn't allocate.
   for start in 0..next.size {
-    // Between walks, everyone who has been seen has the right end.
+    // Between walks, nobody is waiting, and everyone who has been seen has the right end.
     invariant path.is_empty()
     invariant every m in 0..next.size {
       if is_seen[m] {
