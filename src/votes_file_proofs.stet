@@ -37,7 +37,34 @@ pub proof fn later_changes_leave_the_rows(
   counting.later_changes_leave_the_count(earlier, later, moved, proposal, was, now)
   prove every id in 0..earlier.size {
     row_for(earlier, proposal, was, id) == row_for(later, proposal, now, moved[id])
+  } by {
+    the_row_moves(earlier, later, moved, proposal, was, now, id)
   }
+}
+
+proof fn the_row_moves(
+  earlier: [Member],
+  later: [Member],
+  moved: [MemberId],
+  proposal: Proposal,
+  was: Count,
+  now: Count,
+  id: MemberId,
+) {
+  require moved.size == earlier.size, id < earlier.size
+  require every each, member in earlier {
+    moved[each] < later.size and later[moved[each]].name == member.name
+  }
+
+  spec stance = earlier[id].stance(proposal)
+
+  require later[moved[id]].stance(proposal) == history.moved_stance(moved, stance)
+  require now.outcome(moved[id]) == counting.moved_outcome(moved, was.outcome(id))
+  require if was.outcome(id) is :delegated(vote) {
+    vote.cast_by < earlier.size and stance is :delegated(first) and first.delegate < earlier.size
+  }
+
+  claim row_for(earlier, proposal, was, id) == row_for(later, proposal, now, moved[id])
 }
 
 spec fn is_on_one_of(row: Row, names: [Text]) -> Bool { row.size > 0 and names.has(row[0]) }
