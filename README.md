@@ -10,8 +10,7 @@ explains the differences from the totals that were announced.
 
 The first argument is the export's folder. The second is a new folder, which appears whole or not at
 all. If you know what went wrong on the old platform, add `--incidents FILE`, and to archive a few
-proposals at a time, `--only NAME`. Both are described below. NOTES.md has the counting rules, and the
-answers to what SPEC.md left open.
+proposals at a time, `--only NAME`. Both are described below. NOTES.md has the counting rules.
 
 | Exit code | Meaning |
 |-|-|
@@ -52,7 +51,8 @@ summary has one for each such file, in the order above:
 
     May be cut short, since it has no final line break: votes.csv
 
-**A cut between rows can't be seen.** The incidents file gets no such line.
+The incidents file gets no such line. A file that ends inside quotes, or between a CR and its LF, is
+refused as malformed. **A cut between rows can't be seen.**
 
 **A misspelled topic in proposals.csv may pass unnoticed.** The summary points out a topic that was
 delegated and that no closed proposal has, but not a proposal whose topic nobody delegated. So if another
@@ -142,8 +142,9 @@ A proposal's own `closed_late` replaces a blank proposal's. Other incidents add 
 applies twice counts once. An unknown name, a proposal that hasn't closed, bad seconds or a second
 `closed_late` with the same proposal cell is refused, with its line and value.
 
-- A proposal that differs is recounted with all its incidents together. The report lists them, and each
-  member whose vote they change. If that gives the announced totals, it's **explained by incidents**.
+- A proposal that differs is recounted with all its incidents together. After the real count's totals
+  and circles, the report lists them, and each member whose vote they change. If that gives the
+  announced totals, it's **explained by incidents**.
 - Otherwise mistakes are tried on top of them. Recounts, leads and what remains are then measured from
   the count with incidents. Taking in late changes never stops before the moved closing.
 - To see whether a proposal contradicts a mistake, it's tried with its own incidents.

@@ -276,7 +276,7 @@ test "one or two mistakes on top of incidents are explained, unless incidents ar
   expect not verdicts.has(:unexplained) or verdicts.has(:agrees_despite_incidents)
 }
 
-// This is question 12 in NOTES.md, and a limit in README.md.
+// README.md gives this as a limit.
 test "incidents that a mistake hides are set aside, and then the mistake is contradicted" {
   events = [
     Event { day: 1, who: :ann, action: :vote(:park, :yes) },
