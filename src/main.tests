@@ -493,53 +493,15 @@ test "on any day, the archive has the final votes of just the proposals that hav
   })
 }
 
-// Rows to add to an export in which ann votes yes and cy votes no, on the park and then on the
-// buses.
-data TwoProposals {
-  announced: Text,
-  members: Text = "",
-  votes: Text = "",
-  delegations: Text = bo_delegates,
-}
-
-const bo_delegates = "2024-01-02T00:00:00Z,bo,everything,,ann\n"
-
-fn TwoProposals.run(self) -> CommandResult {
-  write_file(
-    "old/members.csv",
-    """
-      member,joined_at,left_at
-      ann,2024-01-01T00:00:00Z,
-      bo,2024-01-01T00:00:00Z,
-      cy,2024-01-01T00:00:00Z,
-      {@members}
-
-      """,
-  )
-  write_file(
-    "old/proposals.csv",
-    """
-      proposal,topic,closed_at,chain_limit,announced_at
-      park,,2024-01-11T00:00:00Z,,2024-01-12T00:00:00Z
-      buses,,2024-01-21T00:00:00Z,,2024-01-22T00:00:00Z
-
-      """,
-  )
-  write_file(
-    "old/votes.csv",
-    """
-      at,member,proposal,choice
-      2024-01-06T00:00:00Z,ann,park,yes
-      2024-01-06T00:00:00Z,cy,park,no
-      2024-01-16T00:00:00Z,ann,buses,yes
-      2024-01-16T00:00:00Z,cy,buses,no
-      {@votes}
-
-      """,
-  )
-  write_file("old/delegations.csv", "at,member,scope,target,delegate\n{@delegations}\n")
-  write_file("old/announced.csv", "proposal,choice,votes\n{@announced}")
-  run_command("old new")
+// Ann votes yes and cy votes no, on the park and then on the buses. Bo delegates to ann.
+fn park_and_buses(announced: Str) -> SmallExport {
+  votes: List<(Text, Text)> = [("ann", "yes"), ("cy", "no")]
+  SmallExport {
+    members: founders(["ann", "bo", "cy"]),
+    votes: votes_on("park", 6, votes) + votes_on("buses", 16, votes),
+    delegations: from_the_start(["bo,everything,,ann"]),
+    announced,
+  }
 }
 
 fn yes_and_no(proposal: Str, yes: Int, no: Int) -> Text {
@@ -566,9 +528,9 @@ const one_explained = """
   """
 
 test "a mistake that an earlier proposal contradicts is only a lead" with scenarios {
-  files = TwoProposals { announced: yes_and_no("park", 2, 1) + yes_and_no("buses", 1, 1) }
-  scenarios.run(main, autostart: false, () => {
-    expect files.run() == CommandResult { exit_code: 1, stdout: one_unexplained }
+  files = park_and_buses(yes_and_no("park", 2, 1) + yes_and_no("buses", 1, 1))
+  with_export(files, () => {
+    expect run_command("old new") == CommandResult { exit_code: 1, stdout: one_unexplained }
     expect contents_of("new/report.txt") == """
       park: agrees with the announced totals
         Closed at 2024-01-11T00:00:00Z, with 3 votes from 3 eligible.
@@ -589,9 +551,9 @@ test "a mistake that an earlier proposal contradicts is only a lead" with scenar
 }
 
 test "so is one that a later proposal contradicts" with scenarios {
-  files = TwoProposals { announced: yes_and_no("park", 1, 1) + yes_and_no("buses", 2, 1) }
-  scenarios.run(main, autostart: false, () => {
-    expect files.run() == CommandResult { exit_code: 1, stdout: one_unexplained }
+  files = park_and_buses(yes_and_no("park", 1, 1) + yes_and_no("buses", 2, 1))
+  with_export(files, () => {
+    expect run_command("old new") == CommandResult { exit_code: 1, stdout: one_unexplained }
     expect findings_on("park") == """
       A recount gives the announced totals if only personal votes were counted:
         bo: -1 "yes"
@@ -607,46 +569,37 @@ test "a proposal with no announced totals contradicts nothing" with scenarios {
       differs from the announced totals, explained: 1
 
     """
-  scenarios.run(main, autostart: false, () => {
-    expect TwoProposals { announced: yes_and_no("buses", 1, 1) }.run() == CommandResult { stdout }
+  with_export(park_and_buses(yes_and_no("buses", 1, 1)), () => {
+    expect run_command("old new") == CommandResult { stdout }
   })
 }
 
 test "nor does one that differs" with scenarios {
-  files = TwoProposals { announced: yes_and_no("park", 1, 1) + yes_and_no("buses", 1, 1) }
+  files = park_and_buses(yes_and_no("park", 1, 1) + yes_and_no("buses", 1, 1))
   stdout = "Proposals archived: 2\n  differs from the announced totals, explained: 2\n"
-  scenarios.run(main, autostart: false, () => { expect files.run() == CommandResult { stdout } })
+  with_export(files, () => { expect run_command("old new") == CommandResult { stdout } })
 }
 
 test "nor does one whose votes the mistake would change, but not its totals" with scenarios {
-  files = TwoProposals {
-    announced: yes_and_no("park", 1, 1) + yes_and_no("buses", 2, 0),
-    votes: """
-      2024-01-05T00:00:00Z,ann,park,no
-      2024-01-05T00:00:00Z,cy,park,yes
-      2024-01-15T00:00:00Z,cy,buses,yes
-      """,
-    delegations: "",
-  }
-
-  scenarios.run(main, autostart: false, () => {
-    expect files.run() == CommandResult { stdout: one_explained }
+  var files = park_and_buses(yes_and_no("park", 1, 1) + yes_and_no("buses", 2, 0))
+  files.votes.append(votes_on("park", 5, [("ann", "no"), ("cy", "yes")]))
+  files.votes.append(votes_on("buses", 15, [("cy", "yes")]))
+  files.delegations.clear()
+  with_export(files, () => {
+    expect run_command("old new") == CommandResult { stdout: one_explained }
   })
 }
 
 test "of two recounts that fit, the one that's contradicted isn't shown" with scenarios {
-  files = TwoProposals {
-    announced: yes_and_no("park", 2, 1) + yes_and_no("buses", 3, 1),
-    members: "di,2024-01-01T00:00:00Z,2024-01-04T00:00:00Z\ned,2024-01-01T00:00:00Z,",
-    votes: """
-      2024-01-03T00:00:00Z,di,park,yes
-      2024-01-03T00:00:00Z,di,buses,yes
-      2024-01-21T00:01:00Z,ed,buses,yes
-      """,
-  }
-
-  scenarios.run(main, autostart: false, () => {
-    expect files.run() == CommandResult { stdout: one_explained }
+  var files = park_and_buses(yes_and_no("park", 2, 1) + yes_and_no("buses", 3, 1))
+  files.members.append(former_members(["di"]) + founders(["ed"]))
+  files.votes.append([
+    "2024-01-03T00:00:00Z,di,park,yes",
+    "2024-01-03T00:00:00Z,di,buses,yes",
+    "2024-01-21T00:01:00Z,ed,buses,yes",
+  ])
+  with_export(files, () => {
+    expect run_command("old new") == CommandResult { stdout: one_explained }
     expect findings_on("buses") == """
       A recount gives the announced totals if votes cast, changed or withdrawn after closing were taken in:
         ed: +1 "yes"
@@ -655,28 +608,19 @@ test "of two recounts that fit, the one that's contradicted isn't shown" with sc
 }
 
 test "a pair that stands is shown in place of one mistake that's contradicted" with scenarios {
-  files = TwoProposals {
-    announced: yes_and_no("park", 2, 1) + yes_and_no("buses", 4, 1),
-    members: """
-      di,2024-01-01T00:00:00Z,2024-01-04T00:00:00Z
-      flo,2024-01-01T00:00:00Z,2024-01-04T00:00:00Z
-      ed,2024-01-01T00:00:00Z,
-      gus,2024-01-01T00:00:00Z,
-      """,
-    votes: """
-      2024-01-03T00:00:00Z,di,park,yes
-      2024-01-03T00:00:00Z,di,buses,yes
-      2024-01-03T00:00:00Z,flo,buses,yes
-      2024-01-21T00:01:00Z,ed,buses,yes
-      """,
-    delegations: bo_delegates + """
-      2024-01-13T00:00:00Z,gus,everything,,ann
-      2024-01-14T00:00:00Z,gus,everything,,
-      """,
-  }
-
-  scenarios.run(main, autostart: false, () => {
-    expect files.run() == CommandResult { stdout: one_explained }
+  var files = park_and_buses(yes_and_no("park", 2, 1) + yes_and_no("buses", 4, 1))
+  files.members.append(former_members(["di", "flo"]) + founders(["ed", "gus"]))
+  files.votes.append([
+    "2024-01-03T00:00:00Z,di,park,yes",
+    "2024-01-03T00:00:00Z,di,buses,yes",
+    "2024-01-03T00:00:00Z,flo,buses,yes",
+    "2024-01-21T00:01:00Z,ed,buses,yes",
+  ])
+  files.delegations.append([
+    "2024-01-13T00:00:00Z,gus,everything,,ann", "2024-01-14T00:00:00Z,gus,everything,,",
+  ])
+  with_export(files, () => {
+    expect run_command("old new") == CommandResult { stdout: one_explained }
     expect findings_on("buses") == """
       A recount gives the announced totals if votes cast, changed or withdrawn after closing were taken in, and revoked delegations stayed in force:
         ed: +1 "yes"
@@ -686,18 +630,14 @@ test "a pair that stands is shown in place of one mistake that's contradicted" w
 }
 
 test "a pair can be contradicted too" with scenarios {
-  files = TwoProposals {
-    announced: yes_and_no("park", 2, 1) + yes_and_no("buses", 4, 1),
-    members: "ed,2024-01-01T00:00:00Z,\ngus,2024-01-01T00:00:00Z,",
-    votes: "2024-01-21T00:01:00Z,ed,buses,yes",
-    delegations: bo_delegates + """
-      2024-01-03T00:00:00Z,gus,everything,,ann
-      2024-01-04T00:00:00Z,gus,everything,,
-      """,
-  }
-
-  scenarios.run(main, autostart: false, () => {
-    expect files.run() == CommandResult { exit_code: 1, stdout: one_unexplained }
+  var files = park_and_buses(yes_and_no("park", 2, 1) + yes_and_no("buses", 4, 1))
+  files.members.append(founders(["ed", "gus"]))
+  files.votes.push("2024-01-21T00:01:00Z,ed,buses,yes")
+  files.delegations.append([
+    "2024-01-03T00:00:00Z,gus,everything,,ann", "2024-01-04T00:00:00Z,gus,everything,,",
+  ])
+  with_export(files, () => {
+    expect run_command("old new") == CommandResult { exit_code: 1, stdout: one_unexplained }
     expect findings_on("buses") == """
       A recount gives the announced totals if votes cast, changed or withdrawn after closing were taken in, and revoked delegations stayed in force:
         ed: +1 "yes"
@@ -707,7 +647,7 @@ test "a pair can be contradicted too" with scenarios {
   })
 }
 
-// An export as in the cases of the ticket on incidents. Each field has a file's rows.
+// An export that a test spells out. Each field has a file's rows, without its header.
 data SmallExport {
   announced: Text,
   votes: List<Text>,
@@ -742,6 +682,11 @@ fn SmallExport.run(self, known: [Text]) -> CommandResult {
 }
 
 fn founders(names: [Text]) -> List<Text> { names.map(name => "{name},2024-01-01T00:00:00Z,") }
+
+// They leave before any proposal closes.
+fn former_members(names: [Text]) -> List<Text> {
+  names.map(name => "{name},2024-01-01T00:00:00Z,2024-01-04T00:00:00Z")
+}
 
 // Each vote is a member and their choice, and is cast at the start of this day in January.
 fn votes_on(proposal: Str, day: Int, votes: [(Text, Text)]) -> List<Text> {
@@ -897,7 +842,7 @@ test "a proposal that agrees, but wouldn't with its incidents, is pointed out" w
 
 test "a mistake is tried on top of incidents, on the proposal that agrees too" with scenarios {
   files = SmallExport {
-    members: founders(["ann", "bo", "cy"]) + ["di,2024-01-01T00:00:00Z,2024-01-04T00:00:00Z"],
+    members: founders(["ann", "bo", "cy"]) + former_members(["di"]),
     votes: votes_on("park", 3, [("ann", "yes"), ("di", "no")])
       + votes_on("buses", 16, [("ann", "yes"), ("bo", "yes"), ("cy", "no"), ("di", "abstain")]),
     announced: "park,yes,1\n{yes_and_no("buses", 1, 1)}buses,abstain,1\n",
@@ -942,14 +887,7 @@ test "a proposal that its incidents explain contradicts a mistake" with scenario
 }
 
 test "a proposal whose incidents are set aside is tried without them" with scenarios {
-  votes: List<(Text, Text)> = [("ann", "yes"), ("cy", "no")]
-  files = SmallExport {
-    members: founders(["ann", "bo", "cy"]),
-    votes: votes_on("park", 6, votes) + votes_on("buses", 16, votes),
-    delegations: from_the_start(["bo,everything,,ann"]),
-    announced: yes_and_no("park", 2, 1) + yes_and_no("buses", 1, 1),
-  }
-
+  files = park_and_buses(yes_and_no("park", 2, 1) + yes_and_no("buses", 1, 1))
   stdout = "{one_unexplained}Agrees, but wouldn't with its incidents: park\n"
   scenarios.run(main, autostart: false, () => {
     expect files.run(["park,lost_delegations,bo"]) == CommandResult { exit_code: 1, stdout }
@@ -957,8 +895,7 @@ test "a proposal whose incidents are set aside is tried without them" with scena
   })
 }
 
-// The export in the cases of the ticket on --only. The park agrees, a late vote explains the buses,
-// and nothing explains the fees.
+// The park agrees, a late vote explains the buses, and nothing explains the fees.
 fn three_closed() -> SmallExport {
   votes: List<(Text, Text)> = [("ann", "yes"), ("cy", "no")]
   SmallExport {
@@ -1118,15 +1055,15 @@ test "the rows of a proposal that isn't named still have to be valid" with scena
 }
 
 test "a proposal that isn't named still contradicts a mistake" with scenarios {
-  files = TwoProposals { announced: yes_and_no("park", 2, 1) + yes_and_no("buses", 1, 1) }
+  files = park_and_buses(yes_and_no("park", 2, 1) + yes_and_no("buses", 1, 1))
   stdout = """
     Proposals archived: 1
       differs from the announced totals, UNEXPLAINED: 1
     Not asked for: 1
 
     """
-  scenarios.run(main, autostart: false, () => {
-    _ = files.run()
+  with_export(files, () => {
+    _ = run_command("old new")
     expect section_on("buses").ends_with("the totals of park, which agree.")
     expect run_command("old one --only buses") == CommandResult { exit_code: 1, stdout }
     expect contents_of("one/report.txt") == "{section_on("buses")}\n\n{stdout}"
@@ -1134,7 +1071,7 @@ test "a proposal that isn't named still contradicts a mistake" with scenarios {
 }
 
 test "the summary names the right proposal whose incidents are set aside" with scenarios {
-  files = TwoProposals { announced: yes_and_no("park", 2, 1) + yes_and_no("buses", 2, 1) }
+  files = park_and_buses(yes_and_no("park", 2, 1) + yes_and_no("buses", 2, 1))
   stdout = """
     Proposals archived: 1
       agrees with the announced totals: 1
@@ -1142,8 +1079,8 @@ test "the summary names the right proposal whose incidents are set aside" with s
     Agrees, but wouldn't with its incidents: buses
 
     """
-  scenarios.run(main, autostart: false, () => {
-    _ = files.run()
+  with_export(files, () => {
+    _ = run_command("old new")
     write_file("known.csv", "proposal,incident,detail\n,lost_vote,cy\n")
     expect run_command("old one --only buses --incidents known.csv")
       == CommandResult { exit_code: 1, stdout }
@@ -1163,7 +1100,7 @@ test "any name can be asked for" with scenarios {
   })
 }
 
-// The export in the cases of the ticket on slips. Gus leaves between the park and the fees.
+// Gus leaves between the park and the fees.
 fn park_and_fees() -> SmallExport {
   SmallExport {
     members: founders(["ann", "bo", "cy"]) + ["gus,2024-01-01T00:00:00Z,2024-03-16T00:00:00Z"],
