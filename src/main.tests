@@ -1,4 +1,4 @@
-// These tests run the real main on a simulated machine, with the example's files in old/.
+// These tests run the real main on a simulated machine.
 import server/scenarios {
   CommandResult, check_all_or_nothing, check_concurrent, move_clock, read_file, run_command,
   write_file,
@@ -6,6 +6,7 @@ import server/scenarios {
 import random
 import time
 import ./audit_model { announced_with, expected_audit, shifts_between }
+import ./export { Export }
 import ./helpers { spaces }
 import ./model { mishaps_on, replay }
 import ./recount { Mistake, Shift }
@@ -13,19 +14,55 @@ import ./worlds {
   Answer, Motion, Note, Person, World, busy_world, incidents_file, some_notes, stamp,
 }
 
-const example = embed "../example/"
-
-fn with_example(scene: fn()) {
+// Every test starts here, on a machine that has the export in old/.
+fn with_export(files: Export, scene: fn()) {
   scenarios.run(main, autostart: false, () => {
-    for (name, contents) in example { write_file("old/{name}", contents) }
+    write_export(files)
     scene()
   })
 }
 
+fn write_export(files: Export) {
+  write_file("old/members.csv", files.members)
+  write_file("old/proposals.csv", files.proposals)
+  write_file("old/votes.csv", files.votes)
+  write_file("old/delegations.csv", files.delegations)
+  write_file("old/announced.csv", files.announced)
+}
+
+const example_files = embed "../example/"
+
+fn example_text(file: Str) -> Text {
+  (_, contents) =
+    example_files.first_where(((name, _)) => name == file) else panic("example/ has no {file}")
+  contents.utf8_lossy()
+}
+
+fn example() -> Export {
+  Export {
+    members: example_text("members.csv"),
+    proposals: example_text("proposals.csv"),
+    votes: example_text("votes.csv"),
+    delegations: example_text("delegations.csv"),
+    announced: example_text("announced.csv"),
+  }
+}
+
 fn contents_of(path: Str) -> Text { read_file(path) else panic("{path} is missing") }
 
+fn expect_same_csv_files(archive: Str, other: Str) {
+  for file in ["votes.csv", "uncounted.csv", "totals.csv"] {
+    expect contents_of("{archive}/{file}") == contents_of("{other}/{file}")
+  }
+}
+
+fn expect_same_archive(archive: Str, other: Str) {
+  expect_same_csv_files(archive, other)
+  expect contents_of("{archive}/report.txt") == contents_of("{other}/report.txt")
+}
+
 test "the example's votes" with scenarios {
-  with_example(() => {
+  with_export(example(), () => {
     expect run_command("old new").exit_code == 0
     expect contents_of("new/votes.csv") == """
       proposal,member,choice,kind,cast_by,steps,delegate,scope
@@ -49,7 +86,7 @@ test "the example's votes" with scenarios {
 }
 
 test "the example's uncounted votes and delegations" with scenarios {
-  with_example(() => {
+  with_export(example(), () => {
     expect run_command("old new").exit_code == 0
     expect contents_of("new/uncounted.csv") == """
       proposal,member,reason,detail
@@ -66,7 +103,7 @@ test "the example's uncounted votes and delegations" with scenarios {
 }
 
 test "the example's totals" with scenarios {
-  with_example(() => {
+  with_export(example(), () => {
     expect run_command("old new").exit_code == 0
     expect contents_of("new/totals.csv") == """
       proposal,choice,personal,delegated,total,announced,difference
@@ -90,7 +127,7 @@ test "the example's report" with scenarios {
     Left out, since it hasn't closed: library
 
     """
-  with_example(() => {
+  with_export(example(), () => {
     expect run_command("old new") == CommandResult { stdout: summary }
     expect contents_of("new/report.txt") == """
       park: agrees with the announced totals
@@ -124,8 +161,9 @@ test "the example's report" with scenarios {
 }
 
 test "the example with README.md's incident" with scenarios {
-  with_example(() => {
-    expect run_with_incidents([",closed_late,300"]).exit_code == 0
+  with_export(example(), () => {
+    write_incidents([",closed_late,300"])
+    expect run_command("old new --incidents known.csv").exit_code == 0
     expect section_on("buses") == """
       buses: differs from the announced totals, explained by incidents
         Closed at 2024-04-01T18:00:00Z, with 5 votes from 7 eligible.
@@ -154,24 +192,23 @@ test "the example with README.md's names" with scenarios {
     Left out, since it hasn't closed: library
 
     """
-  with_example(() => {
+  with_export(example(), () => {
     expect run_command("old new --only fees --only park") == CommandResult { stdout }
   })
 }
 
 test "a proposal is archived though an incident moves its closing into the future" with scenarios {
-  with_example(() => {
+  with_export(example(), () => {
     move_clock(time.Timestamp.parse("2024-05-03T00:00:00Z").moment() - Clock.now())
     expect run_command("old plain").exit_code == 0
-    expect run_with_incidents([",closed_late,31536000"]).stdout.starts_with("Proposals archived: 3")
-    for file in ["votes.csv", "uncounted.csv", "totals.csv"] {
-      expect contents_of("new/{file}") == contents_of("plain/{file}")
-    }
+    write_incidents([",closed_late,31536000"])
+    expect run_command("old new --incidents known.csv").stdout.starts_with("Proposals archived: 3")
+    expect_same_csv_files("new", "plain")
   })
 }
 
 test "an unexplained difference exits with 1, and changes no vote" with scenarios {
-  with_example(() => {
+  with_export(example(), () => {
     expect run_command("old first").exit_code == 0
     write_file("old/announced.csv", "proposal,choice,votes\npark,yes,30\npark,no,2\n")
     expect run_command("old second").exit_code == 1
@@ -182,7 +219,7 @@ test "an unexplained difference exits with 1, and changes no vote" with scenario
 }
 
 test "with nothing announced, there's nothing to differ from" with scenarios {
-  with_example(() => {
+  with_export(example(), () => {
     write_file("old/announced.csv", "proposal,choice,votes\n")
     expect run_command("old new").exit_code == 0
     expect contents_of("new/totals.csv").lines()[1] == "park,yes,1,2,3,,"
@@ -190,7 +227,7 @@ test "with nothing announced, there's nothing to differ from" with scenarios {
 }
 
 test "a proposal whose closing time is still to come is left out" with scenarios {
-  with_example(() => {
+  with_export(example(), () => {
     expect run_command("old first").exit_code == 0
     proposals = contents_of("old/proposals.csv")
     write_file(
@@ -200,14 +237,12 @@ test "a proposal whose closing time is still to come is left out" with scenarios
     vote = "2024-05-01T09:00:00Z,ann,library,yes\n"
     write_file("old/votes.csv", contents_of("old/votes.csv") + vote)
     expect run_command("old second").exit_code == 0
-    for file in ["votes.csv", "uncounted.csv", "totals.csv", "report.txt"] {
-      expect contents_of("second/{file}") == contents_of("first/{file}")
-    }
+    expect_same_archive("second", "first")
   })
 }
 
 test "a bad export writes nothing" with scenarios {
-  with_example(() => {
+  with_export(example(), () => {
     write_file("old/votes.csv", "at,member,proposal,choice\n2024-02-20T09:00:00Z,zed,park,yes\n")
     stderr = "direct-votes: votes.csv: \"zed\" isn't in members.csv, on line 2\n"
     expect run_command("old new") == CommandResult { exit_code: 2, stderr }
@@ -218,7 +253,7 @@ test "a bad export writes nothing" with scenarios {
 }
 
 test "a folder that exists is left alone" with scenarios {
-  with_example(() => {
+  with_export(example(), () => {
     before = contents_of("old/votes.csv")
     stderr = "direct-votes: couldn't create old: it already exists\n"
     expect run_command("old old") == CommandResult { exit_code: 3, stderr }
@@ -227,7 +262,7 @@ test "a folder that exists is left alone" with scenarios {
 }
 
 test "so is a file of that name" with scenarios {
-  with_example(() => {
+  with_export(example(), () => {
     write_file("new", "minutes")
     expect run_command("old new").exit_code == 3
     expect contents_of("new") == "minutes"
@@ -235,21 +270,21 @@ test "so is a file of that name" with scenarios {
 }
 
 test "whatever fails, the archive is whole or absent" with scenarios {
-  with_example(() => check_all_or_nothing("old new"))
+  with_export(example(), () => check_all_or_nothing("old new"))
 }
 
 test "of two runs into one folder, only one writes it" with scenarios {
-  with_example(() => check_concurrent("old new", "old new", busy: ["another"]))
+  with_export(example(), () => check_concurrent("old new", "old new", busy: ["another"]))
 }
 
 // Changes one byte of one file, or cuts the file there.
 test "a damaged export is refused or archived" (file: u8, position: u16, new_byte: u8?)
     with scenarios {
-  (name, contents) = example[Int(file) % example.size]
+  (name, contents) = example_files[Int(file) % example_files.size]
   var damaged = copy contents
   index = Int(position) % damaged.size
   if new_byte is some(byte) { damaged[index] = byte } else { damaged.truncate(index) }
-  with_example(() => {
+  with_export(example(), () => {
     write_file("old/{name}", damaged)
     run = run_command("old new")
     if read_file("new/report.txt") is some(text) {
@@ -312,18 +347,8 @@ fn expected_remainder_lines(
   lines.sorted()
 }
 
-fn write_export(world: World) {
-  files = world.export()
-  write_file("old/members.csv", files.members)
-  write_file("old/proposals.csv", files.proposals)
-  write_file("old/votes.csv", files.votes)
-  write_file("old/delegations.csv", files.delegations)
-  write_file("old/announced.csv", files.announced)
-}
-
-// `only` has the names to give after --only.
+// The world's export is in old/. `only` has the names to give after --only.
 fn check_whole_run(world: World, notes: [Note] = [], only: [Motion] = []) {
-  write_export(world)
   write_file("known.csv", incidents_file(notes))
   command = if notes.is_empty() { "old new" } else { "old new --incidents known.csv" }
   run = run_command(command + only.map(motion => " --only {motion.name}").join(""))
@@ -382,55 +407,43 @@ fn check_section(world: World, motion: Motion, notes: [Note]) {
     == expected_remainder_lines(world, motion, explanations.first()?.mistakes else [], notes)
 }
 
-test "a whole run gives the model's files, findings and exit code" (
-  seed: u64,
-  mistakes: List<Mistake>?,
-  spared: Set<Motion>,
-) with scenarios {
-  world = busy_world(seed)
-  scenarios.run(main, autostart: false, () => {
-    faulty = Motion.all.filter(motion => not spared.has(motion))
-    check_whole_run(
-      if mistakes is some(made) { announced_with(world, made, faulty) } else { world }
-    )
-  })
+// A busy world, in which the platform makes the mistakes on each motion that isn't spared. If
+// `mistakes` is none, the announced totals are random.
+data Trial { seed: u64, mistakes: List<Mistake>?, spared: Set<Motion> }
+
+// The incidents in the notes happen only if they're true.
+fn Trial.world(self, notes: [Note] = [], are_true: Bool = true) -> World {
+  world = busy_world(@seed)
+  made = @mistakes else return world
+  faulty = Motion.all.filter(motion => not @spared.has(motion))
+  announced_with(world, made, faulty, if are_true { notes } else { [] })
+}
+
+test "a whole run gives the model's files, findings and exit code" (trial: Trial) with scenarios {
+  world = trial.world()
+  with_export(world.export(), () => check_whole_run(world))
 }
 
 test "so does one with incidents, true or false, which change no CSV file" (
-  seed: u64,
-  mistakes: List<Mistake>?,
-  spared: Set<Motion>,
+  trial: Trial,
   are_true: Bool,
 ) with scenarios {
-  (world, notes) = (busy_world(seed), some_notes(seed))
-  scenarios.run(main, autostart: false, () => {
-    faulty = Motion.all.filter(motion => not spared.has(motion))
-    real = if are_true { notes } else { List<Note>() }
-    check_whole_run(
-      if mistakes is some(made) { announced_with(world, made, faulty, real) } else { world },
-      notes,
-    )
-  })
+  notes = some_notes(trial.seed)
+  world = trial.world(notes, are_true)
+  with_export(world.export(), () => check_whole_run(world, notes))
 }
 
 test "so does one with --only, whose sections are those of a run without it" (
-  seed: u64,
-  mistakes: List<Mistake>?,
-  spared: Set<Motion>,
+  trial: Trial,
   are_true: Bool,
   first: Motion,
   others: List<Motion>,
 ) with scenarios {
-  (world, notes) = (busy_world(seed), some_notes(seed))
+  notes = some_notes(trial.seed)
+  world = trial.world(notes, are_true)
   only = [first].list() + others.first_items(2)
-  scenarios.run(main, autostart: false, () => {
-    faulty = Motion.all.filter(motion => not spared.has(motion))
-    real = if are_true { notes } else { List<Note>() }
-    check_whole_run(
-      if mistakes is some(made) { announced_with(world, made, faulty, real) } else { world },
-      notes,
-      only,
-    )
+  with_export(world.export(), () => {
+    check_whole_run(world, notes, only)
     _ = run_command("old all --incidents known.csv")
     sections = contents_of("all/report.txt").split_text("\n\n").list()
     for motion in only { expect sections[Int(motion)] == section_on(motion.name) }
@@ -451,16 +464,12 @@ test "members who never take part change nothing but the numbers who were eligib
     rows.insert(1 + rng.below(rows.size), "idle{number},{stamp(joined)},{left_at}\n")
   }
 
-  scenarios.run(main, autostart: false, () => {
-    write_export(world)
+  with_export(world.export(), () => {
     write_file("known.csv", incidents_file(notes))
     without = run_command("old without --incidents known.csv")
     write_file("old/members.csv", rows.join(""))
     expect run_command("old new --incidents known.csv") == without
-    for file in ["votes.csv", "uncounted.csv", "totals.csv"] {
-      expect contents_of("new/{file}") == contents_of("without/{file}")
-    }
-
+    expect_same_csv_files("new", "without")
     var sections = contents_of("without/report.txt").split_text("\n\n").map(text => "{text}")
     for position, motion in Motion.all {
       (closing, active) = (motion.closing_day, replay(world, motion).eligible())
@@ -480,9 +489,8 @@ test "on any day, the archive has the final votes of just the proposals that hav
 ) with scenarios {
   (world, day) = (busy_world(seed), each(3, 4, 8, 9))
   closed = Motion.all.filter(motion => motion.closing_day <= day)
-  scenarios.run(main, autostart: false, () => {
+  with_export(world.as_of(day).export(), () => {
     move_clock(time.Timestamp.parse(stamp(day)).moment() - Clock.now())
-    write_export(world.as_of(day))
     run = run_command("old new")
     expect run.exit_code == 0
     expect contents_of("new/votes.csv").cut('\n').1
@@ -529,7 +537,7 @@ const one_explained = """
 
 test "a mistake that an earlier proposal contradicts is only a lead" with scenarios {
   files = park_and_buses(yes_and_no("park", 2, 1) + yes_and_no("buses", 1, 1))
-  with_export(files, () => {
+  with_export(files.export(), () => {
     expect run_command("old new") == CommandResult { exit_code: 1, stdout: one_unexplained }
     expect contents_of("new/report.txt") == """
       park: agrees with the announced totals
@@ -552,7 +560,7 @@ test "a mistake that an earlier proposal contradicts is only a lead" with scenar
 
 test "so is one that a later proposal contradicts" with scenarios {
   files = park_and_buses(yes_and_no("park", 1, 1) + yes_and_no("buses", 2, 1))
-  with_export(files, () => {
+  with_export(files.export(), () => {
     expect run_command("old new") == CommandResult { exit_code: 1, stdout: one_unexplained }
     expect findings_on("park") == """
       A recount gives the announced totals if only personal votes were counted:
@@ -569,7 +577,7 @@ test "a proposal with no announced totals contradicts nothing" with scenarios {
       differs from the announced totals, explained: 1
 
     """
-  with_export(park_and_buses(yes_and_no("buses", 1, 1)), () => {
+  with_export(park_and_buses(yes_and_no("buses", 1, 1)).export(), () => {
     expect run_command("old new") == CommandResult { stdout }
   })
 }
@@ -577,7 +585,7 @@ test "a proposal with no announced totals contradicts nothing" with scenarios {
 test "nor does one that differs" with scenarios {
   files = park_and_buses(yes_and_no("park", 1, 1) + yes_and_no("buses", 1, 1))
   stdout = "Proposals archived: 2\n  differs from the announced totals, explained: 2\n"
-  with_export(files, () => { expect run_command("old new") == CommandResult { stdout } })
+  with_export(files.export(), () => { expect run_command("old new") == CommandResult { stdout } })
 }
 
 test "nor does one whose votes the mistake would change, but not its totals" with scenarios {
@@ -585,7 +593,7 @@ test "nor does one whose votes the mistake would change, but not its totals" wit
   files.votes.append(votes_on("park", 5, [("ann", "no"), ("cy", "yes")]))
   files.votes.append(votes_on("buses", 15, [("cy", "yes")]))
   files.delegations.clear()
-  with_export(files, () => {
+  with_export(files.export(), () => {
     expect run_command("old new") == CommandResult { stdout: one_explained }
   })
 }
@@ -598,7 +606,7 @@ test "of two recounts that fit, the one that's contradicted isn't shown" with sc
     "2024-01-03T00:00:00Z,di,buses,yes",
     "2024-01-21T00:01:00Z,ed,buses,yes",
   ])
-  with_export(files, () => {
+  with_export(files.export(), () => {
     expect run_command("old new") == CommandResult { stdout: one_explained }
     expect findings_on("buses") == """
       A recount gives the announced totals if votes cast, changed or withdrawn after closing were taken in:
@@ -619,7 +627,7 @@ test "a pair that stands is shown in place of one mistake that's contradicted" w
   files.delegations.append([
     "2024-01-13T00:00:00Z,gus,everything,,ann", "2024-01-14T00:00:00Z,gus,everything,,",
   ])
-  with_export(files, () => {
+  with_export(files.export(), () => {
     expect run_command("old new") == CommandResult { stdout: one_explained }
     expect findings_on("buses") == """
       A recount gives the announced totals if votes cast, changed or withdrawn after closing were taken in, and revoked delegations stayed in force:
@@ -636,7 +644,7 @@ test "a pair can be contradicted too" with scenarios {
   files.delegations.append([
     "2024-01-03T00:00:00Z,gus,everything,,ann", "2024-01-04T00:00:00Z,gus,everything,,",
   ])
-  with_export(files, () => {
+  with_export(files.export(), () => {
     expect run_command("old new") == CommandResult { exit_code: 1, stdout: one_unexplained }
     expect findings_on("buses") == """
       A recount gives the announced totals if votes cast, changed or withdrawn after closing were taken in, and revoked delegations stayed in force:
@@ -659,26 +667,20 @@ data SmallExport {
 const park_row = "park,,2024-01-11T00:00:00Z,,2024-01-11T02:00:00Z"
 const buses_row = "buses,,2024-01-21T00:00:00Z,,2024-01-21T02:00:00Z"
 
-fn write_rows(path: Str, header: Str, rows: [Text]) {
-  write_file(path, "{header}\n{rows.map(row => "{row}\n").join("")}")
+fn csv_text(header: Str, rows: [Text]) -> Text { "{header}\n{rows.map(row => "{row}\n").join("")}" }
+
+fn write_incidents(rows: [Text]) {
+  write_file("known.csv", csv_text("proposal,incident,detail", rows))
 }
 
-fn run_with_incidents(rows: [Text]) -> CommandResult {
-  write_rows("known.csv", "proposal,incident,detail", rows)
-  run_command("old new --incidents known.csv")
-}
-
-fn SmallExport.write(self) {
-  write_rows("old/members.csv", "member,joined_at,left_at", @members)
-  write_rows("old/proposals.csv", "proposal,topic,closed_at,chain_limit,announced_at", @proposals)
-  write_rows("old/votes.csv", "at,member,proposal,choice", @votes)
-  write_rows("old/delegations.csv", "at,member,scope,target,delegate", @delegations)
-  write_file("old/announced.csv", "proposal,choice,votes\n{@announced}")
-}
-
-fn SmallExport.run(self, known: [Text]) -> CommandResult {
-  @write()
-  run_with_incidents(known)
+fn SmallExport.export(self) -> Export {
+  Export {
+    members: csv_text("member,joined_at,left_at", @members),
+    proposals: csv_text("proposal,topic,closed_at,chain_limit,announced_at", @proposals),
+    votes: csv_text("at,member,proposal,choice", @votes),
+    delegations: csv_text("at,member,scope,target,delegate", @delegations),
+    announced: "proposal,choice,votes\n{@announced}",
+  }
 }
 
 fn founders(names: [Text]) -> List<Text> { names.map(name => "{name},2024-01-01T00:00:00Z,") }
@@ -711,8 +713,9 @@ test "a lost vote lets the member's delegation apply" with scenarios {
   }
 
   stdout = "Proposals archived: 2\n  agrees with the announced totals: 1\n  {by_incidents}: 1\n"
-  scenarios.run(main, autostart: false, () => {
-    expect files.run(["buses,lost_vote,ann"]) == CommandResult { stdout }
+  with_export(files.export(), () => {
+    write_incidents(["buses,lost_vote,ann"])
+    expect run_command("old new --incidents known.csv") == CommandResult { stdout }
     expect section_on("buses") == """
       buses: differs from the announced totals, explained by incidents
         Closed at 2024-01-21T00:00:00Z, with 4 votes from 4 eligible.
@@ -741,8 +744,9 @@ test "a moved closing applies to votes, delegations and membership" with scenari
     announced: yes_and_no("park", 3, 1) + "buses,yes,2\n",
   }
 
-  scenarios.run(main, autostart: false, () => {
-    expect files.run([",closed_late,300", "buses,closed_late,-3600"])
+  with_export(files.export(), () => {
+    write_incidents([",closed_late,300", "buses,closed_late,-3600"])
+    expect run_command("old new --incidents known.csv")
       == CommandResult { stdout: "Proposals archived: 2\n  {by_incidents}: 2\n" }
     expect findings_on("park")
       == "Incident: closed_late 300\n  bo: +1 \"no\"\n  di: +1 \"yes\"\n  eli: +1 \"yes\""
@@ -768,10 +772,11 @@ test "an ignored scope and lost delegations add together, each once" with scenar
   }
 
   stdout = "Proposals archived: 3\n  no totals were announced: 1\n  {by_incidents}: 2\n"
-  scenarios.run(main, autostart: false, () => {
-    expect files.run([
+  with_export(files.export(), () => {
+    write_incidents([
       ",ignored_scope,topic", "buses,lost_delegations,eli", "park,ignored_scope,topic",
-    ]) == CommandResult { stdout }
+    ])
+    expect run_command("old new --incidents known.csv") == CommandResult { stdout }
     expect findings_on("park")
       == "Incident: ignored_scope topic\n  bo: -1 \"no\", +1 \"yes\"\n  di: -1 \"no\""
     expect findings_on("buses") == """
@@ -796,18 +801,18 @@ fn three_voters() -> SmallExport {
 
 test "incidents are taken together, though one alone would explain the difference" with scenarios {
   stdout = "Proposals archived: 1\n  differs from the announced totals, UNEXPLAINED: 1\n"
-  scenarios.run(main, autostart: false, () => {
-    expect three_voters().run(["park,lost_vote,bo", "park,lost_vote,cy"])
-      == CommandResult { exit_code: 1, stdout }
+  with_export(three_voters().export(), () => {
+    write_incidents(["park,lost_vote,bo", "park,lost_vote,cy"])
+    expect run_command("old new --incidents known.csv") == CommandResult { exit_code: 1, stdout }
     expect section_on("park").ends_with("these:\n    \"abstain\": 1 more announced")
   })
 }
 
 test "bad incidents write nothing" with scenarios {
   stderr = "direct-votes: known.csv: \"zed\" isn't in members.csv, on line 3\n"
-  scenarios.run(main, autostart: false, () => {
-    expect three_voters().run(["park,lost_vote,bo", "park,lost_vote,zed"])
-      == CommandResult { exit_code: 2, stderr }
+  with_export(three_voters().export(), () => {
+    write_incidents(["park,lost_vote,bo", "park,lost_vote,zed"])
+    expect run_command("old new --incidents known.csv") == CommandResult { exit_code: 2, stderr }
     write_file("binary.csv", [0xff])
     for file in ["missing.csv", "binary.csv", "old"] {
       run = run_command("old new --incidents {file}")
@@ -833,8 +838,9 @@ test "a proposal that agrees, but wouldn't with its incidents, is pointed out" w
     Agrees, but wouldn't with its incidents: park
 
     """
-  scenarios.run(main, autostart: false, () => {
-    expect files.run([",lost_vote,bo"]) == CommandResult { exit_code: 1, stdout }
+  with_export(files.export(), () => {
+    write_incidents([",lost_vote,bo"])
+    expect run_command("old new --incidents known.csv") == CommandResult { exit_code: 1, stdout }
     expect section_on("park").starts_with("park: agrees with") and findings_on("park") == ""
     expect contents_of("new/report.txt").ends_with("\n\n{stdout}")
   })
@@ -848,9 +854,9 @@ test "a mistake is tried on top of incidents, on the proposal that agrees too" w
     announced: "park,yes,1\n{yes_and_no("buses", 1, 1)}buses,abstain,1\n",
   }
 
-  scenarios.run(main, autostart: false, () => {
-    expect files.run(["park,lost_vote,di", "buses,lost_vote,bo"])
-      == CommandResult { stdout: one_explained }
+  with_export(files.export(), () => {
+    write_incidents(["park,lost_vote,di", "buses,lost_vote,bo"])
+    expect run_command("old new --incidents known.csv") == CommandResult { stdout: one_explained }
     expect section_on("buses").ends_with("""
       but announced as 1
         Incident: lost_vote bo
@@ -876,8 +882,9 @@ test "a proposal that its incidents explain contradicts a mistake" with scenario
       differs from the announced totals, UNEXPLAINED: 1
 
     """
-  scenarios.run(main, autostart: false, () => {
-    expect files.run(["park,lost_vote,di"]) == CommandResult { exit_code: 1, stdout }
+  with_export(files.export(), () => {
+    write_incidents(["park,lost_vote,di"])
+    expect run_command("old new --incidents known.csv") == CommandResult { exit_code: 1, stdout }
     expect findings_on("buses") == """
       A recount gives the announced totals if only personal votes were counted:
         bo: -1 "yes"
@@ -889,8 +896,9 @@ test "a proposal that its incidents explain contradicts a mistake" with scenario
 test "a proposal whose incidents are set aside is tried without them" with scenarios {
   files = park_and_buses(yes_and_no("park", 2, 1) + yes_and_no("buses", 1, 1))
   stdout = "{one_unexplained}Agrees, but wouldn't with its incidents: park\n"
-  scenarios.run(main, autostart: false, () => {
-    expect files.run(["park,lost_delegations,bo"]) == CommandResult { exit_code: 1, stdout }
+  with_export(files.export(), () => {
+    write_incidents(["park,lost_delegations,bo"])
+    expect run_command("old new --incidents known.csv") == CommandResult { exit_code: 1, stdout }
     expect findings_on("buses").ends_with("the totals of park, which agree.")
   })
 }
@@ -914,13 +922,6 @@ fn three_closed() -> SmallExport {
   }
 }
 
-fn with_export(files: SmallExport, scene: fn()) {
-  scenarios.run(main, autostart: false, () => {
-    files.write()
-    scene()
-  })
-}
-
 test "--only archives just that proposal, and the others don't set the exit code" with scenarios {
   stdout = """
     Proposals archived: 1
@@ -929,7 +930,7 @@ test "--only archives just that proposal, and the others don't set the exit code
     Left out, since it hasn't closed: library
 
     """
-  with_export(three_closed(), () => {
+  with_export(three_closed().export(), () => {
     expect run_command("old new --only park") == CommandResult { stdout }
     expect contents_of("new/uncounted.csv") == "proposal,member,reason,detail\n"
     expect contents_of("new/totals.csv") == """
@@ -966,7 +967,7 @@ test "a comma is part of a name, and a name given twice counts once" with scenar
     Left out, since it hasn't closed: library
 
     """
-  with_export(three_closed(), () => {
+  with_export(three_closed().export(), () => {
     expect run_command("old new --only 'fees, 2024' --only buses --only buses")
       == CommandResult { exit_code: 1, stdout }
   })
@@ -981,13 +982,11 @@ test "naming every closed proposal is the same as naming none" with scenarios {
     Left out, since it hasn't closed: library
 
     """
-  with_export(three_closed(), () => {
+  with_export(three_closed().export(), () => {
     expect run_command("old new --only buses --only 'fees, 2024' --only park")
       == CommandResult { exit_code: 1, stdout }
     expect run_command("old all") == CommandResult { exit_code: 1, stdout }
-    for file in ["votes.csv", "uncounted.csv", "totals.csv", "report.txt"] {
-      expect contents_of("new/{file}") == contents_of("all/{file}")
-    }
+    expect_same_archive("new", "all")
   })
 }
 
@@ -1002,7 +1001,7 @@ test "the topic of a proposal that isn't named is still in use" with scenarios {
     Delegated, but the topic of no closed proposal: trees
 
     """
-  with_export(files, () => {
+  with_export(files.export(), () => {
     expect run_command("old new --only buses") == CommandResult { stdout }
   })
 }
@@ -1016,8 +1015,8 @@ test "an incident on a proposal that isn't named is no error, even if it's set a
     Left out, since it hasn't closed: library
 
     """
-  with_export(three_closed(), () => {
-    write_file("known.csv", "proposal,incident,detail\nbuses,closed_late,300\npark,lost_vote,ann\n")
+  with_export(three_closed().export(), () => {
+    write_incidents(["buses,closed_late,300", "park,lost_vote,ann"])
     expect run_command("old new --incidents known.csv --only buses") == CommandResult { stdout }
   })
 }
@@ -1029,7 +1028,7 @@ fn expect_refusal(options: Str, message: Str) {
 }
 
 test "a name that's unknown, or hasn't closed, writes nothing" with scenarios {
-  with_export(three_closed(), () => {
+  with_export(three_closed().export(), () => {
     expect_refusal("--only park --only library", `--only: "library" hasn't closed`)
     expect_refusal("--only Park", `--only: "Park" isn't in proposals.csv`)
     expect_refusal("--only ''", `--only: "" isn't in proposals.csv`)
@@ -1043,10 +1042,10 @@ test "a name that's unknown, or hasn't closed, writes nothing" with scenarios {
 test "the rows of a proposal that isn't named still have to be valid" with scenarios {
   var files = three_closed()
   files.votes.append(votes_on("buses", 16, [("zed", "no")]))
-  with_export(files, () => {
+  with_export(files.export(), () => {
     expect_refusal("--only park", `votes.csv: "zed" isn't in members.csv, on line 8`)
-    three_closed().write()
-    write_file("known.csv", "proposal,incident,detail\nbuses,lost_vote,zed\n")
+    write_export(three_closed().export())
+    write_incidents(["buses,lost_vote,zed"])
     expect_refusal(
       "--only park --incidents known.csv",
       `known.csv: "zed" isn't in members.csv, on line 2`,
@@ -1062,7 +1061,7 @@ test "a proposal that isn't named still contradicts a mistake" with scenarios {
     Not asked for: 1
 
     """
-  with_export(files, () => {
+  with_export(files.export(), () => {
     _ = run_command("old new")
     expect section_on("buses").ends_with("the totals of park, which agree.")
     expect run_command("old one --only buses") == CommandResult { exit_code: 1, stdout }
@@ -1079,9 +1078,9 @@ test "the summary names the right proposal whose incidents are set aside" with s
     Agrees, but wouldn't with its incidents: buses
 
     """
-  with_export(files, () => {
+  with_export(files.export(), () => {
     _ = run_command("old new")
-    write_file("known.csv", "proposal,incident,detail\n,lost_vote,cy\n")
+    write_incidents([",lost_vote,cy"])
     expect run_command("old one --only buses --incidents known.csv")
       == CommandResult { exit_code: 1, stdout }
   })
@@ -1093,7 +1092,7 @@ test "any name can be asked for" with scenarios {
   var files = three_closed()
   files.proposals.push("{name},,2024-01-11T00:00:00Z,,")
   files.votes.append(votes_on(name, 6, [("cy", "no")]))
-  with_export(files, () => {
+  with_export(files.export(), () => {
     // The simulated machine takes its arguments already escaped.
     expect run_command("old new --only '{system.decode_file_name(name)}'").exit_code == 0
     expect contents_of("new/totals.csv").lines()[1..] == ["{name},no,1,0,1,,"]
@@ -1124,7 +1123,7 @@ const both_agree = "Proposals archived: 2\n  agrees with the announced totals: 2
 test "a stale row in members.csv is refused, and doesn't let a former member vote" with scenarios {
   var files = park_and_fees()
   files.members.push("gus,2024-01-01T00:00:00Z,")
-  with_export(files, () => {
+  with_export(files.export(), () => {
     expect_refusal("", `members.csv: "gus" has a period on line 5 inside the one on line 6`)
   })
 }
@@ -1138,7 +1137,7 @@ test "so is a period inside another, wherever their rows are, and with --only" w
     "gus,2024-01-01T00:00:00Z,2024-03-16T00:00:00Z",
     "cy,2024-01-01T00:00:00Z,2024-05-30T00:00:00Z",
   ]
-  with_export(SmallExport { ..park_and_fees(), members }, () => {
+  with_export(SmallExport { ..park_and_fees(), members }.export(), () => {
     expect_refusal(
       "--only park",
       `members.csv: "cy" has a period on line 2 inside the one on line 7`,
@@ -1157,7 +1156,7 @@ test "periods that are the same, touch or overlap in part add up" with scenarios
     "idle,2024-01-01T00:00:00Z,",
     "gus,2024-01-01T00:00:00Z,2024-03-16T00:00:00Z",
   ]
-  with_export(SmallExport { ..park_and_fees(), members }, () => {
+  with_export(SmallExport { ..park_and_fees(), members }.export(), () => {
     expect run_command("old new") == CommandResult { stdout: both_agree }
     expect section_on("park").contains("with 4 votes from 5 eligible")
     expect section_on("fees").contains("with 2 votes from 4 eligible")
@@ -1171,7 +1170,7 @@ test "a second --incidents is refused, however it's written" with scenarios {
     "--incidents a.csv --incidents=a.csv",
     "--incidents missing.csv --incidents b.csv",
   )
-  with_export(park_and_fees(), () => {
+  with_export(park_and_fees().export(), () => {
     write_file("a.csv", "proposal,incident,detail\npark,lost_vote,ann\n")
     write_file("b.csv", "proposal,incident,detail\nfees,closed_late,300\n")
     run = run_command("old new {options}")
@@ -1193,12 +1192,15 @@ test "a file that was cut short is archived as it is, and pointed out" with scen
     May be cut short, since it has no final line break: votes.csv
 
     """
-  with_export(SmallExport { ..park_and_fees(), announced: yes_and_no("park", 2, 2) }, () => {
-    write_file("old/votes.csv", contents_of("old/votes.csv").trim_suffix("abstain\n"))
-    expect run_command("old new") == CommandResult { stdout }
-    expect contents_of("new/report.txt").ends_with("\n\n{stdout}")
-    expect not contents_of("new/votes.csv").contains("fees,ann")
-  })
+  with_export(
+    SmallExport { ..park_and_fees(), announced: yes_and_no("park", 2, 2) }.export(),
+    () => {
+      write_file("old/votes.csv", contents_of("old/votes.csv").trim_suffix("abstain\n"))
+      expect run_command("old new") == CommandResult { stdout }
+      expect contents_of("new/report.txt").ends_with("\n\n{stdout}")
+      expect not contents_of("new/votes.csv").contains("fees,ann")
+    },
+  )
 }
 
 test "such files come last in the summary, in order, and the incidents file isn't one"
@@ -1213,7 +1215,7 @@ test "such files come last in the summary, in order, and the incidents file isn'
     + cut_warning("members.csv")
     + cut_warning("delegations.csv")
     + cut_warning("announced.csv")
-  with_export(park_and_fees(), () => {
+  with_export(park_and_fees().export(), () => {
     for file in ["members.csv", "delegations.csv", "announced.csv"] {
       write_file("old/{file}", contents_of("old/{file}").trim_end())
     }
@@ -1233,7 +1235,7 @@ const export_files = [
 test "wherever a file is cut within a row, the export is refused or the file is pointed out"
     with scenarios {
   (file, ending) = (each(export_files), each("\n", "\r\n"))
-  with_export(park_and_fees(), () => {
+  with_export(park_and_fees().export(), () => {
     whole = contents_of("old/{file}").replace("\n", ending)
     for size in 0..=whole.size {
       kept = whole.first_bytes(size)
@@ -1250,8 +1252,7 @@ test "whole files with no final line break only add their lines to the summary" 
   seed: u64,
   is_bare: [Bool; 5],
 ) with scenarios {
-  scenarios.run(main, autostart: false, () => {
-    write_export(busy_world(seed))
+  with_export(busy_world(seed).export(), () => {
     whole = run_command("old whole")
     var warnings = ""
     for position, file in export_files {
@@ -1263,9 +1264,7 @@ test "whole files with no final line break only add their lines to the summary" 
     expect run_command("old new")
       == CommandResult { exit_code: whole.exit_code, stdout: whole.stdout + warnings }
     expect contents_of("new/report.txt") == contents_of("whole/report.txt") + warnings
-    for file in ["votes.csv", "uncounted.csv", "totals.csv"] {
-      expect contents_of("new/{file}") == contents_of("whole/{file}")
-    }
+    expect_same_csv_files("new", "whole")
   })
 }
 
@@ -1276,7 +1275,7 @@ test "a choice that's a lone no-break space withdraws the vote" with scenarios {
   }
 
   files.votes.push("2024-04-22T00:00:00Z,bo,fees,\u{a0}")
-  with_export(files, () => {
+  with_export(files.export(), () => {
     expect run_command("old new") == CommandResult { stdout: both_agree }
     expect contents_of("new/votes.csv").contains("fees,bo,abstain,delegated,ann,")
   })
@@ -1291,14 +1290,15 @@ test "other spaces are dropped around cells too, but not within one or after --o
   }
 
   stdout = "Proposals archived: 2\n  agrees with the announced totals: 1\n  {by_incidents}: 1\n"
-  with_export(files, () => {
-    write_rows("old/votes.csv", "at,\u{3000}member,proposal,choice", [
+  with_export(files.export(), () => {
+    votes = csv_text("at,\u{3000}member,proposal,choice", [
       "2024-02-20T00:00:00Z,ann,park,yes",
       "2024-02-21T00:00:00Z,gus\u{2003},park,\" no\u{205f}\"",
       "2024-03-11T00:00:00Z,gus,fees,no",
       "2024-04-20T00:00:00Z,bo,fees,option A",
       "2024-04-21T00:00:00Z,ann,fees,option\u{a0}A",
     ])
+    write_file("old/votes.csv", votes)
     expect_refusal("--only 'park\u{a0}'", "--only: \"park\u{a0}\" isn't in proposals.csv")
     write_file("known.csv", "proposal,incident,detail\u{a0}\npark\u{2009},lost_vote,\u{a0}ann\n")
     expect run_command("old new --incidents known.csv") == CommandResult { stdout }
@@ -1328,8 +1328,7 @@ fn some_spaces(edit rng: random.Rng) -> Text {
 
 test "spaces around any cells or column names never change the archive" (seed: u64) with scenarios {
   var rng = random.new(seed)
-  scenarios.run(main, autostart: false, () => {
-    write_export(busy_world(seed))
+  with_export(busy_world(seed).export(), () => {
     write_file("known.csv", incidents_file(some_notes(seed)))
     plain = run_command("old plain --incidents known.csv")
     for path in export_files.map(file => "old/{file}") + ["known.csv"] {
@@ -1337,8 +1336,6 @@ test "spaces around any cells or column names never change the archive" (seed: u
     }
 
     expect run_command("old new --incidents known.csv") == plain
-    for file in ["votes.csv", "uncounted.csv", "totals.csv", "report.txt"] {
-      expect contents_of("new/{file}") == contents_of("plain/{file}")
-    }
+    expect_same_archive("new", "plain")
   })
 }
