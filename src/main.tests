@@ -1,28 +1,33 @@
 // These tests run the real main on a simulated machine.
+import random
+import system
+import time
 import server/scenarios {
   CommandResult, check_all_or_nothing, check_concurrent, move_clock, read_file, run_command,
   write_file,
 }
-import random
-import time
 import ./audit_model { announced_with, expected_audit, shifts_between }
 import ./export { Export }
 import ./helpers { spaces }
 import ./model { mishaps_on, replay }
 import ./recount { Mistake, Shift }
+import ./runs/small_exports {
+  SmallExport, both_agree, by_incidents, csv_text, former_members, founders, from_the_start,
+  one_explained, one_unexplained, park_and_buses, park_and_fees, three_voters, votes_on, yes_and_no,
+}
 import ./worlds {
   Answer, Motion, Note, Person, World, busy_world, incidents_file, some_notes, stamp,
 }
 
 // Every test starts here, on a machine that has the export in old/.
-fn with_export(files: Export, scene: fn()) {
+pub fn with_export(files: Export, scene: fn()) {
   scenarios.run(main, autostart: false, () => {
     write_export(files)
     scene()
   })
 }
 
-fn write_export(files: Export) {
+pub fn write_export(files: Export) {
   write_file("old/members.csv", files.members)
   write_file("old/proposals.csv", files.proposals)
   write_file("old/votes.csv", files.votes)
@@ -30,7 +35,7 @@ fn write_export(files: Export) {
   write_file("old/announced.csv", files.announced)
 }
 
-const example_files = embed "../example/"
+pub const example_files = embed "../example/"
 
 fn example_text(file: Str) -> Text {
   (_, contents) =
@@ -38,7 +43,7 @@ fn example_text(file: Str) -> Text {
   contents.utf8_lossy()
 }
 
-fn example() -> Export {
+pub fn example() -> Export {
   Export {
     members: example_text("members.csv"),
     proposals: example_text("proposals.csv"),
@@ -48,153 +53,17 @@ fn example() -> Export {
   }
 }
 
-fn contents_of(path: Str) -> Text { read_file(path) else panic("{path} is missing") }
+pub fn contents_of(path: Str) -> Text { read_file(path) else panic("{path} is missing") }
 
-fn expect_same_csv_files(archive: Str, other: Str) {
+pub fn expect_same_csv_files(archive: Str, other: Str) {
   for file in ["votes.csv", "uncounted.csv", "totals.csv"] {
     expect contents_of("{archive}/{file}") == contents_of("{other}/{file}")
   }
 }
 
-fn expect_same_archive(archive: Str, other: Str) {
+pub fn expect_same_archive(archive: Str, other: Str) {
   expect_same_csv_files(archive, other)
   expect contents_of("{archive}/report.txt") == contents_of("{other}/report.txt")
-}
-
-test "the example's votes" with scenarios {
-  with_export(example(), () => {
-    expect run_command("old new").exit_code == 0
-    expect contents_of("new/votes.csv") == """
-      proposal,member,choice,kind,cast_by,steps,delegate,scope
-      park,ann,yes,personal,ann,0,,
-      park,bo,yes,delegated,ann,1,ann,everything
-      park,cy,yes,delegated,ann,2,bo,everything
-      park,dee,no,delegated,gus,1,gus,topic
-      park,gus,no,personal,gus,0,,
-      buses,ann,no,personal,ann,0,,
-      buses,bo,no,delegated,ann,1,ann,everything
-      buses,cy,no,delegated,ann,2,bo,everything
-      buses,eli,yes,personal,eli,0,,
-      buses,fay,yes,delegated,eli,1,eli,everything
-      fees,ann,abstain,personal,ann,0,,
-      fees,bo,yes,personal,bo,0,,
-      fees,cy,yes,delegated,bo,1,bo,everything
-      fees,dee,yes,delegated,bo,2,cy,everything
-
-      """
-  })
-}
-
-test "the example's uncounted votes and delegations" with scenarios {
-  with_export(example(), () => {
-    expect run_command("old new").exit_code == 0
-    expect contents_of("new/uncounted.csv") == """
-      proposal,member,reason,detail
-      park,eli,circle,the chain runs into a circle in which nobody voted
-      park,fay,circle,the chain runs into a circle in which nobody voted
-      buses,dee,chain_limit,"ann voted, but is 3 steps away"
-      buses,gus,too_late,voted yes at 2024-04-01T18:04:00Z
-      fees,eli,dead_end,"the chain stops at gus, who wasn't a member at closing"
-      fees,fay,dead_end,"the chain stops at gus, who wasn't a member at closing"
-      fees,gus,not_a_member,had voted no
-
-      """
-  })
-}
-
-test "the example's totals" with scenarios {
-  with_export(example(), () => {
-    expect run_command("old new").exit_code == 0
-    expect contents_of("new/totals.csv") == """
-      proposal,choice,personal,delegated,total,announced,difference
-      park,yes,1,2,3,3,0
-      park,no,1,1,2,2,0
-      buses,yes,1,1,2,3,1
-      buses,no,1,2,3,3,0
-      fees,yes,1,2,3,3,0
-      fees,no,0,0,0,3,3
-      fees,abstain,1,0,1,1,0
-
-      """
-  })
-}
-
-test "the example's report" with scenarios {
-  summary = """
-    Proposals archived: 3
-      agrees with the announced totals: 1
-      differs from the announced totals, explained: 2
-    Left out, since it hasn't closed: library
-
-    """
-  with_export(example(), () => {
-    expect run_command("old new") == CommandResult { stdout: summary }
-    expect contents_of("new/report.txt") == """
-      park: agrees with the announced totals
-        Closed at 2024-03-01T18:00:00Z, with 5 votes from 7 eligible.
-        "yes": 3 (1 personal, 2 delegated)
-        "no": 2 (1 personal, 1 delegated)
-        Nobody voted in the circle eli > fay > eli.
-
-      buses: differs from the announced totals, explained
-        Closed at 2024-04-01T18:00:00Z, with 5 votes from 7 eligible.
-        "yes": 2 (1 personal, 1 delegated), but announced as 3
-        "no": 3 (1 personal, 2 delegated)
-        A recount gives the announced totals if votes cast, changed or withdrawn after closing were taken in:
-          gus: +1 "yes"
-        Or, just as well, if members who voted were also counted through their delegates:
-          eli: +1 "yes"
-
-      fees: differs from the announced totals, explained
-        Closed at 2024-05-01T18:00:00Z, with 4 votes from 6 eligible.
-        "yes": 3 (1 personal, 2 delegated)
-        "no": 0 (0 personal, 0 delegated), but announced as 3
-        "abstain": 1 (1 personal, 0 delegated)
-        A recount gives the announced totals if people who weren't members at closing took part:
-          eli: +1 "no"
-          fay: +1 "no"
-          gus: +1 "no"
-
-      {summary}
-      """
-  })
-}
-
-test "the example with README.md's incident" with scenarios {
-  with_export(example(), () => {
-    write_incidents([",closed_late,300"])
-    expect run_command("old new --incidents known.csv").exit_code == 0
-    expect section_on("buses") == """
-      buses: differs from the announced totals, explained by incidents
-        Closed at 2024-04-01T18:00:00Z, with 5 votes from 7 eligible.
-        "yes": 2 (1 personal, 1 delegated), but announced as 3
-        "no": 3 (1 personal, 2 delegated)
-        Incident: closed_late 300
-          gus: +1 "yes"
-      """
-    expect contents_of("new/report.txt").ends_with("""
-      Proposals archived: 3
-        agrees with the announced totals: 1
-        differs from the announced totals, explained by incidents: 1
-        differs from the announced totals, explained: 1
-      Left out, since it hasn't closed: library
-
-      """)
-  })
-}
-
-test "the example with README.md's names" with scenarios {
-  stdout = """
-    Proposals archived: 2
-      agrees with the announced totals: 1
-      differs from the announced totals, explained: 1
-    Not asked for: 1
-    Left out, since it hasn't closed: library
-
-    """
-  with_export(example(), () => {
-    expect run_command("old new --only fees --only park") == CommandResult { stdout }
-  })
 }
 
 test "a proposal is archived though an incident moves its closing into the future" with scenarios {
@@ -376,7 +245,7 @@ fn check_whole_run(world: World, notes: [Note] = [], only: [Motion] = []) {
   for motion in archived { check_section(world, motion, notes) }
 }
 
-fn section_on(proposal: Str) -> Text {
+pub fn section_on(proposal: Str) -> Text {
   contents_of("new/report.txt").split_text("\n\n").first_where(text => text.starts_with(proposal))
     else panic("the report has no section on {proposal}")
 }
@@ -501,39 +370,10 @@ test "on any day, the archive has the final votes of just the proposals that hav
   })
 }
 
-// Ann votes yes and cy votes no, on the park and then on the buses. Bo delegates to ann.
-fn park_and_buses(announced: Str) -> SmallExport {
-  votes: List<(Text, Text)> = [("ann", "yes"), ("cy", "no")]
-  SmallExport {
-    members: founders(["ann", "bo", "cy"]),
-    votes: votes_on("park", 6, votes) + votes_on("buses", 16, votes),
-    delegations: from_the_start(["bo,everything,,ann"]),
-    announced,
-  }
-}
-
-fn yes_and_no(proposal: Str, yes: Int, no: Int) -> Text {
-  "{proposal},yes,{yes}\n{proposal},no,{no}\n"
-}
-
 // The report's lines on a proposal after those on its two totals, without their first indent.
-fn findings_on(proposal: Str) -> Text {
+pub fn findings_on(proposal: Str) -> Text {
   section_on(proposal).lines()[4..].map(line => line.trim_prefix("  ")).join("\n")
 }
-
-const one_unexplained = """
-  Proposals archived: 2
-    agrees with the announced totals: 1
-    differs from the announced totals, UNEXPLAINED: 1
-
-  """
-
-const one_explained = """
-  Proposals archived: 2
-    agrees with the announced totals: 1
-    differs from the announced totals, explained: 1
-
-  """
 
 test "a mistake that an earlier proposal contradicts is only a lead" with scenarios {
   files = park_and_buses(yes_and_no("park", 2, 1) + yes_and_no("buses", 1, 1))
@@ -655,53 +495,9 @@ test "a pair can be contradicted too" with scenarios {
   })
 }
 
-// An export that a test spells out. Each field has a file's rows, without its header.
-data SmallExport {
-  announced: Text,
-  votes: List<Text>,
-  delegations: List<Text> = [],
-  members: List<Text>,
-  proposals: List<Text> = [park_row, buses_row],
-}
-
-const park_row = "park,,2024-01-11T00:00:00Z,,2024-01-11T02:00:00Z"
-const buses_row = "buses,,2024-01-21T00:00:00Z,,2024-01-21T02:00:00Z"
-
-fn csv_text(header: Str, rows: [Text]) -> Text { "{header}\n{rows.map(row => "{row}\n").join("")}" }
-
-fn write_incidents(rows: [Text]) {
+pub fn write_incidents(rows: [Text]) {
   write_file("known.csv", csv_text("proposal,incident,detail", rows))
 }
-
-fn SmallExport.export(self) -> Export {
-  Export {
-    members: csv_text("member,joined_at,left_at", @members),
-    proposals: csv_text("proposal,topic,closed_at,chain_limit,announced_at", @proposals),
-    votes: csv_text("at,member,proposal,choice", @votes),
-    delegations: csv_text("at,member,scope,target,delegate", @delegations),
-    announced: "proposal,choice,votes\n{@announced}",
-  }
-}
-
-fn founders(names: [Text]) -> List<Text> { names.map(name => "{name},2024-01-01T00:00:00Z,") }
-
-// They leave before any proposal closes.
-fn former_members(names: [Text]) -> List<Text> {
-  names.map(name => "{name},2024-01-01T00:00:00Z,2024-01-04T00:00:00Z")
-}
-
-// Each vote is a member and their choice, and is cast at the start of this day in January.
-fn votes_on(proposal: Str, day: Int, votes: [(Text, Text)]) -> List<Text> {
-  votes.map(
-    ((member, choice)) => "2024-01-{day.zero_pad(2)}T00:00:00Z,{member},{proposal},{choice}"
-  )
-}
-
-fn from_the_start(delegations: [Text]) -> List<Text> {
-  delegations.map(cells => "2024-01-02T00:00:00Z,{cells}")
-}
-
-const by_incidents = "differs from the announced totals, explained by incidents"
 
 test "a lost vote lets the member's delegation apply" with scenarios {
   votes: List<(Text, Text)> = [("ann", "yes"), ("cy", "no"), ("di", "yes")]
@@ -788,15 +584,6 @@ test "an ignored scope and lost delegations add together, each once" with scenar
       """
     expect findings_on("fees") == ""
   })
-}
-
-fn three_voters() -> SmallExport {
-  SmallExport {
-    members: founders(["ann", "bo", "cy"]),
-    proposals: [park_row],
-    votes: votes_on("park", 6, [("ann", "yes"), ("bo", "no"), ("cy", "abstain")]),
-    announced: "park,yes,1\npark,abstain,1\n",
-  }
 }
 
 test "incidents are taken together, though one alone would explain the difference" with scenarios {
@@ -1021,7 +808,7 @@ test "an incident on a proposal that isn't named is no error, even if it's set a
   })
 }
 
-fn expect_refusal(options: Str, message: Str) {
+pub fn expect_refusal(options: Str, message: Str) {
   expect run_command("old new {options}")
     == CommandResult { exit_code: 2, stderr: "direct-votes: {message}\n" }
   expect read_file("new/votes.csv") is none
@@ -1098,27 +885,6 @@ test "any name can be asked for" with scenarios {
     expect contents_of("new/totals.csv").lines()[1..] == ["{name},no,1,0,1,,"]
   })
 }
-
-// Gus leaves between the park and the fees.
-fn park_and_fees() -> SmallExport {
-  SmallExport {
-    members: founders(["ann", "bo", "cy"]) + ["gus,2024-01-01T00:00:00Z,2024-03-16T00:00:00Z"],
-    proposals: ["park,green,2024-03-01T00:00:00Z,,", "fees,,2024-04-30T00:00:00Z,,"],
-    votes: [
-      "2024-02-20T00:00:00Z,ann,park,yes",
-      "2024-02-21T00:00:00Z,gus,park,no",
-      "2024-03-11T00:00:00Z,gus,fees,no",
-      "2024-04-20T00:00:00Z,bo,fees,yes",
-      "2024-04-21T00:00:00Z,ann,fees,abstain",
-    ],
-    delegations: [
-      "2024-01-10T00:00:00Z,bo,everything,,ann", "2024-01-11T00:00:00Z,cy,topic,green,gus",
-    ],
-    announced: yes_and_no("park", 2, 2) + "fees,yes,1\nfees,abstain,1\n",
-  }
-}
-
-const both_agree = "Proposals archived: 2\n  agrees with the announced totals: 2\n"
 
 test "a stale row in members.csv is refused, and doesn't let a former member vote" with scenarios {
   var files = park_and_fees()
@@ -1227,7 +993,7 @@ test "such files come last in the summary, in order, and the incidents file isn'
   })
 }
 
-const export_files = [
+pub const export_files = [
   "members.csv", "proposals.csv", "votes.csv", "delegations.csv", "announced.csv",
 ]
 
