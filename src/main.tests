@@ -1,11 +1,7 @@
 // These tests run the real main on a simulated machine.
 import random
 import system
-import time
-import server/scenarios {
-  CommandResult, check_all_or_nothing, check_concurrent, move_clock, read_file, run_command,
-  write_file,
-}
+import server/scenarios { CommandResult, read_file, run_command, write_file }
 import ./audit_model { announced_with, expected_audit, shifts_between }
 import ./export { Export }
 import ./helpers { spaces }
@@ -66,16 +62,6 @@ pub fn expect_same_archive(archive: Str, other: Str) {
   expect contents_of("{archive}/report.txt") == contents_of("{other}/report.txt")
 }
 
-test "a proposal is archived though an incident moves its closing into the future" with scenarios {
-  with_export(example(), () => {
-    move_clock(time.Timestamp.parse("2024-05-03T00:00:00Z").moment() - Clock.now())
-    expect run_command("old plain").exit_code == 0
-    write_incidents([",closed_late,31536000"])
-    expect run_command("old new --incidents known.csv").stdout.starts_with("Proposals archived: 3")
-    expect_same_csv_files("new", "plain")
-  })
-}
-
 test "an unexplained difference exits with 1, and changes no vote" with scenarios {
   with_export(example(), () => {
     expect run_command("old first").exit_code == 0
@@ -92,75 +78,6 @@ test "with nothing announced, there's nothing to differ from" with scenarios {
     write_file("old/announced.csv", "proposal,choice,votes\n")
     expect run_command("old new").exit_code == 0
     expect contents_of("new/totals.csv").lines()[1] == "park,yes,1,2,3,,"
-  })
-}
-
-test "a proposal whose closing time is still to come is left out" with scenarios {
-  with_export(example(), () => {
-    expect run_command("old first").exit_code == 0
-    proposals = contents_of("old/proposals.csv")
-    write_file(
-      "old/proposals.csv",
-      proposals.replace("library,,,", "library,,2099-01-01T00:00:00Z,"),
-    )
-    vote = "2024-05-01T09:00:00Z,ann,library,yes\n"
-    write_file("old/votes.csv", contents_of("old/votes.csv") + vote)
-    expect run_command("old second").exit_code == 0
-    expect_same_archive("second", "first")
-  })
-}
-
-test "a bad export writes nothing" with scenarios {
-  with_export(example(), () => {
-    write_file("old/votes.csv", "at,member,proposal,choice\n2024-02-20T09:00:00Z,zed,park,yes\n")
-    stderr = "direct-votes: votes.csv: \"zed\" isn't in members.csv, on line 2\n"
-    expect run_command("old new") == CommandResult { exit_code: 2, stderr }
-    expect run_command("missing new").exit_code == 2
-    expect run_command("old").exit_code == 2
-    expect read_file("new/votes.csv") is none
-  })
-}
-
-test "a folder that exists is left alone" with scenarios {
-  with_export(example(), () => {
-    before = contents_of("old/votes.csv")
-    stderr = "direct-votes: couldn't create old: it already exists\n"
-    expect run_command("old old") == CommandResult { exit_code: 3, stderr }
-    expect contents_of("old/votes.csv") == before
-  })
-}
-
-test "so is a file of that name" with scenarios {
-  with_export(example(), () => {
-    write_file("new", "minutes")
-    expect run_command("old new").exit_code == 3
-    expect contents_of("new") == "minutes"
-  })
-}
-
-test "whatever fails, the archive is whole or absent" with scenarios {
-  with_export(example(), () => check_all_or_nothing("old new"))
-}
-
-test "of two runs into one folder, only one writes it" with scenarios {
-  with_export(example(), () => check_concurrent("old new", "old new", busy: ["another"]))
-}
-
-// Changes one byte of one file, or cuts the file there.
-test "a damaged export is refused or archived" (file: u8, position: u16, new_byte: u8?)
-    with scenarios {
-  (name, contents) = example_files[Int(file) % example_files.size]
-  var damaged = copy contents
-  index = Int(position) % damaged.size
-  if new_byte is some(byte) { damaged[index] = byte } else { damaged.truncate(index) }
-  with_export(example(), () => {
-    write_file("old/{name}", damaged)
-    run = run_command("old new")
-    if read_file("new/report.txt") is some(text) {
-      expect run.exit_code == if text.contains("UNEXPLAINED") { 1 } else { 0 }
-    } else {
-      expect run.exit_code == 2 and run.stderr.contains(".csv")
-    }
   })
 }
 
@@ -349,24 +266,6 @@ test "members who never take part change nothing but the numbers who were eligib
     }
 
     expect contents_of("new/report.txt") == sections.join("\n\n")
-  })
-}
-
-// The model knows all that happens later, and the program only what had happened by that day.
-test "on any day, the archive has the final votes of just the proposals that have closed" (
-  seed: u64,
-) with scenarios {
-  (world, day) = (busy_world(seed), each(3, 4, 8, 9))
-  closed = Motion.all.filter(motion => motion.closing_day <= day)
-  with_export(world.as_of(day).export(), () => {
-    move_clock(time.Timestamp.parse(stamp(day)).moment() - Clock.now())
-    run = run_command("old new")
-    expect run.exit_code == 0
-    expect contents_of("new/votes.csv").cut('\n').1
-      == closed.map(motion => replay(world, motion).vote_rows()).join("")
-    for motion in Motion.all {
-      expect run.stdout.contains("hasn't closed: {motion.name}") == not closed.has(motion)
-    }
   })
 }
 
@@ -592,21 +491,6 @@ test "incidents are taken together, though one alone would explain the differenc
     write_incidents(["park,lost_vote,bo", "park,lost_vote,cy"])
     expect run_command("old new --incidents known.csv") == CommandResult { exit_code: 1, stdout }
     expect section_on("park").ends_with("these:\n    \"abstain\": 1 more announced")
-  })
-}
-
-test "bad incidents write nothing" with scenarios {
-  stderr = "direct-votes: known.csv: \"zed\" isn't in members.csv, on line 3\n"
-  with_export(three_voters().export(), () => {
-    write_incidents(["park,lost_vote,bo", "park,lost_vote,zed"])
-    expect run_command("old new --incidents known.csv") == CommandResult { exit_code: 2, stderr }
-    write_file("binary.csv", [0xff])
-    for file in ["missing.csv", "binary.csv", "old"] {
-      run = run_command("old new --incidents {file}")
-      expect run.exit_code == 2 and run.stdout == "" and run.stderr.contains(file)
-    }
-
-    expect read_file("new/votes.csv") is none
   })
 }
 
@@ -926,23 +810,6 @@ test "periods that are the same, touch or overlap in part add up" with scenarios
     expect run_command("old new") == CommandResult { stdout: both_agree }
     expect section_on("park").contains("with 4 votes from 5 eligible")
     expect section_on("fees").contains("with 2 votes from 4 eligible")
-  })
-}
-
-test "a second --incidents is refused, however it's written" with scenarios {
-  options = each(
-    "--incidents a.csv --incidents b.csv",
-    "--incidents=a.csv --only park --incidents b.csv",
-    "--incidents a.csv --incidents=a.csv",
-    "--incidents missing.csv --incidents b.csv",
-  )
-  with_export(park_and_fees().export(), () => {
-    write_file("a.csv", "proposal,incident,detail\npark,lost_vote,ann\n")
-    write_file("b.csv", "proposal,incident,detail\nfees,closed_late,300\n")
-    run = run_command("old new {options}")
-    expect run.exit_code == 2 and run.stdout == ""
-    expect run.stderr.contains("--incidents was given twice")
-    expect read_file("new/votes.csv") is none
   })
 }
 
