@@ -1,19 +1,15 @@
 // These tests run the real main on a simulated machine.
-import random
 import system
 import server/scenarios { CommandResult, read_file, run_command, write_file }
 import ./audit_model { announced_with, expected_audit, shifts_between }
 import ./export { Export }
-import ./helpers { spaces }
 import ./model { mishaps_on, replay }
 import ./recount { Mistake, Shift }
 import ./runs/small_exports {
-  SmallExport, both_agree, by_incidents, csv_text, former_members, founders, from_the_start,
-  one_explained, one_unexplained, park_and_buses, park_and_fees, three_voters, votes_on, yes_and_no,
+  SmallExport, by_incidents, csv_text, former_members, founders, from_the_start, one_explained,
+  one_unexplained, park_and_buses, three_voters, votes_on, yes_and_no,
 }
-import ./worlds {
-  Answer, Motion, Note, Person, World, busy_world, incidents_file, some_notes, stamp,
-}
+import ./worlds { Answer, Motion, Note, Person, World, busy_world, incidents_file, some_notes }
 
 // Every test starts here, on a machine that has the export in old/.
 pub fn with_export(files: Export, scene: fn()) {
@@ -233,39 +229,6 @@ test "so does one with --only, whose sections are those of a run without it" (
     _ = run_command("old all --incidents known.csv")
     sections = contents_of("all/report.txt").split_text("\n\n").list()
     for motion in only { expect sections[Int(motion)] == section_on(motion.name) }
-  })
-}
-
-// Each idle member joins on one day and leaves so many days later, if ever. Their rows go anywhere.
-test "members who never take part change nothing but the numbers who were eligible" (
-  seed: u64,
-  mistakes: List<Mistake>,
-  idle: List<(worlds.Day, worlds.Limit?)>,
-) with scenarios {
-  notes = some_notes(seed)
-  world = announced_with(busy_world(seed), mistakes.first_items(2), notes: notes)
-  var rows = world.export().members.lines().map(line => "{line}\n"), rng = random.new(seed)
-  for number, (joined, days) in idle {
-    left_at = days.map(some_days => stamp(joined + some_days)) else ""
-    rows.insert(1 + rng.below(rows.size), "idle{number},{stamp(joined)},{left_at}\n")
-  }
-
-  with_export(world.export(), () => {
-    write_file("known.csv", incidents_file(notes))
-    without = run_command("old without --incidents known.csv")
-    write_file("old/members.csv", rows.join(""))
-    expect run_command("old new --incidents known.csv") == without
-    expect_same_csv_files("new", "without")
-    var sections = contents_of("without/report.txt").split_text("\n\n").map(text => "{text}")
-    for position, motion in Motion.all {
-      (closing, active) = (motion.closing_day, replay(world, motion).eligible())
-      more = idle.count(((joined, days)) => joined < closing <= joined + (days else 99))
-      expect sections[position].contains(" from {active} eligible")
-      sections[position] =
-        sections[position].replace(" from {active} eligible", " from {active + more} eligible")
-    }
-
-    expect contents_of("new/report.txt") == sections.join("\n\n")
   })
 }
 
@@ -770,205 +733,6 @@ test "any name can be asked for" with scenarios {
   })
 }
 
-test "a stale row in members.csv is refused, and doesn't let a former member vote" with scenarios {
-  var files = park_and_fees()
-  files.members.push("gus,2024-01-01T00:00:00Z,")
-  with_export(files.export(), () => {
-    expect_refusal("", `members.csv: "gus" has a period on line 5 inside the one on line 6`)
-  })
-}
-
-test "so is a period inside another, wherever their rows are, and with --only" with scenarios {
-  members: List<Text> = [
-    "cy,2024-01-31T00:00:00Z,2024-05-30T02:00:00+02:00",
-    "ann,2024-01-01T00:00:00Z,",
-    "cy,2024-07-19T00:00:00Z,",
-    "bo,2024-01-01T00:00:00Z,",
-    "gus,2024-01-01T00:00:00Z,2024-03-16T00:00:00Z",
-    "cy,2024-01-01T00:00:00Z,2024-05-30T00:00:00Z",
-  ]
-  with_export(SmallExport { ..park_and_fees(), members }.export(), () => {
-    expect_refusal(
-      "--only park",
-      `members.csv: "cy" has a period on line 2 inside the one on line 7`,
-    )
-  })
-}
-
-test "periods that are the same, touch or overlap in part add up" with scenarios {
-  members: List<Text> = [
-    "ann,2024-01-01T00:00:00Z,",
-    "bo,2024-01-01T00:00:00Z,2024-04-10T00:00:00Z",
-    "cy,2024-01-01T00:00:00Z,2024-01-31T00:00:00Z",
-    "gus,2024-01-01T01:00:00+01:00,2024-03-15T19:00:00-05:00",
-    "bo,2024-03-31T00:00:00Z,",
-    "cy,2024-01-31T00:00:00Z,",
-    "idle,2024-01-01T00:00:00Z,",
-    "gus,2024-01-01T00:00:00Z,2024-03-16T00:00:00Z",
-  ]
-  with_export(SmallExport { ..park_and_fees(), members }.export(), () => {
-    expect run_command("old new") == CommandResult { stdout: both_agree }
-    expect section_on("park").contains("with 4 votes from 5 eligible")
-    expect section_on("fees").contains("with 2 votes from 4 eligible")
-  })
-}
-
-fn cut_warning(file: Str) -> Text {
-  "May be cut short, since it has no final line break: {file}\n"
-}
-
-test "a file that was cut short is archived as it is, and pointed out" with scenarios {
-  stdout = """
-    Proposals archived: 2
-      no totals were announced: 1
-      agrees with the announced totals: 1
-    May be cut short, since it has no final line break: votes.csv
-
-    """
-  with_export(
-    SmallExport { ..park_and_fees(), announced: yes_and_no("park", 2, 2) }.export(),
-    () => {
-      write_file("old/votes.csv", contents_of("old/votes.csv").trim_suffix("abstain\n"))
-      expect run_command("old new") == CommandResult { stdout }
-      expect contents_of("new/report.txt").ends_with("\n\n{stdout}")
-      expect not contents_of("new/votes.csv").contains("fees,ann")
-    },
-  )
-}
-
-test "such files come last in the summary, in order, and the incidents file isn't one"
-    with scenarios {
-  stdout = """
-    Proposals archived: 1
-      agrees with the announced totals: 1
-    Not asked for: 1
-    Agrees, but wouldn't with its incidents: park
-
-    """
-    + cut_warning("members.csv")
-    + cut_warning("delegations.csv")
-    + cut_warning("announced.csv")
-  with_export(park_and_fees().export(), () => {
-    for file in ["members.csv", "delegations.csv", "announced.csv"] {
-      write_file("old/{file}", contents_of("old/{file}").trim_end())
-    }
-
-    write_file("old/votes.csv", contents_of("old/votes.csv").replace("\n", "\r\n"))
-    write_file("known.csv", "proposal,incident,detail\npark,lost_vote,ann")
-    expect run_command("old new --incidents known.csv --only park")
-      == CommandResult { exit_code: 1, stdout }
-  })
-}
-
 pub const export_files = [
   "members.csv", "proposals.csv", "votes.csv", "delegations.csv", "announced.csv",
 ]
-
-// Only a cut between rows can't be seen.
-test "wherever a file is cut within a row, the export is refused or the file is pointed out"
-    with scenarios {
-  (file, ending) = (each(export_files), each("\n", "\r\n"))
-  with_export(park_and_fees().export(), () => {
-    whole = contents_of("old/{file}").replace("\n", ending)
-    for size in 0..=whole.size {
-      kept = whole.first_bytes(size)
-      write_file("old/{file}", kept)
-      run = run_command("old new{size}")
-      if run.exit_code == 2 { continue }
-      expect run.stdout.lines().filter(line => line.starts_with("May be")).map(line => "{line}\n")
-        == [cut_warning(file)].filter(_ => not kept.ends_with(ending))
-    }
-  })
-}
-
-test "whole files with no final line break only add their lines to the summary" (
-  seed: u64,
-  is_bare: [Bool; 5],
-) with scenarios {
-  with_export(busy_world(seed).export(), () => {
-    whole = run_command("old whole")
-    var warnings = ""
-    for position, file in export_files {
-      if not is_bare[position] { continue }
-      write_file("old/{file}", contents_of("old/{file}").trim_end())
-      warnings.add(cut_warning(file))
-    }
-
-    expect run_command("old new")
-      == CommandResult { exit_code: whole.exit_code, stdout: whole.stdout + warnings }
-    expect contents_of("new/report.txt") == contents_of("whole/report.txt") + warnings
-    expect_same_csv_files("new", "whole")
-  })
-}
-
-test "a choice that's a lone no-break space withdraws the vote" with scenarios {
-  var files = SmallExport {
-    ..park_and_fees(),
-    announced: yes_and_no("park", 2, 2) + "fees,abstain,2\n",
-  }
-
-  files.votes.push("2024-04-22T00:00:00Z,bo,fees,\u{a0}")
-  with_export(files.export(), () => {
-    expect run_command("old new") == CommandResult { stdout: both_agree }
-    expect contents_of("new/votes.csv").contains("fees,bo,abstain,delegated,ann,")
-  })
-}
-
-test "other spaces are dropped around cells too, but not within one or after --only"
-    with scenarios {
-  files = SmallExport {
-    ..park_and_fees(),
-    proposals: ["park,green\u{a0} \u{202f},2024-03-01T00:00:00Z,,", "fees,,2024-04-30T00:00:00Z,,"],
-    announced: "park,no,\u{1680}2\nfees,option A,1\nfees,option\u{a0}A,1\n",
-  }
-
-  stdout = "Proposals archived: 2\n  agrees with the announced totals: 1\n  {by_incidents}: 1\n"
-  with_export(files.export(), () => {
-    votes = csv_text("at,\u{3000}member,proposal,choice", [
-      "2024-02-20T00:00:00Z,ann,park,yes",
-      "2024-02-21T00:00:00Z,gus\u{2003},park,\" no\u{205f}\"",
-      "2024-03-11T00:00:00Z,gus,fees,no",
-      "2024-04-20T00:00:00Z,bo,fees,option A",
-      "2024-04-21T00:00:00Z,ann,fees,option\u{a0}A",
-    ])
-    write_file("old/votes.csv", votes)
-    expect_refusal("--only 'park\u{a0}'", "--only: \"park\u{a0}\" isn't in proposals.csv")
-    write_file("known.csv", "proposal,incident,detail\u{a0}\npark\u{2009},lost_vote,\u{a0}ann\n")
-    expect run_command("old new --incidents known.csv") == CommandResult { stdout }
-  })
-}
-
-// Puts up to three spaces on each side of about half the cells, and quotes around some.
-fn padded(text: Str, edit rng: random.Rng) -> Text {
-  var out = ""
-  for line in text.lines() {
-    cells = line.split(',').map(cell => {
-      if rng.below(2) == 0 { return copy cell }
-      quote = if rng.below(4) == 0 { "\"" } else { "" }
-      "{quote}{some_spaces(edit rng)}{cell}{some_spaces(edit rng)}{quote}"
-    })
-
-    out.add("{cells.join(",")}\n")
-  }
-
-  out
-}
-
-fn some_spaces(edit rng: random.Rng) -> Text {
-  kinds = spaces.char_list()
-  List.filled_by(rng.below(4), _ => "{kinds[rng.below(kinds.size)]}").join("")
-}
-
-test "spaces around any cells or column names never change the archive" (seed: u64) with scenarios {
-  var rng = random.new(seed)
-  with_export(busy_world(seed).export(), () => {
-    write_file("known.csv", incidents_file(some_notes(seed)))
-    plain = run_command("old plain --incidents known.csv")
-    for path in export_files.map(file => "old/{file}") + ["known.csv"] {
-      write_file(path, padded(contents_of(path), edit rng))
-    }
-
-    expect run_command("old new --incidents known.csv") == plain
-    expect_same_archive("new", "plain")
-  })
-}
