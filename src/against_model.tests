@@ -29,7 +29,7 @@ fn check_rows(world: World) -> Text {
 
 test "the three CSV files are the model's" (world: World) { _ = check_rows(world) }
 
-test "they are in busy worlds too, which have every reason for a lost vote" {
+test "the CSV files are the model's in busy worlds, which have every reason for a lost vote" {
   var uncounted = ""
   for seed in 0..500 { uncounted.add(check_rows(busy_world(u64(seed)))) }
   for reason in [

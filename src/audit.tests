@@ -44,7 +44,7 @@ test "explanations that the totals can't tell apart are all given" {
   expect audit_of(group, [("yes", 2), ("no", 1)]) == (:explained, [[:late_votes], [:first_vote]])
 }
 
-test "a part can be explained, and the rest isn't called so" {
+test "a difference that a recount only narrows is unexplained" {
   expect audit_of(members(), [("yes", 2), ("no", 5)]) == (:unexplained, [[:late_votes]])
   expect audit_of(members(), [("yes", Size.largest()), ("maybe", Size.largest())])
     == (:unexplained, [])

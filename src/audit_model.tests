@@ -163,7 +163,7 @@ test "every recount changes the votes that the model's does" {
   expect mattered == Set.of(Mistake.all)
 }
 
-test "so does every recount on top of incidents" (seed: u64) {
+test "every recount on top of incidents changes the votes that the model's does" (seed: u64) {
   (world, notes) = (busy_world(seed), some_notes(seed))
   past = export.parse(world.export(), today())
   log = incidents.parse("known.csv", incidents_file(notes), past)
@@ -217,7 +217,7 @@ test "any totals get the model's verdict and explanations" (world: World) {
   _ = checked_audits(world)
 }
 
-test "so do busy worlds, which have whole, partial and contradicted explanations, pairs and ties" {
+test "busy worlds get the model's explanations: whole, partial, contradicted, paired and tied" {
   // The verdict, the number of mistakes, whether several recounts tied, and whether they stand.
   var kinds = Set<(Verdict, Int, Bool, Bool)>(), contradictors = Set<Text>()
   candidates = singles_and_pairs()

@@ -36,13 +36,13 @@ fn ann_on_park(export: Export) -> history.Stance {
   parsed.register.members[0].stance(parsed.proposals[0])
 }
 
-test "a proposal with no closing time is set aside" {
+test "a proposal with no closing time is still open" {
   parsed = parse(valid(), today())
   expect parsed.proposals.map(proposal => proposal.name) == ["park"]
   expect parsed.proposals[0].chain_limit == 2 and parsed.still_open == ["fees"]
 }
 
-test "so is one that closes later, and it can't have totals yet" {
+test "a proposal that closes later is still open, and can't have totals yet" {
   closing = Timestamp.parse("2024-03-01T12:00:00Z").moment()
   unannounced = Export { ..valid(), announced: "proposal,choice,votes\n" }
   expect parse(unannounced, closing).still_open == ["fees"]
@@ -154,7 +154,7 @@ test "a bad row or header is refused in the same words, whatever spaces it has" 
     == "votes.csv: two columns have the same name, on line 1"
 }
 
-test "a column's name also loses the line breaks among its spaces" {
+test "a column's name loses the line breaks among the spaces around it" {
   votes = "at,member,proposal,\"\u{a0}\n choice\u{a0}\r\n\"\n2024-02-01T00:00:00Z,ann,park,yes\n"
   expect ann_on_park(Export { ..valid(), votes }) == :voted("yes")
 }
@@ -190,7 +190,7 @@ test "a missing column is refused, even with no rows" {
   expect refusal(Export { ..valid(), votes: "" }) == `votes.csv: the header has no column "at"`
 }
 
-test "so is a repeated column, even one that isn't read" {
+test "a repeated column is refused, even one that isn't read" {
   extra = each("choice", " choice", "note,note")
   expect refusal(Export { ..valid(), votes: "at,member,proposal,choice,{extra}\n" })
     == "votes.csv: two columns have the same name, on line 1"

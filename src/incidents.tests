@@ -28,7 +28,7 @@ test "incidents apply in the file's order, and a blank proposal means every one"
     == [[:lost_vote(1), :ignored_scope(:topic), :lost_delegations(0)], [:ignored_scope(:topic)]]
 }
 
-test "one that applies twice is listed where it first does" {
+test "an incident that applies twice is listed where it first does" {
   expect applying(["park,lost_vote,bo", ",lost_vote,ann", ",lost_vote,bo", ",lost_vote,ann"])
     == [[:lost_vote(1), :lost_vote(0)], [:lost_vote(0), :lost_vote(1)]]
 }
@@ -48,7 +48,7 @@ test "a closing can move by up to a year either way" {
     == "known.csv: \"{bad}\" isn't a whole number of seconds from -31536000 to 31536000, on line 2"
 }
 
-test "the file is read as the export is" {
+test "the incidents file is read as the export is" {
   text = "\u{feff}detail, note, incident ,proposal\r\n\" bo \",\"x, y\", lost_vote ,  \r\n"
   expect parse("known.csv", text, past()).on(park()).keys() == [:lost_vote(1)]
   expect refusal("proposal,incident\n") == `known.csv: the header has no column "detail"`
@@ -56,7 +56,7 @@ test "the file is read as the export is" {
     == "known.csv: a row has a different number of cells than the header, on line 2"
 }
 
-test "a bad row is refused with its line and value" {
+test "a bad incident is refused with its line and value" {
   (row, message) = each(
     ("park,lost_vote,zed", `"zed" isn't in members.csv`),
     (",lost_delegations,", `"" isn't in members.csv`),

@@ -1,7 +1,7 @@
 import ./helpers { park, person }
 import ./register { Register }
 
-test "a silent member, a former member's delegation and a late withdrawal" {
+test "uncounted.csv explains a dead end, a former member's delegation and a late withdrawal" {
   members = [
     person("ann"),
     person("bo", delegates: [(1, 0)]),

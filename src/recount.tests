@@ -33,12 +33,12 @@ test "late delegations count up to the announcement, and not at all if its time 
   expect recounted(members, [:late_delegations]) == ""
 }
 
-test "a non-member brings their followers' votes too" {
+test "with non_members, a non-member brings their followers' votes too" {
   members = [Member { ..ann(), periods: [] }, person("bo", delegates: [(1, 0)])]
   expect recounted(members, [:non_members]) == "ann >yes, bo >yes"
 }
 
-test "the first vote stands, if it was in time" {
+test "with first_vote, the first vote stands if it was in time" {
   members = [
     person("ann", votes: [(3, "no"), (2, "yes"), (1, none)]),
     person("bo", votes: [(10, "no")]),
@@ -47,18 +47,18 @@ test "the first vote stands, if it was in time" {
   expect recounted(members, [:first_vote, :late_votes]) == "ann no>yes, bo >no"
 }
 
-test "a revoked delegation stays in force" {
+test "with revocations_ignored, a revoked delegation stays in force" {
   members = [ann(), person("bo", delegates: [(1, 0), (2, none)])]
   expect recounted(members, [:revocations_ignored]) == "bo >yes"
 }
 
-test "the broadest delegation wins" {
+test "with broadest_first, the broadest delegation wins" {
   var cy = person("cy", delegates: [(1, 0)])
   cy.for_topics["green"] = [Change { at: day(1), value: 1 }]
   expect recounted([ann(), person("bo", votes: [(1, "no")]), cy], [:broadest_first]) == "cy no>yes"
 }
 
-test "a voter's delegation replaces their vote, or adds to it" {
+test "a voter's delegation replaces their vote with delegation_first, and adds with counted_twice" {
   members = [ann(), person("bo", votes: [(1, "no")], delegates: [(1, 0)])]
   expect recounted(members, [:delegation_first]) == "bo no>yes"
   expect recounted(members, [:counted_twice]) == "bo >yes"
@@ -66,7 +66,7 @@ test "a voter's delegation replaces their vote, or adds to it" {
   expect recounted(members, [:counted_twice], Proposal { ..park(), chain_limit: 0 }) == ""
 }
 
-test "each mistake about the chain limit" {
+test "each mistake about the chain limit changes the votes at its own distances" {
   var members: List<Member> = [ann()]
   for steps in 1..=5 { members.push(person("{steps}", delegates: [(1, steps - 1)])) }
   proposal = Proposal { ..park(), chain_limit: 3 }

@@ -22,7 +22,7 @@ test "a roll has everyone with a row that bears on the proposal, once and in ord
   expect [0, 1, 2, 3, 4, 5].map(id => roll.place_of(id)) == [none, 0, none, 1, 2, 3]
 }
 
-test "it leaves out those whose rows are about other proposals and topics" {
+test "a roll leaves out those whose rows are about other proposals and topics" {
   expect register().roll(Proposal { name: "fees", closed_at: day(10) }).ids == [4]
 }
 

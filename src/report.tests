@@ -19,7 +19,7 @@ fn section_for(
   section(members, Headcount(members), proposal, count, audit.audit(edit evidence, proposal, count))
 }
 
-test "a partial explanation, an alternative to it, and what remains" {
+test "a section shows a partial explanation, an alternative to it, and what remains" {
   members = [
     person("ann", votes: [(1, "yes"), (11, "no")]),
     person("bo", votes: [(1, "no"), (2, "yes")]),
@@ -130,7 +130,7 @@ test "a delegated topic that no proposal has is pointed out" {
     """
 }
 
-test "the summary ends with the proposals whose incidents are set aside" {
+test "the summary lists set-aside incidents after open proposals and unused topics" {
   past = History {
     register: Register([Member { name: "ann", for_topics: Map.of_pairs([("money", [])]) }]),
     proposals: [park(), unvoted("pool", 8), unvoted("hall", 7)],

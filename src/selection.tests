@@ -18,7 +18,7 @@ test "each named proposal is chosen once, in the file's order" {
   expect chosen(["fees, 2024", "park", "fees, 2024"]) == ["park", "fees, 2024"]
 }
 
-test "a name is compared exactly" {
+test "a proposal is chosen only by its exact name" {
   name = each("Park", " park", "park ", "par", "fees", "fees,2024", "park,buses", "")
   expect chosen([name]) fails InvalidName { message: "\"{name}\" isn't in proposals.csv" }
 }

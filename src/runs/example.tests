@@ -2,7 +2,7 @@
 import server/scenarios { CommandResult, run_command }
 import ../main { contents_of, example, section_on, with_export, write_incidents }
 
-test "the example's votes" with scenarios {
+test "the example's votes.csv has each direct vote" with scenarios {
   with_export(example(), () => {
     expect run_command("old new").exit_code == 0
     expect contents_of("new/votes.csv") == """
@@ -26,7 +26,7 @@ test "the example's votes" with scenarios {
   })
 }
 
-test "the example's uncounted votes and delegations" with scenarios {
+test "the example's uncounted.csv has each vote or delegation that came to nothing" with scenarios {
   with_export(example(), () => {
     expect run_command("old new").exit_code == 0
     expect contents_of("new/uncounted.csv") == """
@@ -43,7 +43,7 @@ test "the example's uncounted votes and delegations" with scenarios {
   })
 }
 
-test "the example's totals" with scenarios {
+test "the example's totals.csv has each total beside the announced one" with scenarios {
   with_export(example(), () => {
     expect run_command("old new").exit_code == 0
     expect contents_of("new/totals.csv") == """
@@ -60,7 +60,8 @@ test "the example's totals" with scenarios {
   })
 }
 
-test "the example's report" with scenarios {
+test "the example's report explains both differences, and ends with the printed summary"
+    with scenarios {
   summary = """
     Proposals archived: 3
       agrees with the announced totals: 1
@@ -101,7 +102,7 @@ test "the example's report" with scenarios {
   })
 }
 
-test "the example with README.md's incident" with scenarios {
+test "the example gives what README.md shows for --incidents" with scenarios {
   with_export(example(), () => {
     write_incidents([",closed_late,300"])
     expect run_command("old new --incidents known.csv").exit_code == 0
@@ -124,7 +125,7 @@ test "the example with README.md's incident" with scenarios {
   })
 }
 
-test "the example with README.md's names" with scenarios {
+test "the example gives what README.md shows for --only" with scenarios {
   stdout = """
     Proposals archived: 2
       agrees with the announced totals: 1
