@@ -1,7 +1,7 @@
 // A wrong export, incidents file or command line is refused, and nothing is written.
 import server/scenarios { CommandResult, read_file, run_command, write_file }
-import ../main { example, example_files, with_export, write_incidents }
-import ./small_exports { park_and_fees, three_voters }
+import ../main { example, example_files, expect_refusal, with_export, write_incidents }
+import ./small_exports { lone_voter, park_and_fees, three_voters }
 
 test "a bad export writes nothing" with scenarios {
   with_export(example(), () => {
@@ -61,5 +61,15 @@ test "a second --incidents is refused, however it's written" with scenarios {
     expect run.exit_code == 2 and run.stdout == ""
     expect run.stderr.contains("--incidents was given twice")
     expect read_file("new/votes.csv") is none
+  })
+}
+
+test "a bad incident is reported before a bad name after --only" with scenarios {
+  with_export(lone_voter().export(), () => {
+    write_incidents(["park,flood,ann"])
+    expect_refusal(
+      "--only pool --incidents known.csv",
+      `known.csv: "flood" isn't closed_late, lost_vote, lost_delegations or ignored_scope, on line 2`,
+    )
   })
 }

@@ -1,11 +1,13 @@
 // A proposal is archived only once it has closed.
 import time
-import server/scenarios { move_clock, run_command, write_file }
+import server/scenarios { CommandResult, move_clock, run_command, write_file }
 import ../main {
-  contents_of, example, expect_same_archive, expect_same_csv_files, with_export, write_incidents,
+  contents_of, example, expect_refusal, expect_same_archive, expect_same_csv_files, with_export,
+  write_incidents,
 }
 import ../model { replay }
 import ../worlds { Motion, busy_world, stamp }
+import ./small_exports { SmallExport, lone_voter, one_agrees }
 
 test "a proposal whose closing time is still to come is left out" with scenarios {
   with_export(example(), () => {
@@ -47,5 +49,32 @@ test "on any day, the archive has the final votes of just the proposals that hav
     for motion in Motion.all {
       expect run.stdout.contains("hasn't closed: {motion.name}") == not closed.has(motion)
     }
+  })
+}
+
+fn with_open_library() -> SmallExport {
+  var files = lone_voter()
+  files.proposals.push("library,books,2999-01-01T00:00:00Z,,")
+  files.votes.push("2024-02-01T00:00:00Z,ann,library,no")
+  files.delegations.push("2024-01-10T00:00:00Z,bo,topic,books,ann")
+  files
+}
+
+test "a delegated topic is pointed out if only an open proposal has it" with scenarios {
+  stdout = one_agrees + """
+    Left out, since it hasn't closed: library
+    Delegated, but the topic of no closed proposal: books
+
+    """
+  with_export(with_open_library().export(), () => {
+    expect run_command("old new") == CommandResult { stdout }
+  })
+}
+
+test "totals for a proposal that hasn't closed write nothing" with scenarios {
+  var files = with_open_library()
+  files.announced.add("library,no,2\n")
+  with_export(files.export(), () => {
+    expect_refusal("", `announced.csv: "library" has totals, but hasn't closed, on line 3`)
   })
 }

@@ -6,7 +6,7 @@ import ../main { contents_of, expect_refusal, expect_same_csv_files, section_on,
 import ../model { replay }
 import ../recount { Mistake }
 import ../worlds { Motion, busy_world, incidents_file, some_notes, stamp }
-import ./small_exports { SmallExport, both_agree, park_and_fees }
+import ./small_exports { SmallExport, both_agree, lone_voter, park_and_fees }
 
 test "a stale row in members.csv is refused, and doesn't let a former member vote" with scenarios {
   var files = park_and_fees()
@@ -81,5 +81,14 @@ test "members who never take part change nothing but the numbers who were eligib
     }
 
     expect contents_of("new/report.txt") == sections.join("\n\n")
+  })
+}
+
+test "a period of no length that touches another is refused" with scenarios {
+  var files = lone_voter()
+  files.members[1] = "zoe,2024-01-01T00:00:00Z,2024-02-01T00:00:00Z"
+  files.members.push("zoe,2024-02-01T00:00:00Z,2024-02-01T00:00:00Z")
+  with_export(files.export(), () => {
+    expect_refusal("", `members.csv: "zoe" has a period on line 4 inside the one on line 3`)
   })
 }

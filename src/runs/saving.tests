@@ -2,7 +2,7 @@
 import server/scenarios {
   CommandResult, check_all_or_nothing, check_concurrent, run_command, write_file,
 }
-import ../main { contents_of, example, with_export }
+import ../main { contents_of, example, expect_same_archive, with_export }
 
 test "a folder that exists is left alone" with scenarios {
   with_export(example(), () => {
@@ -27,4 +27,14 @@ test "whatever fails, the archive is whole or absent" with scenarios {
 
 test "of two runs into one folder, only one writes it" with scenarios {
   with_export(example(), () => check_concurrent("old new", "old new", busy: ["another"]))
+}
+
+test "a second run leaves the first one's archive alone" with scenarios {
+  stderr = "direct-votes: couldn't create new: it already exists\n"
+  with_export(example(), () => {
+    expect run_command("old new").exit_code == 0 and run_command("old spare").exit_code == 0
+    expect run_command("old new") == CommandResult { exit_code: 3, stderr }
+    expect run_command("old new --only park") == CommandResult { exit_code: 3, stderr }
+    expect_same_archive("new", "spare")
+  })
 }

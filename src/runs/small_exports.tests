@@ -88,6 +88,17 @@ pub fn three_voters() -> SmallExport {
   }
 }
 
+// Only ann votes, and the park agrees.
+pub fn lone_voter() -> SmallExport {
+  SmallExport {
+    members: founders(["ann", "bo"]),
+    proposals: ["park,,2024-03-01T12:00:00Z,,"],
+    votes: ["2024-02-01T00:00:00Z,ann,park,yes"],
+    announced: "park,yes,1\n",
+  }
+}
+
+pub const one_agrees = "Proposals archived: 1\n  agrees with the announced totals: 1\n"
 pub const both_agree = "Proposals archived: 2\n  agrees with the announced totals: 2\n"
 
 pub const one_explained = """
