@@ -34,14 +34,14 @@ fn expected_shifts(
 
 pub fn shifts_between(right: Model, wrong: Model) -> List<Shift> {
   var shifts = List<Shift>()
-  for member, person in Person.all {
+  for id, person in Person.all {
     (removed, added) = (right.answer(person), wrong.answer(person))
     if removed != added {
-      shifts.push(Shift { member, removed: removed?.name, added: added?.name })
+      shifts.push(Shift { member: id, removed: removed?.name, added: added?.name })
     }
 
     if wrong.second_answer(person) is some(second) {
-      shifts.push(Shift { member, removed: none, added: second.name })
+      shifts.push(Shift { member: id, removed: none, added: second.name })
     }
   }
 

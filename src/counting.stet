@@ -1,8 +1,10 @@
 // Turns the members' stances on one proposal into at most one vote each.
 part counting_proofs, later_changes
 
-import ./chains { MemberId, reached }
-import ./history { Choice, Member, Proposal, Stance, have_same_past, moved_stance, new_id }
+import ./chains { reached }
+import ./history {
+  Choice, Member, MemberId, Proposal, Stance, have_same_past, moved_stance, new_id,
+}
 import ./register { Place, Register, Roll }
 
 pub data DelegatedVote { choice: Choice, cast_by: MemberId, steps: Size }
@@ -34,8 +36,14 @@ pub spec fn outcome_for(roll: Roll, outcomes: [Outcome], id: Int) -> Outcome {
 
 pub spec fn Count.outcome(self, id: Int) -> Outcome { outcome_for(@roll, @outcomes, id) }
 
+// Each circle in which nobody voted, in the order of its delegations.
+pub fn Count.circles(self) -> List<List<MemberId>> {
+  by_place = chains.circles(next_places(@roll, @stances))
+  by_place.map(places => places.map(place => @roll.ids[place]))
+}
+
 // Where each member's delegate is on the roll. It's none for a delegate who isn't on it.
-pub fn next_places(roll: Roll, stances: [Stance]) -> List<Place?> {
+fn next_places(roll: Roll, stances: [Stance]) -> List<Place?> {
   claim are_next_places(roll, stances, result)
 
   stances.map(stance => {
@@ -48,10 +56,10 @@ pub fn next_places(roll: Roll, stances: [Stance]) -> List<Place?> {
 // their `stances` are by id.
 spec fn delegates(stances: [Stance]) -> [MemberId?] {
   claim result.size == stances.size
-  claim every member, stance in stances {
+  claim every id, stance in stances {
     match stance {
-      :delegated(delegation) => result[member] == delegation.delegate
-      :not_a_member | :voted(_) | :silent => result[member] is none
+      :delegated(delegation) => result[id] == delegation.delegate
+      :not_a_member | :voted(_) | :silent => result[id] is none
     }
   }
 
@@ -59,45 +67,40 @@ spec fn delegates(stances: [Stance]) -> [MemberId?] {
 }
 
 // Exactly `steps` delegations lead from the member to someone who voted, and the limit allows that.
-spec fn leads_to_vote(stances: [Stance], limit: Size?, member: Int, vote: DelegatedVote) -> Bool {
+spec fn leads_to_vote(stances: [Stance], limit: Size?, id: Int, vote: DelegatedVote) -> Bool {
   vote.steps >= 1
     and (limit is none or (limit is some(most) and vote.steps <= most))
-    and reached(delegates(stances), member, vote.steps) == vote.cast_by
+    and reached(delegates(stances), id, vote.steps) == vote.cast_by
     and vote.cast_by < stances.size
     and stances[vote.cast_by] is :voted(choice)
     and choice == vote.choice
 }
 
-pub spec fn is_fair(stances: [Stance], limit: Size?, member: Int, outcome: Outcome) -> Bool {
-  0 <= member < stances.size and match stances[member] {
+pub spec fn is_fair(stances: [Stance], limit: Size?, id: Int, outcome: Outcome) -> Bool {
+  0 <= id < stances.size and match stances[id] {
     :not_a_member | :silent => outcome is :absent
     :voted(choice) => outcome is :personal(counted) and counted == choice
     :delegated(_) => match outcome {
       :personal(_) | :absent => false
-      :delegated(vote) => leads_to_vote(stances, limit, member, vote)
+      :delegated(vote) => leads_to_vote(stances, limit, id, vote)
       :too_far(_, _) | :dead_end(_) | :circle => every vote: DelegatedVote {
-        not leads_to_vote(stances, limit, member, vote)
+        not leads_to_vote(stances, limit, id, vote)
       }
     }
   }
 }
 
 // A delegation that came to nothing is given its real reason, and the right person and distance.
-pub spec fn has_right_reason(
-  stances: [Stance],
-  limit: Size?,
-  member: Int,
-  outcome: Outcome,
-) -> Bool {
+pub spec fn has_right_reason(stances: [Stance], limit: Size?, id: Int, outcome: Outcome) -> Bool {
   next = delegates(stances)
   match outcome {
-    :too_far(voter, steps) => reached(next, member, steps) == voter
+    :too_far(voter, steps) => reached(next, id, steps) == voter
       and stances.get(voter) is some(:voted(_))
       and limit is some(most)
       and steps > most
     :dead_end(last) => stances.get(last) is some(:not_a_member | :silent)
-      and any steps: Size { reached(next, member, steps) == last }
-    :circle => chains.is_end_of(next, member, :circles)
+      and any steps: Size { reached(next, id, steps) == last }
+    :circle => chains.is_end_of(next, id, :circles)
     :personal(_) | :delegated(_) | :absent => true
   }
 }
@@ -110,7 +113,7 @@ pub spec fn is_excerpt(all: [Stance], roll: Roll, stances: [Stance]) -> Bool {
     and every id, stance in all { roll.ids.has(id) or stance is :not_a_member | :silent }
 }
 
-// `end` is where the chain leads among the places on the roll.
+// This is where places turn into ids: `end` has a place on the roll, and an outcome has an id.
 fn outcome_at(
   roll: Roll,
   stances: [Stance],
@@ -122,13 +125,13 @@ fn outcome_at(
     :not_a_member | :silent => :absent
     :voted(choice) => :personal(choice)
     :delegated(_) => {
-      :stops(last, steps) = end else return :circle
-      id = roll.ids[last]
-      match stances[last] {
-        :not_a_member | :silent => :dead_end(id)
+      :stops(last_place, steps) = end else return :circle
+      last_id = roll.ids[last_place]
+      match stances[last_place] {
+        :not_a_member | :silent => :dead_end(last_id)
         :delegated(off_the_roll) => :dead_end(off_the_roll.delegate)
-        :voted(_) if limit is some(most) and steps > most => :too_far(id, steps)
-        :voted(choice) => :delegated(DelegatedVote { choice, cast_by: id, steps })
+        :voted(_) if limit is some(most) and steps > most => :too_far(last_id, steps)
+        :voted(choice) => :delegated(DelegatedVote { choice, cast_by: last_id, steps })
       }
     }
   }
@@ -230,50 +233,49 @@ pub proof fn a_circle_yields_no_votes(
   stances: [Stance],
   limit: Size?,
   group: [MemberId],
-  member: MemberId,
+  id: MemberId,
   outcome: Outcome,
 ) {
-  require every id in group {
-    id < stances.size and stances[id] is :delegated(delegation) and group.has(delegation.delegate)
+  require every each in group {
+    each < stances.size
+      and stances[each] is :delegated(delegation)
+      and group.has(delegation.delegate)
   }
 
-  require group.has(member), is_fair(stances, limit, member, outcome)
+  require group.has(id), is_fair(stances, limit, id, outcome)
 
   claim outcome.choice() is none
 
   if outcome is :delegated(vote) {
-    chains.stays_in_group(delegates(stances), group, member, vote.steps)
+    chains.stays_in_group(delegates(stances), group, id, vote.steps)
   }
 }
 
-// Only one outcome is both fair and rightly reasoned.
+// Only one outcome is both fair and rightly reasoned. `stances` and `end` are by id.
 proof fn the_end_decides(
   stances: [Stance],
   limit: Size?,
-  member: MemberId,
+  id: MemberId,
   outcome: Outcome,
   end: chains.End,
 ) {
-  require is_fair(stances, limit, member, outcome),
-    has_right_reason(stances, limit, member, outcome)
-  require chains.is_end_of(delegates(stances), member, end)
+  require is_fair(stances, limit, id, outcome), has_right_reason(stances, limit, id, outcome)
+  require chains.is_end_of(delegates(stances), id, end)
 
-  claim outcome == outcome_of(stances, limit, member, end)
+  claim outcome == outcome_of(stances, limit, id, end)
 
   next = delegates(stances)
   match outcome {
-    :delegated(vote) => chains.has_one_end(next, member, end, vote.cast_by, vote.steps)
-    :too_far(voter, steps) => chains.has_one_end(next, member, end, voter, steps)
+    :delegated(vote) => chains.has_one_end(next, id, end, vote.cast_by, vote.steps)
+    :too_far(voter, steps) => chains.has_one_end(next, id, end, voter, steps)
     :dead_end(last) => {
       prove every steps: Size {
-        if reached(next, member, steps) == last { end == :stops(last, steps) }
+        if reached(next, id, steps) == last { end == :stops(last, steps) }
       } by {
-        chains.has_one_end(next, member, end, last, steps)
+        chains.has_one_end(next, id, end, last, steps)
       }
     }
-    :circle => if end is :stops(last, steps) {
-      chains.has_one_end(next, member, :circles, last, steps)
-    }
+    :circle => if end is :stops(last, steps) { chains.has_one_end(next, id, :circles, last, steps) }
     :personal(_) | :absent => {}
   }
 }
@@ -282,21 +284,20 @@ proof fn the_end_decides(
 pub proof fn the_limit_is_blamed_rightly(
   stances: [Stance],
   limit: Size?,
-  member: MemberId,
+  id: MemberId,
   limited: Outcome,
   unlimited: Outcome,
 ) {
-  require is_fair(stances, limit, member, limited),
-    has_right_reason(stances, limit, member, limited)
-  require is_fair(stances, none, member, unlimited)
+  require is_fair(stances, limit, id, limited), has_right_reason(stances, limit, id, limited)
+  require is_fair(stances, none, id, unlimited)
 
   claim (limited is :too_far(_, _)) == (limited.choice() is none and unlimited.choice() is not none)
 
   if limited is :too_far(voter, steps) and stances[voter] is :voted(choice) {
-    prove leads_to_vote(stances, none, member, DelegatedVote { choice, cast_by: voter, steps })
+    prove leads_to_vote(stances, none, id, DelegatedVote { choice, cast_by: voter, steps })
   }
 
   if unlimited is :delegated(vote) {
-    the_end_decides(stances, limit, member, limited, :stops(vote.cast_by, vote.steps))
+    the_end_decides(stances, limit, id, limited, :stops(vote.cast_by, vote.steps))
   }
 }

@@ -1,9 +1,10 @@
 // Proves that following chains among the members on a roll gives what it would among them all.
+// Wherever there's a roll, `all` is by id, and the other lists and ends are by place.
 part of counting
 
 // `stances` and `end` are by id.
-spec fn outcome_of(stances: [Stance], limit: Size?, member: MemberId, end: chains.End) -> Outcome {
-  match stances[member] {
+spec fn outcome_of(stances: [Stance], limit: Size?, id: MemberId, end: chains.End) -> Outcome {
+  match stances[id] {
     :not_a_member | :silent => :absent
     :voted(choice) => :personal(choice)
     :delegated(_) => {
@@ -18,19 +19,18 @@ spec fn outcome_of(stances: [Stance], limit: Size?, member: MemberId, end: chain
 proof fn the_end_gives_a_right_outcome(
   stances: [Stance],
   limit: Size?,
-  member: MemberId,
+  id: MemberId,
   end: chains.End,
 ) {
-  require member < stances.size, chains.is_end_of(delegates(stances), member, end)
+  require id < stances.size, chains.is_end_of(delegates(stances), id, end)
 
-  spec outcome = outcome_of(stances, limit, member, end)
-  claim is_fair(stances, limit, member, outcome)
-    and has_right_reason(stances, limit, member, outcome)
+  spec outcome = outcome_of(stances, limit, id, end)
+  claim is_fair(stances, limit, id, outcome) and has_right_reason(stances, limit, id, outcome)
 
   prove every vote: DelegatedVote {
-    if leads_to_vote(stances, limit, member, vote) { end == :stops(vote.cast_by, vote.steps) }
+    if leads_to_vote(stances, limit, id, vote) { end == :stops(vote.cast_by, vote.steps) }
   } by {
-    chains.has_one_end(delegates(stances), member, end, vote.cast_by, vote.steps)
+    chains.has_one_end(delegates(stances), id, end, vote.cast_by, vote.steps)
   }
 }
 
@@ -67,8 +67,8 @@ proof fn the_chain_is_the_same(
 
   decreases max(steps, 0)
 
-  if steps > 0 and next[place] is some(delegate) {
-    the_chain_is_the_same(all, roll, stances, next, delegate, steps - 1)
+  if steps > 0 and next[place] is some(next_place) {
+    the_chain_is_the_same(all, roll, stances, next, next_place, steps - 1)
   }
 }
 
@@ -90,13 +90,13 @@ proof fn the_place_is_right(
   claim is_fair(all, limit, id, outcome) and has_right_reason(all, limit, id, outcome)
 
   match end {
-    :stops(last, steps) => {
+    :stops(last_place, steps) => {
       the_chain_is_the_same(all, roll, stances, next, place, steps)
-      if stances[last] is :delegated(delegation) {
-        chains.stops_soon(next, place, last, steps)
+      if stances[last_place] is :delegated(delegation) {
+        chains.stops_soon(next, place, last_place, steps)
         the_end_gives_a_right_outcome(all, limit, id, :stops(delegation.delegate, steps + 1))
       } else {
-        the_end_gives_a_right_outcome(all, limit, id, :stops(roll.ids[last], steps))
+        the_end_gives_a_right_outcome(all, limit, id, :stops(roll.ids[last_place], steps))
       }
     }
     :circles => {

@@ -2,8 +2,7 @@
 // since skipping it could change a decision.
 import csv
 import time { Timestamp }
-import ./chains { MemberId }
-import ./history { History, Member, Period, Proposal, Scope }
+import ./history { History, Member, MemberId, Period, Proposal, Scope }
 import ./register { Register }
 import ./timeline { Change }
 

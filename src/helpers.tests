@@ -1,6 +1,5 @@
 // Builds small histories for tests. The park closes on day 10.
-import ./chains { MemberId }
-import ./history { Member, Period, Proposal }
+import ./history { Member, MemberId, Period, Proposal }
 import ./timeline { Change }
 
 pub fn day(number: Int) -> Moment { Moment.epoch() + 24h * number }

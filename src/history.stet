@@ -1,9 +1,12 @@
 // What the old platform recorded, and where each member stood on a proposal when it closed.
-import ./chains { MemberId }
 import ./register { Register }
 import ./timeline { Change, in_force, only_the_past_matters, past, values_leave_the_order }
 
 pub type Choice = Text
+
+// A member's position among all the members, in the order of members.csv. A position on one
+// proposal's roll is a `register.Place`.
+pub type MemberId = Size
 
 pub data History {
   register: Register,

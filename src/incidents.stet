@@ -1,9 +1,8 @@
 // What the user knows went wrong on the old platform. It's kept apart from the History, so that the
 // code that writes the archive's votes never sees it.
 import csv
-import ./chains { MemberId }
 import ./export { InvalidRow }
-import ./history { History, Proposal, Scope }
+import ./history { History, MemberId, Proposal, Scope }
 
 const max_seconds = 31_536_000
 

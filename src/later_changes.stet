@@ -87,20 +87,18 @@ proof fn the_chain_moves(
   earlier: [Stance],
   later: [Stance],
   moved: [MemberId],
-  member: MemberId,
+  id: MemberId,
   steps: Int,
 ) {
-  require keeps_stances(earlier, later, moved), member < earlier.size
+  require keeps_stances(earlier, later, moved), id < earlier.size
 
-  claim if reached(delegates(earlier), member, steps) is some(found) {
-    reached(delegates(later), moved[member], steps) == moved[found]
+  claim if reached(delegates(earlier), id, steps) is some(found) {
+    reached(delegates(later), moved[id], steps) == moved[found]
   }
 
   decreases max(steps, 0)
 
-  if steps > 0
-      and earlier[member] is :delegated(delegation)
-      and delegation.delegate < earlier.size {
+  if steps > 0 and earlier[id] is :delegated(delegation) and delegation.delegate < earlier.size {
     the_chain_moves(earlier, later, moved, delegation.delegate, steps - 1)
   }
 }
@@ -110,38 +108,37 @@ proof fn the_outcome_moves(
   later: [Stance],
   moved: [MemberId],
   limit: Size?,
-  member: MemberId,
+  id: MemberId,
   was: Outcome,
   now: Outcome,
 ) {
-  require keeps_stances(earlier, later, moved), member < earlier.size
-  require is_fair(earlier, limit, member, was), has_right_reason(earlier, limit, member, was)
-  require is_fair(later, limit, moved[member], now),
-    has_right_reason(later, limit, moved[member], now)
+  require keeps_stances(earlier, later, moved), id < earlier.size
+  require is_fair(earlier, limit, id, was), has_right_reason(earlier, limit, id, was)
+  require is_fair(later, limit, moved[id], now), has_right_reason(later, limit, moved[id], now)
 
   claim now == moved_outcome(moved, was)
 
   prove every steps: Int {
-    if reached(delegates(earlier), member, steps) is some(found) {
-      reached(delegates(later), moved[member], steps) == moved[found]
+    if reached(delegates(earlier), id, steps) is some(found) {
+      reached(delegates(later), moved[id], steps) == moved[found]
     }
   } by {
-    the_chain_moves(earlier, later, moved, member, steps)
+    the_chain_moves(earlier, later, moved, id, steps)
   }
 
   match was {
     :delegated(vote) =>
-      the_end_decides(later, limit, moved[member], now, :stops(moved[vote.cast_by], vote.steps))
+      the_end_decides(later, limit, moved[id], now, :stops(moved[vote.cast_by], vote.steps))
     :too_far(voter, steps) =>
-      the_end_decides(later, limit, moved[member], now, :stops(moved[voter], steps))
+      the_end_decides(later, limit, moved[id], now, :stops(moved[voter], steps))
     :dead_end(last) => {
       prove every steps: Size {
-        if reached(delegates(earlier), member, steps) == last { now == :dead_end(moved[last]) }
+        if reached(delegates(earlier), id, steps) == last { now == :dead_end(moved[last]) }
       } by {
-        the_end_decides(later, limit, moved[member], now, :stops(moved[last], steps))
+        the_end_decides(later, limit, moved[id], now, :stops(moved[last], steps))
       }
     }
-    :circle => the_end_decides(later, limit, moved[member], now, :circles)
+    :circle => the_end_decides(later, limit, moved[id], now, :circles)
     :personal(_) | :absent => {}
   }
 }

@@ -1,9 +1,8 @@
 // Counts a proposal again as a faulty platform would have, and says whose votes that changes.
 // A recount only ever explains a difference. None of it reaches the archive's votes.
 import time
-import ./chains { MemberId }
 import ./counting { Count, Outcome }
-import ./history { Choice, Delegation, Member, Proposal, Scope, Stance }
+import ./history { Choice, Delegation, Member, MemberId, Proposal, Scope, Stance }
 import ./incidents { Incident }
 import ./register { Roll }
 import ./timeline { Change, in_force }

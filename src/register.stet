@@ -1,8 +1,8 @@
 // Finds the members who bear on a proposal, so that the others cost its counts nothing.
-import ./chains { MemberId }
-import ./history { Member, Proposal }
+import ./history { Member, MemberId, Proposal }
 
-// A member's position on a roll.
+// A member's position on one roll. It means nothing without that roll, where `ids[place]` says who
+// it is.
 pub type Place = Size
 
 // Some of the members, in the order of members.csv.

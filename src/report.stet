@@ -2,7 +2,6 @@
 import printf
 import time { Timestamp }
 import ./audit { Audit, Explanation, Verdict }
-import ./chains
 import ./counting { Count }
 import ./headcount { Headcount }
 import ./history { History, Member, Proposal }
@@ -33,8 +32,8 @@ pub fn section(
     lines.push("  \"{choice}\": {describe_total(total, found.verdict)}")
   }
 
-  for circle in chains.circles(counting.next_places(count.roll, count.stances)) {
-    names = circle.map(place => members[count.roll.ids[place]].name)
+  for circle in count.circles() {
+    names = circle.map(id => members[id].name)
     lines.push("  Nobody voted in the circle {names.join(" > ")} > {names[0]}.")
   }
 

@@ -2,9 +2,8 @@
 part votes_file_proofs
 
 import csv
-import ./chains { MemberId }
 import ./counting { Count, is_count_of, is_later_export, known_count }
-import ./history { Member, Proposal, have_unique_names }
+import ./history { Member, MemberId, Proposal, have_unique_names }
 import ./register { Register }
 import ./selection { named }
 
