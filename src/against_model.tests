@@ -72,7 +72,7 @@ test "a recount with no mistakes changes nothing" (world: World) {
   past = export.parse(world.export(), today())
   for proposal in past.proposals {
     count = counting.count(past.register, proposal)
-    base = recount.Baseline { roll: count.roll, outcomes: count.outcomes }
+    base = recount.Baseline { count }
     expect recount.shifts(past.register.members, proposal, base, []).is_empty()
   }
 }

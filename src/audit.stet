@@ -331,7 +331,7 @@ fn plain_verdict(
   }
 
   base = recount.baseline(members, proposal, count, incidents)
-  match (does_agree, is_complete(totals.add_up(base.outcomes, proposal.announced), [])) {
+  match (does_agree, is_complete(totals.add_up(base.count.outcomes, proposal.announced), [])) {
     (true, true) => :agrees
     (true, false) => :agrees_despite_incidents
     (false, true) => :explained_by_incidents
@@ -343,7 +343,7 @@ pub fn audit(edit evidence: Evidence, proposal: Proposal, count: Count) -> Audit
   spec past = (old evidence).past
   spec log = (old evidence).log
   spec start = recount.baseline(past.register.members, proposal, count, log.on(proposal))
-  spec start_totals = totals.add_up(start.outcomes, proposal.announced)
+  spec start_totals = totals.add_up(start.count.outcomes, proposal.announced)
   claim identical(evidence.past, past) and identical(evidence.log, log)
   claim result.totals == totals.add_up(count.outcomes, proposal.announced)
   claim (result.verdict is :not_announced) == proposal.announced.is_empty()
@@ -434,7 +434,7 @@ pub fn audit(edit evidence: Evidence, proposal: Proposal, count: Count) -> Audit
     incident_shifts: base.shifts_from(count),
   }
 
-  base_totals = totals.add_up(base.outcomes, proposal.announced)
+  base_totals = totals.add_up(base.count.outcomes, proposal.announced)
   proof shifts_carry_on(found.totals, found.incident_shifts, base_totals)
   if plain is not none { return found }
 

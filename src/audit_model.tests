@@ -172,8 +172,8 @@ test "every recount on top of incidents changes the votes that the model's does"
     count = counting.count(past.register, proposal)
     base = recount.baseline(past.register.members, proposal, count, log.on(proposal))
     for id, person in Person.all {
-      choice = if base.roll.place_of(id) is some(place) {
-        base.outcomes[place].choice()
+      choice = if base.count.roll.place_of(id) is some(place) {
+        base.count.outcomes[place].choice()
       } else {
         none
       }

@@ -19,7 +19,7 @@ spec fn is_agreeing(register: Register, proposal: Proposal) -> Bool {
 spec fn is_given_by(register: Register, proposal: Proposal, incidents: Set<Incident>) -> Bool {
   base = known_baseline(register, proposal, incidents) else return false
   not proposal.announced.is_empty()
-    and closes_every_gap(totals.add_up(base.outcomes, proposal.announced), [])
+    and closes_every_gap(totals.add_up(base.count.outcomes, proposal.announced), [])
 }
 
 // A recount with these mistakes, on top of the proposal's incidents unless they're set aside, gives
@@ -34,7 +34,7 @@ spec fn is_fit(
   are_set_aside = is_agreeing(register, proposal) and not is_given_by(register, proposal, own)
   base =
     known_baseline(register, proposal, if are_set_aside { Set() } else { own }) else return false
-  by_choice = totals.add_up(base.outcomes, proposal.announced)
+  by_choice = totals.add_up(base.count.outcomes, proposal.announced)
   closes_every_gap(by_choice, recount.shifts(register.members, proposal, base, mistakes))
 }
 

@@ -25,16 +25,15 @@ pub fn Outcome.choice(self) -> Str? {
   }
 }
 
-// Both lists have an item for each place on the roll. A stance or an outcome names members by id.
-pub data Count { roll: Roll, stances: List<Stance>, outcomes: List<Outcome> }
+// The real count of a proposal, or a recount. Both lists are by place on the roll, which all the
+// counts of one proposal share. Within a stance or an outcome, members are named by id.
+pub data Count { roll: Frozen<Roll>, stances: List<Stance>, outcomes: List<Outcome> }
 
-// Any member's outcome, given those of the members on the roll.
-pub spec fn outcome_for(roll: Roll, outcomes: [Outcome], id: Int) -> Outcome {
-  place = roll.ids.find_where(each => each == id) else return :absent
-  outcomes.get(place) else :absent
+// Any member's outcome, whether they're on the roll or not.
+pub spec fn Count.outcome(self, id: Int) -> Outcome {
+  place = @roll.ids.find_where(each => each == id) else return :absent
+  @outcomes.get(place) else :absent
 }
-
-pub spec fn Count.outcome(self, id: Int) -> Outcome { outcome_for(@roll, @outcomes, id) }
 
 // Each circle in which nobody voted, in the order of its delegations.
 pub fn Count.circles(self) -> List<List<MemberId>> {
@@ -137,36 +136,33 @@ fn outcome_at(
   }
 }
 
-// Takes and returns an item for each place on the roll.
-pub fn resolve(roll: Roll, stances: [Stance], limit: Size?) -> List<Outcome> {
-  claim result.size == stances.size
+// `stances` has one for each place on the roll.
+pub fn resolve(take roll: Frozen<Roll>, take stances: List<Stance>, limit: Size?) -> Count {
+  claim identical(result.roll, old roll) and identical(result.stances, old stances)
+  claim result.outcomes.size == result.stances.size
   claim every all: List<Stance> {
-    if is_excerpt(all, roll, stances) { follows_the_rules(all, limit, roll, result) }
+    if is_excerpt(all, result.roll, result.stances) { follows_the_rules(all, limit, result) }
   }
 
   next = next_places(roll, stances)
   ends = chains.follow(next)
   outcomes =
     List.filled_by(stances.size, place => outcome_at(roll, stances, limit, place, ends[place]))
+  counted = Count { roll, stances, outcomes }
   prove every all: List<Stance> {
-    if is_excerpt(all, roll, stances) { follows_the_rules(all, limit, roll, outcomes) }
+    if is_excerpt(all, counted.roll, counted.stances) { follows_the_rules(all, limit, counted) }
   } by {
-    the_roll_is_enough(all, roll, stances, limit, next, ends, outcomes)
+    the_roll_is_enough(all, counted, limit, next, ends)
   }
 
-  outcomes
+  counted
 }
 
 // Every member's outcome is right, whether they're on the roll or not.
-pub spec fn follows_the_rules(
-  all: [Stance],
-  limit: Size?,
-  roll: Roll,
-  outcomes: [Outcome],
-) -> Bool {
+pub spec fn follows_the_rules(all: [Stance], limit: Size?, counted: Count) -> Bool {
   every id in 0..all.size {
-    is_fair(all, limit, id, outcome_for(roll, outcomes, id))
-      and has_right_reason(all, limit, id, outcome_for(roll, outcomes, id))
+    is_fair(all, limit, id, counted.outcome(id))
+      and has_right_reason(all, limit, id, counted.outcome(id))
   }
 }
 
@@ -179,13 +175,13 @@ pub spec fn is_count_of(members: [Member], proposal: Proposal, counted: Count) -
   counted.roll.covers(members, proposal)
     and is_excerpt(all, counted.roll, counted.stances)
     and counted.outcomes.size == counted.stances.size
-    and follows_the_rules(all, proposal.chain_limit, counted.roll, counted.outcomes)
+    and follows_the_rules(all, proposal.chain_limit, counted)
 }
 
 pub fn count(register: Register, proposal: Proposal) -> Count {
   spec members = register.members
   claim is_count_of(members, proposal, result)
-  claim result.outcomes == resolve(result.roll, result.stances, proposal.chain_limit)
+  claim result.outcomes == resolve(result.roll, result.stances, proposal.chain_limit).outcomes
 
   // Everyone who spoke in time is on the roll, so they get a vote or are told why not.
   claim every id, member in members {
@@ -209,7 +205,7 @@ pub fn count(register: Register, proposal: Proposal) -> Count {
 
   roll = register.roll(proposal)
   stances = roll.ids.map(id => register.members[id].stance(proposal))
-  Count { outcomes: resolve(roll, stances, proposal.chain_limit), roll, stances }
+  resolve(Frozen.of(roll), stances, proposal.chain_limit)
 }
 
 // To a proof, this is none if the count doesn't return.

@@ -7,7 +7,8 @@ fn yes_from(cast_by: MemberId, steps: Size) -> Outcome {
 }
 
 fn resolve_all(stances: [Stance], limit: Size?) -> List<Outcome> {
-  resolve(Roll(stances.size, List.filled_by(stances.size, id => id)), stances, limit)
+  roll = Roll(stances.size, List.filled_by(stances.size, id => id))
+  resolve(Frozen.of(roll), stances, limit).outcomes
 }
 
 test "a vote passes down a chain" {
@@ -34,6 +35,12 @@ test "a chain that stops at someone with no vote yields none" {
 }
 
 test "outcomes name members by id, and a chain stops at a delegate who isn't on the roll" {
-  expect resolve(Roll(9, [1, 3, 4, 6, 8]), [to(3), to(8), to(6), to(7), :voted("yes")], 1)
+  roll = Frozen.of(Roll(9, [1, 3, 4, 6, 8]))
+  expect resolve(roll, [to(3), to(8), to(6), to(7), :voted("yes")], 1).outcomes
     == [:too_far(8, 2), yes_from(8, 1), :dead_end(7), :dead_end(7), :personal("yes")]
+}
+
+test "a circle names its members by id, and not by place" {
+  roll = Frozen.of(Roll(9, [1, 3, 4, 8]))
+  expect resolve(roll, [to(3), to(8), to(4), to(3)], none).circles() == [[3, 8], [4]]
 }

@@ -111,13 +111,13 @@ proof fn the_place_is_right(
 
 proof fn the_roll_is_enough(
   all: [Stance],
-  roll: Roll,
-  stances: [Stance],
+  counted: Count,
   limit: Size?,
   next: [Place?],
   ends: [chains.End],
-  outcomes: [Outcome],
 ) {
+  spec (roll, stances, outcomes) = (counted.roll, counted.stances, counted.outcomes)
+
   require is_excerpt(all, roll, stances), are_next_places(roll, stances, next)
   require ends.size == stances.size, outcomes.size == stances.size
   require every place, end in ends {
@@ -125,7 +125,7 @@ proof fn the_roll_is_enough(
       and outcomes[place] == outcome_at(roll, stances, limit, place, end)
   }
 
-  claim follows_the_rules(all, limit, roll, outcomes)
+  claim follows_the_rules(all, limit, counted)
 
   prove every place, id in roll.ids {
     is_fair(all, limit, id, outcomes[place]) and has_right_reason(all, limit, id, outcomes[place])

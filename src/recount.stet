@@ -36,9 +36,8 @@ spec fn votes_for(outcomes: [Outcome], choice: Text) -> Int {
     + outcomes.count(outcome => outcome is :delegated(vote) and vote.choice == choice)
 }
 
-// A proposal's votes with its incidents, and no mistakes. Mistakes are tried on top of it. There's
-// an outcome for each place on the roll.
-pub data Baseline { incidents: Set<Incident> = Set(), roll: Roll, outcomes: List<Outcome> }
+// A proposal's count with its incidents, and no mistakes. Mistakes are tried on top of it.
+pub data Baseline { incidents: Set<Incident> = Set(), count: Count }
 
 // `actual` is the proposal's real count.
 pub fn baseline(
@@ -48,49 +47,47 @@ pub fn baseline(
   take incidents: Set<Incident>,
 ) -> Baseline {
   spec known = old incidents
-  claim result.incidents == known and identical(result.roll, (old actual).roll)
+  claim result.incidents == known and identical(result.count.roll, (old actual).roll)
   claim if known.is_empty() {
-    result.outcomes == (old actual).outcomes
+    result.count.outcomes == (old actual).outcomes
   } else {
-    result.outcomes == Platform.new(proposal, known, []).count(members, (old actual).roll)
+    result.count.outcomes
+      == Platform.new(proposal, known, []).count(members, (old actual).roll).outcomes
   }
 
-  if incidents.is_empty() {
-    return Baseline { roll: take actual.roll, outcomes: take actual.outcomes }
-  }
-
-  outcomes = Platform.new(proposal, incidents, []).count(members, actual.roll)
-  Baseline { incidents, roll: take actual.roll, outcomes }
+  if incidents.is_empty() { return Baseline { count: actual } }
+  count = Platform.new(proposal, incidents, []).count(members, actual.roll)
+  Baseline { incidents, count }
 }
 
 // The votes that the incidents together change. `actual` is the proposal's real count.
 pub fn Baseline.shifts_from(self, actual: Count) -> List<Shift> {
-  require actual.outcomes.size == @outcomes.size, @roll.ids.size == @outcomes.size
+  require actual.outcomes.size == @count.outcomes.size, @count.roll.ids.size == @count.outcomes.size
 
   claim every choice: Text {
-    votes_for(actual.outcomes, choice) + gain(result, choice) == votes_for(@outcomes, choice)
+    votes_for(actual.outcomes, choice) + gain(result, choice) == votes_for(@count.outcomes, choice)
   }
 
   // Every vote that differs is named once, and no other is.
   claim result
-    == range_list(0, @outcomes.size)
+    == range_list(0, @count.outcomes.size)
       .map(place => Shift {
-        member: @roll.ids[place],
+        member: @count.roll.ids[place],
         removed: actual.outcomes[place].choice(),
-        added: @outcomes[place].choice(),
+        added: @count.outcomes[place].choice(),
       })
       .filter(shift => shift.removed != shift.added)
 
   var found = List<Shift>()
-  for place, outcome in @outcomes {
+  for place, outcome in @count.outcomes {
     invariant every choice: Text {
       votes_for(actual.outcomes[..place], choice) + gain(found, choice)
-        == votes_for(@outcomes[..place], choice)
+        == votes_for(@count.outcomes[..place], choice)
     }
 
     (removed, added) = (actual.outcomes[place].choice(), outcome.choice())
     if removed != added {
-      found.push(Shift { member: @roll.ids[place], removed, added })
+      found.push(Shift { member: @count.roll.ids[place], removed, added })
     }
   }
 
@@ -98,19 +95,9 @@ pub fn Baseline.shifts_from(self, actual: Count) -> List<Shift> {
 }
 
 // What a voter is also counted for: their delegate's vote, if one more step is within the limit.
-spec fn Platform.doubled(
-  self,
-  id: MemberId,
-  member: Member,
-  roll: Roll,
-  recounted: [Outcome],
-) -> Choice? {
+spec fn Platform.doubled(self, id: MemberId, member: Member, recounted: Count) -> Choice? {
   if not @mistakes.has(:counted_twice) { return none }
-  (choice, steps) = match counting.outcome_for(
-    roll,
-    recounted,
-    (try @delegation(id, member)).delegate,
-  ) {
+  (choice, steps) = match recounted.outcome((try @delegation(id, member)).delegate) {
     :personal(own) => (own, 0)
     :delegated(vote) => (vote.choice, Int(vote.steps))
     :too_far(_, _) | :dead_end(_) | :circle | :absent => return none
@@ -124,24 +111,27 @@ spec fn Platform.shifts_up_to(
   self,
   members: [Member],
   base: Baseline,
-  recounted: [Outcome],
+  recounted: Count,
   size: Int,
 ) -> [Shift] {
   decreases max(size, 0)
 
   place = size - 1
-  id = base.roll.ids.get(place) else return []
-  if id >= members.size or place >= base.outcomes.size or place >= recounted.size { return [] }
+  id = base.count.roll.ids.get(place) else return []
+  if id >= members.size or place >= base.count.outcomes.size or place >= recounted.outcomes.size {
+    return []
+  }
+
   var found = @shifts_up_to(members, base, recounted, place)
   change = Shift {
     member: id,
-    removed: base.outcomes[place].choice(),
-    added: recounted[place].choice(),
+    removed: base.count.outcomes[place].choice(),
+    added: recounted.outcomes[place].choice(),
   }
 
   if change.removed != change.added { found = found + [change] }
-  if recounted[place] is :personal(_)
-      and @doubled(id, members[id], base.roll, recounted) is some(choice) {
+  if recounted.outcomes[place] is :personal(_)
+      and @doubled(id, members[id], recounted) is some(choice) {
     found = found + [Shift { member: id, removed: none, added: choice }]
   }
 
@@ -156,21 +146,25 @@ pub fn shifts(
 ) -> List<Shift> {
   // Every vote that the mistakes would change is named once, and no other is.
   spec faulty = Platform.new(proposal, base.incidents, mistakes)
-  claim result
-    == faulty.shifts_up_to(members, base, faulty.count(members, base.roll), base.roll.ids.size)
+  claim result == faulty.shifts_up_to(
+    members,
+    base,
+    faulty.count(members, base.count.roll),
+    base.count.roll.ids.size,
+  )
 
   platform = Platform.new(proposal, base.incidents, mistakes)
-  recounted = platform.count(members, base.roll)
+  recounted = platform.count(members, base.count.roll)
 
   var found = List<Shift>()
-  for place, id in base.roll.ids {
+  for place, id in base.count.roll.ids {
     invariant found == platform.shifts_up_to(members, base, recounted, place)
 
-    removed = base.outcomes[place].choice()
-    added = recounted[place].choice()
+    removed = base.count.outcomes[place].choice()
+    added = recounted.outcomes[place].choice()
     if removed != added { found.push(Shift { member: id, removed, added }) }
-    if recounted[place] is :personal(_)
-        and platform.second_vote(id, members[id], base.roll, recounted) is some(choice) {
+    if recounted.outcomes[place] is :personal(_)
+        and platform.second_vote(id, members[id], recounted) is some(choice) {
       found.push(Shift { member: id, removed: none, added: choice })
     }
   }
@@ -236,14 +230,12 @@ fn mistaken_limit(limit: Size?, mistakes: [Mistake]) -> Size? {
   if mistakes.has(:limit_too_short) and steps > 0 { steps - 1 } else { steps }
 }
 
-fn Platform.count(self, members: [Member], roll: Roll) -> List<Outcome> {
+fn Platform.count(self, members: [Member], roll: Frozen<Roll>) -> Count {
   spec all = range_list(0, members.size).map(id => @stance(id, members[id]))
-  claim result.size == roll.ids.size
+  claim identical(result.roll, roll) and result.outcomes.size == roll.ids.size
 
   // No incident or mistake gives a say to anyone who isn't on the proposal's roll.
-  claim if roll.covers(members, @proposal) {
-    counting.follows_the_rules(all, @chain_limit, roll, result)
-  }
+  claim if roll.covers(members, @proposal) { counting.follows_the_rules(all, @chain_limit, result) }
 
   counting.resolve(roll, roll.ids.map(id => @stance(id, members[id])), @chain_limit)
 }
@@ -295,15 +287,10 @@ fn Platform.delegation(self, id: MemberId, member: Member) -> Delegation? {
 }
 
 // The vote that a member who voted is also given through their delegate.
-fn Platform.second_vote(
-  self,
-  id: MemberId,
-  member: Member,
-  roll: Roll,
-  outcomes: [Outcome],
-) -> Str? {
+fn Platform.second_vote(self, id: MemberId, member: Member, recounted: Count) -> Str? {
   if not @mistakes.has(:counted_twice) { return none }
-  through = outcomes[try roll.place_of((try @delegation(id, member)).delegate)]
+  delegation = try @delegation(id, member)
+  through = recounted.outcomes[try recounted.roll.place_of(delegation.delegate)]
   steps = 1 + if through is :delegated(vote) { vote.steps } else { 0 }
   if @chain_limit is some(most) and steps > most { none } else { through.choice() }
 }
@@ -320,8 +307,7 @@ pub proof fn only_the_named_mistakes_are_made(
   proposal: Proposal,
   incidents: Set<Incident>,
   mistakes: [Mistake],
-  roll: Roll,
-  outcomes: [Outcome],
+  recounted: Count,
 ) {
   spec platform = Platform.new(proposal, incidents, mistakes)
   spec moved = Proposal { ..proposal, closed_at: moved_closing(proposal, incidents) }
@@ -357,7 +343,7 @@ pub proof fn only_the_named_mistakes_are_made(
     mistake is :no_delegations | :one_step | :no_chain_limit | :limit_too_long | :limit_too_short
   }
 
-  claim platform.second_vote(id, member, roll, outcomes) is none or mistakes.has(:counted_twice)
+  claim platform.second_vote(id, member, recounted) is none or mistakes.has(:counted_twice)
 }
 
 // Each incident does what it says, whatever the mistakes.
