@@ -6,6 +6,7 @@ import ./helpers { today }
 import ./model
 import ./records
 import ./recount
+import ./totals
 import ./votes_file
 import ./worlds { Motion, World, busy_world, stamp }
 
@@ -20,7 +21,8 @@ fn check_rows(world: World) -> Text {
     expect votes_file.vote_rows(past.register, proposal) == expected.vote_rows()
     expect records.uncounted_rows(past.register.members, proposal, count)
       == expected.uncounted_rows()
-    expect records.total_rows(proposal, count) == expected.total_rows()
+    by_choice = totals.add_up(count.outcomes, proposal.announced)
+    expect records.total_rows(proposal, by_choice) == expected.total_rows()
     uncounted.add(expected.uncounted_rows())
   }
 

@@ -5,14 +5,12 @@ import cli
 import file_trees
 import io
 import system
-import ./audit { Verdict }
-import ./counting
+import ./audit
 import ./export { Export, InvalidExport }
-import ./headcount { Headcount }
 import ./history { History, Proposal }
 import ./incidents { IncidentLog }
 import ./records
-import ./report
+import ./report { Findings, Summary }
 import ./selection { InvalidName }
 import ./votes_file
 
@@ -66,9 +64,8 @@ fn as_typed(name: cli.AnyText) -> Text {
     else fail InvalidName { message: "\"{name.text()}\" isn't UTF-8, so it isn't in proposals.csv" }
 }
 
-// The folder appears whole or not at all, and only if its name is free. Returns each chosen
-// proposal's verdict.
-fn save(folder: Path, past: History, log: IncidentLog, chosen: [Proposal]) -> List<Verdict> {
+// The folder appears whole or not at all, and only if its name is free.
+fn save(folder: Path, past: History, log: IncidentLog, chosen: [Proposal]) -> Summary {
   proved require history.have_unique_names(past.register.members, chosen)
   proved require every member in past.register.members { not history.has_nesting(member.periods) }
 
@@ -76,42 +73,28 @@ fn save(folder: Path, past: History, log: IncidentLog, chosen: [Proposal]) -> Li
   claim before report.section(_, _, proposal, _, _) { chosen.has(proposal) }
   claim before audit.audit(evidence, _, _) { evidence.is_of(past, log) }
 
-  register = past.register
-  members = register.members
-  var verdicts = List<Verdict>()
+  var summary = Summary {}
   options = system.TreeOptions { max_total_bytes: Size.largest(), mode: 0o666 }
   file_trees.save_tree_with(folder, options, (edit tree) => {
-    tree.add_file("votes.csv", fill: add => votes_file.write(register, chosen, add))
-
-    // Rows are written a proposal at a time, since delegation can make them far larger than the
-    // export.
-    tree.add_file("uncounted.csv", fill: add => {
-      add(records.uncounted_header)
-      for proposal in chosen {
-        add(records.uncounted_rows(members, proposal, counting.count(register, proposal)))
-      }
-    })
-
-    // The totals have only a row for each choice, so they're kept from the report's counts.
-    var totals = copy records.totals_header
-    tree.add_file("report.txt", fill: add => {
-      var evidence = audit.Evidence(past, log)  // Every closed proposal, chosen or not.
-      headcount = Headcount(members)
-      for proposal in chosen {
-        count = counting.count(register, proposal)
-        totals.add(records.total_rows(proposal, count))
-        found = audit.audit(edit evidence, proposal, count)
-        verdicts.push(found.verdict)
-        add(report.section(members, headcount, proposal, count, found))
-      }
-
-      add(report.summary(past, chosen, verdicts))
-    })
-
-    tree.add_file("totals.csv", fill: add => add(totals))
+    tree.add_file("votes.csv", fill: add => votes_file.write(past.register, chosen, add))
+    tree.add_file("uncounted.csv", fill: add => records.write_uncounted(past.register, chosen, add))
+    findings = add_report(edit tree, past, log, chosen)
+    tree.add_file("totals.csv", fill: add => records.write_totals(chosen, findings.totals, add))
+    summary = findings.summary
   })
 
-  verdicts
+  summary
+}
+
+fn add_report(
+  edit tree: file_trees.TreeWriter,
+  past: History,
+  log: IncidentLog,
+  chosen: [Proposal],
+) -> Findings {
+  var findings = Findings {}
+  tree.add_file("report.txt", fill: add => { findings = report.write(past, log, chosen, add) })
+  findings
 }
 
 fn stop(exit_code: u8, message: Str) -> u8 {
@@ -135,14 +118,10 @@ fn main() -> u8 {
     }
   }
 
-  verdicts = save(options.archive.path(), past, log, chosen) catch e {
+  summary = save(options.archive.path(), past, log, chosen) catch e {
     return stop(exit_not_saved, "couldn't create {options.archive}: {e}")
   }
 
-  Console.print(report.summary(past, chosen, verdicts).trim_end())
-  if verdicts.any(verdict => verdict is :unexplained | :agrees_despite_incidents) {
-    exit_needs_attention
-  } else {
-    0
-  }
+  Console.print(summary.text.trim_end())
+  if summary.needs_attention { exit_needs_attention } else { 0 }
 }

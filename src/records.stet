@@ -1,15 +1,21 @@
-// The archive's uncounted.csv and totals.csv. Each function returns the rows for one proposal.
+// The archive's uncounted.csv and totals.csv.
 import csv
 import time { Timestamp }
 import ./counting { Count }
 import ./history { Member, Proposal }
-import ./register { Place }
-import ./totals
+import ./register { Place, Register }
+import ./totals { Totals }
 
 // Names are written exactly as they are, so that they match votes.csv.
 fn writer() -> csv.Writer { csv.Writer.for_programs(',', line_ending: :lf) }
 
-pub const uncounted_header = "proposal,member,reason,detail\n"
+// Rows are written a proposal at a time, since delegation can make them far larger than the export.
+pub fn write_uncounted<E>(register: Register, proposals: [Proposal], add: fn([u8]) fails E) {
+  add("proposal,member,reason,detail\n")
+  for proposal in proposals {
+    add(uncounted_rows(register.members, proposal, counting.count(register, proposal)))
+  }
+}
 
 // Answers a member who asks why their vote or their delegation isn't in the archive.
 pub fn uncounted_rows(members: [Member], proposal: Proposal, count: Count) -> Text {
@@ -75,11 +81,17 @@ fn loss(members: [Member], proposal: Proposal, count: Count, place: Place) -> (R
   }
 }
 
-pub const totals_header = "proposal,choice,personal,delegated,total,announced,difference\n"
+// `all_totals` has those of each proposal.
+pub fn write_totals<E>(proposals: [Proposal], all_totals: [Totals], add: fn([u8]) fails E) {
+  require all_totals.size == proposals.size
 
-pub fn total_rows(proposal: Proposal, count: Count) -> Text {
+  add("proposal,choice,personal,delegated,total,announced,difference\n")
+  for position, proposal in proposals { add(total_rows(proposal, all_totals[position])) }
+}
+
+pub fn total_rows(proposal: Proposal, by_choice: Totals) -> Text {
   var rows = writer()
-  for choice, total in totals.add_up(count.outcomes, proposal.announced) {
+  for choice, total in by_choice {
     rows.write_cell(proposal.name)
     rows.write_cell(choice)
     for number in [Int(total.personal), total.delegated, total.counted()] {

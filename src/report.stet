@@ -5,16 +5,48 @@ import ./audit { Audit, Explanation, Verdict }
 import ./counting { Count }
 import ./headcount { Headcount }
 import ./history { History, Member, Proposal }
-import ./incidents { Incident }
+import ./incidents { Incident, IncidentLog }
 import ./recount { Shift }
-import ./totals { Total, total_for }
+import ./totals { Total, Totals, total_for }
+
+// How report.txt ends, and whether the exit code should send someone to read it.
+pub data Summary { text: Text = "", needs_attention: Bool = false }
+
+// What's kept of the audits. `totals` has those of each chosen proposal.
+pub data Findings { totals: List<Totals> = [], summary: Summary = Summary {} }
+
+// Each proposal is audited just as its section is written. The audits aren't all made first, since
+// each lists the votes that it changes, and together those can be far larger than the export.
+pub fn write<E>(
+  past: History,
+  log: IncidentLog,
+  chosen: [Proposal],
+  add: fn([u8]) fails E,
+) -> Findings {
+  members = past.register.members
+  headcount = Headcount(members)
+  var evidence = audit.Evidence(past, log)  // Every closed proposal, chosen or not.
+  var all_totals = List<Totals>(), verdicts = List<Verdict>()
+  for proposal in chosen {
+    count = counting.count(past.register, proposal)
+    found = audit.audit(edit evidence, proposal, count)
+    add(section(members, headcount, proposal, count, found))
+    verdicts.push(found.verdict)
+    all_totals.push(take found.totals)
+  }
+
+  text = summary(past, chosen, verdicts)
+  add(text)
+  needs_attention = verdicts.any(verdict => verdict is :unexplained | :agrees_despite_incidents)
+  Findings { totals: all_totals, summary: Summary { text, needs_attention } }
+}
 
 // A name from the export can't start a line of its own, or act on a terminal.
 fn join_lines(lines: [Text]) -> Text {
   lines.map(line => printf.replace_control_chars(line.replace("\n", " ")) + "\n").join("")
 }
 
-pub fn section(
+fn section(
   members: [Member],
   headcount: Headcount,
   proposal: Proposal,
@@ -131,7 +163,7 @@ fn remainder_lines(found: Audit) -> List<Text> {
 }
 
 // `verdicts` has one for each chosen proposal.
-pub fn summary(past: History, chosen: [Proposal], verdicts: [Verdict]) -> Text {
+fn summary(past: History, chosen: [Proposal], verdicts: [Verdict]) -> Text {
   var lines: List<Text> = ["Proposals archived: {verdicts.size}"]
   var by_headline = Map<Text, Int>()
   for verdict in Verdict.all {

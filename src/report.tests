@@ -11,9 +11,7 @@ fn section_for(
   proposal = Proposal { ..park(), announced: Map.of_pairs(announced) }
   count = counting.count(Register(members), proposal)
   past = History { register: Register(members), proposals: [proposal].list() + others }
-  log = incidents.IncidentLog {
-    everywhere: known.map(incident => incidents.Entry { position: 0, incident }),
-  }
+  log = IncidentLog { everywhere: known.map(incident => incidents.Entry { position: 0, incident }) }
 
   var evidence = audit.Evidence(past, log)
   section(members, Headcount(members), proposal, count, audit.audit(edit evidence, proposal, count))
