@@ -155,7 +155,8 @@ pub fn gains(shifts: [Shift]) -> Map<Choice, Int> {
   by_choice
 }
 
-fn is_complete(by_choice: Totals, shifts: [Shift]) -> Bool {
+// Whether each choice, once these shifts are made, has the total that was announced.
+fn gives_announced_totals(by_choice: Totals, shifts: [Shift]) -> Bool {
   claim result == closes_every_gap(by_choice, shifts)
 
   gained = gains(shifts)
@@ -164,7 +165,7 @@ fn is_complete(by_choice: Totals, shifts: [Shift]) -> Bool {
 }
 
 fn Explanation.explains(self, by_choice: Totals) -> Bool {
-  is_complete(by_choice, @shifts) and not @is_contradicted()
+  gives_announced_totals(by_choice, @shifts) and not @is_contradicted()
 }
 
 // How many votes of the differences the shifts account for. It's none if they move any total away
@@ -257,7 +258,7 @@ fn best_explanations(
     }
 
     shifts = recount.shifts(evidence.past.register.members, proposal, base, mistakes)
-    contradicted_by = if is_complete(by_choice, shifts) {
+    contradicted_by = if gives_announced_totals(by_choice, shifts) {
       evidence.first_contradiction(mistakes)
     } else {
       none
@@ -325,13 +326,16 @@ fn plain_verdict(
   incidents: Set<Incident>,
 ) -> Verdict? {
   if proposal.announced.is_empty() { return :not_announced }
-  does_agree = is_complete(by_choice, [])
+  does_agree = gives_announced_totals(by_choice, [])
   if incidents.is_empty() {
     return if does_agree { :agrees } else { none }
   }
 
   base = recount.baseline(members, proposal, count, incidents)
-  match (does_agree, is_complete(totals.add_up(base.count.outcomes, proposal.announced), [])) {
+  match (
+    does_agree,
+    gives_announced_totals(totals.add_up(base.count.outcomes, proposal.announced), []),
+  ) {
     (true, true) => :agrees
     (true, false) => :agrees_despite_incidents
     (false, true) => :explained_by_incidents
@@ -413,7 +417,7 @@ pub fn audit(edit evidence: Evidence, proposal: Proposal, count: Count) -> Audit
         and known_shifts(past.register.members, proposal, start, mistakes) is some(shifts)
         and closes_every_gap(start_totals, shifts)
         and every other in past.proposals {
-          other.announced.is_empty() or is_fit(past.register, log, other, mistakes)
+          other.announced.is_empty() or agrees_with_mistakes(past.register, log, other, mistakes)
         } {
       result.verdict is not :unexplained
     }

@@ -9,14 +9,18 @@ fn known_baseline(register: Register, proposal: Proposal, incidents: Set<Inciden
   recount.baseline(register.members, proposal, counting.count(register, proposal), incidents)
 }
 
-spec fn is_agreeing(register: Register, proposal: Proposal) -> Bool {
+spec fn agrees_as_counted(register: Register, proposal: Proposal) -> Bool {
   count = counting.known_count(register, proposal) else return false
   not proposal.announced.is_empty()
     and closes_every_gap(totals.add_up(count.outcomes, proposal.announced), [])
 }
 
 // A count with these incidents, and no mistakes, gives the proposal's announced totals.
-spec fn is_given_by(register: Register, proposal: Proposal, incidents: Set<Incident>) -> Bool {
+spec fn agrees_with_incidents(
+  register: Register,
+  proposal: Proposal,
+  incidents: Set<Incident>,
+) -> Bool {
   base = known_baseline(register, proposal, incidents) else return false
   not proposal.announced.is_empty()
     and closes_every_gap(totals.add_up(base.count.outcomes, proposal.announced), [])
@@ -24,14 +28,15 @@ spec fn is_given_by(register: Register, proposal: Proposal, incidents: Set<Incid
 
 // A recount with these mistakes, on top of the proposal's incidents unless they're set aside, gives
 // its announced totals.
-spec fn is_fit(
+spec fn agrees_with_mistakes(
   register: Register,
   log: IncidentLog,
   proposal: Proposal,
   mistakes: [Mistake],
 ) -> Bool {
   own = log.on(proposal)
-  are_set_aside = is_agreeing(register, proposal) and not is_given_by(register, proposal, own)
+  are_set_aside =
+    agrees_as_counted(register, proposal) and not agrees_with_incidents(register, proposal, own)
   base =
     known_baseline(register, proposal, if are_set_aside { Set() } else { own }) else return false
   by_choice = totals.add_up(base.count.outcomes, proposal.announced)
@@ -45,8 +50,9 @@ spec fn contradicts(
   mistakes: [Mistake],
 ) -> Bool {
   opaque
-  (is_agreeing(register, proposal) or is_given_by(register, proposal, log.on(proposal)))
-    and not is_fit(register, log, proposal, mistakes)
+  (agrees_as_counted(register, proposal)
+      or agrees_with_incidents(register, proposal, log.on(proposal)))
+    and not agrees_with_mistakes(register, log, proposal, mistakes)
 }
 
 spec fn first_to_contradict(
@@ -58,7 +64,7 @@ spec fn first_to_contradict(
     try past.proposals.first_where(proposal => contradicts(past.register, log, proposal, mistakes))
   Contradiction {
     proposal: first.name,
-    is_explained_by_incidents: not is_agreeing(past.register, first),
+    is_explained_by_incidents: not agrees_as_counted(past.register, first),
   }
 }
 
@@ -68,9 +74,9 @@ spec fn is_plain_verdict_of(
   proposal: Proposal,
   verdict: Verdict?,
 ) -> Bool {
-  (verdict is some(:agrees | :agrees_despite_incidents)) == is_agreeing(register, proposal)
+  (verdict is some(:agrees | :agrees_despite_incidents)) == agrees_as_counted(register, proposal)
     and (verdict is some(:agrees | :explained_by_incidents))
-      == is_given_by(register, proposal, log.on(proposal))
+      == agrees_with_incidents(register, proposal, log.on(proposal))
 }
 
 // What a history's proposals say about the mistakes. Nothing is worked out until an audit asks, and
@@ -97,7 +103,7 @@ fn Evidence.first_contradiction(edit self, mistakes: [Mistake]) -> Contradiction
   claim identical(@past, old @past) and identical(@log, old @log)
   claim result == first_to_contradict(@past, @log, mistakes)
 
-  if @answers.get(mistakes) is some(known) { return known }
+  if @answers.get(mistakes) is some(saved) { return saved }
   var answer: Contradiction? = none
   for position, proposal in @past.proposals {
     invariant every other in @past.proposals[..position] {
