@@ -317,32 +317,6 @@ fn all_explain(by_choice: Totals, best: [Explanation]) -> Bool {
   best.size > 0 and best.all(found => found.explains(by_choice))
 }
 
-// The verdict, unless it takes a search for mistakes. `by_choice` has the totals of `count`.
-fn plain_verdict(
-  members: [Member],
-  proposal: Proposal,
-  count: Count,
-  by_choice: Totals,
-  incidents: Set<Incident>,
-) -> Verdict? {
-  if proposal.announced.is_empty() { return :not_announced }
-  does_agree = gives_announced_totals(by_choice, [])
-  if incidents.is_empty() {
-    return if does_agree { :agrees } else { none }
-  }
-
-  base = recount.baseline(members, proposal, count, incidents)
-  match (
-    does_agree,
-    gives_announced_totals(totals.add_up(base.count.outcomes, proposal.announced), []),
-  ) {
-    (true, true) => :agrees
-    (true, false) => :agrees_despite_incidents
-    (false, true) => :explained_by_incidents
-    (false, false) => none
-  }
-}
-
 pub fn audit(edit evidence: Evidence, proposal: Proposal, count: Count) -> Audit {
   spec past = (old evidence).past
   spec log = (old evidence).log
@@ -424,26 +398,30 @@ pub fn audit(edit evidence: Evidence, proposal: Proposal, count: Count) -> Audit
   }
 
   by_choice = totals.add_up(count.outcomes, proposal.announced)
+  if proposal.announced.is_empty() { return Audit { totals: by_choice, verdict: :not_announced } }
+
   incidents = evidence.log.on(proposal)
-  plain = plain_verdict(evidence.past.register.members, proposal, count, by_choice, incidents)
-  if plain is some(verdict) and verdict is not :explained_by_incidents {
+  does_agree = gives_announced_totals(by_choice, [])
+  if does_agree and incidents.is_empty() { return Audit { totals: by_choice, verdict: :agrees } }
+
+  base = recount.baseline(evidence.past.register.members, proposal, count, incidents)
+  base_totals = totals.add_up(base.count.outcomes, proposal.announced)
+  does_base_agree = gives_announced_totals(base_totals, [])
+  if does_agree {
+    verdict: Verdict = if does_base_agree { :agrees } else { :agrees_despite_incidents }
     return Audit { totals: by_choice, verdict }
   }
 
-  base = recount.baseline(evidence.past.register.members, proposal, count, incidents)
-  found = Audit {
-    totals: by_choice,
-    verdict: :explained_by_incidents,
-    incidents: base.incidents.keys(),
-    incident_shifts: base.shifts_from(count),
+  // It differs, so mistakes are tried unless the incidents are enough.
+  incident_shifts = base.shifts_from(count)
+  proof shifts_carry_on(by_choice, incident_shifts, base_totals)
+  (verdict, explanations) = if does_base_agree {
+    (Verdict.explained_by_incidents, List<Explanation>())
+  } else {
+    best = best_explanations(edit evidence, proposal, base, base_totals)
+    (if all_explain(base_totals, best) { Verdict.explained } else { Verdict.unexplained }, best)
   }
 
-  base_totals = totals.add_up(base.count.outcomes, proposal.announced)
-  proof shifts_carry_on(found.totals, found.incident_shifts, base_totals)
-  if plain is not none { return found }
-
-  explanations = best_explanations(edit evidence, proposal, base, base_totals)
-  is_explained = all_explain(base_totals, explanations)
   prove every mistakes: List<Mistake> {
     (first_to_contradict(past, log, mistakes) is not none)
       == any other in past.proposals { contradicts(past.register, log, other, mistakes) }
@@ -451,5 +429,11 @@ pub fn audit(edit evidence: Evidence, proposal: Proposal, count: Count) -> Audit
     any_contradiction_is_named(past, log, mistakes)
   }
 
-  Audit { ..found, verdict: if is_explained { :explained } else { :unexplained }, explanations }
+  Audit {
+    totals: by_choice,
+    verdict,
+    incidents: base.incidents.keys(),
+    incident_shifts,
+    explanations,
+  }
 }

@@ -68,15 +68,13 @@ spec fn first_to_contradict(
   }
 }
 
-spec fn is_plain_verdict_of(
-  register: Register,
-  log: IncidentLog,
-  proposal: Proposal,
-  verdict: Verdict?,
-) -> Bool {
-  (verdict is some(:agrees | :agrees_despite_incidents)) == agrees_as_counted(register, proposal)
-    and (verdict is some(:agrees | :explained_by_incidents))
-      == agrees_with_incidents(register, proposal, log.on(proposal))
+// Which of a proposal's counts give its announced totals. It can contradict a mistake only if one
+// of them does.
+data Agreement { as_counted: Bool, with_incidents: Bool }
+
+spec fn Agreement.is_of(self, register: Register, log: IncidentLog, proposal: Proposal) -> Bool {
+  @as_counted == agrees_as_counted(register, proposal)
+    and @with_incidents == agrees_with_incidents(register, proposal, log.on(proposal))
 }
 
 // What a history's proposals say about the mistakes. Nothing is worked out until an audit asks, and
@@ -84,11 +82,11 @@ spec fn is_plain_verdict_of(
 pub type Evidence {
   past: read History,
   log: read IncidentLog,
-  verdicts: List<Verdict?> = [],  // For as many of the first proposals as have been needed.
+  agreements: List<Agreement> = [],  // For as many of the first proposals as have been needed.
   answers: Map<List<Mistake>, Contradiction?> = Map(),
 }
-  claim @verdicts.size <= @past.proposals.size and every position, verdict in @verdicts {
-    is_plain_verdict_of(@past.register, @log, @past.proposals[position], verdict)
+  claim @agreements.size <= @past.proposals.size and every position, agreement in @agreements {
+    agreement.is_of(@past.register, @log, @past.proposals[position])
   }
   claim every mistakes, answer in @answers { answer == first_to_contradict(@past, @log, mistakes) }
 
@@ -110,15 +108,15 @@ fn Evidence.first_contradiction(edit self, mistakes: [Mistake]) -> Contradiction
       not contradicts(@past.register, @log, other, mistakes)
     }
 
-    if position == @verdicts.size {
-      @verdicts.push(plain_verdict_on(@past.register, @log, proposal))
+    if position == @agreements.size {
+      @agreements.push(find_agreement(@past.register, @log, proposal))
     }
 
-    verdict = @verdicts[position]
-    if does_contradict(@past.register, @log, proposal, verdict, mistakes) {
+    agreement = @agreements[position]
+    if does_contradict(@past.register, @log, proposal, agreement, mistakes) {
       answer = Contradiction {
         proposal: proposal.name,
-        is_explained_by_incidents: verdict is some(:explained_by_incidents),
+        is_explained_by_incidents: not agreement.as_counted,
       }
 
       break
@@ -129,31 +127,37 @@ fn Evidence.first_contradiction(edit self, mistakes: [Mistake]) -> Contradiction
   answer
 }
 
-fn plain_verdict_on(register: Register, log: IncidentLog, proposal: Proposal) -> Verdict? {
-  claim is_plain_verdict_of(register, log, proposal, result)
+fn find_agreement(register: Register, log: IncidentLog, proposal: Proposal) -> Agreement {
+  claim result.is_of(register, log, proposal)
 
-  if proposal.announced.is_empty() { return :not_announced }
+  if proposal.announced.is_empty() {
+    return Agreement { as_counted: false, with_incidents: false }
+  }
+
   count = counting.count(register, proposal)
-  by_choice = totals.add_up(count.outcomes, proposal.announced)
-  plain_verdict(register.members, proposal, count, by_choice, log.on(proposal))
+  as_counted = gives_announced_totals(totals.add_up(count.outcomes, proposal.announced), [])
+  incidents = log.on(proposal)
+  if incidents.is_empty() { return Agreement { as_counted, with_incidents: as_counted } }
+
+  base = recount.baseline(register.members, proposal, count, incidents)
+  base_totals = totals.add_up(base.count.outcomes, proposal.announced)
+  Agreement { as_counted, with_incidents: gives_announced_totals(base_totals, []) }
 }
 
 fn does_contradict(
   register: Register,
   log: IncidentLog,
   proposal: Proposal,
-  verdict: Verdict?,
+  agreement: Agreement,
   mistakes: [Mistake],
 ) -> Bool {
-  proved require is_plain_verdict_of(register, log, proposal, verdict)
+  proved require agreement.is_of(register, log, proposal)
   claim result == contradicts(register, log, proposal, mistakes)
 
-  incidents: Set<Incident> = match verdict {
-    some(:agrees | :explained_by_incidents) => log.on(proposal)
-    some(:agrees_despite_incidents) => Set()
-    some(:not_announced | :explained | :unexplained) | none => return false
-  }
+  if not agreement.as_counted and not agreement.with_incidents { return false }
 
+  // If it agrees only as counted, its incidents are set aside.
+  incidents: Set<Incident> = if agreement.with_incidents { log.on(proposal) } else { Set() }
   base = recount.baseline(register.members, proposal, counting.count(register, proposal), incidents)
   gains(recount.shifts(register.members, proposal, base, mistakes)).any((_, votes) => votes != 0)
 }
