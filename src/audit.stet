@@ -3,7 +3,8 @@
 part audit_proofs, contradictions
 
 import ./counting { Count }
-import ./history { Choice, History, Member, Proposal }
+import ./history { Choice, History, Proposal }
+import ./if_finished
 import ./incidents { Incident, IncidentLog }
 import ./recount { Baseline, Mistake, Shift, gain }
 import ./register { Register }
@@ -68,16 +69,6 @@ spec fn is_candidate(mistakes: [Mistake]) -> Bool {
   mistakes.size == 1 or (mistakes.size == 2 and Int(mistakes[0]) < Int(mistakes[1]))
 }
 
-// To a proof, this is none if the recount doesn't return.
-fn known_shifts(
-  members: [Member],
-  proposal: Proposal,
-  base: Baseline,
-  mistakes: [Mistake],
-) -> List<Shift>? {
-  recount.shifts(members, proposal, base, mistakes)
-}
-
 spec fn recounted(
   past: History,
   log: IncidentLog,
@@ -86,7 +77,7 @@ spec fn recounted(
   by_choice: Totals,
   mistakes: [Mistake],
 ) -> Explanation? {
-  shifts = try known_shifts(past.register.members, proposal, base, mistakes)
+  shifts = try if_finished.shifts(past.register.members, proposal, base, mistakes)
   fits = closes_every_gap(by_choice, shifts)
   Explanation {
     mistakes,
@@ -377,7 +368,7 @@ pub fn audit(edit evidence: Evidence, proposal: Proposal, count: Count) -> Audit
   claim if result.verdict is :unexplained {
     every mistakes: List<Mistake> {
       if is_candidate(mistakes)
-          and known_shifts(past.register.members, proposal, start, mistakes) is some(shifts)
+          and if_finished.shifts(past.register.members, proposal, start, mistakes) is some(shifts)
           and closes_every_gap(start_totals, shifts) {
         any other in past.proposals { contradicts(past.register, log, other, mistakes) }
       }
@@ -388,7 +379,7 @@ pub fn audit(edit evidence: Evidence, proposal: Proposal, count: Count) -> Audit
   // incidents that aren't set aside, and no others.
   claim every mistakes: List<Mistake> {
     if is_candidate(mistakes)
-        and known_shifts(past.register.members, proposal, start, mistakes) is some(shifts)
+        and if_finished.shifts(past.register.members, proposal, start, mistakes) is some(shifts)
         and closes_every_gap(start_totals, shifts)
         and every other in past.proposals {
           other.announced.is_empty() or agrees_with_mistakes(past.register, log, other, mistakes)

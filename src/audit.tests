@@ -1,4 +1,5 @@
 import ./helpers { park, person }
+import ./history { Member }
 
 // The real count is 2 for yes. Cy voted late, and dee had left.
 fn members() -> List<Member> {

@@ -4,13 +4,9 @@ part of audit
 
 pub data Contradiction { proposal: Text, is_explained_by_incidents: Bool }
 
-// To a proof, this is none if the count with incidents doesn't return.
-fn known_baseline(register: Register, proposal: Proposal, incidents: Set<Incident>) -> Baseline? {
-  recount.baseline(register.members, proposal, counting.count(register, proposal), incidents)
-}
-
+// The real count gives the proposal's announced totals.
 spec fn agrees_as_counted(register: Register, proposal: Proposal) -> Bool {
-  count = counting.known_count(register, proposal) else return false
+  count = if_finished.count(register, proposal) else return false
   not proposal.announced.is_empty()
     and closes_every_gap(totals.add_up(count.outcomes, proposal.announced), [])
 }
@@ -21,7 +17,7 @@ spec fn agrees_with_incidents(
   proposal: Proposal,
   incidents: Set<Incident>,
 ) -> Bool {
-  base = known_baseline(register, proposal, incidents) else return false
+  base = if_finished.baseline(register, proposal, incidents) else return false
   not proposal.announced.is_empty()
     and closes_every_gap(totals.add_up(base.count.outcomes, proposal.announced), [])
 }
@@ -37,8 +33,8 @@ spec fn agrees_with_mistakes(
   own = log.on(proposal)
   are_set_aside =
     agrees_as_counted(register, proposal) and not agrees_with_incidents(register, proposal, own)
-  base =
-    known_baseline(register, proposal, if are_set_aside { Set() } else { own }) else return false
+  base = if_finished.baseline(register, proposal, if are_set_aside { Set() } else { own })
+    else return false
   by_choice = totals.add_up(base.count.outcomes, proposal.announced)
   closes_every_gap(by_choice, recount.shifts(register.members, proposal, base, mistakes))
 }

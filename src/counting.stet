@@ -208,9 +208,6 @@ pub fn count(register: Register, proposal: Proposal) -> Count {
   resolve(Frozen.of(roll), stances, proposal.chain_limit)
 }
 
-// To a proof, this is none if the count doesn't return.
-pub fn known_count(register: Register, proposal: Proposal) -> Count? { count(register, proposal) }
-
 // A count is given no other proposal, so these are the only totals that could sway it.
 pub proof fn announced_totals_change_no_vote(
   register: Register,

@@ -2,8 +2,9 @@
 part votes_file_proofs
 
 import csv
-import ./counting { Count, is_count_of, is_later_export, known_count }
+import ./counting { Count, is_count_of, is_later_export }
 import ./history { Member, MemberId, Proposal, have_unique_names }
+import ./if_finished
 import ./register { Register }
 import ./selection { named }
 
@@ -60,7 +61,7 @@ spec fn rows_for(members: [Member], proposal: Proposal, count: Count, size: Int)
 }
 
 spec fn rows_on(register: Register, proposal: Proposal) -> [Row] {
-  count = known_count(register, proposal) else return []
+  count = if_finished.count(register, proposal) else return []
   rows_for(register.members, proposal, count, count.roll.ids.size)
 }
 
@@ -92,7 +93,7 @@ fn add_row(edit text: Text, row: [Text]) {
 }
 
 pub fn vote_rows(register: Register, proposal: Proposal) -> Text {
-  claim result == text_on(register, proposal) and known_count(register, proposal) is not none
+  claim result == text_on(register, proposal) and if_finished.count(register, proposal) is not none
 
   count = counting.count(register, proposal)
   members = register.members
@@ -138,7 +139,7 @@ pub fn write<E>(register: Register, proposals: [Proposal], add: fn([u8]) fails E
 // All that `write` adds, in one piece, so that claims and tests can speak of the whole file.
 pub fn contents(register: Register, proposals: [Proposal]) -> List<u8> {
   proved require have_unique_names(register.members, proposals)
-  claim every proposal in proposals { known_count(register, proposal) is not none }
+  claim every proposal in proposals { if_finished.count(register, proposal) is not none }
   claim reads_as(result, [header] + all_rows(register, proposals))
 
   // Below the header, no two rows have the same proposal and member.

@@ -123,7 +123,7 @@ proof fn no_vote_is_repeated(register: Register, proposals: [Proposal], size: In
   if size == 0 { return }
   last = proposals[size - 1]
   no_vote_is_repeated(register, proposals, size - 1)
-  if known_count(register, last) is some(count) {
+  if if_finished.count(register, last) is some(count) {
     no_member_is_repeated(register.members, last, count, count.roll.ids.size)
   }
 }
