@@ -1,16 +1,13 @@
-// Reads the old platform's export. A row that can't be understood is refused, and never skipped,
-// since skipping it could change a decision.
+// Turns the old platform's export into a History.
 import csv
 import time { Timestamp }
 import ./history { History, Member, MemberId, Period, Proposal, Scope }
+import ./input { InvalidFile, InvalidRow, each_row, member_id }
 import ./register { Register }
 import ./timeline { Change }
 
 // The text of each file.
 pub data Export { members: Text, proposals: Text, votes: Text, delegations: Text, announced: Text }
-
-pub data InvalidExport { file: Text, detail: Text }
-pub data InvalidRow { message: Text }
 
 type Name = Text where not it.is_empty(), "can't be blank"
 
@@ -73,65 +70,6 @@ fn Export.unended_files(self) -> List<Text> {
   files.filter(((_, text)) => not text.ends_with("\n")).map(((name, _)) => copy name)
 }
 
-// `add` is given each row, and the line on which it starts.
-pub fn each_row<Row: csv.Csv + Owned>(file: Str, text: Str, add: fn(Row, Size) fails InvalidRow) {
-  {
-    var reader = csv.named_reader(text, ',')
-    reader.rename_columns(
-      name => trim_where(name, char => is_space(char) or char is '\n' | '\r' | '\u{c}')
-    )
-
-    // Even a column that may be blank has to be there, or a misspelled one would go unnoticed.
-    for column in csv.column_names<Row>() {
-      if not reader.names.has(column) {
-        fail InvalidExport { file, detail: "the header has no column \"{column}\"" }
-      }
-    }
-
-    while reader.next() {
-      row = decode_trimmed<Row>(reader)
-      add(row, reader.line) catch e {
-        fail InvalidExport { file, detail: "{e.message}, on line {reader.line}" }
-      }
-    }
-  } catch e {
-    match e {
-      InvalidExport(invalid) => fail invalid
-      csv.ParseError(reason) => fail InvalidExport { file, detail: "{reason}" }
-      csv.RecordError(reason) => fail InvalidExport { file, detail: "{reason}" }
-    }
-  }
-}
-
-// These are dropped around a cell. Unicode's line breaks and zero-width characters aren't.
-fn is_space(char: Char) -> Bool {
-  char is ' ' | '\t' | '\u{a0}' | '\u{1680}' | '\u{2000}'..='\u{200a}' | '\u{202f}' | '\u{205f}'
-    | '\u{3000}'
-}
-
-fn trim_where(text: Str, is_dropped: fn(Char) -> Bool) -> Str {
-  var kept = text, rest = text
-  while rest.next_char() is some(char) and is_dropped(char) { kept = rest }
-  rest = kept
-  while rest.next_back() is some(char) and is_dropped(char) { kept = rest }
-  kept
-}
-
-// A reader drops only ASCII spaces, and its cells can't be changed. So a row that has others around
-// a cell is written out without them, and read again.
-fn decode_trimmed<Row: csv.Csv + Owned>(reader: csv.Reader) -> Row {
-  if reader.row.all(cell => cell.is_ascii() or trim_where(cell, is_space) == cell) {
-    return reader.decode<Row>(csv.RecordOptions { trim_cells: true })
-  }
-
-  var text = ""
-  csv.add_exact_row(edit text, reader.names, ',')
-  csv.add_exact_row(edit text, reader.row.map(cell => copy trim_where(cell, is_space)), ',')
-  var again = csv.named_reader(text, ',')
-  if not again.next() { panic("a row that was written can be read") }
-  again.decode<Row>() catch e { fail csv.RecordError { ..e, line: reader.line } }
-}
-
 type Loader {
   now: Moment,
   members: List<Member> = [],
@@ -147,10 +85,6 @@ type Loader {
     @proposal_names.has(proposal.name) and @closed_positions.get(proposal.name) == position
   }
   claim every proposal in @proposals { proposal.closed_at <= @now }
-
-pub fn member_id(member_ids: Map<Text, MemberId>, name: Str) -> MemberId {
-  member_ids.get(name) else fail InvalidRow { message: "\"{name}\" isn't in members.csv" }
-}
 
 fn Loader.check_proposal(self, name: Str) {
   if not @proposal_names.has(name) {
@@ -181,7 +115,7 @@ fn Loader.check_periods(self) {
   for id, member in @members {
     (inner, outer) = history.find_nesting(member.periods) else continue
     (inner_line, outer_line) = (@period_lines[(id, inner)], @period_lines[(id, outer)])
-    fail InvalidExport {
+    fail InvalidFile {
       file: "members.csv",
       detail: "\"{member.name}\" has a period on line {inner_line} inside the one on line {outer_line}",
     }

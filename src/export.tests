@@ -47,7 +47,7 @@ test "a proposal that closes later is still open, and can't have totals yet" {
   unannounced = Export { ..valid(), announced: "proposal,choice,votes\n" }
   expect parse(unannounced, closing).still_open == ["fees"]
   expect parse(unannounced, closing - 1us).still_open == ["park", "fees"]
-  expect parse(valid(), closing - 1us) fails InvalidExport {
+  expect parse(valid(), closing - 1us) fails InvalidFile {
     file: "announced.csv",
     detail: `"park" has totals, but hasn't closed, on line 2`,
   }

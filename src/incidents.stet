@@ -1,8 +1,8 @@
 // What the user knows went wrong on the old platform. It's kept apart from the History, so that the
 // code that writes the archive's votes never sees it.
 import csv
-import ./export { InvalidRow }
 import ./history { History, MemberId, Proposal, Scope }
+import ./input { InvalidRow, each_row, member_id }
 
 const max_seconds = 31_536_000
 
@@ -55,7 +55,7 @@ pub fn parse(file: Str, text: Str, past: History) -> IncidentLog {
   closed = past.closed_names()
 
   var log = IncidentLog {}, position: Size = 0
-  export.each_row<IncidentRow>(file, text, (row, _) => {
+  each_row<IncidentRow>(file, text, (row, _) => {
     if row.proposal is some(name) and not closed.has(name) {
       fail InvalidRow { message: past.why_not_closed(name) }
     }
@@ -86,8 +86,8 @@ fn IncidentRow.read_incident(self, member_ids: Map<Text, MemberId>) -> Incident 
   detail = @detail else ""
   match @incident else "" {
     "closed_late" => :closed_late(read_seconds(detail))
-    "lost_vote" => :lost_vote(export.member_id(member_ids, detail))
-    "lost_delegations" => :lost_delegations(export.member_id(member_ids, detail))
+    "lost_vote" => :lost_vote(member_id(member_ids, detail))
+    "lost_delegations" => :lost_delegations(member_id(member_ids, detail))
     "ignored_scope" => :ignored_scope(read_scope(detail))
     other => fail InvalidRow {
       message: "\"{other}\" isn't closed_late, lost_vote, lost_delegations or ignored_scope",

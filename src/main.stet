@@ -6,9 +6,10 @@ import file_trees
 import io
 import system
 import ./audit
-import ./export { Export, InvalidExport }
+import ./export { Export }
 import ./history { History, Proposal }
 import ./incidents { IncidentLog }
+import ./input { InvalidFile }
 import ./records
 import ./report { Findings, Summary }
 import ./selection { InvalidName }
@@ -113,7 +114,7 @@ fn main() -> u8 {
   } catch e {
     return match e {
       io.Error(reason) => stop(exit_bad_input, "{reason}")
-      InvalidExport(invalid) => stop(exit_bad_input, "{invalid.file}: {invalid.detail}")
+      InvalidFile(invalid) => stop(exit_bad_input, "{invalid.file}: {invalid.detail}")
       InvalidName(invalid) => stop(exit_bad_input, "--only: {invalid.message}")
     }
   }
