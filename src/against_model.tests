@@ -58,14 +58,14 @@ test "newcomers change no vote, wherever they and the others are listed" (seed: 
   var later = world.export(), rng = random.new(seed)
   for (name, day) in [("fay", Motion.park.closing_day), ("gus", 5)] {
     at = stamp(day)
-    later.members.add("{name},{at},\n")
-    later.votes.add("{at},{name},park,no\n")
-    later.delegations.add("{at},{name},everything,,ann\n{at},bo,proposal,park,{name}\n")
+    later[:members].add("{name},{at},\n")
+    later[:votes].add("{at},{name},park,no\n")
+    later[:delegations].add("{at},{name},everything,,ann\n{at},bo,proposal,park,{name}\n")
   }
 
-  var rows = later.members.lines().map(line => "{line}\n")
+  var rows = later[:members].lines().map(line => "{line}\n")
   rng.shuffle(edit rows[1..])
-  later.members = rows.join("")
+  later[:members] = rows.join("")
   expect votes_on_the_park(later).lines().sorted()
     == votes_on_the_park(export_at_closing(world)).lines().sorted()
 }

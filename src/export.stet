@@ -6,8 +6,25 @@ import ./input { InvalidFile, InvalidRow, each_row, member_id }
 import ./register { Register }
 import ./timeline { Change }
 
-// The text of each file.
-pub data Export { members: Text, proposals: Text, votes: Text, delegations: Text, announced: Text }
+// The export's files, in the order in which they're read.
+pub type File = members | proposals | votes | delegations | announced
+
+pub fn File.file_name(self) -> Text { "{@name}.csv" }
+
+// These are spelled out, since a path that's built from `file_name` counts as data, and then some
+// links within the folder can't be followed.
+pub fn File.path_in(self, folder: Path) -> Path {
+  match self {
+    :members => "{folder}/members.csv"
+    :proposals => "{folder}/proposals.csv"
+    :votes => "{folder}/votes.csv"
+    :delegations => "{folder}/delegations.csv"
+    :announced => "{folder}/announced.csv"
+  }
+}
+
+// The text of every file.
+pub type Export = Map<File, Text>
 
 type Name = Text where not it.is_empty(), "can't be blank"
 
@@ -41,33 +58,30 @@ pub fn parse(export: Export, now: Moment) -> History {
   claim if succeeds { result.proposals.all(proposal => proposal.closed_at <= now) }
 
   var loader = Loader { now }
-  each_row<MemberRow>("members.csv", export.members, (row, line) => loader.add_member(row, line))
+  read_rows<MemberRow>(export, :members, (row, line) => loader.add_member(row, line))
   loader.check_periods()
-  each_row<ProposalRow>("proposals.csv", export.proposals, (row, _) => loader.add_proposal(row))
-  each_row<VoteRow>("votes.csv", export.votes, (row, _) => loader.add_vote(row))
-  each_row<DelegationRow>(
-    "delegations.csv",
-    export.delegations,
-    (row, _) => loader.add_delegation(row),
-  )
-  each_row<AnnouncedRow>("announced.csv", export.announced, (row, _) => loader.add_announced(row))
+  read_rows<ProposalRow>(export, :proposals, (row, _) => loader.add_proposal(row))
+  read_rows<VoteRow>(export, :votes, (row, _) => loader.add_vote(row))
+  read_rows<DelegationRow>(export, :delegations, (row, _) => loader.add_delegation(row))
+  read_rows<AnnouncedRow>(export, :announced, (row, _) => loader.add_announced(row))
   History {
     register: Register(take loader.members),
     proposals: take loader.proposals,
     still_open: take loader.still_open,
-    unended_files: export.unended_files(),
+    unended_files: unended_files(export),
   }
 }
 
-fn Export.unended_files(self) -> List<Text> {
-  files: List<(Str, Str)> = [
-    ("members.csv", @members),
-    ("proposals.csv", @proposals),
-    ("votes.csv", @votes),
-    ("delegations.csv", @delegations),
-    ("announced.csv", @announced),
-  ]
-  files.filter(((_, text)) => not text.ends_with("\n")).map(((name, _)) => copy name)
+fn read_rows<Row: csv.Csv + Owned>(
+  export: Export,
+  file: File,
+  add: fn(Row, Size) fails InvalidRow,
+) {
+  each_row<Row>(file.file_name(), export[file], add)
+}
+
+fn unended_files(export: Export) -> List<Text> {
+  File.all.filter(file => not export[file].ends_with("\n")).map(file => file.file_name())
 }
 
 type Loader {
@@ -116,7 +130,7 @@ fn Loader.check_periods(self) {
     (inner, outer) = history.find_nesting(member.periods) else continue
     (inner_line, outer_line) = (@period_lines[(id, inner)], @period_lines[(id, outer)])
     fail InvalidFile {
-      file: "members.csv",
+      file: File.members.file_name(),
       detail: "\"{member.name}\" has a period on line {inner_line} inside the one on line {outer_line}",
     }
   }

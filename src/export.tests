@@ -2,18 +2,20 @@ import ./helpers { spaces, today }
 import ./history { Delegation }
 
 fn valid() -> Export {
-  Export {
-    members: "member,joined_at,left_at\nann,2024-01-01T00:00:00Z,\nbo,2024-01-01T00:00:00Z,\n",
-    proposals: """
-      proposal,topic,closed_at,chain_limit,announced_at
-      park,green,2024-03-01T12:00:00Z,2,
-      fees,,,,
+  members = "member,joined_at,left_at\nann,2024-01-01T00:00:00Z,\nbo,2024-01-01T00:00:00Z,\n"
+  proposals = """
+    proposal,topic,closed_at,chain_limit,announced_at
+    park,green,2024-03-01T12:00:00Z,2,
+    fees,,,,
 
-      """,
-    votes: "at,member,proposal,choice\n",
-    delegations: "at,member,scope,target,delegate\n",
-    announced: "proposal,choice,votes\npark,yes,2\n",
-  }
+    """
+  Map.of_pairs([
+    (File.members, members),
+    (File.proposals, proposals),
+    (File.votes, "at,member,proposal,choice\n"),
+    (File.delegations, "at,member,scope,target,delegate\n"),
+    (File.announced, "proposal,choice,votes\npark,yes,2\n"),
+  ])
 }
 
 fn refusal(export: Export) -> Text {
@@ -21,15 +23,17 @@ fn refusal(export: Export) -> Text {
   "accepted"
 }
 
-fn with_member(row: Str) -> Export { Export { ..valid(), members: valid().members + row } }
-fn with_proposal(row: Str) -> Export { Export { ..valid(), proposals: valid().proposals + row } }
-fn with_vote(row: Str) -> Export { Export { ..valid(), votes: valid().votes + row } }
-
-fn with_delegation(row: Str) -> Export {
-  Export { ..valid(), delegations: valid().delegations + row }
+fn with_file(file: File, text: Str) -> Export {
+  var export = valid()
+  export[file] = text
+  export
 }
 
-fn with_total(row: Str) -> Export { Export { ..valid(), announced: valid().announced + row } }
+fn with_member(row: Str) -> Export { with_file(:members, valid()[:members] + row) }
+fn with_proposal(row: Str) -> Export { with_file(:proposals, valid()[:proposals] + row) }
+fn with_vote(row: Str) -> Export { with_file(:votes, valid()[:votes] + row) }
+fn with_delegation(row: Str) -> Export { with_file(:delegations, valid()[:delegations] + row) }
+fn with_total(row: Str) -> Export { with_file(:announced, valid()[:announced] + row) }
 
 fn ann_on_park(export: Export) -> history.Stance {
   parsed = parse(export, today())
@@ -44,7 +48,7 @@ test "a proposal with no closing time is still open" {
 
 test "a proposal that closes later is still open, and can't have totals yet" {
   closing = Timestamp.parse("2024-03-01T12:00:00Z").moment()
-  unannounced = Export { ..valid(), announced: "proposal,choice,votes\n" }
+  unannounced = with_file(:announced, "proposal,choice,votes\n")
   expect parse(unannounced, closing).still_open == ["fees"]
   expect parse(unannounced, closing - 1us).still_open == ["park", "fees"]
   expect parse(valid(), closing - 1us) fails InvalidFile {
@@ -122,7 +126,7 @@ test "each scope is read, and a blank delegate revokes" {
 test "a spreadsheet's file is read, with its columns in any order" {
   votes =
     "\u{feff}choice, member ,note,proposal,at\r\n\"yes, but\", ann ,x,park,2024-02-01T00:00:00Z\r\n"
-  expect ann_on_park(Export { ..valid(), votes }) == :voted("yes, but")
+  expect ann_on_park(with_file(:votes, votes)) == :voted("yes, but")
 }
 
 test "a choice of only spaces withdraws the vote" {
@@ -150,13 +154,13 @@ test "a bad row or header is refused in the same words, whatever spaces it has" 
     expect answer.ends_with("on line 5")
   }
 
-  expect refusal(Export { ..valid(), votes: "at,member,proposal,choice,choice{space}\n" })
+  expect refusal(with_file(:votes, "at,member,proposal,choice,choice{space}\n"))
     == "votes.csv: two columns have the same name, on line 1"
 }
 
 test "a column's name loses the line breaks among the spaces around it" {
   votes = "at,member,proposal,\"\u{a0}\n choice\u{a0}\r\n\"\n2024-02-01T00:00:00Z,ann,park,yes\n"
-  expect ann_on_park(Export { ..valid(), votes }) == :voted("yes")
+  expect ann_on_park(with_file(:votes, votes)) == :voted("yes")
 }
 
 test "a name that the export doesn't list is refused" {
@@ -185,14 +189,14 @@ test "a row that contradicts itself or another is refused" {
 }
 
 test "a missing column is refused, even with no rows" {
-  expect refusal(Export { ..valid(), votes: "at,member,proposal\n" })
+  expect refusal(with_file(:votes, "at,member,proposal\n"))
     == `votes.csv: the header has no column "choice"`
-  expect refusal(Export { ..valid(), votes: "" }) == `votes.csv: the header has no column "at"`
+  expect refusal(with_file(:votes, "")) == `votes.csv: the header has no column "at"`
 }
 
 test "a repeated column is refused, even one that isn't read" {
   extra = each("choice", " choice", "note,note")
-  expect refusal(Export { ..valid(), votes: "at,member,proposal,choice,{extra}\n" })
+  expect refusal(with_file(:votes, "at,member,proposal,choice,{extra}\n"))
     == "votes.csv: two columns have the same name, on line 1"
 }
 

@@ -43,14 +43,8 @@ const exit_bad_input: u8 = 2
 const exit_not_saved: u8 = 3
 
 fn load(folder: Path) -> History {
-  texts = Export {
-    members: io.read_text("{folder}/members.csv"),
-    proposals: io.read_text("{folder}/proposals.csv"),
-    votes: io.read_text("{folder}/votes.csv"),
-    delegations: io.read_text("{folder}/delegations.csv"),
-    announced: io.read_text("{folder}/announced.csv"),
-  }
-
+  var texts = Export()
+  for file in export.File.all { texts[file] = io.read_text(file.path_in(folder)) }
   export.parse(texts, Clock.now())
 }
 

@@ -1,12 +1,8 @@
 // Runs the real main on a simulated machine, and reads what it wrote. The tests that use these
 // helpers are in runs/, with a file for each subject.
 import server/scenarios { CommandResult, read_file, run_command, write_file }
-import ./export { Export }
+import ./export { Export, File }
 import ./runs/small_exports { csv_text }
-
-pub const export_files = [
-  "members.csv", "proposals.csv", "votes.csv", "delegations.csv", "announced.csv",
-]
 
 // Every test starts here, on a machine that has the export in old/.
 pub fn with_export(files: Export, scene: fn()) {
@@ -17,11 +13,7 @@ pub fn with_export(files: Export, scene: fn()) {
 }
 
 pub fn write_export(files: Export) {
-  write_file("old/members.csv", files.members)
-  write_file("old/proposals.csv", files.proposals)
-  write_file("old/votes.csv", files.votes)
-  write_file("old/delegations.csv", files.delegations)
-  write_file("old/announced.csv", files.announced)
+  for file, text in files { write_file("old/{file.file_name()}", text) }
 }
 
 pub fn write_incidents(rows: [Text]) {
@@ -30,20 +22,9 @@ pub fn write_incidents(rows: [Text]) {
 
 pub const example_files = embed "../example/"
 
-fn example_text(file: Str) -> Text {
-  (_, contents) =
-    example_files.first_where(((name, _)) => name == file) else panic("example/ has no {file}")
-  contents.utf8_lossy()
-}
-
 pub fn example() -> Export {
-  Export {
-    members: example_text("members.csv"),
-    proposals: example_text("proposals.csv"),
-    votes: example_text("votes.csv"),
-    delegations: example_text("delegations.csv"),
-    announced: example_text("announced.csv"),
-  }
+  by_name = Map.of(example_files, ((name, contents)) => (copy name, contents.utf8_lossy()))
+  Map.of(File.all, file => (file, by_name[file.file_name()]))
 }
 
 pub fn contents_of(path: Str) -> Text { read_file(path) else panic("{path} is missing") }

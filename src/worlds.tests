@@ -1,6 +1,6 @@
 // Small, busy platforms for tests to generate, and the exports that they would make.
 import random
-import ./export { Export }
+import ./export { Export, File }
 
 // With few people, days and targets, the rows often meet and tie.
 pub type Person = ann | bo | cy | dee | eli
@@ -99,7 +99,13 @@ pub fn World.export(self) -> Export {
     for answer, total in totals { announced.add("{motion.name},{answer.name},{total}\n") }
   }
 
-  Export { members: @members_file(), proposals, votes, delegations, announced }
+  Map.of_pairs([
+    (File.members, @members_file()),
+    (File.proposals, proposals),
+    (File.votes, votes),
+    (File.delegations, delegations),
+    (File.announced, announced),
+  ])
 }
 
 // The export as it would have been made at the start of this day, before anything was announced.

@@ -1,8 +1,13 @@
 // A file with no final line break may have been cut short.
 import server/scenarios { CommandResult, run_command, write_file }
-import ../main { contents_of, expect_same_csv_files, export_files, with_export }
+import ../main { contents_of, expect_same_csv_files, with_export }
 import ../worlds { busy_world }
 import ./small_exports { SmallExport, park_and_fees, yes_and_no }
+
+// In the order that README.md gives.
+const export_files = [
+  "members.csv", "proposals.csv", "votes.csv", "delegations.csv", "announced.csv",
+]
 
 fn cut_warning(file: Str) -> Text {
   "May be cut short, since it has no final line break: {file}\n"

@@ -59,7 +59,7 @@ test "members who never take part change nothing but the numbers who were eligib
 ) with scenarios {
   notes = some_notes(seed)
   world = announced_with(busy_world(seed), mistakes.first_items(2), notes: notes)
-  var rows = world.export().members.lines().map(line => "{line}\n"), rng = random.new(seed)
+  var rows = world.export()[:members].lines().map(line => "{line}\n"), rng = random.new(seed)
   for number, (joined, days) in idle {
     left_at = days.map(some_days => stamp(joined + some_days)) else ""
     rows.insert(1 + rng.below(rows.size), "idle{number},{stamp(joined)},{left_at}\n")

@@ -1,5 +1,5 @@
 // Exports that are small enough to spell out, and the summaries that several tests expect of them.
-import ../export { Export }
+import ../export { Export, File }
 
 // Each field has a file's rows, without its header.
 pub data SmallExport {
@@ -18,13 +18,13 @@ pub fn csv_text(header: Str, rows: [Text]) -> Text {
 }
 
 pub fn SmallExport.export(self) -> Export {
-  Export {
-    members: csv_text("member,joined_at,left_at", @members),
-    proposals: csv_text("proposal,topic,closed_at,chain_limit,announced_at", @proposals),
-    votes: csv_text("at,member,proposal,choice", @votes),
-    delegations: csv_text("at,member,scope,target,delegate", @delegations),
-    announced: "proposal,choice,votes\n{@announced}",
-  }
+  Map.of_pairs([
+    (File.members, csv_text("member,joined_at,left_at", @members)),
+    (File.proposals, csv_text("proposal,topic,closed_at,chain_limit,announced_at", @proposals)),
+    (File.votes, csv_text("at,member,proposal,choice", @votes)),
+    (File.delegations, csv_text("at,member,scope,target,delegate", @delegations)),
+    (File.announced, "proposal,choice,votes\n{@announced}"),
+  ])
 }
 
 pub fn founders(names: [Text]) -> List<Text> { names.map(name => "{name},2024-01-01T00:00:00Z,") }

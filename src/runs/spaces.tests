@@ -1,8 +1,9 @@
 // Spaces around a cell or a column's name are dropped.
 import random
 import server/scenarios { CommandResult, run_command, write_file }
+import ../export { File }
 import ../helpers { spaces }
-import ../main { contents_of, expect_refusal, expect_same_archive, export_files, with_export }
+import ../main { contents_of, expect_refusal, expect_same_archive, with_export }
 import ../worlds { busy_world, incidents_file, some_notes }
 import ./small_exports {
   SmallExport, both_agree, by_incidents, csv_text, park_and_fees, yes_and_no,
@@ -71,7 +72,7 @@ test "spaces around any cells or column names never change the archive" (seed: u
   with_export(busy_world(seed).export(), () => {
     write_file("known.csv", incidents_file(some_notes(seed)))
     plain = run_command("old plain --incidents known.csv")
-    for path in export_files.map(file => "old/{file}") + ["known.csv"] {
+    for path in File.all.map(file => "old/{file.file_name()}") + ["known.csv"] {
       write_file(path, padded(contents_of(path), edit rng))
     }
 
