@@ -3,41 +3,38 @@
 # proposal. Any step that visited every member for each proposal would take minutes here, whether
 # it's a count, a recount, the search for a contradiction or the number who were eligible.
 set -eu
+. "$(dirname "$0")/helpers.sh"
 
 proposals=30000
-mkdir old
+new_export
+new_incidents
 awk -v proposals=$proposals 'BEGIN {
   at = "2024-01-01T00:00:00Z"
-  print "member,joined_at,left_at" > "old/members.csv"
-  print "at,member,scope,target,delegate" > "old/delegations.csv"
-  print "proposal,topic,closed_at,chain_limit,announced_at" > "old/proposals.csv"
-  print "at,member,proposal,choice" > "old/votes.csv"
-  print "proposal,choice,votes" > "old/announced.csv"
-  print "proposal,incident,detail\n,closed_late,300" > "known.csv"
+  print ",closed_late,300" >> "known.csv"
   split("voter topical specific late outsider elsewhere idle former future returned", kinds, " ")
   for (p = 0; p < proposals; p++) {
     for (k = 1; k <= 10; k++) {
       joined = kinds[k] == "future" ? "2025-01-01T00:00:00Z" : at
       has_left = kinds[k] == "outsider" || kinds[k] == "former" || kinds[k] == "returned"
-      print kinds[k] p "," joined "," (has_left ? "2024-01-05T00:00:00Z" : "") > "old/members.csv"
+      print kinds[k] p "," joined "," (has_left ? "2024-01-05T00:00:00Z" : "") >> "old/members.csv"
     }
 
-    print "returned" p ",2024-01-09T00:00:00Z," > "old/members.csv"
+    print "returned" p ",2024-01-09T00:00:00Z," >> "old/members.csv"
 
     # No two close at the same time.
     closing = sprintf("2024-03-01T%02d:%02d:%02dZ", int(p / 3600), int(p / 60) % 60, p % 60)
-    print "p" p ",t" p "," closing ",," > "old/proposals.csv"
-    print at ",voter" p ",p" p ",yes" > "old/votes.csv"
-    print at ",topical" p ",topic,t" p ",voter" p > "old/delegations.csv"
-    print at ",specific" p ",proposal,p" p ",topical" p > "old/delegations.csv"
-    print at ",elsewhere" p ",topic,other,voter" p > "old/delegations.csv"
+    print "p" p ",t" p "," closing ",," >> "old/proposals.csv"
+    print at ",voter" p ",p" p ",yes" >> "old/votes.csv"
+    print at ",topical" p ",topic,t" p ",voter" p >> "old/delegations.csv"
+    print at ",specific" p ",proposal,p" p ",topical" p >> "old/delegations.csv"
+    print at ",elsewhere" p ",topic,other,voter" p >> "old/delegations.csv"
 
     # In turn, one agrees, has a lost delegation, took in a late vote, or let an outsider vote.
     turn = p % 4
-    print "p" p ",yes," (turn == 0 ? 3 : turn == 1 ? 2 : 4) > "old/announced.csv"
-    if (turn == 1) print "p" p ",lost_delegations,specific" p > "known.csv"
-    if (turn == 2) print "2024-04-01T00:00:00Z,late" p ",p" p ",yes" > "old/votes.csv"
-    if (turn == 3) print at ",outsider" p ",p" p ",yes" > "old/votes.csv"
+    print "p" p ",yes," (turn == 0 ? 3 : turn == 1 ? 2 : 4) >> "old/announced.csv"
+    if (turn == 1) print "p" p ",lost_delegations,specific" p >> "known.csv"
+    if (turn == 2) print "2024-04-01T00:00:00Z,late" p ",p" p ",yes" >> "old/votes.csv"
+    if (turn == 3) print at ",outsider" p ",p" p ",yes" >> "old/votes.csv"
   }
 }'
 

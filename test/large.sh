@@ -2,35 +2,31 @@
 # Runs the built program on a chain and a circle of 100,000 members each. A search that followed
 # every chain from its start would take hours here.
 set -eu
+. "$(dirname "$0")/helpers.sh"
 
 size=100000
-mkdir old
+new_export
 awk -v size=$size 'BEGIN {
   at = "2024-01-01T00:00:00Z"
-  print "member,joined_at,left_at" > "old/members.csv"
-  print "at,member,scope,target,delegate" > "old/delegations.csv"
   for (i = 1; i <= size; i++) {
-    print "chain" i "," at ",\nring" i "," at "," > "old/members.csv"
-    if (i < size) print at ",chain" i ",everything,,chain" (i + 1) > "old/delegations.csv"
-    print at ",ring" i ",everything,,ring" (i % size + 1) > "old/delegations.csv"
+    print "chain" i "," at ",\nring" i "," at "," >> "old/members.csv"
+    if (i < size) print at ",chain" i ",everything,,chain" (i + 1) >> "old/delegations.csv"
+    print at ",ring" i ",everything,,ring" (i % size + 1) >> "old/delegations.csv"
   }
 }'
 
-cat > old/proposals.csv <<END
-proposal,topic,closed_at,chain_limit,announced_at
+cat >> old/proposals.csv <<END
 free,,2024-03-01T00:00:00Z,,
 limited,,2024-03-01T00:00:00Z,10,
 END
 
-cat > old/votes.csv <<END
-at,member,proposal,choice
+cat >> old/votes.csv <<END
 2024-02-01T00:00:00Z,chain$size,free,yes
 2024-02-01T00:00:00Z,chain$size,limited,no
 END
 
 # No recount gives the first total, so every one is tried. The second ignored the limit.
-cat > old/announced.csv <<END
-proposal,choice,votes
+cat >> old/announced.csv <<END
 free,yes,$((size + 1))
 limited,no,$size
 END
@@ -41,9 +37,7 @@ free,yes,1,$((size - 1)),$size,$((size + 1)),1
 limited,no,1,10,11,$size,$((size - 11))
 END
 
-code=0
-"$PROGRAM" old new > summary || code=$?
-test $code = 1
+expect_exit 1 "$PROGRAM" old new > summary
 diff expected new/totals.csv
 test "$(wc -l < new/votes.csv)" -eq $((1 + size + 11))
 test "$(grep -c ',circle,' new/uncounted.csv)" -eq $((2 * size))
@@ -52,43 +46,33 @@ grep -q "gives the announced totals if the chain limit wasn't applied" new/repor
 grep -q 'UNEXPLAINED: 1' summary
 
 # Every recount is tried again on top of an incident for each member of the circle.
+new_incidents
 awk -v size=$size 'BEGIN {
-  print "proposal,incident,detail"
   for (i = 1; i <= size; i++) print ",lost_delegations,ring" i
-}' > known.csv
+}' >> known.csv
 
-code=0
-"$PROGRAM" old known --incidents known.csv > known_summary || code=$?
-test $code = 1
+expect_exit 1 "$PROGRAM" old known --incidents known.csv > known_summary
 diff summary known_summary
 test "$(grep -c '^  Incident: ' known/report.txt)" -eq $((2 * size))
-for file in votes uncounted totals; do cmp new/$file.csv known/$file.csv; done
+expect_same_csv_files new known
 
 # A second run leaves the archive alone.
-code=0
-"$PROGRAM" old new 2> error || code=$?
-test $code = 3
+expect_exit 3 "$PROGRAM" old new 2> error
 grep -q 'already exists' error
 diff expected new/totals.csv
 
 # A rename could take the place of an empty folder, so that's tried on a real disk too.
 mkdir empty
-code=0
-"$PROGRAM" old empty 2> error || code=$?
-test $code = 3
+expect_exit 3 "$PROGRAM" old empty 2> error
 test -z "$(ls -A empty)"
 
 # A summary that can't be printed doesn't cost the archive, or hide an unexplained difference.
-code=0
-"$PROGRAM" old unprinted >&- 2> error || code=$?
-test $code = 1
+expect_exit 1 "$PROGRAM" old unprinted >&- 2> error
 diff -r new unprinted
 
 # Nor is it taken for success.
 echo proposal,choice,votes > old/announced.csv
-code=0
-"$PROGRAM" old unannounced >&- 2> error || code=$?
-test $code = 101
+expect_exit 101 "$PROGRAM" old unannounced >&- 2> error
 cmp new/votes.csv unannounced/votes.csv
 
 # One member has 200,000 periods, latest first, each of which overlaps the next in part. Comparing
@@ -102,8 +86,6 @@ timeout 30 "$PROGRAM" old renewed > summary
 cmp new/votes.csv renewed/votes.csv
 
 echo often,2020-01-01T00:00:00.200001Z,2020-01-01T00:00:00.200002Z >> old/members.csv
-code=0
-timeout 30 "$PROGRAM" old stale 2> error || code=$?
-test $code = 2
+expect_exit 2 timeout 30 "$PROGRAM" old stale 2> error
 grep -qF "line $((2 * size + 200002)) inside the one on line $((2 * size + 2))" error
 test ! -e stale
