@@ -7,6 +7,10 @@ new_export() {
   echo proposal,topic,closed_at,chain_limit,announced_at > old/proposals.csv
   echo at,member,proposal,choice > old/votes.csv
   echo at,member,scope,target,delegate > old/delegations.csv
+  announce_nothing
+}
+
+announce_nothing() {
   echo proposal,choice,votes > old/announced.csv
 }
 
@@ -30,4 +34,34 @@ expect_exit() {
 # Takes the folders of two archives.
 expect_same_csv_files() {
   for file in votes uncounted totals; do cmp "$1/$file.csv" "$2/$file.csv"; done
+}
+
+# Takes a size, and makes an export with a chain and a circle of that many members each. One of its
+# two proposals is unexplained.
+chain_and_circle_export() {
+  new_export
+  awk -v size=$1 'BEGIN {
+    at = "2024-01-01T00:00:00Z"
+    for (i = 1; i <= size; i++) {
+      print "chain" i "," at ",\nring" i "," at "," >> "old/members.csv"
+      if (i < size) print at ",chain" i ",everything,,chain" (i + 1) >> "old/delegations.csv"
+      print at ",ring" i ",everything,,ring" (i % size + 1) >> "old/delegations.csv"
+    }
+  }'
+
+  cat >> old/proposals.csv <<END
+free,,2024-03-01T00:00:00Z,,
+limited,,2024-03-01T00:00:00Z,10,
+END
+
+  cat >> old/votes.csv <<END
+2024-02-01T00:00:00Z,chain$1,free,yes
+2024-02-01T00:00:00Z,chain$1,limited,no
+END
+
+  # No recount gives the first total, so every one is tried. The second ignored the limit.
+  cat >> old/announced.csv <<END
+free,yes,$(($1 + 1))
+limited,no,$1
+END
 }
