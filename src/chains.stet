@@ -99,8 +99,10 @@ pub fn follow(next: [Node?]) -> List<End> {
   var ends = List.filled(next.size, End.circles), is_seen = List.filled(next.size, false)
   var path = List<Node>()  // The walks share it, so that each needn't allocate.
   for start in 0..next.size {
-    // Between walks, no node is waiting, and each that has been seen has the right end.
+    // Between walks, no node is waiting.
     invariant path.is_empty()
+
+    // So each that has been seen has the right end.
     invariant every n in 0..next.size {
       if is_seen[n] {
         agrees(next, ends, n) and if next[n] is some(s) { is_seen[s] }
