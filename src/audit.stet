@@ -249,6 +249,13 @@ fn best_explanations(
     }
 
     shifts = recount.shifts(evidence.past.register.members, proposal, base, mistakes)
+
+    // Most mistakes change no vote, and so account for nothing.
+    if shifts.is_empty() {
+      proof no_shifts_have_no_merit(by_choice, shifts)
+      continue
+    }
+
     contradicted_by = if gives_announced_totals(by_choice, shifts) {
       evidence.first_contradiction(mistakes)
     } else {

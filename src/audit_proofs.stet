@@ -19,6 +19,11 @@ proof fn a_fit_has_the_most_merit(by_choice: Totals, shifts: [Shift]) {
   }
 }
 
+proof fn no_shifts_have_no_merit(by_choice: Totals, shifts: [Shift]) {
+  require shifts.is_empty()
+  claim merit(by_choice, shifts) == 0
+}
+
 proof fn only_a_fit_beats_a_fit(by_choice: Totals, shown: [Explanation], rival: Explanation) {
   require not closes_every_gap(by_choice, []), closes_every_gap(by_choice, rival.shifts)
   require are_equally_good(by_choice, shown), is_shown_or_beaten(by_choice, shown, rival)
