@@ -1,16 +1,38 @@
 # direct-votes
 
-Moves a civic platform's decisions into an archive that has no delegation. For each proposal, it
-works out who spoke for whom at closing, writes one plain vote for each member who had one, and
-explains the differences from the totals that were announced.
+This command is for a group that's moving from a voting platform where members could delegate their
+vote to one that stores only a plain vote for each member. It reads the old platform's export, and
+works out who spoke for whom on each proposal when it closed. It then writes an archive of direct votes,
+and explains the differences from the totals that were announced at the time.
+
+A member's own vote always counts. Without one, their most specific delegation is followed from person
+to person until it reaches someone who voted. NOTES.md has the exact rules.
+
+## Running it
+Build the program, and give it the export's folder and a new folder for the archive. This runs it on the
+small export in example/:
 
     stet build
     tmp/main example tmp/archive
-    cat tmp/archive/report.txt
 
-The first argument is the export's folder. The second is a new folder, which appears whole or not at
-all. If you know what went wrong on the old platform, add `--incidents FILE`, and to archive a few
-proposals at a time, `--only NAME`. Both are described below. NOTES.md has the counting rules.
+The second command prints a summary:
+
+    Proposals archived: 3
+      agrees with the announced totals: 1
+      differs from the announced totals, explained: 2
+    Left out, since it hasn't closed: library
+
+The votes for the new platform are now in tmp/archive/votes.csv, which begins:
+
+    proposal,member,choice,kind,cast_by,steps,delegate,scope
+    park,ann,yes,personal,ann,0,,
+    park,bo,yes,delegated,ann,1,ann,everything
+    park,cy,yes,delegated,ann,2,bo,everything
+
+Read tmp/archive/report.txt to see why two proposals differ. The archive appears whole or not at all, and
+never replaces anything, so give each run a new name. If you know what went wrong on the old platform,
+add `--incidents FILE`, and to archive a few proposals at a time, add `--only NAME`. Both are described
+below.
 
 | Exit code | Meaning |
 |-|-|
@@ -23,14 +45,18 @@ If the summary can't be printed, 101 takes the place of 0, and a closed pipe giv
 whole by then, and report.txt ends with the summary. A run that's interrupted can leave a hidden folder,
 .partial-tree-of-NAME, beside the archive, which the next run to that name removes.
 
-## The export
-It's five UTF-8 CSV files, as in example/. Every column below has to be in the header, in any order,
-and others are ignored, but no two may have one name. A cell marked ? may be blank. Make the export
-after the proposals have closed. Nothing in it says when it was made, so an earlier one's votes are taken
-as final. Times need an offset, as in `2024-03-01T18:00:00Z` or `2024-03-01T19:00:00+01:00`.
+With 10,000 members and 200 proposals of 3,000 personal votes, each of which needed every recount, a run
+took about 20 s and 150 MB. Asking for just one of them took under a second. The time that a proposal
+takes depends only on the members who have a vote on it or a delegation that covers it.
 
-Spaces around a cell or a column's name are dropped, and those within its text stay. That's plain spaces,
-tabs, U+00A0, U+1680, U+2000 to U+200A, U+202F, U+205F and U+3000.
+## The export
+The export is five UTF-8 CSV files, as in example/. Every column below has to be in the header, in any
+order, and others are ignored, but no two may have one name. A cell marked ? may be blank. Times need
+an offset, as in `2024-03-01T18:00:00Z` or `2024-03-01T19:00:00+01:00`.
+
+Spaces around a cell or a column's name are dropped, and those within its text stay. That goes for plain
+spaces, tabs, U+00A0, U+1680, U+2000 to U+200A, U+202F, U+205F and U+3000. A column's name also loses any
+line breaks and form feeds around it.
 
 | File | Columns | A row is |
 |-|-|-|
@@ -39,6 +65,12 @@ tabs, U+00A0, U+1680, U+2000 to U+200A, U+202F, U+205F and U+3000.
 | votes.csv | at, member, proposal, choice? | a vote that was cast or changed. A blank choice withdraws it. |
 | delegations.csv | at, member, scope, target?, delegate? | a delegation that was made or changed. A blank delegate revokes it. `scope` is `everything`, `topic` or `proposal`, and `target` names the topic or the proposal. |
 | announced.csv | proposal, choice, votes | a total that was announced at the time. |
+
+**Make the export after the proposals have closed.** Nothing in it says when it was made, so an earlier
+one's votes are taken as final.
+
+**If a proposal's topic, closing time or chain limit was edited after it closed, its votes can change.**
+The same goes for a member's rows from before closing, and their order. The program can't check for that.
 
 **A member's period can't lie inside another of theirs,** as when an old row is kept beside its
 correction. That's one that starts no earlier, ends no later and isn't the same period, where a blank
@@ -105,17 +137,13 @@ Totals can't prove a cause, so the rule has limits:
 - If a proposal that agrees has no `announced_at`, a vote cast on it years late can contradict the taking
   in of late votes.
 
-With 10,000 members and 200 proposals, a run took 42 s and 110 MB when every proposal needed every
-recount. A proposal's time depends only on the members who have a vote on it or a delegation that covers
-it. With 1,000 proposals of 200 votes that all differ, 1,500 members took 1.9 s, and 100,000 took 2.1 s.
-
 ## Saying what you know went wrong
-Say that the platform closed every proposal five minutes late. Put that in known.csv:
+Say that the platform closed every proposal five minutes late. Put that in a file of incidents:
 
-    proposal,incident,detail
-    ,closed_late,300
+    printf 'proposal,incident,detail\n,closed_late,300\n' > tmp/known.csv
+    tmp/main example tmp/checked --incidents tmp/known.csv
 
-After `tmp/main example tmp/checked --incidents known.csv`, the report has:
+Then tmp/checked/report.txt has:
 
     buses: differs from the announced totals, explained by incidents
       Closed at 2024-04-01T18:00:00Z, with 5 votes from 7 eligible.
@@ -177,89 +205,45 @@ Give `--only NAME` for each one that you want. `tmp/main example tmp/some --only
   incidents were set aside, the summary says so only when you name it too. So `--only` can hide the sign
   that an incident for every proposal is wrong.
 
-With 10,000 members and 200 proposals that all differ, asking for one took under a second, where all of
-them took 9 to 30 s.
+## What's proved, and what's only tested
+`stet prove` checks these for any input, once it has been read. The proofs are about runs that finish, so
+they don't rule out a panic or running out of memory.
 
-## What's proved, and what's tested
-The proofs are about runs that finish. They don't rule out a panic, or running out of memory. They cover
-the parts below one at a time, and the code that joins those parts up is only tested.
-
-**Reading.** It's proved that no two members or closed proposals end up with one name, and that no proposal
-is taken as closed before its time. The members' periods, once read, are refused exactly when one lies
-inside another, and such an export is never saved. The rest is only tested: reading the export, the
-incidents file and the command line, dropping spaces, noticing a missing final line break, and picking out
-the rows that bear on a proposal.
-
-**The count** is proved for any export, once it has been read:
-- Each member has at most one vote on a proposal, and none if they weren't a member at closing.
-- An eligible member's own vote is always the one that counts.
-- A vote or a delegation is in force if it's the latest before closing. Of two with the same time, that's
-  the later row. The most specific delegation in force wins.
-- An eligible member who delegated, and didn't vote, gets a vote exactly when their chain reaches a voter
-  within the limit. It's that voter's choice. A circle in which nobody voted yields no votes.
-- Anyone who had a vote or a delegation in force, and gets no vote, is given the true reason. A dead
-  end is the person at whom their chain stops. The chain limit is blamed exactly when they'd have had
-  a vote without it, with the right voter and distance.
-- Voting, delegating, joining or leaving at or after closing changes nobody's vote, or where their chain
-  ends. Nor does listing the members in a new order.
-- Adding members who never take part changes nobody's vote. Only those with a row that bears on the
-  proposal are visited, but these rules hold for every member, and so do those about recounts below.
-- The number who were eligible is that of the members at closing, each counted once.
-- The totals that were announced change nobody's vote.
-- The totals are the sums of the votes, and are said to agree exactly when each equals the announced one.
-
-**votes.csv** is proved as far as the text that's handed over to be saved:
-- No two rows have the same proposal and member, whatever commas, quotes or line breaks names hold.
-- Its rows are exactly the count's votes, with their choice, kind, voter, distance and first delegate.
-- A later export gives a closed proposal the same rows, perhaps in another order.
-
-Both rules about later changes need the later export to keep the proposal's row as it was, and each
-member's rows from before closing, in their order. The program can't check that. **If a proposal's topic,
-closing time or chain limit was edited after it closed, its votes can change.**
-
-**With `--only`,** it's proved that:
-- The proposals chosen are exactly the closed ones that you name, each once and in order, or all if you
-  name none. The names are refused exactly when one isn't a closed proposal's.
-- Each has the same rows in votes.csv as without the option, and no other proposal has any.
-- No other proposal gets a section in the report. That each chosen one does is only tested.
-- Recounts are still tried against every closed proposal, with all the incidents. So the rules below take
-  in the proposals that you didn't name.
-
-**Incidents and explanations** are proved up to the point where they're put into words:
-- The incidents that apply to a proposal are its own and the blank proposal's, less a `closed_late` that's
-  replaced. One that differs is shown with all of them, and exactly the votes that they together change.
-- Each incident does what its row in the table above says. No mistake brings back a vote or a delegation
-  that was lost, or a scope that was ignored.
-- If the count with incidents gives the announced totals, the proposal agrees or is explained by incidents.
-  It's called explained by incidents only if the votes listed for them add up to the difference.
-- Incidents are set aside exactly when the proposal agrees, and wouldn't with them.
-- A recount keeps each counting rule that none of its incidents or mistakes is about. Just how a mistake
-  bends its own rule is only tested.
-- Each recount names exactly the votes that its mistakes change, on top of the incidents.
-- A difference is never called explained by mistakes that a proposal contradicts.
-- A difference isn't called unexplained if one or two of the listed mistakes give the announced totals,
-  and no proposal contradicts them. So none is unexplained if the platform made just the same one or two
-  everywhere, on top of the incidents that aren't set aside.
-- The recounts that are shown are the ones that the table under "How differences are explained" calls for.
-  The nearest are those that account for the most votes, and then have the fewest mistakes.
-- A recount that gives the announced totals is said to be contradicted exactly when it is, and the
-  proposal that's named is the first to do so.
+- **The export.** No two members or closed proposals share a name, and no proposal is taken as closed
+  before its time. Periods are refused exactly when one lies inside another.
+- **The count.** Only those who were members at closing have a vote, and each has at most one. Their own
+  vote counts, as it stood at closing. Otherwise their most specific delegation at that time gives them the
+  choice of the voter whom its chain reaches within the limit, if there is one. Anyone whose vote or
+  delegation stood, and came to nothing, is given the true reason. The totals are the sums of the votes,
+  and each eligible member is counted once.
+- **What changes no vote.** Nothing that a member does at or after closing changes a vote, so long as the
+  proposal's row and the earlier rows are kept. Nor does adding members who never take part, listing the
+  members in a new order, or announcing other totals.
+- **votes.csv.** Its text has exactly the count's votes, with their kind, voter, distance and first
+  delegate. No two rows have the same proposal and member, whatever characters the names hold.
+- **`--only`.** Exactly the named proposals are chosen, and a name is refused exactly when it isn't a
+  closed proposal's. They keep their rows in votes.csv, and no other has a row there, or a section.
+- **Recounts.** Each incident applies where it should, and does what its table says. A recount keeps every
+  rule that its incidents and mistakes aren't about, and lists exactly the votes that they change.
+- **Verdicts.** A proposal with announced totals agrees exactly when each is right, and its incidents are
+  set aside exactly when it wouldn't with them. One that differs is explained by its incidents if they give
+  those totals. If they don't, the verdict, the recounts and the contradicting proposal are the ones that
+  the table under "How differences are explained" calls for, with every closed proposal as evidence.
+- **Saving.** The command writes files only by saving one folder, and never asks to replace anything.
 
 One rule is checked on every run: a difference is called explained only if the votes listed for a recount
 add up to what the incidents left of it. It's proved that the two lists then add up to the whole difference.
 
-**Saving.** It's proved that the command writes files only by saving one folder, and never asks to replace
-anything.
-
-**Only tested,** besides what's named above:
-- the text of uncounted.csv and totals.csv, with `--only` and without, and the `too_late` rows
-- the text of report.txt, its circles and the order of its incidents, the summary, the error messages and
-  the exit code
-- that members who never take part change nothing else in the archive, and add next to no time
-- that incidents change no CSV file, though the code that writes those is never given them
+Everything else is only tested, by `stet test --scripts`. That includes:
+- reading the command line and the files, picking out the rows that bear on a proposal, and the code that
+  joins the proved parts together
+- just how each mistake bends its own rule
+- the text of uncounted.csv, totals.csv, report.txt, the summary and the messages, and the exit code. That
+  takes in the `too_late` rows, the circles, and that each chosen proposal gets a section
+- that incidents change no CSV file, and that idle members change only the numbers who were eligible, and
+  add next to no time
 - that the folder has the right files, and is whole or absent, through crashes, disk faults and two runs
   at once
 
-**The model** in src/model.tests replays small generated exports slowly, and can make each mistake and
-have each incident. Tests compare it with all three CSV files, every recount, the incidents and
-explanations in the report, and the exit code, with `--only` and without.
+Tests also compare the archive, every recount and the exit code with a slow model, on small generated
+exports.
