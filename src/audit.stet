@@ -270,13 +270,23 @@ fn best_explanations(
   take search.best
 }
 
-fn candidates() -> List<List<Mistake>> {
+fn candidates() -> [List<Mistake>] {
   claim every mistakes: List<Mistake> { result.has(mistakes) == is_candidate(mistakes) }
   claim every position, mistakes in result { (mistakes.size == 1) == (position < Mistake.all.size) }
 
-  singles = Mistake.all.map(mistake => [mistake].list())
-  singles + pairs_of_mistakes()
+  prove every only: Mistake { singles_and_pairs.has([only]) } by { cases only }
+  prove every first: Mistake, second: Mistake {
+    if Int(first) < Int(second) { singles_and_pairs.has([first, second]) }
+  } by {
+    cases first
+    cases second
+  }
+
+  singles_and_pairs
 }
+
+// Every search goes through these, so they're made just once.
+const singles_and_pairs = Mistake.all.map(mistake => [mistake].list()) + pairs_of_mistakes()
 
 fn pairs_of_mistakes() -> List<List<Mistake>> {
   claim every pair in result { pair.size == 2 and is_candidate(pair) }

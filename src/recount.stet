@@ -230,8 +230,7 @@ fn mistaken_limit(limit: Size?, mistakes: [Mistake]) -> Size? {
   if mistakes.has(:limit_too_short) and steps > 0 { steps - 1 } else { steps }
 }
 
-// Inlining this saves a few percent where there are many small proposals to recount.
-inline fn Platform.count(self, members: [Member], roll: Frozen<Roll>) -> Count {
+fn Platform.count(self, members: [Member], roll: Frozen<Roll>) -> Count {
   spec all = range_list(0, members.size).map(id => @stance(id, members[id]))
   claim identical(result.roll, roll) and result.outcomes.size == roll.ids.size
 
